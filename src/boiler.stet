@@ -1,0 +1,57 @@
+// A boiler full of boiling water. The burner warms it, the steam that's drawn off cools it, and its
+// temperature sets its pressure.
+import ./steam
+import ./units { Density, Milligrams, Pascals, Picograms, Temperature, steps_per_second }
+import ./water { Ledger }
+
+pub data Design {
+  water: Milligrams,
+  shell: Milligrams,       // the metal, which stores heat too
+  burner_milliwatts: Int,  // the heat that reaches the water
+  pressure: Pascals,       // where the safety valve lifts, above the open air
+}
+
+pub fn Design.fill(self) -> Picograms { @water * 1_000_000_000 }
+
+// One millijoule warms this much water by a degree.
+const water_per_millijoule: Picograms = 235_000_000
+const copper_millijoules_per_gram = 385
+
+pub type Boiler {
+  temperature: Temperature,
+  blow_off_temperature: Temperature,
+  picojoules_per_step: Int,
+  shell_millijoules_per_degree: Int,
+}
+
+// It begins with steam up, and the safety valve about to lift.
+pub fn Boiler.new(design: Design) -> Boiler {
+  temperature = steam.boiling_point(steam.open_air_pressure + design.pressure)
+  Boiler {
+    temperature,
+    blow_off_temperature: temperature,
+    picojoules_per_step: design.burner_milliwatts * (1_000_000_000 / steps_per_second),
+    shell_millijoules_per_degree: design.shell * copper_millijoules_per_gram / 1000,
+  }
+}
+
+pub fn Boiler.density(self) -> Density { steam.boiling_density(@temperature) }
+
+// Sends the steam that's wanted to the steam chest, or as much as there is.
+pub fn Boiler.step(edit self, edit ledger: Ledger, wanted: Picograms) {
+  require wanted >= 0
+  claim ledger.filled == old ledger.filled
+
+  drawn = min(wanted, ledger.held(:boiler))
+  ledger.move(:boiler, :chest, drawn)
+
+  latent_heat = steam.latent_heat(@temperature)
+  spare_picojoules = @picojoules_per_step - drawn * latent_heat
+  if @temperature >= @blow_off_temperature and spare_picojoules > 0 {
+    ledger.move(:boiler, :safety_valve, min(spare_picojoules / latent_heat, ledger.held(:boiler)))
+  } else {
+    millijoules_per_degree =
+      @shell_millijoules_per_degree + ledger.held(:boiler) / water_per_millijoule
+    @temperature += spare_picojoules * 1000 / millijoules_per_degree
+  }
+}

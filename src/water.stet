@@ -1,0 +1,97 @@
+// The ledger of water. It's the engine's only record of how much water or steam is anywhere, and
+// the only way to change it is to move some from one place to another.
+import ./units { Picograms }
+
+// A chamber is one working end of a cylinder.
+pub const max_chambers = 16
+pub type ChamberIndex = Int where 0 <= it < max_chambers
+
+pub type Place =
+  | boiler
+  | exhaust
+  | safety_valve
+  | chest  // the space between the throttle and the cylinders' valves
+  | steam(ChamberIndex)
+  | condensate(ChamberIndex)
+
+const first_chamber_slot = 4
+const slot_count = first_chamber_slot + 2 * max_chambers
+
+inline fn Place.slot(self) -> Int {
+  match self {
+    :boiler => 0
+    :exhaust => 1
+    :safety_valve => 2
+    :chest => 3
+    :steam(chamber) => first_chamber_slot + 2 * chamber
+    :condensate(chamber) => first_chamber_slot + 2 * chamber + 1
+  }
+}
+
+pub type Ledger { pub readonly filled: Picograms, slots: [Picograms; slot_count] }
+  // No water appears or vanishes, and no place holds less than none.
+  claim @slots[..].sum() == @filled
+  claim every amount in @slots { amount >= 0 }
+
+pub fn Ledger.new(filled: Picograms) -> Ledger {
+  require filled >= 0
+  claim result.filled == filled, result.held(:boiler) == filled
+
+  var slots = [0; slot_count]
+  slots[Place.boiler.slot()] = filled
+  Ledger { filled, slots }
+}
+
+pub inline fn Ledger.held(self, place: Place) -> Picograms { @slots[place.slot()] }
+
+// A negative amount moves the other way.
+pub inline fn Ledger.move(edit self, from: Place, to: Place, amount: Picograms) {
+  require from != to, -@held(to) <= amount <= @held(from)
+  claim @filled == old @filled
+  claim @held(from) == (old self).held(from) - amount, @held(to) == (old self).held(to) + amount
+
+  @slots[from.slot()] -= amount
+  @slots[to.slot()] += amount
+}
+
+// Where the water is. `cylinders` includes the steam chest, and `exhaust` includes `blown_off`,
+// which left by the safety valve.
+pub data Account {
+  boiler: Picograms,
+  cylinders: Picograms,
+  exhaust: Picograms,
+  blown_off: Picograms,
+}
+
+pub spec fn Account.adds_up_to(self, filled: Int) -> Bool {
+  @boiler + @cylinders + @exhaust == filled
+    and @boiler >= 0
+    and @cylinders >= 0
+    and 0 <= @blown_off <= @exhaust
+}
+
+// The water that the engine itself took from the boiler.
+pub fn Account.used(self) -> Picograms { @cylinders + @exhaust - @blown_off }
+
+pub fn Ledger.account(self) -> Account {
+  claim result.adds_up_to(@filled)
+
+  Account {
+    boiler: @held(:boiler),
+    cylinders: @held(:chest) + @slots[first_chamber_slot..].sum(),
+    exhaust: @held(:exhaust) + @held(:safety_valve),
+    blown_off: @held(:safety_valve),
+  }
+}
+
+test "each place is counted under its own heading" {
+  var ledger = Ledger.new(1000)
+  ledger.move(:boiler, :chest, 500)
+  ledger.move(:chest, :steam(15), 300)
+  ledger.move(:steam(15), :condensate(15), 100)
+  ledger.move(:steam(15), :exhaust, 50)
+  ledger.move(:steam(0), :exhaust, -20)
+  ledger.move(:boiler, :safety_valve, 7)
+  expect ledger.account() == Account { boiler: 493, cylinders: 470, exhaust: 37, blown_off: 7 }
+  expect ledger.account().used() == 500
+}

@@ -48,7 +48,7 @@ pub fn Boiler.step(edit self, edit ledger: Ledger, wanted: Picograms) {
   latent_heat = steam.latent_heat(@temperature)
   spare_picojoules = @picojoules_per_step - drawn * latent_heat
   if @temperature >= @blow_off_temperature and spare_picojoules > 0 {
-    ledger.move(:boiler, :safety_valve, min(spare_picojoules / latent_heat, ledger.held(:boiler)))
+    ledger.draw(:safety_valve, spare_picojoules / latent_heat)
   } else {
     millijoules_per_degree =
       @shell_millijoules_per_degree + ledger.held(:boiler) / water_per_millijoule

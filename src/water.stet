@@ -54,6 +54,14 @@ pub inline fn Ledger.move(edit self, from: Place, to: Place, amount: Picograms) 
   @slots[to.slot()] += amount
 }
 
+// Takes what's wanted from the boiler, or all that it has left.
+pub inline fn Ledger.draw(edit self, to: Place, wanted: Picograms) {
+  require to != :boiler, wanted >= 0
+  claim @filled == old @filled
+
+  @move(:boiler, to, min(wanted, @held(:boiler)))
+}
+
 // Where the water is. `cylinders` includes the steam chest, and `exhaust` includes `blown_off`,
 // which left by the safety valve.
 pub data Account {

@@ -1,0 +1,98 @@
+// The flywheel, and the row of machines that it drives.
+import ./machine { Inertia, Machine, Momentum, impulse }
+import ./units { Micrometers, Milligrams, Speed, Torque }
+
+pub const max_machines = 16
+
+pub data Flywheel {
+  mass: Milligrams,
+  diameter: Micrometers,
+  friction: Torque,  // of the whole engine
+}
+
+// A spoked wheel has about 70% of the inertia of a thin ring.
+fn Flywheel.inertia(self) -> Inertia { @mass * (@diameter / 2).pow(2) / 100_000_000 * 7 / 100 }
+
+pub type Drive {
+  pub readonly speed: Speed,
+  pub readonly machines: List<Machine>,
+  momentum: Momentum,  // also holds what's too little to show in `speed`, so that none is lost
+  inertia: Inertia,
+  friction: Momentum,
+}
+
+pub fn Drive.new(flywheel: Flywheel, machines: [machine.Design], speed: Speed) -> Drive {
+  require machines.size <= max_machines
+
+  Drive {
+    speed,
+    machines: machines.map(design => Machine.new(design)),
+    momentum: flywheel.inertia() * speed,
+    inertia: flywheel.inertia(),
+    friction: impulse(flywheel.friction),
+  }
+}
+
+// Puts on the belts of the machines at these positions, and takes off the rest.
+pub fn Drive.set_belts(edit self, working: [Size]) {
+  for index, edit machine in @machines { machine.set_belt(working.has(index)) }
+}
+
+// The flywheel and all the belts are solved together, for the speed at the end of the step. Taking
+// them in turn would let a stalled engine creep, and a light machine chatter.
+pub fn Drive.step(edit self, torque: Torque) {
+  @momentum += impulse(torque)
+  if @can_turn(1) {
+    @turn(1)
+  } else if @can_turn(-1) {
+    @turn(-1)
+  } else {
+    (@momentum, @speed) = (0, 0)
+    for edit machine in @machines { machine.run_down() }
+  }
+}
+
+inline fn Drive.can_turn(self, direction: Int) -> Bool {
+  direction * (@momentum - @machines.sum(machine => machine.pull(0, direction))) > @friction
+}
+
+inline fn Drive.turn(edit self, direction: Int) {
+  @momentum -= direction * @friction
+  @speed = @balanced_speed(direction)
+  for edit machine in @machines {
+    @momentum -= machine.pull(@speed, direction)
+    machine.follow(@speed, direction)
+  }
+}
+
+// Finds the speed at which the flywheel's momentum and the belts' pulls balance. It supposes that
+// every belt grips. If some would be overloaded, those on the side with the greater excess must
+// slip, so it lets them go and tries again (Bitran and Hax's method). One round is usual.
+inline fn Drive.balanced_speed(self, direction: Int) -> Speed {
+  var slips = [i8(0); max_machines]  // which way each belt slips, or 0 if it grips
+  loop {
+    var momentum = @momentum, inertia = @inertia
+    for index, machine in @machines {
+      if slips[index] == 0 and machine.grip > 0 {
+        momentum -= machine.demand(0, direction)
+        inertia += machine.inertia
+      } else {
+        momentum -= machine.grip * slips[index]
+      }
+    }
+
+    speed = momentum / inertia
+    var excess = 0
+    for index, machine in @machines {
+      if slips[index] == 0 { excess += machine.overload(speed, direction) }
+    }
+
+    if excess == 0 { return speed }
+
+    for index, machine in @machines {
+      if slips[index] == 0 and machine.overload(speed, direction).sign() == excess.sign() {
+        slips[index] = i8(excess.sign())
+      }
+    }
+  }
+}

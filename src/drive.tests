@@ -1,0 +1,93 @@
+import math { tau }
+import ./helpers { is_near }
+import ./units { rpm, steps_per_second, turn }
+
+// Its inertia is 0.000175 kg m2.
+const wheel = Flywheel { mass: 100_000, diameter: 100_000, friction: 0 }
+
+// Both pulleys have a radius of 10 mm, so a newton of grip passes 10,000 micronewton meters.
+fn drill(torque: Torque, grip_millinewtons: Int, mass: Milligrams = 50_000) -> machine.Design {
+  machine.Design {
+    name: "drill",
+    action: :steady,
+    torque,
+    drive_pulley: 20_000,
+    pulley: 20_000,
+    grip_millinewtons,
+    mass,
+  }
+}
+
+fn after_a_second(take drive: Drive, torque: Torque) -> Drive {
+  drive.set_belts([0])
+  for _ in 0..steps_per_second { drive.step(torque) }
+  drive
+}
+
+fn radians_a_second(speed: Speed) -> F64 { F64(speed * steps_per_second) * tau / F64(turn) }
+
+test "a torque speeds up the flywheel as Newton says, either way" {
+  direction = each(1, -1)
+  drive = after_a_second(Drive.new(Flywheel { ..wheel, friction: 2500 }, [], 0), direction * 20_000)
+  expect is_near(radians_a_second(drive.speed), F64(direction) * 100.0, 0.01)
+}
+
+test "a belt that's put on slips, and then shares the flywheel's momentum" {
+  drive = after_a_second(Drive.new(wheel, [drill(0, 2000, mass: 1_750_000)], rpm(600)), 0)
+  expect drive.speed == rpm(600) / 2
+  expect drive.machines[0].momentum == drive.machines[0].inertia * drive.speed
+}
+
+test "a jammed machine stays still, and holds the flywheel back by just its belt's grip" {
+  drive = after_a_second(Drive.new(wheel, [drill(50_000, 1000)], 0), 27_500)
+  expect drive.machines[0].followed == 0
+  expect is_near(radians_a_second(drive.speed), 100.0, 0.01)
+}
+
+test "an engine that's too weak for its load doesn't creep" {
+  drive = Drive.new(wheel, [drill(5000, 1000, mass: 1000)], 0)
+  expect after_a_second(drive, 5000).machines[0].followed == 0
+  expect after_a_second(drive, 5001).machines[0].followed > 0
+}
+
+test "a hammer that's geared down by four takes a quarter of its mean torque" {
+  hammer = machine.Design { ..drill(4000, 9000, mass: 1000), action: :hammer, pulley: 80_000 }
+  start = rpm(4800)
+  drive = after_a_second(Drive.new(wheel, [hammer], start), 0)
+  lost = 0.000175 * radians_a_second(start) - 0.0001751 * radians_a_second(drive.speed)
+  expect is_near(lost, 0.004 * 0.6 / 4.0, 1.0)
+}
+
+// The plain way to find the speed: bisect for the highest one that the momentum can pay for.
+fn Drive.bisected_speed(self, direction: Int) -> Speed {
+  var low = -turn, high = turn
+  while low + 1 < high {
+    middle = (low + high).floor_div(2)
+    needed = @inertia * middle + @machines.sum(machine => machine.pull(middle, direction))
+    if needed <= @momentum { low = middle } else { high = middle }
+  }
+
+  low
+}
+
+test "the belts' solver agrees with bisection, through any jolts" (
+  row: [(u16, u8, u8); 6],
+  jolts: List<(i16, u8)>,
+) {
+  designs =
+    row.map(((torque, grip, grams)) => drill(torque, 30 * Int(grip), 1000 + 1000 * Int(grams)))
+  var drive = Drive.new(wheel, designs, 0)
+  for (jolt, belts_off) in jolts {
+    drive.set_belts(
+      [0, 1, 2, 3, 4, 5]
+        .filter(index => (Int(belts_off) >> index) % 2 == 0)
+        .map(index => Size(index))
+    )
+    for _ in 0..20 {
+      drive.step(Int(jolt) * 200)
+      for direction in [1, -1] {
+        expect (drive.balanced_speed(direction) - drive.bisected_speed(direction)).abs() <= 1
+      }
+    }
+  }
+}

@@ -1,0 +1,114 @@
+// A miniature machine, and the belt that drives it from a pulley on the crankshaft. Its speed,
+// inertia and load are kept as the crankshaft feels them, so a belt that grips makes the two speeds
+// equal.
+import arrays
+import ./units {
+  Angle, Fraction, Micrometers, Milligrams, Speed, Torque, share, turn, whole, within_turn,
+}
+
+pub type Inertia = Int   // gram square millimeters
+pub type Momentum = Int  // an Inertia times a Speed
+
+// The momentum that a torque gives in one step. The factor is 1000 * turn / (2 pi * steps a second
+// squared).
+pub inline fn impulse(torque: Torque) -> Momentum { torque * 27_343 }
+
+const sectors = 16
+
+// The load through one turn of the machine's own shaft, in percent of its peak.
+pub table Action | load_percents: [u8; sectors] {
+  hammer         | [50, 80, 100, 100, 100, 100, 100, 100, 100, 100, 5, 5, 5, 5, 5, 5]
+  saw            | [25, 60, 85, 100, 100, 85, 60, 25, 10, 15, 20, 25, 25, 20, 15, 10]
+  press          | [10, 10, 10, 10, 10, 20, 60, 100, 30, 10, 10, 10, 10, 10, 10, 10]
+  steady         | [100; sectors]
+}
+
+pub data Design {
+  name: Text,
+  action: Action,
+  torque: Torque,             // the peak, at the machine's own shaft
+  drive_pulley: Micrometers,  // the diameter on the crankshaft
+  pulley: Micrometers,        // the diameter on the machine
+  grip_millinewtons: Int,     // the pull at which the belt slips
+  mass: Milligrams,           // the moving parts, as if they were all at the rim of the pulley
+}
+
+pub type Machine {
+  pub readonly inertia: Inertia,
+  pub readonly momentum: Momentum = 0,
+  pub readonly grip: Momentum = 0,   // the most that the belt passes in a step, or 0 if it's off
+  pub readonly load: Momentum,       // what the work takes in a step, at this angle
+  pub readonly followed: Angle = 0,  // how much of the crank's turning has reached the machine
+  angle: Angle = 0,
+  ratio: Fraction,
+  grip_when_on: Momentum,
+  loads: [Momentum; sectors],
+} where grip >= 0 and load >= 0
+
+// It begins at rest, with its belt off.
+pub fn Machine.new(design: Design) -> Machine {
+  radius = design.drive_pulley / 2
+  peak = impulse(design.torque) * design.drive_pulley / design.pulley
+  loads = arrays.map(design.action.load_percents, percent => peak * percent / 100)
+  Machine {
+    inertia: design.mass * radius * radius / 1_000_000_000,
+    load: loads[0],
+    ratio: design.drive_pulley * whole / design.pulley,
+    grip_when_on: impulse(design.grip_millinewtons * radius) / 1000,
+    loads,
+  }
+}
+
+// Puts the belt on or takes it off, and starts counting `followed` again.
+pub fn Machine.set_belt(edit self, is_on: Bool) {
+  @grip = if is_on { @grip_when_on } else { 0 }
+  @followed = 0
+}
+
+// What the belt would have to pass in this step for the machine to end it at `speed`. `direction`
+// is 1 or -1, and says which way the load resists even if the speed rounds to 0.
+pub inline fn Machine.demand(self, speed: Speed, direction: Int) -> Momentum {
+  @inertia * speed - @momentum + direction * @load
+}
+
+// What the belt does pass.
+pub inline fn Machine.pull(self, speed: Speed, direction: Int) -> Momentum {
+  claim -@grip <= result <= @grip
+
+  @demand(speed, direction).clamp(-@grip, @grip)
+}
+
+// How far the demand on a belt that's on goes beyond its grip.
+pub inline fn Machine.overload(self, speed: Speed, direction: Int) -> Momentum {
+  if @grip == 0 { 0 } else { @demand(speed, direction) - @pull(speed, direction) }
+}
+
+// Friction slows a wheel, but never turns it the other way.
+inline fn brake(momentum: Momentum, friction: Momentum) -> Momentum {
+  momentum - momentum.clamp(-friction, friction)
+}
+
+// Moves for one step behind a crankshaft that's turning.
+pub inline fn Machine.follow(edit self, crank_speed: Speed, direction: Int) {
+  // However the crankshaft is jerked, the machine gains no more than its belt can pass.
+  claim @momentum.abs() <= (old @momentum).abs() + old @grip
+
+  @momentum = brake(@momentum + @pull(crank_speed, direction), @load)
+
+  // Most belts grip most of the time, which saves the division.
+  @advance(if @momentum == @inertia * crank_speed { crank_speed } else { @momentum / @inertia })
+}
+
+// Moves for one step while the crankshaft stands still, so that the belt only drags.
+pub fn Machine.run_down(edit self) {
+  claim @momentum.abs() <= (old @momentum).abs()
+
+  @momentum = brake(@momentum, @load + @grip)
+  @advance(@momentum / @inertia)
+}
+
+inline fn Machine.advance(edit self, speed: Speed) {
+  @followed += speed
+  @angle = within_turn(@angle + share(speed, @ratio))
+  @load = @loads[@angle / (turn / sectors)]
+}

@@ -95,13 +95,16 @@ inline fn Cylinder.breathe(
 
   volume = @volume(travel)
   port = @timing.port(phase, travel)
+  before = ledger.held(:steam(chamber))
   match port {
     :steam => @admit(edit ledger, chamber, volume)
     :exhaust => @release(edit ledger, chamber, volume)
     :shut => {}
   }
 
-  absolute = steam.pressure(density_of(ledger.held(:steam(chamber)), volume))
+  // The pressure is that of the middle of the step. At its end, the flow has just caught up with
+  // the piston, which would hide much of the loss in the ports.
+  absolute = steam.pressure(density_of((before + ledger.held(:steam(chamber))) / 2, volume))
   Reading { travel, port, pressure: absolute - open_air_pressure }
 }
 
@@ -112,7 +115,7 @@ inline fn Cylinder.admit(self, edit ledger: Ledger, chamber: ChamberIndex, volum
   inside = density_of(ledger.held(:steam(chamber)), volume)
 
   // The walls are as hot as the exhaust, so only steam above the open air's pressure condenses.
-  is_condensing = supply > inside > open_air_density
+  is_condensing = supply > max(inside, open_air_density)
   room = if is_condensing { share(volume, @intake_per_steam) } else { volume }
 
   // The chest empties as the chamber fills, so the two are level sooner.

@@ -11,11 +11,12 @@ pub data Design {
   throttle: Micrometers,  // the diameter of its bore
 }
 
-// The spindle is geared to turn at 40 radians a second at the set speed.
-const steps_per_spindle_radian = steps_per_second / 40
+// The spindle is geared to turn at 125 radians a second at the set speed. A much slower one
+// lags so far behind a toy engine that it always hunts.
+const steps_per_spindle_radian = steps_per_second / 125
 
-// The linkage's friction damps the weights' motion in about 20 ms.
-const damping_steps = steps_per_second / 50
+// The linkage's friction damps the weights' motion in about 8 ms.
+const damping_steps = steps_per_second / 125
 
 // The weights move so little in a step that their position needs a finer unit than a Fraction.
 const full_lift = whole * whole

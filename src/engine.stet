@@ -1,0 +1,92 @@
+// The whole plant, from the boiler to the machines, and one step of its time.
+import ./boiler { Boiler }
+import ./cylinder { Cylinder }
+import ./drive { Drive, Flywheel }
+import ./governor { Governor }
+import ./machine
+import ./steam
+import ./units { Angle, Nanoliters, Speed, Steps, rpm, within_turn }
+import ./valve { Timing }
+import ./water { Ledger }
+
+pub const max_cylinders = water.max_chambers / 2
+
+// Here the crank moves 3 degrees in a step. Any faster, and the valve's events would be blurred.
+pub const max_rpm = 10_000
+const max_speed: Speed = rpm(max_rpm)
+
+pub data Design {
+  boiler: boiler.Design,
+  cylinders: List<cylinder.Design>,
+  flywheel: Flywheel,
+  governor: governor.Design,
+  machines: List<machine.Design>,
+} where 1 <= cylinders.size <= max_cylinders and machines.size <= drive.max_machines
+
+pub type Engine {
+  pub readonly ledger: Ledger,
+  pub readonly cylinders: List<Cylinder>,
+  pub readonly drive: Drive,
+  pub readonly angle: Angle,
+  pub readonly forward_steps: Steps = 0,  // how many steps in a row have turned the crank forward
+  boiler: Boiler,
+  governor: Governor,
+  chest_volume: Nanoliters,
+}
+
+// An engine that's warmed through, with steam up and every belt off.
+pub fn Engine.new(design: Design, timing: Timing, angle: Angle, speed: Speed) -> Engine {
+  claim result.ledger.filled == design.boiler.fill(), result.forward_steps == 0
+
+  // The chest and its pipes are taken to hold what the pistons sweep.
+  chest_volume = design.cylinders.sum(each => each.swept_volume())
+  cylinders = List.filled_by(design.cylinders.size, index => {
+    Cylinder.new(design.cylinders[index], index, timing, chest_volume)
+  })
+
+  // The exhaust pipe gets as much steam as the chest, so there's some for a piston to suck back.
+  var ledger = Ledger.new(design.boiler.fill())
+  ledger.draw(:chest, steam.mass_of(steam.open_air_density, chest_volume))
+  ledger.draw(:exhaust, ledger.held(:chest))
+  for each in cylinders { each.warm_through(edit ledger, angle) }
+
+  Engine {
+    ledger,
+    cylinders,
+    drive: Drive.new(design.flywheel, design.machines, speed),
+    angle,
+    boiler: Boiler.new(design.boiler),
+    governor: Governor.new(design.governor),
+    chest_volume,
+  }
+}
+
+pub fn Engine.set_belts(edit self, working: [Size]) { @drive.set_belts(working) }
+
+// What a step did. After `too_fast`, the engine is outside the model and mustn't be stepped again.
+pub type Motion = forward | still | backward | too_fast
+
+pub fn Engine.step(edit self) -> Motion {
+  claim never allocates
+  claim @ledger.filled == old @ledger.filled
+  claim @angle == within_turn(old @angle + @drive.speed)
+  claim (result is :forward) == (0 < @drive.speed <= max_speed)
+  claim @forward_steps == if @drive.speed > 0 { old @forward_steps + 1 } else { 0 }
+
+  // Steam never goes back into the boiler.
+  chest = steam.density_of(@ledger.held(:chest), @chest_volume)
+  supplied = steam.flow(@boiler.density(), chest, @governor.opening(), @chest_volume)
+  @boiler.step(edit @ledger, max(supplied, 0))
+
+  var torque = 0
+  for edit each in @cylinders { torque += each.step(edit @ledger, @angle) }
+
+  @governor.step(@drive.speed)
+  @drive.step(torque)
+
+  speed = @drive.speed
+  @angle = within_turn(@angle + speed)
+  @forward_steps = if speed > 0 { @forward_steps + 1 } else { 0 }
+  if speed.abs() > max_speed { return :too_fast }
+  if speed > 0 { :forward } else if speed < 0 { :backward } else { :still }
+}

@@ -37,6 +37,9 @@ pub fn Boiler.new(design: Design) -> Boiler {
 
 pub fn Boiler.density(self) -> Density { steam.boiling_density(@temperature) }
 
+// What the gauge shows.
+pub fn Boiler.pressure(self) -> Pascals { steam.pressure(@density()) - steam.open_air_pressure }
+
 // Sends the steam that's wanted to the steam chest, or as much as there is.
 pub fn Boiler.step(edit self, edit ledger: Ledger, wanted: Picograms) {
   require wanted >= 0

@@ -29,7 +29,7 @@ pub type Engine {
   pub readonly drive: Drive,
   pub readonly angle: Angle,
   pub readonly forward_steps: Steps = 0,  // how many steps in a row have turned the crank forward
-  boiler: Boiler,
+  pub readonly boiler: Boiler,
   governor: Governor,
   chest_volume: Nanoliters,
 }

@@ -7,7 +7,7 @@ pub fn is_near(actual: F64, expected: F64, percent: F64) -> Bool {
 pub const bench = """
   boiler water=100ml burner=200W pressure=2bar
   cylinder bore=12mm stroke=16mm
-  flywheel mass=250g diameter=80mm friction=6mNm
+  flywheel mass=500g diameter=110mm friction=6mNm
   governor speed=600rpm throttle=1mm
   machine saw action=saw torque=40mNm drive=14mm pulley=28mm grip=5N mass=80g
   valve half cutoff=50%

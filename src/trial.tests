@@ -1,0 +1,129 @@
+import ./helpers { bench }
+import ./quantity { Quantity }
+import ./units { rpm }
+
+fn fault_of(text: Str) -> Fault? {
+  shop = workshop.parse(text)
+  run(shop, shop.settings[0].timing).fault(shop)
+}
+
+test "the governor holds the bench in its band, and the saw costs water" {
+  shop = workshop.parse(bench)
+  trial = run(shop, shop.settings[0].timing)
+  expect trial.fault(shop) is none
+  expect trial.steps == 20_000
+
+  (idle, sawing) = (trial.stages[0].stretch, trial.stages[1].stretch)
+  expect rpm(540) < sawing.turned / sawing.steps < idle.turned / idle.steps < rpm(660)
+  expect sawing.water_used / sawing.steps > idle.water_used / idle.steps
+}
+
+test "each way of failing is told apart" {
+  jammed = bench.replace("40mNm", "2000mNm")
+  expect fault_of(jammed.replace("5N", "100N")) == :stalled
+  expect fault_of(jammed.replace("5N", "1N")) == :slipped(stage: 1, machine: 0)
+  expect fault_of(bench.replace("100ml burner=200W", "1ml burner=2500W")) == :boiled_dry
+  expect fault_of(bench.replace("flick=600rpm", "flick=0rpm")) == :stalled
+
+  // This has far too much cylinder for its flywheel, and is gone before the governor can act.
+  racer = bench
+    .replace("bore=12mm", "bore=60mm port=25mm")
+    .replace("2bar", "10bar")
+    .replace("500g diameter=110mm", "50g diameter=50mm")
+    .replace("600rpm throttle=1mm", "6000rpm throttle=20mm")
+  expect fault_of(racer) == :ran_away
+}
+
+type Extreme = usual | least | most
+
+// Fills each ? in a line with a quantity, which is the usual one or an end of its range.
+fn filled_in(line: Str, blanks: [(Quantity, Str)], edit choices: List<Extreme>) -> Text {
+  var text = ""
+  for index, piece in line.split('?').list() {
+    text.add(piece)
+    (quantity, usual) = blanks.get(index) else break
+    text.add(match choices.pop() else :usual {
+      :usual => usual
+      :least => quantity.least
+      :most => quantity.most
+    })
+  }
+
+  text + "\n"
+}
+
+fn extreme_workshop(take choices: List<Extreme>, is_crowded: Bool) -> Text {
+  var text = filled_in(
+    """
+      boiler water=? burner=? pressure=? shell=?
+      flywheel mass=? diameter=? friction=?
+      governor speed=? band=? throttle=?
+      valve v lead=? cutoff=? compression=?
+      start flick=? run-up=0s
+      """,
+    [
+      (:water, "100ml"),
+      (:burner, "200W"),
+      (:pressure, "2bar"),
+      (:shell, "200g"),
+      (:flywheel_mass, "250g"),
+      (:flywheel_diameter, "80mm"),
+      (:torque, "1mNm"),
+      (:governed_speed, "900rpm"),
+      (:band, "20%"),
+      (:passage, "2mm"),
+      (:lead, "5deg"),
+      (:cutoff, "60%"),
+      (:compression, "10%"),
+      (:flick, "300rpm"),
+    ],
+    edit choices,
+  )
+
+  cylinder = filled_in(
+    "cylinder bore=? stroke=? port=? clearance=? condensation=? crank=?",
+    [
+      (:bore, "25mm"),
+      (:stroke, "16mm"),
+      (:passage, "2mm"),
+      (:clearance, "10%"),
+      (:condensation, "40%"),
+      (:crank, "300deg"),
+    ],
+    edit choices,
+  )
+  machine = filled_in(
+    "action=hammer torque=? drive=? pulley=? grip=? mass=?",
+    [
+      (:torque, "20mNm"),
+      (:pulley, "10mm"),
+      (:pulley, "40mm"),
+      (:grip, "3N"),
+      (:machine_mass, "50g"),
+    ],
+    edit choices,
+  )
+
+  names = List.filled_by(if is_crowded { 16 } else { 1 }, index => "m{index}")
+  text.add(cylinder.repeat(if is_crowded { 8 } else { 1 }))
+  for name in names { text.add("machine {name} {machine}") }
+  text + "run 0.1s {names.join(" ")}\nrun 0.1s"
+}
+
+test "at the ends of every range, nothing overflows and the ending is truthful" (
+  choices: [Extreme; 25],
+  is_crowded: Bool,
+) {
+  shop = workshop.parse(extreme_workshop(copy choices[..], is_crowded)) catch e {
+    expect e.message.ends_with("the port is wider than the bore")
+    return
+  }
+
+  var forward_steps = 0
+  trial = run_watched(shop, shop.settings[0].timing, engine => {
+    if engine.drive.speed > 0 { forward_steps += 1 }
+  })
+
+  if trial.ending is :finished { expect forward_steps == 4000 }
+  if trial.ending is :stalled { expect forward_steps == trial.steps - 1 }
+}

@@ -5,7 +5,7 @@ import ./drive { Drive, Flywheel }
 import ./governor { Governor }
 import ./machine
 import ./steam
-import ./units { Angle, Nanoliters, Speed, Steps, rpm, within_turn }
+import ./units { Angle, Density, Nanoliters, Speed, Steps, rpm, within_turn }
 import ./valve { Timing }
 import ./water { Ledger }
 
@@ -63,6 +63,11 @@ pub fn Engine.new(design: Design, timing: Timing, angle: Angle, speed: Speed) ->
 
 pub fn Engine.set_belts(edit self, working: [Size]) { @drive.set_belts(working) }
 
+fn Engine.chest_density(self) -> Density { steam.density_of(@ledger.held(:chest), @chest_volume) }
+
+// Whether the chest is within a thousandth of the boiler's steam.
+pub fn Engine.is_chest_full(self) -> Bool { 1000 * @chest_density() >= 999 * @boiler.density() }
+
 // What a step did. After `too_fast`, the engine is outside the model and mustn't be stepped again.
 pub type Motion = forward | still | backward | too_fast
 
@@ -74,8 +79,7 @@ pub fn Engine.step(edit self) -> Motion {
   claim @forward_steps == if @drive.speed > 0 { old @forward_steps + 1 } else { 0 }
 
   // Steam never goes back into the boiler.
-  chest = steam.density_of(@ledger.held(:chest), @chest_volume)
-  supplied = steam.flow(@boiler.density(), chest, @governor.opening(), @chest_volume)
+  supplied = steam.flow(@boiler.density(), @chest_density(), @governor.opening(), @chest_volume)
   @boiler.step(edit @ledger, max(supplied, 0))
 
   var torque = 0

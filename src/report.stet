@@ -1,0 +1,94 @@
+// The results, in words and tables.
+import unicode { Align, format_table }
+import ./engine
+import ./figures
+import ./starts { Survey }
+import ./trial { Fault, StageResult, Trial }
+import ./units { Picograms, Steps }
+import ./water { Account }
+import ./workshop { Workshop }
+
+// When a trial ended.
+fn moment(trial: Trial) -> Text {
+  last = trial.stages.last() else return "{figures.seconds(trial.steps)} s into the run-up"
+  "{figures.seconds(last.stretch.steps)} s into stage {trial.stages.size}"
+}
+
+fn fault_text(workshop: Workshop, trial: Trial, fault: Fault) -> Text {
+  match fault {
+    :stalled => "stalled {moment(trial)}"
+    :ran_away => "ran away past {engine.max_rpm} rpm {moment(trial)}"
+    :boiled_dry => "boiled dry {moment(trial)}"
+    :slipped(stage, machine) => "kept turning, but the belt to {workshop.engine.machines[machine].name} slipped badly in stage {stage + 1}"
+  }
+}
+
+pub fn verdict(workshop: Workshop, name: Str, trial: Trial) -> Text {
+  fault =
+    trial.fault(workshop) else return "With valve {name}, the engine ran the whole workshop.\n"
+  "With valve {name}, the engine {fault_text(workshop, trial, fault)}.\n"
+}
+
+// A machine's name, with the share of its turns that the belt lost if that rounds to 1% or more.
+fn machine_text(name: Str, followed: Int, turned: Int) -> Text {
+  lost = turned - followed
+  if turned <= 0 or lost <= turned / 200 { return name }
+  "{name} (slip {figures.percent(lost, turned, 0)})"
+}
+
+pub fn stages(workshop: Workshop, trial: Trial) -> Text {
+  var rows: List<List<Text>> = [
+    ["stage", "seconds", "rpm", "low", "high", "bar", "water g", "machines"],
+  ]
+  for index, stage in trial.stages {
+    stretch = stage.stretch
+    machines = workshop.stages[index].working.map(machine => {
+      machine_text(workshop.engine.machines[machine].name, stage.followed[machine], stretch.turned)
+    })
+
+    rows.push([
+      "{index + 1}",
+      figures.seconds(stretch.steps),
+      figures.rpm(stretch.turned / stretch.steps),
+      figures.rpm(stretch.slowest),
+      figures.rpm(stretch.fastest),
+      figures.bar(stage.boiler_pressure),
+      figures.grams(stretch.water_used, 3),
+      if machines.is_empty() { "-" } else { machines.join(", ") },
+    ])
+  }
+
+  format_table(rows, [Align.right; 7])
+}
+
+pub fn water_account(account: Account, filled: Picograms) -> Text {
+  rows: List<List<Text>> = [
+    ["Water in the boiler", figures.grams(account.boiler, 12), "g"],
+    ["  in the cylinders", figures.grams(account.cylinders, 12), "g"],
+    [
+      "  in the exhaust",
+      figures.grams(account.exhaust, 12),
+      "g, {figures.grams(account.blown_off, 3)} g of it by the safety valve",
+    ],
+    ["  as filled", figures.grams(filled, 12), "g"],
+  ]
+  format_table(rows, [:left, :right])
+}
+
+pub fn starting(survey: Survey) -> Text {
+  if survey.dead.is_empty() and survey.faltered.is_empty() {
+    return "It starts by itself from all 360 positions of the crank.\n"
+  }
+
+  started = 360 - survey.dead.size - survey.faltered.size
+  var text = "It starts by itself from {started} of 360 positions of the crank, in degrees.\n"
+  if not survey.dead.is_empty() {
+    text.add("  It failed to move from {figures.runs(survey.dead)}.\n")
+  }
+
+  if not survey.faltered.is_empty() {
+    text.add("  It moved, but didn't get going, from {figures.runs(survey.faltered)}.\n")
+  }
+
+  text
+}

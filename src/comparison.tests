@@ -1,0 +1,49 @@
+import ./helpers { bench, is_near }
+
+fn ran(swing: Size, water_per_turn: Size) -> Verdict {
+  :ran(Score { swing, water_per_turn, mean_speed: 1, water_used: 1, steps: 1 })
+}
+
+test "the best balance needn't be the best at either, and a tie goes to the first" {
+  verdicts = [Verdict.failed(:stalled), ran(10, 90), ran(20, 30), ran(30, 20), ran(90, 10)]
+  expect best(verdicts, :steady) == 1
+  expect best(verdicts, :thrifty) == 4
+  expect best(verdicts, :both) == 2
+}
+
+test "a thrifty setting that stalls in the last stage isn't recommended" {
+  light = bench.replace("valve half", "valve short cutoff=8%\nvalve half")
+  expect best(compare(workshop.parse(light)).verdicts, :thrifty) == 0
+
+  heavy =
+    compare(workshop.parse(light.replace("40mNm", "120mNm").replace("5N", "20N") + "\nrun 4s saw"))
+  expect heavy.verdicts[0] == :failed(:stalled)
+  expect heavy.trials[0].stages.size == 3
+  expect heavy.recommended == 1
+}
+
+test "the score is what someone who watched every step of the script would work out" {
+  shop = workshop.parse(bench)
+  var speeds = List<Int>(), used = List<Int>()
+  result = trial.run_watched(shop, shop.settings[0].timing, engine => {
+    speeds.push(engine.drive.speed)
+    used.push(
+      engine.ledger.filled - engine.ledger.held(:boiler) - engine.ledger.held(:safety_valve)
+    )
+  })
+
+  script = speeds[4000..].sorted()
+  found = score(result)
+  expect found.mean_speed == script.sum() / 16_000
+  expect found.water_used == used[19_999] - used[3999]
+  expect is_near(
+    F64(found.swing) / 1e6,
+    F64(script[15_999] - script[0]) / F64(found.mean_speed),
+    0.01,
+  )
+  expect is_near(
+    F64(found.water_per_turn) * F64(script.sum()) / F64(turn),
+    F64(found.water_used),
+    0.01,
+  )
+}

@@ -1,7 +1,7 @@
 // A boiler full of boiling water. The burner warms it, the steam that's drawn off cools it, and its
 // temperature sets its pressure.
 import ./steam
-import ./units { Density, Milligrams, Pascals, Picograms, Temperature, steps_per_second }
+import ./units { Density, Milligrams, Pascals, Picograms, Steps, Temperature, steps_per_second }
 import ./water { Ledger }
 
 pub data Design {
@@ -12,6 +12,17 @@ pub data Design {
 }
 
 pub fn Design.fill(self) -> Picograms { @water * 1_000_000_000 }
+
+// The heat that raises this much steam in this time, at full pressure.
+pub fn Design.milliwatts_to_boil(self, mass: Picograms, steps: Steps) -> Int {
+  mass / steps * steam.latent_heat(@blow_off_temperature()) / picojoules_per_milliwatt_step
+}
+
+fn Design.blow_off_temperature(self) -> Temperature {
+  steam.boiling_point(steam.open_air_pressure + @pressure)
+}
+
+const picojoules_per_milliwatt_step = 1_000_000_000 / steps_per_second
 
 // One millijoule warms this much water by a degree.
 const water_per_millijoule: Picograms = 235_000_000
@@ -26,11 +37,11 @@ pub type Boiler {
 
 // It begins with steam up, and the safety valve about to lift.
 pub fn Boiler.new(design: Design) -> Boiler {
-  temperature = steam.boiling_point(steam.open_air_pressure + design.pressure)
+  temperature = design.blow_off_temperature()
   Boiler {
     temperature,
     blow_off_temperature: temperature,
-    picojoules_per_step: design.burner_milliwatts * (1_000_000_000 / steps_per_second),
+    picojoules_per_step: design.burner_milliwatts * picojoules_per_milliwatt_step,
     shell_millijoules_per_degree: design.shell * copper_millijoules_per_gram / 1000,
   }
 }

@@ -26,3 +26,12 @@ test "a boiler gives its last drop and no more" {
   (_, ledger) = after_a_second(10, each(0, 3_000_001))
   expect ledger.held(:boiler) == 0
 }
+
+test "a gram of steam a second takes a burner of its latent heat" {
+  design = Design { water: 1, shell: 1, burner_milliwatts: 0, pressure: 100_000 }
+  expect is_near(
+    F64(design.milliwatts_to_boil(1_000_000_000_000, steps_per_second)),
+    2_201_000.0,
+    0.2,
+  )
+}

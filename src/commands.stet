@@ -1,4 +1,5 @@
 // What each command works out and says. None of them uses a port.
+import ./comparison
 import ./report
 import ./starts
 import ./trial
@@ -14,4 +15,15 @@ pub fn run(workshop: Workshop, setting: Setting) -> Answer {
   sections.push(report.water_account(result.water, workshop.engine.boiler.fill()))
   sections.push(report.starting(starts.survey(workshop, setting.timing)))
   Answer { text: sections.join("\n"), is_success: result.fault(workshop) is none }
+}
+
+pub fn compare(workshop: Workshop) -> Answer {
+  compared = comparison.compare(workshop)
+  var sections = report.settings(workshop, compared)
+  sections.push(report.recommendation(workshop, compared))
+  if compared.recommended is some(index) {
+    sections.push(report.starting(starts.survey(workshop, workshop.settings[index].timing)))
+  }
+
+  Answer { text: sections.join("\n"), is_success: compared.recommended is not none }
 }

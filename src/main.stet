@@ -9,6 +9,7 @@ import ./workshop { Setting, Workshop }
 // Finds out whether a model steam engine will run a toy workshop.
 type Command =
   | run(file: cli.File, RunOptions)  // run the load script with one valve setting
+  | compare(file: cli.File)          // run it with every valve setting, and recommend one
 
 data RunOptions {
   valve: Text?,  // the setting to use, if not the file's first
@@ -16,6 +17,8 @@ data RunOptions {
 
 Command is cli.Cli
 RunOptions is cli.Cli { valve as "--valve NAME" }
+
+fn load(path: Path) -> Workshop { workshop.parse(io.read_text(path)) }
 
 fn find_setting(shop: Workshop, name: Text?) -> Setting {
   wanted = name else return shop.settings[0]
@@ -28,9 +31,10 @@ fn find_setting(shop: Workshop, name: Text?) -> Setting {
 fn answer(command: Command) -> Answer {
   match command {
     :run(file, options) => {
-      shop = workshop.parse(io.read_text(file.path()))
+      shop = load(file.path())
       commands.run(shop, find_setting(shop, options.valve))
     }
+    :compare(file) => commands.compare(load(file.path()))
   }
 }
 

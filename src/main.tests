@@ -43,3 +43,27 @@ test "bad input is refused with 2" with scenarios {
     expect run_command("run shop") == refusal("line 1: burner= is missing")
   })
 }
+
+test "compare passes over a setting that stalls, and lists the winner's dead positions"
+    with scenarios {
+  two = bench.replace("valve half", "valve wisp cutoff=1%\nvalve half")
+  with_shop(two.replace("40mNm", "120mNm").replace("5N", "20N") + "\nrun 3s saw", () => {
+    compared = run_command("compare shop")
+    expect compared.exit_code == 0
+    expect compared.stdout.contains("With valve wisp, the engine stalled ")
+    expect compared.stdout.contains("Steadiest:   half\nLeast water: half\nRecommended: half\n")
+    expect compared.stdout.contains("It failed to move from 0-1, 85-182, 276-359.\n")
+  })
+}
+
+test "compare recommends nothing if nothing ran" with scenarios {
+  with_shop(bench.replace("flick=600rpm", "flick=0rpm"), () => {
+    stdout = """
+      With valve half, the engine stalled 0.0 s into the run-up.
+
+      No valve setting ran the whole workshop, so none is recommended.
+
+      """
+    expect run_command("compare shop") == CommandResult { exit_code: 1, stdout }
+  })
+}

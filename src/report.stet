@@ -1,5 +1,6 @@
 // The results, in words and tables.
 import unicode { Align, format_table }
+import ./comparison { Comparison, best }
 import ./engine
 import ./figures
 import ./starts { Survey }
@@ -91,4 +92,53 @@ pub fn starting(survey: Survey) -> Text {
   }
 
   text
+}
+
+// A table of the settings that ran the workshop, and then a line for each that didn't.
+pub fn settings(workshop: Workshop, compared: Comparison) -> List<Text> {
+  var rows: List<List<Text>> = [
+    ["valve", "cutoff", "rpm", "swing", "water g", "mg a turn", "needs W"],
+  ]
+  var failures = ""
+  for index, setting in workshop.settings {
+    match compared.verdicts[index] {
+      :failed(_) => failures.add(verdict(workshop, setting.name, compared.trials[index]))
+      :ran(score) => rows.push([
+        setting.name,
+        figures.percent(setting.timing.cutoff, units.whole, 0),
+        figures.rpm(score.mean_speed),
+        figures.percent(score.swing, 1_000_000, 2),
+        figures.grams(score.water_used, 3),
+        figures.decimal(score.water_per_turn, 1_000_000_000, 3),
+        figures.decimal(
+          workshop.engine.boiler.milliwatts_to_boil(score.water_used, score.steps),
+          1000,
+          0,
+        ),
+      ])
+    }
+  }
+
+  var sections = List<Text>()
+  if rows.size > 1 {
+    sections.push(format_table(rows, [:left, :right, :right, :right, :right, :right, :right]))
+  }
+
+  if not failures.is_empty() { sections.push(failures) }
+  sections
+}
+
+pub fn recommendation(workshop: Workshop, compared: Comparison) -> Text {
+  (some(chosen), some(steadiest), some(thriftiest)) = (
+    compared.recommended,
+    best(compared.verdicts, :steady),
+    best(compared.verdicts, :thrifty),
+  ) else return "No valve setting ran the whole workshop, so none is recommended.\n"
+
+  """
+    Steadiest:   {workshop.settings[steadiest].name}
+    Least water: {workshop.settings[thriftiest].name}
+    Recommended: {workshop.settings[chosen].name}
+
+    """
 }

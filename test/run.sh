@@ -37,6 +37,9 @@ expect_text out 'It failed to move from 0-'
 expect_exit 1 "$PROGRAM" run shop --valve wisp
 expect_text out 'stalled'
 
+expect_exit 0 "$PROGRAM" compare shop
+expect_text out 'Recommended: half'
+
 expect_exit 2 "$PROGRAM" run missing
 expect_text err 'no such file or folder'
 

@@ -1,5 +1,6 @@
 // What each command works out and says. None of them uses a port.
 import ./comparison
+import ./indicator { Indicator }
 import ./report
 import ./starts
 import ./trial
@@ -26,4 +27,55 @@ pub fn compare(workshop: Workshop) -> Answer {
   }
 
   Answer { text: sections.join("\n"), is_success: compared.recommended is not none }
+}
+
+// The position of the last of the stages that have the most machines.
+pub fn busiest_stage(workshop: Workshop) -> Size {
+  var busiest: Size = 0
+  for index, stage in workshop.stages {
+    if stage.working.size >= workshop.stages[busiest].working.size { busiest = index }
+  }
+
+  busiest
+}
+
+// Draws the last turn of the stage at that position, or the last before the engine failed.
+pub fn draw(workshop: Workshop, setting: Setting, stage: Size) -> Answer {
+  require stage < workshop.stages.size
+
+  shortened = Workshop { ..workshop, stages: workshop.stages[..stage + 1] }
+  var recorder = Indicator.new(workshop.engine.cylinders.size)
+  result = trial.run_watched(shortened, setting.timing, engine => recorder.record(engine))
+  is_success = result.fault(shortened) is none
+
+  var heading = if is_success { "" } else { report.verdict(shortened, setting.name, result) }
+  if not recorder.has_whole_turn() {
+    return Answer {
+      text: heading + "It didn't make a whole turn, so there's nothing to draw.\n",
+      is_success: false,
+    }
+  }
+
+  heading.add(
+    if result.ending is :finished {
+      "This is the last turn of stage {stage + 1}, with valve {setting.name}.\n"
+    } else {
+      "This is its last turn.\n"
+    }
+  )
+
+  var sections: List<Text> = [heading + indicator.legend]
+  for index, cylinder in workshop.engine.cylinders {
+    samples = recorder.samples(index)
+    sections.push(
+      indicator.diagram("Cylinder {index + 1}, head end", samples.map(each => each.head_end))
+    )
+    if cylinder.is_double_acting {
+      sections.push(
+        indicator.diagram("Cylinder {index + 1}, rod end", samples.map(each => each.rod_end))
+      )
+    }
+  }
+
+  Answer { text: sections.join("\n"), is_success }
 }

@@ -8,14 +8,21 @@ import ./workshop { Setting, Workshop }
 
 // Finds out whether a model steam engine will run a toy workshop.
 type Command =
-  | run(file: cli.File, RunOptions)  // run the load script with one valve setting
-  | compare(file: cli.File)          // run it with every valve setting, and recommend one
+  | run(file: cli.File, RunOptions)    // run the load script with one valve setting
+  | compare(file: cli.File)            // run it with every valve setting, and recommend one
+  | draw(file: cli.File, DrawOptions)  // draw the pressure through each stroke
 
 data RunOptions {
   valve: Text?,  // the setting to use, if not the file's first
 }
 
+data DrawOptions {
+  valve: Text?,  // the setting to use, if not the file's first
+  stage: Int?,   // the stage to draw, if not the one with the most machines
+}
+
 Command is cli.Cli
+DrawOptions is cli.Cli { valve as "--valve NAME", stage as "--stage N" }
 RunOptions is cli.Cli { valve as "--valve NAME" }
 
 fn load(path: Path) -> Workshop { workshop.parse(io.read_text(path)) }
@@ -28,6 +35,15 @@ fn find_setting(shop: Workshop, name: Text?) -> Setting {
   }
 }
 
+fn find_stage(shop: Workshop, number: Int?) -> Size {
+  wanted = number else return commands.busiest_stage(shop)
+  if wanted < 1 or wanted > shop.stages.size {
+    fail Mistake { message: "--stage should be from 1 to {shop.stages.size}" }
+  }
+
+  wanted - 1
+}
+
 fn answer(command: Command) -> Answer {
   match command {
     :run(file, options) => {
@@ -35,6 +51,10 @@ fn answer(command: Command) -> Answer {
       commands.run(shop, find_setting(shop, options.valve))
     }
     :compare(file) => commands.compare(load(file.path()))
+    :draw(file, options) => {
+      shop = load(file.path())
+      commands.draw(shop, find_setting(shop, options.valve), find_stage(shop, options.stage))
+    }
   }
 }
 

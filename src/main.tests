@@ -39,6 +39,7 @@ test "bad input is refused with 2" with scenarios {
   with_shop(bench, () => {
     expect run_command("run nothing") == refusal("\"nothing\": no such file or folder")
     expect run_command("run shop --valve full") == refusal("--valve should be one of: half")
+    expect run_command("draw shop --stage {each(0, 3)}") == refusal("--stage should be from 1 to 2")
     scenarios.write_file("shop", "boiler water=1ml")
     expect run_command("run shop") == refusal("line 1: burner= is missing")
   })
@@ -65,5 +66,28 @@ test "compare recommends nothing if nothing ran" with scenarios {
 
       """
     expect run_command("compare shop") == CommandResult { exit_code: 1, stdout }
+  })
+}
+
+test "draw has a diagram for each working end" with scenarios {
+  with_shop(bench + "\ncylinder bore=8mm stroke=8mm acting=single crank=90deg", () => {
+    drawn = run_command("draw shop")
+    expect drawn.exit_code == 0
+    expect drawn.stdout.starts_with("This is the last turn of stage 2, with valve half.\n")
+
+    titles = drawn.stdout.lines().filter(text => text.starts_with("Cylinder"))
+    expect titles.map(title => title.cut_text(", in bar").0)
+      == ["Cylinder 1, head end", "Cylinder 1, rod end", "Cylinder 2, head end"]
+    expect run_command("draw shop --stage 1").stdout.starts_with("This is the last turn of stage 1")
+  })
+}
+
+test "draw says so if the engine never turned" with scenarios {
+  with_shop(bench.replace("flick=600rpm", "flick=0rpm"), () => {
+    drawn = run_command("draw shop")
+    expect drawn.exit_code == 1
+    expect drawn.stdout.ends_with(
+      "run-up.\nIt didn't make a whole turn, so there's nothing to draw.\n"
+    )
   })
 }

@@ -40,6 +40,9 @@ expect_text out 'stalled'
 expect_exit 0 "$PROGRAM" compare shop
 expect_text out 'Recommended: half'
 
+expect_exit 0 "$PROGRAM" draw shop
+expect_text out 'Cylinder 1, rod end'
+
 expect_exit 2 "$PROGRAM" run missing
 expect_text err 'no such file or folder'
 

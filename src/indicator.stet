@@ -1,0 +1,91 @@
+// Indicator diagrams: the pressure in each end of each cylinder against its piston's position,
+// through the engine's latest turn.
+import ./cylinder { Reading }
+import ./engine { Engine }
+import ./figures
+import ./plot { Point }
+import ./units { Pascals, turn, whole }
+import ./valve { Port }
+
+const slot_count = 1024
+
+pub data Sample { head_end: Reading, rod_end: Reading }
+
+// A card for each cylinder, with a slot for each small arc of the crank, which every turn
+// overwrites.
+pub type Indicator { cards: List<List<Sample?>>, latest: Size = 0, slots_passed: Int = 0 }
+
+pub fn Indicator.new(cylinder_count: Size) -> Indicator {
+  blank: Sample? = none
+  Indicator { cards: List.filled(cylinder_count, List.filled(slot_count, blank)) }
+}
+
+pub fn Indicator.record(edit self, engine: Engine) {
+  claim never allocates
+
+  if engine.drive.speed <= 0 { return }
+
+  slot = engine.angle / (turn / slot_count)
+  advance = (slot - @latest).floor_mod(slot_count)
+  for index, edit card in @cards {
+    // A fast engine jumps over some slots, which mustn't keep an earlier turn's samples.
+    for ahead in 1..advance { card[(@latest + ahead) % slot_count] = none }
+    cylinder = engine.cylinders[index]
+    card[slot] = Sample { head_end: cylinder.head_end, rod_end: cylinder.rod_end }
+  }
+
+  @latest = slot
+  @slots_passed += advance
+}
+
+pub fn Indicator.has_whole_turn(self) -> Bool { @slots_passed >= slot_count }
+
+// One cylinder's samples, oldest first.
+pub fn Indicator.samples(self, cylinder: Size) -> List<Sample> {
+  card = @cards[cylinder]
+  (card[@latest + 1..] + card[..@latest + 1]).filter_map(sample => sample)
+}
+
+// The area inside the loop, over the length of the stroke.
+fn mean_effective_pressure(readings: [Reading]) -> Pascals {
+  var area = 0
+  for index, reading in readings {
+    next = readings[(index + 1) % readings.size]
+    area += (reading.pressure + next.pressure) * (next.travel - reading.travel)
+  }
+
+  area / (2 * whole)
+}
+
+table mark(port: Port) -> Str {
+  :steam   => "="
+  :shut    => "-"
+  :exhaust => "."
+}
+
+pub const legend = "Under each diagram is the valve:  = steam   - shut   . exhaust\n"
+
+// What the valve did at each column of the graph, going out if `direction` is 1, or back if
+// it's -1.
+fn valve_strip(readings: [Reading], direction: Int) -> Text {
+  var marks: List<Str> = List.filled(plot.columns, " ")
+  for index in 1..readings.size {
+    (from, to) = (readings[index - 1].travel, readings[index].travel)
+    if (to - from).sign() != direction { continue }
+    for column in plot.column(min(from, to))..=plot.column(max(from, to)) {
+      marks[column] = mark(readings[index - 1].port)
+    }
+  }
+
+  marks.join("").trim_end()
+}
+
+pub fn diagram(title: Str, readings: [Reading]) -> Text {
+  require readings.size > 0
+
+  points = readings.map(reading => Point { x: reading.travel, y: reading.pressure })
+  "{title}, in bar. The mean effective pressure is {figures.bar(mean_effective_pressure(readings))}.\n"
+    + plot.draw(points, 100_000, 2, ["0", "half stroke", "full"])
+    + "  out → {valve_strip(readings, 1)}\n"
+    + " back ← {valve_strip(readings, -1)}\n"
+}

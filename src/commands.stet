@@ -3,6 +3,7 @@ import ./comparison
 import ./indicator { Indicator }
 import ./report
 import ./starts
+import ./tachograph { Tachograph }
 import ./trial
 import ./workshop { Setting, Workshop }
 
@@ -10,9 +11,14 @@ import ./workshop { Setting, Workshop }
 pub data Answer { text: Text, is_success: Bool }
 
 pub fn run(workshop: Workshop, setting: Setting) -> Answer {
-  result = trial.run(workshop, setting.timing)
+  var speeds = Tachograph.new(workshop.start.run_up, workshop.stages.sum(stage => stage.steps))
+  result = trial.run_watched(workshop, setting.timing, engine => speeds.record(engine.drive.speed))
+
   var sections: List<Text> = [report.verdict(workshop, setting.name, result)]
-  if not result.stages.is_empty() { sections.push(report.stages(workshop, result)) }
+  if not result.stages.is_empty() {
+    sections.append([report.stages(workshop, result), speeds.graph()])
+  }
+
   sections.push(report.water_account(result.water, workshop.engine.boiler.fill()))
   sections.push(report.starting(starts.survey(workshop, setting.timing)))
   Answer { text: sections.join("\n"), is_success: result.fault(workshop) is none }

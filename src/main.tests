@@ -16,6 +16,7 @@ test "run accounts for the water, and lists the dead positions" with scenarios {
     ran = run_command("run shop")
     expect ran.exit_code == 0
     expect ran.stdout.starts_with("With valve half, the engine ran the whole workshop.\n")
+    expect ran.stdout.contains("Speed through the script, in rpm\n")
     expect ran.stdout.contains("It failed to move from 0-1, 85-182, 276-359.\n")
 
     exact = ran.stdout.words()

@@ -11,6 +11,9 @@ pub data Design {
   throttle: Micrometers,  // the diameter of its bore
 }
 
+// Below this speed, the throttle is wide open.
+pub fn Design.bottom_of_band(self) -> Speed { share(@speed, whole - @band / 2) }
+
 // The spindle is geared to turn at 125 radians a second at the set speed. A much slower one
 // lags so far behind a toy engine that it always hunts.
 const steps_per_spindle_radian = steps_per_second / 125

@@ -92,3 +92,20 @@ test "draw says so if the engine never turned" with scenarios {
     )
   })
 }
+
+test "an engine that only just gets through comes with a caution" with scenarios {
+  command = each("run shop", "compare shop")
+  with_shop(bench, () => {
+    expect not run_command(command).stdout.contains("Caution")
+
+    scenarios.write_file(
+      "shop",
+      bench.replace("100ml burner=200W", "1ml burner=0W").replace("speed=600", "speed=3000"),
+    )
+    ran = run_command(command)
+    expect ran.exit_code == 0
+    expect ran.stdout.contains(
+      " rpm in stage 1, below the governor's band.\nCaution: the burner didn't keep up"
+    )
+  })
+}

@@ -25,9 +25,32 @@ fn fault_text(workshop: Workshop, trial: Trial, fault: Fault) -> Text {
 }
 
 pub fn verdict(workshop: Workshop, name: Str, trial: Trial) -> Text {
-  fault =
-    trial.fault(workshop) else return "With valve {name}, the engine ran the whole workshop.\n"
+  fault = trial.fault(workshop)
+    else return "With valve {name}, the engine ran the whole workshop.\n"
+      + cautions(workshop, trial)
   "With valve {name}, the engine {fault_text(workshop, trial, fault)}.\n"
+}
+
+// A line for each sign that an engine which got through the script only just did.
+pub fn cautions(workshop: Workshop, trial: Trial) -> Text {
+  require trial.ending is :finished
+
+  var text = ""
+  bottom = workshop.engine.governor.bottom_of_band()
+  if trial.stages.find_where(stage => stage.stretch.mean_speed() < bottom) is some(index) {
+    speed = trial.stages[index].stretch.mean_speed()
+    text.add("Caution: it averaged {figures.rpm(speed)} rpm in stage {index + 1}, ")
+    text.add("below the governor's band.\n")
+  }
+
+  pressure = trial.stages[trial.stages.size - 1].boiler_pressure
+  if 10 * pressure < 9 * workshop.engine.boiler.pressure {
+    text.add(
+      "Caution: the burner didn't keep up, and the boiler ended at {figures.bar(pressure)} bar.\n"
+    )
+  }
+
+  text
 }
 
 // A machine's name, with the share of its turns that the belt lost if that rounds to 1% or more.
@@ -50,7 +73,7 @@ pub fn stages(workshop: Workshop, trial: Trial) -> Text {
     rows.push([
       "{index + 1}",
       figures.seconds(stretch.steps),
-      figures.rpm(stretch.turned / stretch.steps),
+      figures.rpm(stretch.mean_speed()),
       figures.rpm(stretch.slowest),
       figures.rpm(stretch.fastest),
       figures.bar(stage.boiler_pressure),
@@ -139,6 +162,6 @@ pub fn recommendation(workshop: Workshop, compared: Comparison) -> Text {
     Steadiest:   {workshop.settings[steadiest].name}
     Least water: {workshop.settings[thriftiest].name}
     Recommended: {workshop.settings[chosen].name}
-
+    {cautions(workshop, compared.trials[chosen])}
     """
 }

@@ -17,6 +17,8 @@ pub data Stretch {
   water_used: Picograms = 0,
 }
 
+pub fn Stretch.mean_speed(self) -> Speed { @turned / @steps }
+
 // This is the program's hot loop.
 fn run_for(edit engine: Engine, steps: Steps, watch: fn(Engine)) -> Stretch {
   require steps >= 0

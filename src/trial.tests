@@ -14,7 +14,7 @@ test "the governor holds the bench in its band, and the saw costs water" {
   expect trial.steps == 20_000
 
   (idle, sawing) = (trial.stages[0].stretch, trial.stages[1].stretch)
-  expect rpm(540) < sawing.turned / sawing.steps < idle.turned / idle.steps < rpm(660)
+  expect rpm(540) < sawing.mean_speed() < idle.mean_speed() < rpm(660)
   expect sawing.water_used / sawing.steps > idle.water_used / idle.steps
 }
 

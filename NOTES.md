@@ -15,3 +15,20 @@
 4. Every starting position where the engine failed to move is listed, and no other is called dead.
 5. A belt never pulls harder than its grip. It slips.
 6. Stepping the engine uses only integers, and never allocates.
+
+## Other rules
+- A run ends at the first step in which the crank doesn't go forward, the engine passes 10,000 rpm
+  or the boiler is empty. Any of those rules a setting out, even during the run-up.
+- The run-up and the starting tries have the first stage's belts on. The run-up isn't scored.
+- A starting position is dead if the crank never gets a degree from it. The engine has started if
+  it gets two turns forward within 20 s, even after a kick backward. Other cases are listed apart.
+- Of settings that tie, the first in the file wins.
+- `compare` lists the dead positions of the recommended setting. `run` lists them for any.
+- In the water account, "cylinders" includes the steam chest and condensed water, and "exhaust"
+  includes the safety valve. A stage's or a setting's water use leaves the safety valve out.
+- A caution doesn't rule a setting out. There's one if a stage's mean speed is below the governor's
+  band, and one if the boiler ends more than a tenth below its pressure.
+- In `run`'s table, `bar` is the boiler's pressure at the end of the stage.
+- A machine's load only resists. A raised hammer never drives the engine backward.
+- The ranges of the file's numbers, and the limits of 8 cylinders and 16 machines, come from fitting
+  the simulation in 64-bit integers. The spec gives none.

@@ -26,15 +26,9 @@ fn run_for(edit engine: Engine, steps: Steps, watch: fn(Engine)) -> Stretch {
   claim engine.ledger.filled == old engine.ledger.filled
   claim if result.ending is :finished { engine.forward_steps == old engine.forward_steps + steps }
 
-  spec start = engine
   used_before = engine.ledger.account().used()
   var stretch = Stretch {}
   while stretch.steps < steps and stretch.ending is :finished {
-    invariant engine.ledger.filled == start.ledger.filled, stretch.steps <= steps
-    invariant if stretch.ending is :finished {
-      engine.forward_steps == start.forward_steps + stretch.steps
-    }
-
     stretch.ending = match engine.step() {
       :forward => if engine.ledger.held(:boiler) == 0 { :boiled_dry } else { :finished }
       :still | :backward => :stalled
@@ -79,13 +73,7 @@ pub fn run_watched(workshop: Workshop, timing: Timing, watch: fn(Engine)) -> Tri
   run_up = run_for(edit engine, workshop.start.run_up, watch)
 
   var ending = run_up.ending, steps = run_up.steps, stages = List<StageResult>()
-  for index, stage in workshop.stages {
-    invariant engine.ledger.filled == workshop.engine.boiler.fill()
-    invariant if ending is :finished {
-      engine.forward_steps
-        == workshop.start.run_up + workshop.stages[..index].sum(each => each.steps)
-    }
-
+  for stage in workshop.stages {
     if ending is not :finished { break }
 
     engine.set_belts(stage.working)

@@ -84,7 +84,8 @@ pub fn diagram(title: Str, readings: [Reading]) -> Text {
   require readings.size > 0
 
   points = readings.map(reading => Point { x: reading.travel, y: reading.pressure })
-  "{title}, in bar. The mean effective pressure is {figures.bar(mean_effective_pressure(readings))}.\n"
+  mean = figures.bar(mean_effective_pressure(readings))
+  "{title}, in bar. The mean effective pressure is {mean}.\n"
     + plot.draw(points, 100_000, 2, ["0", "half stroke", "full"])
     + "  out → {valve_strip(readings, 1)}\n"
     + " back ← {valve_strip(readings, -1)}\n"

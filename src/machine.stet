@@ -1,7 +1,6 @@
 // A miniature machine, and the belt that drives it from a pulley on the crankshaft. Its speed,
 // inertia and load are kept as the crankshaft feels them, so a belt that grips makes the two speeds
 // equal.
-import arrays
 import ./units {
   Angle, Fraction, Micrometers, Milligrams, Speed, Torque, share, turn, whole, within_turn,
 }
@@ -49,7 +48,9 @@ pub type Machine {
 pub fn Machine.new(design: Design) -> Machine {
   radius = design.drive_pulley / 2
   peak = impulse(design.torque) * design.drive_pulley / design.pulley
-  loads = arrays.map(design.action.load_percents, percent => peak * percent / 100)
+  var loads = [0; sectors]
+  for sector, percent in design.action.load_percents { loads[sector] = peak * percent / 100 }
+
   Machine {
     inertia: design.mass * radius * radius / 1_000_000_000,
     load: loads[0],

@@ -20,7 +20,10 @@ fn fault_text(workshop: Workshop, trial: Trial, fault: Fault) -> Text {
     :stalled => "stalled {moment(trial)}"
     :ran_away => "ran away past {engine.max_rpm} rpm {moment(trial)}"
     :boiled_dry => "boiled dry {moment(trial)}"
-    :slipped(stage, machine) => "kept turning, but the belt to {workshop.engine.machines[machine].name} slipped badly in stage {stage + 1}"
+    :slipped(stage, machine) => {
+      name = workshop.engine.machines[machine].name
+      "kept turning, but the belt to {name} slipped badly in stage {stage + 1}"
+    }
   }
 }
 

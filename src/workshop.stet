@@ -174,8 +174,9 @@ fn Draft.read(edit self, text: Str) {
     "machine" => @machines.push(read_machine(edit line, @machines))
     "valve" => @settings.push(read_setting(edit line, @settings))
     "run" => @stages.push(read_stage(edit line, @machines))
-    else => fail Mistake {
-      message: "\"{keyword}\" should be boiler, cylinder, flywheel, governor, machine, valve, start or run",
+    else => {
+      known = "boiler, cylinder, flywheel, governor, machine, valve, start or run"
+      fail Mistake { message: "\"{keyword}\" should be {known}" }
     }
   }
 

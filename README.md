@@ -100,7 +100,7 @@ The steam is saturated, valves snap open and shut, nothing leaks, and friction d
 speed. It hasn't been measured against a real engine, so trust its comparisons more than its exact
 figures. A minute of the mill example takes about a quarter of a second for each setting.
 
-**Proved,** for every run that finishes:
+**Proved,** whenever the program gives an answer:
 - The water in the boiler, the cylinders and the exhaust adds up to exactly what was filled, and
   none of them holds less than nothing.
 - A setting is recommended only if its crank moved forward in every step, from the flick to the end

@@ -1,8 +1,7 @@
 // The flywheel, and the row of machines that it drives.
-import ./machine { Inertia, Machine, Momentum, impulse }
-import ./units { Micrometers, Milligrams, Speed, Torque }
-
-pub const max_machines = 16
+import ./lockstep { Lockstep }
+import ./machine { Inertia, Machine, Momentum, impulse, max_machines }
+import ./units { Angle, Micrometers, Milligrams, Speed, Torque }
 
 pub data Flywheel {
   mass: Milligrams,
@@ -15,10 +14,11 @@ fn Flywheel.inertia(self) -> Inertia { @mass * (@diameter / 2).pow(2) / 100_000_
 
 pub type Drive {
   pub readonly speed: Speed,
-  pub readonly machines: List<Machine>,
+  machines: List<Machine>,
   momentum: Momentum,  // also holds what's too little to show in `speed`, so that none is lost
   inertia: Inertia,
   friction: Momentum,
+  lockstep: Lockstep? = none,
 }
 
 pub fn Drive.new(flywheel: Flywheel, machines: [machine.Design], speed: Speed) -> Drive {
@@ -35,13 +35,44 @@ pub fn Drive.new(flywheel: Flywheel, machines: [machine.Design], speed: Speed) -
 
 // Puts on the belts of the machines at these positions, and takes off the rest.
 pub fn Drive.set_belts(edit self, working: [Size]) {
+  @leave_lockstep()
   for index, edit machine in @machines { machine.set_belt(working.has(index)) }
+}
+
+// How much of the crank's turning has reached each machine since the belts were set.
+pub fn Drive.followed(self) -> List<Angle> {
+  List.filled_by(@machines.size, index => {
+    @machines[index].followed + (@lockstep?.owed(index) else 0)
+  })
+}
+
+pub inline fn Drive.step(edit self, torque: Torque) {
+  pushed = @momentum + impulse(torque)
+  if edit @lockstep is some(lockstep)
+      and lockstep.solve(@machines, pushed, @speed) is some((momentum, speed)) {
+    (@momentum, @speed) = (momentum, speed)
+    if not lockstep.follow(edit @machines, speed) { @renew_lockstep() }
+  } else {
+    @solve_each_belt(pushed)
+    @renew_lockstep()
+  }
+}
+
+fn Drive.leave_lockstep(edit self) {
+  if @lockstep is some(lockstep) { lockstep.release(edit @machines, @speed) }
+  @lockstep = none
+}
+
+fn Drive.renew_lockstep(edit self) {
+  @leave_lockstep()
+  @lockstep = Lockstep.new(@machines, @speed, @inertia, @friction)
 }
 
 // The flywheel and all the belts are solved together, for the speed at the end of the step. Taking
 // them in turn would let a stalled engine creep, and a light machine chatter.
-pub fn Drive.step(edit self, torque: Torque) {
-  @momentum += impulse(torque)
+fn Drive.solve_each_belt(edit self, pushed: Momentum) {
+  @leave_lockstep()
+  @momentum = pushed
   if @can_turn(1) {
     @turn(1)
   } else if @can_turn(-1) {

@@ -1,5 +1,7 @@
 import math { tau }
+import sim
 import ./helpers { is_near }
+import ./plain { PlainDrive }
 import ./units { rpm, steps_per_second, turn }
 
 // Its inertia is 0.000175 kg m2.
@@ -21,6 +23,7 @@ fn drill(torque: Torque, grip_millinewtons: Int, mass: Milligrams = 50_000) -> m
 fn after_a_second(take drive: Drive, torque: Torque) -> Drive {
   drive.set_belts([0])
   for _ in 0..steps_per_second { drive.step(torque) }
+  drive.leave_lockstep()
   drive
 }
 
@@ -40,14 +43,14 @@ test "a belt that's put on slips, and then shares the flywheel's momentum" {
 
 test "a jammed machine stays still, and holds the flywheel back by just its belt's grip" {
   drive = after_a_second(Drive.new(wheel, [drill(50_000, 1000)], 0), 27_500)
-  expect drive.machines[0].followed == 0
+  expect drive.followed()[0] == 0
   expect is_near(radians_a_second(drive.speed), 100.0, 0.01)
 }
 
 test "an engine that's too weak for its load doesn't creep" {
   drive = Drive.new(wheel, [drill(5000, 1000, mass: 1000)], 0)
-  expect after_a_second(drive, 5000).machines[0].followed == 0
-  expect after_a_second(drive, 5001).machines[0].followed > 0
+  expect after_a_second(drive, 5000).followed()[0] == 0
+  expect after_a_second(drive, 5001).followed()[0] > 0
 }
 
 test "a hammer that's geared down by four takes a quarter of its mean torque" {
@@ -85,9 +88,40 @@ test "the belts' solver agrees with bisection, through any jolts" (
     )
     for _ in 0..20 {
       drive.step(Int(jolt) * 200)
+      var apart = copy drive
+      apart.leave_lockstep()
       for direction in [1, -1] {
-        expect (drive.balanced_speed(direction) - drive.bisected_speed(direction)).abs() <= 1
+        expect (apart.balanced_speed(direction) - apart.bisected_speed(direction)).abs() <= 1
       }
     }
+  }
+}
+
+// The belts are so weak that a step changes a machine's speed by only a few units, which keeps them
+// at the edge of slipping, where the solver's rounding matters.
+test "lockstep gives the plain drive's answers, as weak belts grip and slip" (
+  is_light: Bool,
+  count: u8,
+) {
+  flywheel = Flywheel { ..wheel, diameter: if is_light { 20_000 } else { 100_000 } }
+  designs = List.filled_by(1 + count % 4, _ => {
+    drill(Sim.below(120), 10 + Sim.below(20), 1000 * (1 + Sim.below(5000)))
+  })
+
+  var drive = Drive.new(flywheel, designs, 0), model = PlainDrive.new(flywheel, designs, 0)
+  for _ in 0..10 {
+    working = List.filled_by(designs.size, index => Size(index)).filter(_ => Sim.below(8) > 0)
+    drive.set_belts(working)
+    model.set_belts(working)
+
+    var torque = 0
+    for _ in 0..300 {
+      if Sim.below(10) == 0 { torque = (Sim.below(1000) - 400) * designs.size }
+      drive.step(torque)
+      model.step(torque)
+      expect (drive.speed, drive.momentum) == (model.speed, model.momentum)
+    }
+
+    expect drive.followed() == model.machines.map(machine => machine.followed)
   }
 }

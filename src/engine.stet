@@ -21,7 +21,7 @@ pub data Design {
   flywheel: Flywheel,
   governor: governor.Design,
   machines: List<machine.Design>,
-} where 1 <= cylinders.size <= max_cylinders and machines.size <= drive.max_machines
+} where 1 <= cylinders.size <= max_cylinders and machines.size <= machine.max_machines
 
 pub type Engine {
   pub readonly ledger: Ledger,

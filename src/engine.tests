@@ -127,7 +127,7 @@ fn integer_second(cutoff: Int, grip_newtons: Int) -> Totals {
 
   Totals {
     crank_turns: F64(turned) / F64(turn),
-    followed_turns: F64(engine.drive.machines[0].followed) / F64(turn),
+    followed_turns: F64(engine.drive.followed()[0]) / F64(turn),
     grams_used: F64(engine.ledger.account().used()) / 1e12,
   }
 }

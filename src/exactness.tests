@@ -34,8 +34,7 @@ fn run_both(shop: Workshop, setting: Size, angle: Angle, speed: Speed, steps: St
       if motion is :too_fast { return }
     }
 
-    expect engine.drive.machines.map(each => each.followed)
-      == model.drive.machines.map(each => each.followed)
+    expect engine.drive.followed() == model.drive.machines.map(each => each.followed)
   }
 }
 

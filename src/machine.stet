@@ -5,6 +5,8 @@ import ./units {
   Angle, Fraction, Micrometers, Milligrams, Speed, Torque, share, turn, whole, within_turn,
 }
 
+pub const max_machines = 16
+
 pub type Inertia = Int   // gram square millimeters
 pub type Momentum = Int  // an Inertia times a Speed
 
@@ -13,6 +15,7 @@ pub type Momentum = Int  // an Inertia times a Speed
 pub inline fn impulse(torque: Torque) -> Momentum { torque * 27_343 }
 
 const sectors = 16
+const sector_angle = turn / sectors
 
 // The load through one turn of the machine's own shaft, in percent of its peak.
 pub table Action | load_percents: [u8; sectors] {
@@ -38,10 +41,11 @@ pub type Machine {
   pub readonly grip: Momentum = 0,   // the most that the belt passes in a step, or 0 if it's off
   pub readonly load: Momentum,       // what the work takes in a step, at this angle
   pub readonly followed: Angle = 0,  // how much of the crank's turning has reached the machine
-  angle: Angle = 0,
-  ratio: Fraction,
+  pub readonly angle: Angle = 0,
+  pub readonly ratio: Fraction,
   grip_when_on: Momentum,
   loads: [Momentum; sectors],
+  is_steady: Bool,
 } where grip >= 0 and load >= 0
 
 // It begins at rest, with its belt off.
@@ -57,6 +61,7 @@ pub fn Machine.new(design: Design) -> Machine {
     ratio: design.drive_pulley * whole / design.pulley,
     grip_when_on: impulse(design.grip_millinewtons * radius) / 1000,
     loads,
+    is_steady: loads.all(load => load == loads[0]),
   }
 }
 
@@ -66,10 +71,13 @@ pub fn Machine.set_belt(edit self, is_on: Bool) {
   @followed = 0
 }
 
+// The momentum that the machine lacks to turn at this speed.
+pub inline fn Machine.lag(self, speed: Speed) -> Momentum { @inertia * speed - @momentum }
+
 // What the belt would have to pass in this step for the machine to end it at `speed`. `direction`
 // is 1 or -1, and says which way the load resists even if the speed rounds to 0.
 pub inline fn Machine.demand(self, speed: Speed, direction: Int) -> Momentum {
-  @inertia * speed - @momentum + direction * @load
+  @lag(speed) + direction * @load
 }
 
 // What the belt does pass.
@@ -110,6 +118,27 @@ pub fn Machine.run_down(edit self) {
 
 inline fn Machine.advance(edit self, speed: Speed) {
   @followed += speed
-  @angle = within_turn(@angle + share(speed, @ratio))
-  @load = @loads[@angle / (turn / sectors)]
+  @turn_to(@angle + share(speed, @ratio))
+}
+
+pub inline fn Machine.turn_to(edit self, angle: Angle) {
+  @angle = within_turn(angle)
+  @load = @loads[@angle / sector_angle]
+}
+
+// Catches up on steps in which the belt gripped, while the crank turned this far and came to this
+// speed. The machine's own angle is left to `turn_to`.
+pub fn Machine.keep_pace(edit self, crank_speed: Speed, turned: Angle) {
+  @momentum = @inertia * crank_speed
+  @followed += turned
+}
+
+// The next angle at which the load is different, which may be past a whole turn. It's none if the
+// load is steady.
+pub fn Machine.next_load_change(self) -> Angle? {
+  if @is_steady { return none }
+
+  var sector = @angle / sector_angle + 1
+  while @loads[sector % sectors] == @load { sector += 1 }
+  sector * sector_angle
 }

@@ -80,7 +80,7 @@ pub fn run_watched(workshop: Workshop, timing: Timing, watch: fn(Engine)) -> Tri
     stretch = run_for(edit engine, stage.steps, watch)
     ending = stretch.ending
     steps += stretch.steps
-    followed = engine.drive.machines.map(machine => machine.followed)
+    followed = engine.drive.followed()
     stages.push(StageResult { stretch, boiler_pressure: engine.boiler.pressure(), followed })
   }
 

@@ -1,11 +1,11 @@
 // A workshop file: the engine, its machines, the valve settings to try, and the load script.
 import ./boiler
 import ./cylinder
-import ./drive { Flywheel, max_machines }
+import ./drive { Flywheel }
 import ./engine { max_cylinders }
 import ./governor
 import ./line { Line, Mistake }
-import ./machine { Action }
+import ./machine { Action, max_machines }
 import ./quantity { Quantity }
 import ./units { Angle, Fraction, Speed, Steps, degrees, percent, rpm, steps_per_second }
 import ./valve { Timing }

@@ -1,0 +1,34 @@
+// Exact division by a number that seldom changes, done as a multiplication (Granlund and
+// Montgomery's method). That takes a third as long, and leaves the processor's divider free.
+
+type Shift = Int where 0 <= it < 63
+
+pub type Divisor { multiplier: u64, shift: Shift }
+
+pub fn Divisor.new(value: Int) -> Divisor {
+  require value >= 2
+
+  shift = (value - 1).bit_width() - 1
+  (quotient, _) = u64(1 << shift).div_wide(0, u64(value))
+  Divisor { multiplier: quotient + 1, shift }
+}
+
+pub inline fn Divisor.divide(self, amount: Int) -> Int {
+  require amount >= 0
+
+  Int(u64(amount).mul_high(@multiplier) >> @shift)
+}
+
+test "it agrees with plain division, on both sides of a multiple" (a: u64, b: u64, bits: u8) {
+  value = max(Int(a >> 1) >> (bits % 63), 2)
+  amount = each(Int(b >> 1), Int.max_value())
+  multiple = amount - amount % value
+  for near in [amount, multiple, max(multiple - 1, 0)] {
+    expect Divisor.new(value).divide(near) == near / value
+  }
+}
+
+test "it divides by the powers of two, and their neighbors" {
+  value = max((1 << each(1..63)) + each(-1, 0, 1), 2)
+  expect Divisor.new(value).divide(Int.max_value()) == Int.max_value() / value
+}

@@ -1,9 +1,10 @@
 // A cylinder, with its piston, rod and valve. It turns steam from the chest into torque.
-import ./steam { density_of, open_air_density, open_air_pressure }
+import ./chest { Chest }
+import ./steam { Throughput, density_of, open_air_density, open_air_pressure }
 import ./tables { cosine, sine }
 import ./units {
-  Angle, Area, Fraction, Micrometers, Nanoliters, Pascals, Torque, circle_area, share, turn, whole,
-  within_turn,
+  Angle, Fraction, Micrometers, Nanoliters, Pascals, Phase, Portion, Torque, Volume, circle_area,
+  share, turn, whole, within_turn,
 }
 import ./valve { Port, Timing }
 import ./water { ChamberIndex, Ledger }
@@ -24,15 +25,18 @@ pub fn Design.swept_volume(self) -> Nanoliters { circle_area(@bore) * @stroke / 
 // What an indicator on one end of the cylinder shows. The pressure is above the open air's.
 pub data Reading { travel: Fraction = 0, port: Port = :shut, pressure: Pascals = 0 }
 
+type Capacity = Nanoliters where 0 < it <= 1_200_000_000
+type Multiple = Fraction where whole <= it < 8 * whole
+
 pub type Cylinder {
-  crank: Angle,
-  swept_volume: Nanoliters,
-  clearance_volume: Nanoliters,
-  chest_volume: Nanoliters,
-  obliquity: Fraction,  // the crank's radius over the rod's length
-  port_area: Area,
-  condensation: Fraction,
-  intake_per_steam: Fraction,  // what has to come in for each unit that stays as steam
+  crank: Phase,
+  swept_volume: Capacity,
+  clearance_volume: Capacity,
+  chest: Chest,
+  obliquity: Portion,  // the crank's radius over the rod's length
+  port: Throughput,
+  condensation: Portion,
+  intake_per_steam: Multiple,  // what has to come in for each unit that stays as steam
   timing: Timing,
   head_chamber: ChamberIndex,
   rod_chamber: ChamberIndex?,
@@ -41,19 +45,14 @@ pub type Cylinder {
 }
 
 // `index` is the cylinder's position in the engine, which picks its places in the ledger.
-pub fn Cylinder.new(
-  design: Design,
-  index: Size,
-  timing: Timing,
-  chest_volume: Nanoliters,
-) -> Cylinder {
+pub fn Cylinder.new(design: Design, index: Size, timing: Timing, chest: Chest) -> Cylinder {
   Cylinder {
-    crank: design.crank,
+    crank: within_turn(design.crank),
     swept_volume: design.swept_volume(),
     clearance_volume: share(design.swept_volume(), design.clearance),
-    chest_volume,
+    chest,
     obliquity: design.stroke * whole / (2 * design.rod),
-    port_area: circle_area(design.port),
+    port: steam.throughput(circle_area(design.port)),
     condensation: design.condensation,
     intake_per_steam: whole * whole / (whole - design.condensation),
     timing,
@@ -64,14 +63,14 @@ pub fn Cylinder.new(
 
 // Returns the piston's distance from the head end, and how fast that grows with each radian of the
 // crank. Both are shares of the stroke, with the usual second-order term for the slant of the rod.
-inline fn piston_motion(phase: Angle, obliquity: Fraction) -> (Fraction, Fraction) {
+inline fn piston_motion(phase: Angle, obliquity: Portion) -> (Portion, Fraction) {
   (sin, cos) = (sine(phase), cosine(phase))
   slant = share(sin, obliquity)
-  ((whole - cos + share(slant, sin) / 2) / 2, (sin + share(slant, cos)) / 2)
+  ((whole - cos + (share(slant, sin) >> 1)) >> 1, (sin + share(slant, cos)) / 2)
 }
 
 // Lets steam in and out for one step, and returns the torque on the crankshaft.
-pub fn Cylinder.step(edit self, edit ledger: Ledger, flywheel: Angle) -> Torque {
+pub inline fn Cylinder.step(edit self, edit ledger: Ledger, flywheel: Phase) -> Torque {
   claim ledger.filled == old ledger.filled
 
   phase = within_turn(flywheel - @crank)
@@ -111,31 +110,49 @@ inline fn Cylinder.breathe(
 inline fn Cylinder.admit(self, edit ledger: Ledger, chamber: ChamberIndex, volume: Nanoliters) {
   claim ledger.filled == old ledger.filled
 
-  supply = density_of(ledger.held(:chest), @chest_volume)
+  supply = @chest.density(ledger)
   inside = density_of(ledger.held(:steam(chamber)), volume)
 
   // The walls are as hot as the exhaust, so only steam above the open air's pressure condenses.
-  is_condensing = supply > max(inside, open_air_density)
-  room = if is_condensing { share(volume, @intake_per_steam) } else { volume }
-
-  // The chest empties as the chamber fills, so the two are level sooner.
-  leveling_volume = share(room, @chest_volume * whole / (@chest_volume + room))
-  admitted = steam.flow(supply, inside, @port_area, leveling_volume)
-  ledger.move(:chest, :steam(chamber), admitted)
-  if is_condensing {
+  if supply > inside and supply > open_air_density {
+    room = share(volume, @intake_per_steam)
+    admitted = steam.flow(supply, inside, @port, @leveling_volume(room))
+    ledger.move(:chest, :steam(chamber), admitted)
     ledger.move(:steam(chamber), :condensate(chamber), share(admitted, @condensation))
+  } else if supply > inside {
+    ledger.move(
+      :chest,
+      :steam(chamber),
+      steam.flow(supply, inside, @port, @leveling_volume(volume)),
+    )
+  } else if supply < inside {
+    ledger.move(
+      :steam(chamber),
+      :chest,
+      steam.flow(inside, supply, @port, @leveling_volume(volume)),
+    )
   }
+}
+
+// The chest empties as the chamber fills, so the two are level sooner.
+inline fn Cylinder.leveling_volume(self, room: Nanoliters) -> Nanoliters {
+  share(room, @chest.volume * whole / (@chest.volume + room))
 }
 
 inline fn Cylinder.release(self, edit ledger: Ledger, chamber: ChamberIndex, volume: Nanoliters) {
   claim ledger.filled == old ledger.filled
 
-  ledger.move(:condensate(chamber), :exhaust, ledger.held(:condensate(chamber)))
+  condensate = ledger.held(:condensate(chamber))
+  if condensate > 0 { ledger.move(:condensate(chamber), :exhaust, condensate) }
 
-  // A chamber with a partial vacuum sucks exhaust back, but only as much as there has been.
   inside = density_of(ledger.held(:steam(chamber)), volume)
-  released = steam.flow(inside, open_air_density, @port_area, volume)
-  ledger.move(:steam(chamber), :exhaust, max(released, -ledger.held(:exhaust)))
+  if inside > open_air_density {
+    ledger.move(:steam(chamber), :exhaust, steam.flow(inside, open_air_density, @port, volume))
+  } else if inside < open_air_density {
+    // A chamber with a partial vacuum sucks exhaust back, but only as much as there has been.
+    sucked = steam.flow(open_air_density, inside, @port, volume)
+    ledger.move(:exhaust, :steam(chamber), min(sucked, ledger.held(:exhaust)))
+  }
 }
 
 // Drives the air out before a start, which leaves steam from the boiler at the open air's pressure.
@@ -149,6 +166,8 @@ pub fn Cylinder.warm_through(self, edit ledger: Ledger, flywheel: Angle) {
   }
 }
 
-inline fn Cylinder.volume(self, travel: Fraction) -> Nanoliters {
+fn Cylinder.volume(self, travel: Portion) -> Volume {
+  claim result > 0
+
   @clearance_volume + share(@swept_volume, travel)
 }

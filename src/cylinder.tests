@@ -18,12 +18,14 @@ const textbook = Design {
 fn slow_turn(design: Design, cutoff: Int) -> (F64, F64) {
   timing = Timing { lead: 0, cutoff: percent(cutoff), release: whole, compression: 0 }
   (chest_volume, steps) = (10_000_000_000, 20_000)
-  var cylinder = Cylinder.new(design, 0, timing, chest_volume), ledger = Ledger.new(1 << 50)
+  var cylinder = Cylinder.new(design, 0, timing, Chest.new(chest_volume))
+  var ledger = Ledger.new(1 << 50)
   var joules = 0.0, exhaust_before = 0
   for step in 0..2 * steps {
     if step == steps { (joules, exhaust_before) = (0.0, ledger.held(:exhaust)) }
     ledger.move(:boiler, :chest, steam.mass_of(3_000_000, chest_volume) - ledger.held(:chest))
-    joules += F64(cylinder.step(edit ledger, step * turn / steps)) / 1e6 * tau / F64(steps)
+    joules += F64(cylinder.step(edit ledger, within_turn(step * turn / steps))) / 1e6 * tau
+      / F64(steps)
   }
 
   (joules, F64(ledger.held(:exhaust) - exhaust_before) / 1e12)
@@ -67,7 +69,7 @@ test "the valve's events come in order" {
     compression: percent(20),
   }
 
-  var cylinder = Cylinder.new(textbook, 0, timing, 1_000_000), ledger = Ledger.new(0)
+  var cylinder = Cylinder.new(textbook, 0, timing, Chest.new(1_000_000)), ledger = Ledger.new(0)
   var events = List<(Int, Port)>()
   for angle in 0..360 {
     before = cylinder.head_end.port

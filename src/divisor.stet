@@ -1,6 +1,7 @@
 // Exact division by a number that seldom changes, done as a multiplication (Granlund and
 // Montgomery's method). That takes a third as long, and leaves the processor's divider free.
 
+type Natural = Int where it >= 0
 type Shift = Int where 0 <= it < 63
 
 pub type Divisor { multiplier: u64, shift: Shift }
@@ -13,11 +14,7 @@ pub fn Divisor.new(value: Int) -> Divisor {
   Divisor { multiplier: quotient + 1, shift }
 }
 
-pub inline fn Divisor.divide(self, amount: Int) -> Int {
-  require amount >= 0
-
-  Int(u64(amount).mul_high(@multiplier) >> @shift)
-}
+pub fn Divisor.divide(self, amount: Natural) -> u64 { u64(amount).mul_high(@multiplier) >> @shift }
 
 test "it agrees with plain division, on both sides of a multiple" (a: u64, b: u64, bits: u8) {
   value = max(Int(a >> 1) >> (bits % 63), 2)

@@ -1,11 +1,12 @@
 // The whole plant, from the boiler to the machines, and one step of its time.
 import ./boiler { Boiler }
+import ./chest { Chest }
 import ./cylinder { Cylinder }
 import ./drive { Drive, Flywheel }
 import ./governor { Governor }
 import ./machine
 import ./steam
-import ./units { Angle, Density, Nanoliters, Speed, Steps, rpm, within_turn }
+import ./units { Phase, Speed, Steps, rpm, within_turn }
 import ./valve { Timing }
 import ./water { Ledger }
 
@@ -27,26 +28,26 @@ pub type Engine {
   pub readonly ledger: Ledger,
   pub readonly cylinders: List<Cylinder>,
   pub readonly drive: Drive,
-  pub readonly angle: Angle,
+  pub readonly angle: Phase,
   pub readonly forward_steps: Steps = 0,  // how many steps in a row have turned the crank forward
   pub readonly boiler: Boiler,
   governor: Governor,
-  chest_volume: Nanoliters,
+  chest: Chest,
 }
 
 // An engine that's warmed through, with steam up and every belt off.
-pub fn Engine.new(design: Design, timing: Timing, angle: Angle, speed: Speed) -> Engine {
+pub fn Engine.new(design: Design, timing: Timing, angle: Phase, speed: Speed) -> Engine {
   claim result.ledger.filled == design.boiler.fill(), result.forward_steps == 0
 
   // The chest and its pipes are taken to hold what the pistons sweep.
-  chest_volume = design.cylinders.sum(each => each.swept_volume())
+  chest = Chest.new(design.cylinders.sum(each => each.swept_volume()))
   cylinders = List.filled_by(design.cylinders.size, index => {
-    Cylinder.new(design.cylinders[index], index, timing, chest_volume)
+    Cylinder.new(design.cylinders[index], index, timing, chest)
   })
 
   // The exhaust pipe gets as much steam as the chest, so there's some for a piston to suck back.
   var ledger = Ledger.new(design.boiler.fill())
-  ledger.draw(:chest, steam.mass_of(steam.open_air_density, chest_volume))
+  ledger.draw(:chest, steam.mass_of(steam.open_air_density, chest.volume))
   ledger.draw(:exhaust, ledger.held(:chest))
   for each in cylinders { each.warm_through(edit ledger, angle) }
 
@@ -57,21 +58,21 @@ pub fn Engine.new(design: Design, timing: Timing, angle: Angle, speed: Speed) ->
     angle,
     boiler: Boiler.new(design.boiler),
     governor: Governor.new(design.governor),
-    chest_volume,
+    chest,
   }
 }
 
 pub fn Engine.set_belts(edit self, working: [Size]) { @drive.set_belts(working) }
 
-fn Engine.chest_density(self) -> Density { steam.density_of(@ledger.held(:chest), @chest_volume) }
-
 // Whether the chest is within a thousandth of the boiler's steam.
-pub fn Engine.is_chest_full(self) -> Bool { 1000 * @chest_density() >= 999 * @boiler.density() }
+pub fn Engine.is_chest_full(self) -> Bool {
+  1000 * @chest.density(@ledger) >= 999 * @boiler.density()
+}
 
 // What a step did. After `too_fast`, the engine is outside the model and mustn't be stepped again.
 pub type Motion = forward | still | backward | too_fast
 
-pub fn Engine.step(edit self) -> Motion {
+pub inline fn Engine.step(edit self) -> Motion {
   claim never allocates
   claim @ledger.filled == old @ledger.filled
   claim @angle == within_turn(old @angle + @drive.speed)
@@ -79,8 +80,15 @@ pub fn Engine.step(edit self) -> Motion {
   claim @forward_steps == if @drive.speed > 0 { old @forward_steps + 1 } else { 0 }
 
   // Steam never goes back into the boiler.
-  supplied = steam.flow(@boiler.density(), @chest_density(), @governor.opening(), @chest_volume)
-  @boiler.step(edit @ledger, max(supplied, 0))
+  (upstream, downstream) = (@boiler.density(), @chest.density(@ledger))
+  throttle = steam.throughput(@governor.opening())
+  wanted = if upstream > downstream {
+    steam.flow(upstream, downstream, throttle, @chest.volume)
+  } else {
+    0
+  }
+
+  @boiler.step(edit @ledger, wanted)
 
   var torque = 0
   for edit each in @cylinders { torque += each.step(edit @ledger, @angle) }

@@ -1,9 +1,9 @@
 // Saturated steam. All steam in the engine is taken to be saturated, so its density alone gives its
 // pressure, and it flows from the denser vessel to the thinner.
-import ./tables { interpolate, tabulate }
+import ./tables { Line, interpolate, lines, tabulate }
 import ./units {
-  Area, Density, Nanoliters, Pascals, Picograms, Temperature, degree_celsius, share,
-  steps_per_second, whole,
+  Amount, Area, Density, Fraction, Nanoliters, Pascals, Temperature, UnsignedDensity, Volume,
+  degree_celsius, share, steps_per_second, whole,
 }
 
 // The density of steam at the pressure of the open air.
@@ -14,11 +14,14 @@ pub const open_air_pressure: Pascals = pressure(open_air_density)
 const expansion_index = 1.0646
 const standard_atmosphere = 101_325.0
 
-const density_spacing = 1 << 14
+const density_bits = 14
+const pressure_entries = 1024
 
-const pressures: List<i32> = tabulate(1024, at => {
-  standard_atmosphere * (at * F64(density_spacing) / F64(open_air_density)).pow(expansion_index)
+const pressures: List<i32> = tabulate(pressure_entries, at => {
+  standard_atmosphere * (at * F64(1 << density_bits) / F64(open_air_density)).pow(expansion_index)
 })
+
+const pressure_lines = lines<pressure_entries>(pressures, density_bits)
 
 // Wagner and Pruss's equation for the pressure of boiling water.
 fn boiling_pascals(celsius: F64) -> F64 {
@@ -48,24 +51,39 @@ const latent_heats: List<i32> =
 
 // The share of its choked flow that a hole passes, by the share of the density that's lost across
 // it. It's a quarter of an ellipse, which levels off where the steam reaches the speed of sound.
-const flow_entries = 2048
+const drop_bits = 9
+const flow_entries = whole >> drop_bits
 const choking_drop = 0.42
 
-const flow_shares: List<i32> = tabulate(flow_entries, at => {
+const flow_shares: List<i32> = tabulate(flow_entries + 1, at => {
   unchoked = 1.0 - min(at / F64(flow_entries) / choking_drop, 1.0)
   F64(whole) * (1.0 - unchoked * unchoked).sqrt()
 })
 
+const flow_line_count = flow_entries + 1  // The last is for a hole into a vacuum.
+const flow_lines = lines<flow_line_count>(flow_shares, drop_bits)
+
 // A choked hole drains the vessel behind it at 190 m/s: 70% of what a perfect nozzle would.
 const choked_micrometers_per_step = 190_000_000 / steps_per_second
 
-// The absolute pressure.
-pub inline fn pressure(density: Density) -> Pascals {
-  interpolate(pressures, density_spacing, density)
+// The absolute pressure. Past the end of the table, its last line carries on.
+pub fn pressure(density: Density) -> Pascals {
+  index = density >> density_bits
+  if index < pressure_lines.size { return pressure_lines[index].read(density_bits, density) }
+  pressure_lines[pressure_lines.size - 1].read(density_bits, density)
 }
 
-pub inline fn density_of(mass: Picograms, volume: Nanoliters) -> Density { mass * 1000 / volume }
-pub inline fn mass_of(density: Density, volume: Nanoliters) -> Picograms { density * volume / 1000 }
+pub fn density_of(mass: Amount, volume: Volume) -> Density {
+  require volume > 0
+
+  Int(UnsignedDensity(u64(mass * 1000) / u64(volume)))
+}
+
+pub inline fn mass_of(density: Density, volume: Nanoliters) -> Amount {
+  thousandth(density * volume)
+}
+
+fn thousandth(amount: Amount) -> Amount { amount / 1000 }
 
 // The density of the steam above boiling water.
 pub inline fn boiling_density(temperature: Temperature) -> Density {
@@ -88,16 +106,29 @@ pub fn boiling_point(absolute: Pascals) -> Temperature {
   low
 }
 
-// The steam that passes through a hole in one step, which is negative if it goes from `to` to
-// `from`. A small vessel can fill in less than a step, so the flow stops at what would level the
-// densities in `volume`.
-pub inline fn flow(from: Density, to: Density, hole: Area, volume: Nanoliters) -> Picograms {
-  if from == to { return 0 }
+// The volume that a hole passes in one step when it's choked.
+pub type Throughput = Nanoliters where 0 <= it < 1 << 24
 
-  upstream = max(from, to)
-  drop = (from - to).abs()
-  choked = mass_of(upstream, hole * choked_micrometers_per_step / 1_000_000)
-  passed = share(choked, interpolate(flow_shares, whole / flow_entries, drop * whole / upstream))
-  amount = min(passed, mass_of(drop, volume))
-  if from > to { amount } else { -amount }
+pub inline fn throughput(hole: Area) -> Throughput {
+  hole * choked_micrometers_per_step / 1_000_000
+}
+
+type UnsignedPortion = u64 where it <= whole
+
+fn flow_share(from: Density, drop: Density) -> Fraction {
+  require 0 < drop <= from
+
+  lost = Int(UnsignedPortion(u64(drop * whole) / u64(from)))
+  flow_lines[lost >> drop_bits].read(drop_bits, lost)
+}
+
+fn choked_flow(from: Density, hole: Throughput) -> Amount { from * hole / 1000 }
+
+// The steam that passes through a hole in one step. A small vessel can fill in less than a step, so
+// the flow stops at what would level the densities in `volume`.
+pub inline fn flow(from: Density, to: Density, hole: Throughput, volume: Nanoliters) -> Amount {
+  require from > to
+
+  drop = from - to
+  min(share(choked_flow(from, hole), flow_share(from, drop)), mass_of(drop, volume))
 }

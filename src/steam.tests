@@ -1,4 +1,5 @@
 import ./helpers { is_near }
+import ./plain
 
 // Rows of a published steam table.
 table Published | pascals: Int | celsius: F64 | grams_per_liter: F64 | joules_per_gram: F64 {
@@ -18,13 +19,18 @@ test "the tables agree with a published steam table" {
 }
 
 test "a choked hole passes no more when the far side is emptied" {
-  expect flow(2_000_000, 1_000_000, 1_000_000, 1 << 30) == 19_000_000
-  expect flow(2_000_000, 0, 1_000_000, 1 << 30) == 19_000_000
+  expect flow(2_000_000, 1_000_000, throughput(1_000_000), 1 << 30) == 19_000_000
+  expect flow(2_000_000, 0, throughput(1_000_000), 1 << 30) == 19_000_000
 }
 
 test "steam flows downhill, and never past level" (a: u16, b: u16, hole: u16, volume: u16) {
-  (high, low) = (Int(max(a, b)) * 100, Int(min(a, b)) * 100)
-  amount = flow(high, low, Int(hole) * 1000, volume)
+  (high, low) = (Int(max(a, b)) * 100 + 1, Int(min(a, b)) * 100)
+  amount = flow(high, low, throughput(Int(hole) * 1000), volume)
   expect 0 <= amount * 1000 <= (high - low) * volume
-  expect flow(low, high, Int(hole) * 1000, volume) == -amount
+  expect amount == plain.flow(high, low, Int(hole) * 1000, volume)
+}
+
+test "the pressure is the plain table's, even past its end" (density: Density, halvings: u8) {
+  thinner = density >> (halvings % 16)
+  expect pressure(thinner) - open_air_pressure == plain.gauge_pressure(thinner)
 }

@@ -20,16 +20,44 @@ pub inline fn interpolate(entries: [i32], spacing: Int, at: Int) -> Int {
   below + (Int(entries[index + 1]) - below) * (at - index * spacing) / spacing
 }
 
-const sine_entries = 1024
+type Slope = Int where -(1 << 16) < it < 1 << 16
+type Intercept = Int where -(1 << 52) < it < 1 << 52
 
-const sines: List<i32> =
-  tabulate(sine_entries, at => F64(whole) * (tau * at / F64(sine_entries)).sin())
+// The stretch between two entries of a table, in a form that takes one multiplication to read.
+pub type Line { slope: Slope, intercept: Intercept }
 
-pub inline fn sine(angle: Angle) -> Fraction {
-  interpolate(sines, turn / sine_entries, within_turn(angle))
+// The lines between entries that are `1 << bits` apart. They give just what `interpolate` does.
+pub fn lines<count>(entries: [i32], bits: Int) -> [Line; count] {
+  var made = [Line { slope: 0, intercept: 0 }; count]
+  for index, edit line in made {
+    slope = Int(entries[index + 1]) - entries[index]
+    toward_zero = if slope < 0 { (1 << bits) - 1 } else { 0 }
+    line = Line { slope, intercept: (entries[index] - slope * index) * (1 << bits) + toward_zero }
+  }
+
+  made
 }
 
-pub inline fn cosine(angle: Angle) -> Fraction { sine(angle + turn / 4) }
+pub inline fn Line.read(self, bits: Int, at: Int) -> Int { (@slope * at + @intercept) >> bits }
+
+const arc_bits = 26
+const arc_count = turn >> arc_bits
+
+// It goes a quarter of a turn further, for the cosines.
+const wave: List<i32> =
+  tabulate(arc_count * 5 / 4, at => F64(whole) * (tau * at / F64(arc_count)).sin())
+
+const arcs = [lines<arc_count>(wave, arc_bits), lines<arc_count>(wave[arc_count / 4..], arc_bits)]
+
+pub inline fn sine(angle: Angle) -> Fraction {
+  phase = within_turn(angle)
+  arcs[0][phase >> arc_bits].read(arc_bits, phase)
+}
+
+pub inline fn cosine(angle: Angle) -> Fraction {
+  phase = within_turn(angle)
+  arcs[1][phase >> arc_bits].read(arc_bits, phase)
+}
 
 expect interpolate([0, 100, 400], 10, 15) == 250
 expect interpolate([0, 100, 400], 10, 30) == 700

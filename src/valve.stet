@@ -1,9 +1,9 @@
 // Valve timing: when each end of a cylinder is open to steam, shut, or open to the exhaust.
-import ./units { Angle, Fraction, turn }
+import ./units { Angle, Fraction, Phase, turn }
 
 // The fractions are the piston's distance from this end of the cylinder, as a share of the stroke.
 pub data Timing {
-  lead: Angle,            // how far before dead center the steam is let in
+  lead: Phase,            // how far before dead center the steam is let in
   cutoff: Fraction,       // where the steam is shut off, on the way out
   release: Fraction,      // where the exhaust opens, on the way out
   compression: Fraction,  // where the exhaust shuts, on the way back

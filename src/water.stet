@@ -1,6 +1,6 @@
 // The ledger of water. It's the engine's only record of how much water or steam is anywhere, and
 // the only way to change it is to move some from one place to another.
-import ./units { Picograms }
+import ./units { Amount, Picograms }
 
 // A chamber is one working end of a cylinder.
 pub const max_chambers = 16
@@ -23,12 +23,12 @@ inline fn Place.slot(self) -> Int {
     :exhaust => 1
     :safety_valve => 2
     :chest => 3
-    :steam(chamber) => first_chamber_slot + 2 * chamber
-    :condensate(chamber) => first_chamber_slot + 2 * chamber + 1
+    :steam(chamber) => first_chamber_slot + chamber
+    :condensate(chamber) => first_chamber_slot + max_chambers + chamber
   }
 }
 
-pub type Ledger { pub readonly filled: Picograms, slots: [Picograms; slot_count] }
+pub type Ledger { pub readonly filled: Picograms, slots: [Amount; slot_count] }
   // No water appears or vanishes, and no place holds less than none.
   claim @slots[..].sum() == @filled
   claim every amount in @slots { amount >= 0 }
@@ -37,16 +37,15 @@ pub fn Ledger.new(filled: Picograms) -> Ledger {
   require filled >= 0
   claim result.filled == filled, result.held(:boiler) == filled
 
-  var slots = [0; slot_count]
+  var slots: [Amount; slot_count] = [0; slot_count]
   slots[Place.boiler.slot()] = filled
   Ledger { filled, slots }
 }
 
-pub inline fn Ledger.held(self, place: Place) -> Picograms { @slots[place.slot()] }
+pub inline fn Ledger.held(self, place: Place) -> Amount { @slots[place.slot()] }
 
-// A negative amount moves the other way.
 pub inline fn Ledger.move(edit self, from: Place, to: Place, amount: Picograms) {
-  require from != to, -@held(to) <= amount <= @held(from)
+  require from != to, 0 <= amount <= @held(from)
   claim @filled == old @filled
   claim @held(from) == (old self).held(from) - amount, @held(to) == (old self).held(to) + amount
 
@@ -98,7 +97,7 @@ test "each place is counted under its own heading" {
   ledger.move(:chest, :steam(15), 300)
   ledger.move(:steam(15), :condensate(15), 100)
   ledger.move(:steam(15), :exhaust, 50)
-  ledger.move(:steam(0), :exhaust, -20)
+  ledger.move(:exhaust, :steam(0), 20)
   ledger.move(:boiler, :safety_valve, 7)
   expect ledger.account() == Account { boiler: 493, cylinders: 470, exhaust: 37, blown_off: 7 }
   expect ledger.account().used() == 500

@@ -1,0 +1,12 @@
+// The steam chest, which is the space between the throttle and the cylinders' valves.
+import ./divisor { Divisor }
+import ./units { Density, UnsignedDensity, Volume }
+import ./water { Ledger }
+
+pub type Chest { pub readonly volume: Volume, per_volume: Divisor }
+
+pub fn Chest.new(volume: Volume) -> Chest { Chest { volume, per_volume: Divisor.new(volume) } }
+
+pub fn Chest.density(self, ledger: Ledger) -> Density {
+  Int(UnsignedDensity(@per_volume.divide(ledger.held(:chest) * 1000)))
+}

@@ -1,7 +1,10 @@
 // A boiler full of boiling water. The burner warms it, the steam that's drawn off cools it, and its
 // temperature sets its pressure.
-import ./steam
-import ./units { Density, Milligrams, Pascals, Picograms, Steps, Temperature, steps_per_second }
+import ./divisor { Divisor }
+import ./steam { LatentHeat }
+import ./units {
+  Amount, Density, Milligrams, Pascals, Picograms, Steps, Temperature, steps_per_second,
+}
 import ./water { Ledger }
 
 pub data Design {
@@ -28,11 +31,18 @@ const picojoules_per_milliwatt_step = 1_000_000_000 / steps_per_second
 const water_per_millijoule: Picograms = 235_000_000
 const copper_millijoules_per_gram = 385
 
+type Heat = Int where 0 <= it < 1 << 40
+
 pub type Boiler {
   temperature: Temperature,
   blow_off_temperature: Temperature,
-  picojoules_per_step: Int,
-  shell_millijoules_per_degree: Int,
+  picojoules_per_step: Heat,
+  shell_millijoules_per_degree: u32,
+
+  // These follow from the temperature, which stands still while the safety valve is blowing.
+  pub readonly density: Density,
+  latent_heat: LatentHeat,
+  per_latent_heat: Divisor,
 }
 
 // It begins with steam up, and the safety valve about to lift.
@@ -42,30 +52,39 @@ pub fn Boiler.new(design: Design) -> Boiler {
     temperature,
     blow_off_temperature: temperature,
     picojoules_per_step: design.burner_milliwatts * picojoules_per_milliwatt_step,
-    shell_millijoules_per_degree: design.shell * copper_millijoules_per_gram / 1000,
+    shell_millijoules_per_degree: u32(design.shell * copper_millijoules_per_gram / 1000),
+    density: steam.boiling_density(temperature),
+    latent_heat: steam.latent_heat(temperature),
+    per_latent_heat: Divisor.new(steam.latent_heat(temperature)),
   }
 }
 
-pub fn Boiler.density(self) -> Density { steam.boiling_density(@temperature) }
-
 // What the gauge shows.
-pub fn Boiler.pressure(self) -> Pascals { steam.pressure(@density()) - steam.open_air_pressure }
+pub fn Boiler.pressure(self) -> Pascals { steam.pressure(@density) - steam.open_air_pressure }
 
 // Sends the steam that's wanted to the steam chest, or as much as there is.
-pub fn Boiler.step(edit self, edit ledger: Ledger, wanted: Picograms) {
-  require wanted >= 0
+pub inline fn Boiler.step(edit self, edit ledger: Ledger, wanted: Amount) {
   claim ledger.filled == old ledger.filled
 
   drawn = min(wanted, ledger.held(:boiler))
   ledger.move(:boiler, :chest, drawn)
 
-  latent_heat = steam.latent_heat(@temperature)
-  spare_picojoules = @picojoules_per_step - drawn * latent_heat
+  spare_picojoules = @picojoules_per_step - drawn * @latent_heat
   if @temperature >= @blow_off_temperature and spare_picojoules > 0 {
-    ledger.draw(:safety_valve, spare_picojoules / latent_heat)
+    ledger.draw(:safety_valve, Int(@per_latent_heat.divide(spare_picojoules)))
   } else {
     millijoules_per_degree =
-      @shell_millijoules_per_degree + ledger.held(:boiler) / water_per_millijoule
-    @temperature += spare_picojoules * 1000 / millijoules_per_degree
+      ledger.held(:boiler) / water_per_millijoule + @shell_millijoules_per_degree
+    @warm(spare_picojoules * 1000 / millijoules_per_degree)
+  }
+}
+
+inline fn Boiler.warm(edit self, rise: Temperature) {
+  @temperature += rise
+  @density = steam.boiling_density(@temperature)
+
+  latent_heat = steam.latent_heat(@temperature)
+  if latent_heat != @latent_heat {
+    (@latent_heat, @per_latent_heat) = (latent_heat, Divisor.new(latent_heat))
   }
 }

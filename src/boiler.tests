@@ -11,7 +11,7 @@ fn after_a_second(water: Milligrams, wanted_per_step: Picograms) -> (Boiler, Led
 
 test "an idle boiler holds its pressure, and blows off all that the burner boils" {
   (boiler, ledger) = after_a_second(100_000, 0)
-  expect is_near(F64(steam.pressure(boiler.density())), 201_325.0, 0.01)
+  expect is_near(F64(steam.pressure(boiler.density)), 201_325.0, 0.01)
   expect is_near(F64(ledger.held(:safety_valve)) / 1e12, 100.0 / 2201.0, 0.2)
 }
 

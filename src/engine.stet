@@ -66,7 +66,7 @@ pub fn Engine.set_belts(edit self, working: [Size]) { @drive.set_belts(working) 
 
 // Whether the chest is within a thousandth of the boiler's steam.
 pub fn Engine.is_chest_full(self) -> Bool {
-  1000 * @chest.density(@ledger) >= 999 * @boiler.density()
+  1000 * @chest.density(@ledger) >= 999 * @boiler.density
 }
 
 // What a step did. After `too_fast`, the engine is outside the model and mustn't be stepped again.
@@ -80,7 +80,7 @@ pub inline fn Engine.step(edit self) -> Motion {
   claim @forward_steps == if @drive.speed > 0 { old @forward_steps + 1 } else { 0 }
 
   // Steam never goes back into the boiler.
-  (upstream, downstream) = (@boiler.density(), @chest.density(@ledger))
+  (upstream, downstream) = (@boiler.density, @chest.density(@ledger))
   throttle = steam.throughput(@governor.opening())
   wanted = if upstream > downstream {
     steam.flow(upstream, downstream, throttle, @chest.volume)
@@ -93,7 +93,7 @@ pub inline fn Engine.step(edit self) -> Motion {
   var torque = 0
   for edit each in @cylinders { torque += each.step(edit @ledger, @angle) }
 
-  @governor.step(@drive.speed)
+  @governor.step(i32(@drive.speed))
   @drive.step(torque)
 
   speed = @drive.speed

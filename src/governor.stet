@@ -1,8 +1,9 @@
 // The governor: weights that spin with the crankshaft, fly out against a spring, and close a
 // butterfly throttle as they rise.
+import ./divisor { Divisor }
 import ./tables { sine }
 import ./units {
-  Area, Fraction, Micrometers, Speed, circle_area, share, steps_per_second, turn, whole,
+  Area, Fraction, HoleArea, Micrometers, Speed, circle_area, share, steps_per_second, turn, whole,
 }
 
 pub data Design {
@@ -24,13 +25,20 @@ const damping_steps = steps_per_second / 125
 // The weights move so little in a step that their position needs a finer unit than a Fraction.
 const full_lift = whole * whole
 
+type Lift = Int where 0 <= it <= full_lift
+type LiftPerStep = Int where -full_lift <= it <= full_lift
+type SpringForce = Fraction where 0 <= it < 8 * whole
+
+// The fastest engine goes 333 times as fast as the slowest governor is set.
+type RelativeSpeed = u64 where it < 512 * whole
+
 pub type Governor {
-  lift: Int = 0,
-  lift_per_step: Int = 0,
-  set_speed: Speed,
-  spring_preload: Fraction,
-  spring_rate: Fraction,
-  bore_area: Area,
+  lift: Lift = 0,
+  lift_per_step: LiftPerStep = 0,
+  per_set_speed: Divisor,
+  spring_preload: SpringForce,
+  spring_rate: SpringForce,
+  bore_area: HoleArea,
 }
 
 // The outward force on the weights, whose radius doubles as they rise. It's 1 when they're down and
@@ -43,24 +51,29 @@ inline fn fling(relative_speed: Fraction, lift: Fraction) -> Fraction {
 pub fn Governor.new(design: Design) -> Governor {
   spring_preload = fling(whole - design.band / 2, 0)
   Governor {
-    set_speed: design.speed,
+    per_set_speed: Divisor.new(design.speed),
     spring_preload,
     spring_rate: fling(whole + design.band / 2, whole) - spring_preload,
     bore_area: circle_area(design.throttle),
   }
 }
 
-pub fn Governor.opening(self) -> Area {
-  share(@bore_area, whole - sine(share(turn / 4, @lift / whole)))
+pub inline fn Governor.opening(self) -> Area {
+  share(@bore_area, whole - sine(@lift / whole * (turn / 4 / whole)))
 }
 
-pub fn Governor.step(edit self, speed: Speed) {
+pub inline fn Governor.step(edit self, speed: i32) {
   lift = @lift / whole
-  force = fling(speed * whole / @set_speed, lift) - @spring_preload - share(@spring_rate, lift)
-  @lift_per_step += force * whole / (steps_per_spindle_radian * steps_per_spindle_radian)
+  relative_speed = RelativeSpeed(@per_set_speed.divide(Int(speed).abs() * whole))
+  force = fling(Int(relative_speed), lift) - @spring_preload - share(@spring_rate, lift)
+  rise = @lift_per_step
+    + force * whole / (steps_per_spindle_radian * steps_per_spindle_radian)
     - @lift_per_step / damping_steps
-  @lift += @lift_per_step
 
   // The weights land on their stops without bouncing.
-  if @lift < 0 or @lift > full_lift { (@lift, @lift_per_step) = (@lift.clamp(0, full_lift), 0) }
+  if 0 <= @lift + rise <= full_lift {
+    (@lift, @lift_per_step) = (@lift + rise, rise)
+  } else {
+    (@lift, @lift_per_step) = (if rise < 0 { 0 } else { full_lift }, 0)
+  }
 }

@@ -2,7 +2,7 @@
 // pressure, and it flows from the denser vessel to the thinner.
 import ./tables { Line, interpolate, lines, tabulate }
 import ./units {
-  Amount, Area, Density, Fraction, Nanoliters, Pascals, Temperature, UnsignedDensity, Volume,
+  Amount, Density, Fraction, HoleArea, Nanoliters, Pascals, Temperature, UnsignedDensity, Volume,
   degree_celsius, share, steps_per_second, whole,
 }
 
@@ -91,7 +91,9 @@ pub inline fn boiling_density(temperature: Temperature) -> Density {
 }
 
 // The heat that boils water away, in joules per gram, which is also picojoules per picogram.
-pub inline fn latent_heat(temperature: Temperature) -> Int {
+pub type LatentHeat = Int where 0 < it < 4096
+
+pub inline fn latent_heat(temperature: Temperature) -> LatentHeat {
   interpolate(latent_heats, degree_celsius, temperature)
 }
 
@@ -109,9 +111,7 @@ pub fn boiling_point(absolute: Pascals) -> Temperature {
 // The volume that a hole passes in one step when it's choked.
 pub type Throughput = Nanoliters where 0 <= it < 1 << 24
 
-pub inline fn throughput(hole: Area) -> Throughput {
-  hole * choked_micrometers_per_step / 1_000_000
-}
+pub fn throughput(hole: HoleArea) -> Throughput { hole * choked_micrometers_per_step / 1_000_000 }
 
 type UnsignedPortion = u64 where it <= whole
 

@@ -25,6 +25,7 @@ pub const degree_celsius = 1_000_000_000_000
 pub type Portion = Fraction where 0 <= it <= whole
 pub type Phase = Angle where 0 <= it < turn
 pub type Amount = Picograms where it >= 0
+pub type HoleArea = Area where 0 <= it < 1 << 29
 pub type Volume = Nanoliters where 0 <= it < 1 << 34
 
 // In milligrams per cubic meter. The top of the range is twice as dense as liquid water.

@@ -1,6 +1,6 @@
 // What each command works out and says. None of them uses a port.
 import ./comparison
-import ./indicator { Indicator }
+import ./indicator { LastLegs }
 import ./report
 import ./starts
 import ./tachograph { Tachograph }
@@ -12,7 +12,7 @@ pub data Answer { text: Text, is_success: Bool }
 
 pub fn run(workshop: Workshop, setting: Setting) -> Answer {
   var speeds = Tachograph.new(workshop.start.run_up, workshop.stages.sum(stage => stage.steps))
-  result = trial.run_watched(workshop, setting.timing, engine => speeds.record(engine.drive.speed))
+  result = trial.run_watched(workshop, setting.timing, edit speeds)
 
   var sections: List<Text> = [report.verdict(workshop, setting.name, result)]
   if not result.stages.is_empty() {
@@ -50,8 +50,9 @@ pub fn draw(workshop: Workshop, setting: Setting, stage: Size) -> Answer {
   require stage < workshop.stages.size
 
   shortened = Workshop { ..workshop, stages: workshop.stages[..stage + 1] }
-  var recorder = Indicator.new(workshop.engine.cylinders.size)
-  result = trial.run_watched(shortened, setting.timing, engine => recorder.record(engine))
+  var last_legs = LastLegs.new()
+  result = trial.run_watched(shortened, setting.timing, edit last_legs)
+  recorder = last_legs.replay()
   is_success = result.fault(shortened) is none
 
   var heading = if is_success { "" } else { report.verdict(shortened, setting.name, result) }

@@ -1,4 +1,4 @@
-import ./helpers { bench, is_near }
+import ./helpers { Diary, bench, is_near }
 
 fn ran(swing: Size, water_per_turn: Size) -> Verdict {
   :ran(Score { swing, water_per_turn, mean_speed: 1, water_used: 1, steps: 1 })
@@ -24,18 +24,14 @@ test "a thrifty setting that stalls in the last stage isn't recommended" {
 
 test "the score is what someone who watched every step of the script would work out" {
   shop = workshop.parse(bench)
-  var speeds = List<Int>(), used = List<Int>()
-  result = trial.run_watched(shop, shop.settings[0].timing, engine => {
-    speeds.push(engine.drive.speed)
-    used.push(
-      engine.ledger.filled - engine.ledger.held(:boiler) - engine.ledger.held(:safety_valve)
-    )
-  })
+  var diary = Diary {}
+  result = trial.run_watched(shop, shop.settings[0].timing, edit diary)
 
-  script = speeds[4000..].sorted()
+  script = diary.speeds[4000..].sorted()
   found = score(result)
   expect found.mean_speed == script.sum() / 16_000
-  expect found.water_used == used[19_999] - used[3999]
+  expect found.water_used
+    == shop.engine.boiler.fill() - result.water.boiler - result.water.blown_off - diary.used[4000]
   expect is_near(
     F64(found.swing) / 1e6,
     F64(script[15_999] - script[0]) / F64(found.mean_speed),

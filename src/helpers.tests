@@ -1,3 +1,6 @@
+import ./engine { Engine }
+import ./trial { LegLength, Stretch, Watcher }
+
 // Whether `actual` is within that many percent of `expected`.
 pub fn is_near(actual: F64, expected: F64, percent: F64) -> Bool {
   (actual - expected).abs() <= expected.abs() * percent / 100.0
@@ -15,3 +18,16 @@ pub const bench = """
   run 0.3s
   run 0.5s saw
   """
+
+// Watches a trial a step at a time. `used` is the water that the engine had taken before each step.
+pub data Diary { speeds: List<Int> = [], used: List<Int> = [] }
+
+pub Diary is Watcher {
+  fn before_leg(edit self, engine: Engine) -> LegLength {
+    ledger = engine.ledger
+    @used.push(ledger.filled - ledger.held(:boiler) - ledger.held(:safety_valve))
+    1
+  }
+
+  fn after_leg(edit self, leg: Stretch) { @speeds.push(leg.turned) }
+}

@@ -4,7 +4,8 @@ import ./cylinder { Reading }
 import ./engine { Engine }
 import ./figures
 import ./plot { Point }
-import ./units { Pascals, turn, whole }
+import ./trial { LegLength, Stretch, Watcher }
+import ./units { Angle, Pascals, Steps, steps_per_second, turn, whole }
 import ./valve { Port }
 
 const slot_count = 1024
@@ -15,12 +16,12 @@ pub data Sample { head_end: Reading, rod_end: Reading }
 // overwrites.
 pub type Indicator { cards: List<List<Sample?>>, latest: Size = 0, slots_passed: Int = 0 }
 
-pub fn Indicator.new(cylinder_count: Size) -> Indicator {
+fn Indicator.new(cylinder_count: Size) -> Indicator {
   blank: Sample? = none
   Indicator { cards: List.filled(cylinder_count, List.filled(slot_count, blank)) }
 }
 
-pub fn Indicator.record(edit self, engine: Engine) {
+fn Indicator.record(edit self, engine: Engine) {
   claim never allocates
 
   if engine.drive.speed <= 0 { return }
@@ -36,6 +37,49 @@ pub fn Indicator.record(edit self, engine: Engine) {
 
   @latest = slot
   @slots_passed += advance
+}
+
+// A stretch of a trial that can be run again.
+data Leg { start: Engine, steps: Steps = 0, turned: Angle = 0 }
+
+// Only the last turn is drawn, so a trial runs with no indicator, and its end is then run again
+// with one. This keeps the legs that cover the last two turns.
+pub type LastLegs { legs: Deque<Leg> = Deque(), turned: Angle = 0 }
+
+pub fn LastLegs.new() -> LastLegs { LastLegs {} }
+
+// A leg is long enough that copying the engine costs next to nothing.
+const leg_length = steps_per_second / 5
+
+pub LastLegs is Watcher {
+  fn before_leg(edit self, engine: Engine) -> LegLength {
+    while @legs.first() is some(oldest) and @turned - oldest.turned >= 2 * turn {
+      @turned -= oldest.turned
+      _ = @legs.pop_front()
+    }
+
+    @legs.push_back(Leg { start: engine })
+    leg_length
+  }
+
+  fn after_leg(edit self, leg: Stretch) {
+    edit latest = @legs[@legs.size - 1]
+    (latest.steps, latest.turned) = (leg.steps, leg.turned)
+    @turned += leg.turned
+  }
+}
+
+pub fn LastLegs.replay(self) -> Indicator {
+  var indicator = Indicator.new(@legs[0].start.cylinders.size)
+  for leg in @legs {
+    var engine = copy leg.start
+    for _ in 0..leg.steps {
+      _ = engine.step()
+      indicator.record(engine)
+    }
+  }
+
+  indicator
 }
 
 pub fn Indicator.has_whole_turn(self) -> Bool { @slots_passed >= slot_count }

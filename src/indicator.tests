@@ -6,9 +6,9 @@ import ./workshop
 // The last turn of an engine that has settled against 40 mNm of friction, and nothing else.
 fn settled_turn() -> List<Sample> {
   shop = workshop.parse(bench.replace("friction=6mNm", "friction=40mNm").replace("0.5s saw", "4s"))
-  var indicator = Indicator.new(1)
-  _ = trial.run_watched(shop, shop.settings[0].timing, engine => indicator.record(engine))
-  indicator.samples(0)
+  var last_legs = LastLegs.new()
+  _ = trial.run_watched(shop, shop.settings[0].timing, edit last_legs)
+  last_legs.replay().samples(0)
 }
 
 test "the area of the diagrams is the work that friction took" {
@@ -23,4 +23,35 @@ test "the strips show cutoff at 50%, release at 95% and compression at 10%" {
   readings = settled_turn().map(sample => if is_head { sample.head_end } else { sample.rod_end })
   expect valve_strip(readings, 1) == "=".repeat(30) + "-".repeat(27) + ".".repeat(4)
   expect valve_strip(readings, -1) == "-".repeat(7) + ".".repeat(54)
+}
+
+// Records every step of a trial.
+data Recorder { indicator: Indicator }
+
+Recorder is Watcher {
+  fn before_leg(edit self, engine: Engine) -> LegLength {
+    var ahead = copy engine
+    _ = ahead.step()
+    @indicator.record(ahead)
+    1
+  }
+
+  fn after_leg(edit self, _leg: Stretch) {}
+}
+
+test "replaying the last legs draws what recording every step does" {
+  shop = workshop.parse(
+    each(
+      bench,
+      bench + "\nrun 0.1s",
+      bench.replace("40mNm", "2000mNm").replace("5N", "100N"),
+      bench.replace("=600rpm", "=100rpm").replace("0.5s", "2s"),
+      bench.replace("flick=600rpm", "flick=0rpm"),
+    )
+  )
+  var last_legs = LastLegs.new(), recorder = Recorder { indicator: Indicator.new(1) }
+  _ = trial.run_watched(shop, shop.settings[0].timing, edit last_legs)
+  _ = trial.run_watched(shop, shop.settings[0].timing, edit recorder)
+  expect last_legs.replay().samples(0) == recorder.indicator.samples(0)
+  expect last_legs.replay().has_whole_turn() == recorder.indicator.has_whole_turn()
 }

@@ -1,6 +1,8 @@
 // A graph of the engine's speed through the load script.
+import ./engine { Engine }
 import ./figures
 import ./plot { Point }
+import ./trial { LegLength, Stretch, Watcher }
 import ./units { Speed, Steps, rpm, whole }
 
 // There's a slice of the script's time for each dot across the graph.
@@ -15,18 +17,28 @@ pub fn Tachograph.new(run_up: Steps, script_steps: Steps) -> Tachograph {
   Tachograph { slices: [none; slice_count], now: -run_up, script_steps }
 }
 
-// Takes the speed of each step in turn.
-pub fn Tachograph.record(edit self, speed: Speed) {
-  claim never allocates
-
-  if @now >= 0 {
-    edit slice = @slices[@now * slice_count / @script_steps]
-    seen = slice else Range { slowest: speed, fastest: speed }
-    slice = Range { slowest: min(seen.slowest, speed), fastest: max(seen.fastest, speed) }
+// Each leg lies within one slice.
+pub Tachograph is Watcher {
+  fn before_leg(edit self, _engine: Engine) -> LegLength {
+    if @now < 0 { return -@now }
+    ((@current_slice() + 1) * @script_steps).ceil_div(slice_count) - @now
   }
 
-  @now += 1
+  fn after_leg(edit self, leg: Stretch) {
+    if @now >= 0 {
+      edit slice = @slices[@current_slice()]
+      seen = slice else Range { slowest: leg.slowest, fastest: leg.fastest }
+      slice = Range {
+        slowest: min(seen.slowest, leg.slowest),
+        fastest: max(seen.fastest, leg.fastest),
+      }
+    }
+
+    @now += leg.steps
+  }
 }
+
+fn Tachograph.current_slice(self) -> Int { @now * slice_count / @script_steps }
 
 // The line is as thick as the speed was unsteady. The script has to have begun.
 pub fn Tachograph.graph(self) -> Text {
@@ -45,15 +57,4 @@ pub fn Tachograph.graph(self) -> Text {
     "{figures.seconds(@script_steps)} s",
   ]
   "Speed through the script, in rpm\n" + plot.draw(points, rpm(1), 0, x_labels)
-}
-
-test "the run-up is left out, and a dip of a single step is kept" {
-  var tachograph = Tachograph.new(5, 10 * slice_count)
-  for step in -5..10 * slice_count {
-    tachograph.record(rpm(if step < 0 { 1 } else if step == 19 { 400 } else { 900 }))
-  }
-
-  expect tachograph.slices[0] == Range { slowest: rpm(900), fastest: rpm(900) }
-  expect tachograph.slices[1] == Range { slowest: rpm(400), fastest: rpm(900) }
-  expect tachograph.graph().contains("   400 ┤⠘\n")
 }

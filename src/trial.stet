@@ -19,8 +19,19 @@ pub data Stretch {
 
 pub fn Stretch.mean_speed(self) -> Speed { @turned / @steps }
 
+fn Stretch.followed_by(self, next: Stretch) -> Stretch {
+  Stretch {
+    ending: next.ending,
+    steps: @steps + next.steps,
+    turned: @turned + next.turned,
+    slowest: min(@slowest, next.slowest),
+    fastest: max(@fastest, next.fastest),
+    water_used: @water_used + next.water_used,
+  }
+}
+
 // This is the program's hot loop.
-fn run_for(edit engine: Engine, steps: Steps, watch: fn(Engine)) -> Stretch {
+fn run_leg(edit engine: Engine, steps: Steps) -> Stretch {
   require steps >= 0
   claim never allocates
   claim engine.ledger.filled == old engine.ledger.filled
@@ -40,10 +51,42 @@ fn run_for(edit engine: Engine, steps: Steps, watch: fn(Engine)) -> Stretch {
     stretch.turned += speed
     stretch.slowest = min(stretch.slowest, speed)
     stretch.fastest = max(stretch.fastest, speed)
-    watch(engine)
   }
 
   stretch.water_used = engine.ledger.account().used() - used_before
+  stretch
+}
+
+pub type LegLength = Steps where it > 0
+
+// Looks in on a trial between its legs, so that the steps themselves do no work for it. No belt is
+// put on or taken off during a leg.
+pub trait Watcher {
+  // Returns the most steps that the next leg may take.
+  before_leg(edit self, engine: Engine) -> LegLength
+  after_leg(edit self, leg: Stretch)
+}
+
+data Nobody {}
+
+Nobody is Watcher {
+  fn before_leg(edit self, _engine: Engine) -> LegLength { Int.max_value() }
+  fn after_leg(edit self, _leg: Stretch) {}
+}
+
+fn run_for<W: Watcher>(edit engine: Engine, steps: Steps, edit watcher: W) -> Stretch {
+  require steps >= 0
+  claim engine.ledger.filled == old engine.ledger.filled
+  claim if result.ending is :finished { engine.forward_steps == old engine.forward_steps + steps }
+
+  var stretch = Stretch {}
+  while stretch.steps < steps and stretch.ending is :finished {
+    length = min(watcher.before_leg(engine), steps - stretch.steps)
+    leg = run_leg(edit engine, length)
+    watcher.after_leg(leg)
+    stretch = stretch.followed_by(leg)
+  }
+
   stretch
 }
 
@@ -63,21 +106,20 @@ pub spec fn Trial.kept_turning(self, workshop: Workshop) -> Bool {
   @forward_steps == workshop.start.run_up + workshop.stages.sum(stage => stage.steps)
 }
 
-// Shows the engine to `watch` after each step.
-pub fn run_watched(workshop: Workshop, timing: Timing, watch: fn(Engine)) -> Trial {
+pub fn run_watched<W: Watcher>(workshop: Workshop, timing: Timing, edit watcher: W) -> Trial {
   claim result.water.adds_up_to(workshop.engine.boiler.fill())
   claim if result.ending is :finished { result.kept_turning(workshop) }
 
   var engine = Engine.new(workshop.engine, timing, 0, workshop.start.flick)
   engine.set_belts(workshop.stages[0].working)
-  run_up = run_for(edit engine, workshop.start.run_up, watch)
+  run_up = run_for(edit engine, workshop.start.run_up, edit watcher)
 
   var ending = run_up.ending, steps = run_up.steps, stages = List<StageResult>()
   for stage in workshop.stages {
     if ending is not :finished { break }
 
     engine.set_belts(stage.working)
-    stretch = run_for(edit engine, stage.steps, watch)
+    stretch = run_for(edit engine, stage.steps, edit watcher)
     ending = stretch.ending
     steps += stretch.steps
     followed = engine.drive.followed()
@@ -97,7 +139,8 @@ pub fn run(workshop: Workshop, timing: Timing) -> Trial {
   claim result.water.adds_up_to(workshop.engine.boiler.fill())
   claim if result.ending is :finished { result.kept_turning(workshop) }
 
-  run_watched(workshop, timing, _ => {})
+  var nobody = Nobody {}
+  run_watched(workshop, timing, edit nobody)
 }
 
 // Why a setting didn't run the workshop. A slip has the positions of its stage and its machine.

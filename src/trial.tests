@@ -1,4 +1,4 @@
-import ./helpers { bench }
+import ./helpers { Diary, bench }
 import ./quantity { Quantity }
 import ./units { rpm }
 
@@ -119,11 +119,9 @@ test "at the ends of every range, nothing overflows and the ending is truthful" 
     return
   }
 
-  var forward_steps = 0
-  trial = run_watched(shop, shop.settings[0].timing, engine => {
-    if engine.drive.speed > 0 { forward_steps += 1 }
-  })
-
+  var diary = Diary {}
+  trial = run_watched(shop, shop.settings[0].timing, edit diary)
+  forward_steps = diary.speeds.count(speed => speed > 0)
   if trial.ending is :finished { expect forward_steps == 4000 }
   if trial.ending is :stalled { expect forward_steps == trial.steps - 1 }
 }

@@ -69,14 +69,20 @@ pub inline fn Boiler.step(edit self, edit ledger: Ledger, wanted: Amount) {
   drawn = min(wanted, ledger.held(:boiler))
   ledger.move(:boiler, :chest, drawn)
 
+  ledger.draw(:safety_valve, @burn(drawn, ledger.held(:boiler)))
+}
+
+// Heats the boiler for a step in which it gave up `drawn`, and was left with `water`. Returns the
+// steam that the safety valve would let out.
+pub inline fn Boiler.burn(edit self, drawn: Amount, water: Amount) -> Amount {
   spare_picojoules = @picojoules_per_step - drawn * @latent_heat
   if @temperature >= @blow_off_temperature and spare_picojoules > 0 {
-    ledger.draw(:safety_valve, Int(@per_latent_heat.divide(spare_picojoules)))
-  } else {
-    millijoules_per_degree =
-      ledger.held(:boiler) / water_per_millijoule + @shell_millijoules_per_degree
-    @warm(spare_picojoules * 1000 / millijoules_per_degree)
+    return Int(@per_latent_heat.divide(spare_picojoules))
   }
+
+  millijoules_per_degree = water / water_per_millijoule + @shell_millijoules_per_degree
+  @warm(spare_picojoules * 1000 / millijoules_per_degree)
+  0
 }
 
 inline fn Boiler.warm(edit self, rise: Temperature) {

@@ -26,20 +26,20 @@ pub fn Design.swept_volume(self) -> Nanoliters { circle_area(@bore) * @stroke / 
 pub data Reading { travel: Fraction = 0, port: Port = :shut, pressure: Pascals = 0 }
 
 type Capacity = Nanoliters where 0 < it <= 1_200_000_000
-type Multiple = Fraction where whole <= it < 8 * whole
+pub type Multiple = Fraction where whole <= it < 8 * whole
 
 pub type Cylinder {
-  crank: Phase,
-  swept_volume: Capacity,
-  clearance_volume: Capacity,
+  pub readonly crank: Phase,
+  pub readonly swept_volume: Capacity,
+  pub readonly clearance_volume: Capacity,
   chest: Chest,
-  obliquity: Portion,  // the crank's radius over the rod's length
-  port: Throughput,
-  condensation: Portion,
-  intake_per_steam: Multiple,  // what has to come in for each unit that stays as steam
-  timing: Timing,
-  head_chamber: ChamberIndex,
-  rod_chamber: ChamberIndex?,
+  pub readonly obliquity: Portion,  // the crank's radius over the rod's length
+  pub readonly port: Throughput,
+  pub readonly condensation: Portion,
+  pub readonly intake_per_steam: Multiple,  // what has to come in for each unit that stays as steam
+  pub readonly timing: Timing,
+  pub readonly head_chamber: ChamberIndex,
+  pub readonly rod_chamber: ChamberIndex?,
   pub readonly head_end: Reading = Reading {},
   pub readonly rod_end: Reading = Reading {},
 }
@@ -63,7 +63,7 @@ pub fn Cylinder.new(design: Design, index: Size, timing: Timing, chest: Chest) -
 
 // Returns the piston's distance from the head end, and how fast that grows with each radian of the
 // crank. Both are shares of the stroke, with the usual second-order term for the slant of the rod.
-inline fn piston_motion(phase: Angle, obliquity: Portion) -> (Portion, Fraction) {
+pub inline fn piston_motion(phase: Angle, obliquity: Portion) -> (Portion, Fraction) {
   (sin, cos) = (sine(phase), cosine(phase))
   slant = share(sin, obliquity)
   ((whole - cos + (share(slant, sin) >> 1)) >> 1, (sin + share(slant, cos)) / 2)

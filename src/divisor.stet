@@ -16,6 +16,15 @@ pub fn Divisor.new(value: Int) -> Divisor {
 
 pub fn Divisor.divide(self, amount: Natural) -> u64 { u64(amount).mul_high(@multiplier) >> @shift }
 
+// `over / under`, in 64 binary places and rounded up. Multiplying by it with `mul_high` gives just
+// `amount * over / under`, as long as `amount * under` is below 2^64.
+pub inline fn ratio(over: Natural, under: Natural) -> u64 {
+  require over < under
+
+  (quotient, _) = u64(over).div_wide(0, u64(under))
+  quotient + 1
+}
+
 test "it agrees with plain division, on both sides of a multiple" (a: u64, b: u64, bits: u8) {
   value = max(Int(a >> 1) >> (bits % 63), 2)
   amount = each(Int(b >> 1), Int.max_value())

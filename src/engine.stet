@@ -1,6 +1,7 @@
 // The whole plant, from the boiler to the machines, and one step of its time.
 import ./boiler { Boiler }
 import ./chest { Chest }
+import ./cruise { Cruise, Tally }
 import ./cylinder { Cylinder }
 import ./drive { Drive, Flywheel }
 import ./governor { Governor }
@@ -14,7 +15,7 @@ pub const max_cylinders = water.max_chambers / 2
 
 // Here the crank moves 3 degrees in a step. Any faster, and the valve's events would be blurred.
 pub const max_rpm = 10_000
-const max_speed: Speed = rpm(max_rpm)
+pub const max_speed: Speed = rpm(max_rpm)
 
 pub data Design {
   boiler: boiler.Design,
@@ -31,8 +32,8 @@ pub type Engine {
   pub readonly angle: Phase,
   pub readonly forward_steps: Steps = 0,  // how many steps in a row have turned the crank forward
   pub readonly boiler: Boiler,
-  governor: Governor,
-  chest: Chest,
+  pub readonly governor: Governor,
+  pub readonly chest: Chest,
 }
 
 // An engine that's warmed through, with steam up and every belt off.
@@ -101,4 +102,17 @@ pub inline fn Engine.step(edit self) -> Motion {
   @forward_steps = if speed > 0 { @forward_steps + 1 } else { 0 }
   if speed.abs() > max_speed { return :too_fast }
   if speed > 0 { :forward } else if speed < 0 { :backward } else { :still }
+}
+
+// Takes that many steps the quick way, if they all go forward and leave water in the boiler.
+// Otherwise it returns none, and changes nothing. The cylinders' readings aren't kept up.
+pub fn Engine.cruise(edit self, steps: Steps) -> Tally? {
+  var cruise = try Cruise.new(self)
+  cruise.run(steps) catch _ { return none }
+
+  cruise.post(edit @ledger)
+  (@boiler, @governor, @drive, @angle) =
+    (cruise.boiler, cruise.governor, cruise.drive, cruise.angle)
+  @forward_steps += cruise.tally.steps
+  cruise.tally
 }

@@ -14,14 +14,14 @@ pub const open_air_pressure: Pascals = pressure(open_air_density)
 const expansion_index = 1.0646
 const standard_atmosphere = 101_325.0
 
-const density_bits = 14
+pub const density_bits = 14
 const pressure_entries = 1024
 
 const pressures: List<i32> = tabulate(pressure_entries, at => {
   standard_atmosphere * (at * F64(1 << density_bits) / F64(open_air_density)).pow(expansion_index)
 })
 
-const pressure_lines = lines<pressure_entries>(pressures, density_bits)
+pub const pressure_lines = lines<pressure_entries>(pressures, density_bits)
 
 // Wagner and Pruss's equation for the pressure of boiling water.
 fn boiling_pascals(celsius: F64) -> F64 {
@@ -51,7 +51,7 @@ const latent_heats: List<i32> =
 
 // The share of its choked flow that a hole passes, by the share of the density that's lost across
 // it. It's a quarter of an ellipse, which levels off where the steam reaches the speed of sound.
-const drop_bits = 9
+pub const drop_bits = 9
 const flow_entries = whole >> drop_bits
 const choking_drop = 0.42
 
@@ -61,7 +61,7 @@ const flow_shares: List<i32> = tabulate(flow_entries + 1, at => {
 })
 
 const flow_line_count = flow_entries + 1  // The last is for a hole into a vacuum.
-const flow_lines = lines<flow_line_count>(flow_shares, drop_bits)
+pub const flow_lines = lines<flow_line_count>(flow_shares, drop_bits)
 
 // A choked hole drains the vessel behind it at 190 m/s: 70% of what a perfect nozzle would.
 const choked_micrometers_per_step = 190_000_000 / steps_per_second

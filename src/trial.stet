@@ -30,14 +30,12 @@ fn Stretch.followed_by(self, next: Stretch) -> Stretch {
   }
 }
 
-// This is the program's hot loop.
-fn run_leg(edit engine: Engine, steps: Steps) -> Stretch {
+fn step_through(edit engine: Engine, steps: Steps) -> Stretch {
   require steps >= 0
   claim never allocates
   claim engine.ledger.filled == old engine.ledger.filled
   claim if result.ending is :finished { engine.forward_steps == old engine.forward_steps + steps }
 
-  used_before = engine.ledger.account().used()
   var stretch = Stretch {}
   while stretch.steps < steps and stretch.ending is :finished {
     stretch.ending = match engine.step() {
@@ -53,8 +51,22 @@ fn run_leg(edit engine: Engine, steps: Steps) -> Stretch {
     stretch.fastest = max(stretch.fastest, speed)
   }
 
-  stretch.water_used = engine.ledger.account().used() - used_before
   stretch
+}
+
+// A cruise that fails is wasted, so a leg is kept short.
+const longest_leg = 1 << 13
+
+fn run_leg(edit engine: Engine, steps: Steps) -> Stretch {
+  used_before = engine.ledger.account().used()
+  var leg = if engine.cruise(steps) is some(tally) {
+    Stretch { steps, turned: tally.turned, slowest: tally.slowest, fastest: tally.fastest }
+  } else {
+    step_through(edit engine, steps)
+  }
+
+  leg.water_used = engine.ledger.account().used() - used_before
+  leg
 }
 
 pub type LegLength = Steps where it > 0
@@ -81,7 +93,7 @@ fn run_for<W: Watcher>(edit engine: Engine, steps: Steps, edit watcher: W) -> St
 
   var stretch = Stretch {}
   while stretch.steps < steps and stretch.ending is :finished {
-    length = min(watcher.before_leg(engine), steps - stretch.steps)
+    length = min(min(watcher.before_leg(engine), longest_leg), steps - stretch.steps)
     leg = run_leg(edit engine, length)
     watcher.after_leg(leg)
     stretch = stretch.followed_by(leg)

@@ -53,6 +53,13 @@ pub inline fn Ledger.move(edit self, from: Place, to: Place, amount: Picograms) 
   @slots[to.slot()] += amount
 }
 
+pub fn Ledger.empty(edit self, from: Place, to: Place) {
+  require from != to
+  claim @filled == old @filled
+
+  @move(from, to, @held(from))
+}
+
 // Takes what's wanted from the boiler, or all that it has left.
 pub inline fn Ledger.draw(edit self, to: Place, wanted: Picograms) {
   require to != :boiler, wanted >= 0

@@ -7,11 +7,10 @@ import ./engine { Engine, max_speed }
 import ./governor { Governor }
 import ./quick_cylinder { Pipes, QuickCylinder }
 import ./quick_steam { Density, Gauge, Mass, OutOfRange, Throughput, Volume }
+import ./rotor { Forward, Rotor, max_batch }
 import ./steam
-import ./units { Angle, Phase, Speed, Steps, Torque, within_turn }
+import ./units { Angle, Phase, Steps, Torque, within_turn }
 import ./water { Ledger }
-
-pub type Forward = Speed where 0 < it <= max_speed
 
 // How the crank moved.
 pub data Tally {
@@ -19,6 +18,18 @@ pub data Tally {
   turned: Angle = 0,
   slowest: Forward = max_speed,
   fastest: Forward = 1,
+}
+
+simd fn Tally.add(edit self, speeds: [u32]) {
+  require speeds.size <= max_batch
+
+  var turned = 0, slowest = u32(@slowest), fastest = u32(@fastest)
+  for speed in speeds {
+    turned += speed
+    (slowest, fastest) = (min(slowest, speed), max(fastest, speed))
+  }
+
+  self = Tally { steps: @steps + speeds.size, turned: @turned + turned, slowest, fastest }
 }
 
 pub type Cruise {
@@ -32,6 +43,8 @@ pub type Cruise {
   blown_off: Mass = 0,
   pipes: Pipes,
   cylinders: List<QuickCylinder>,
+  rotor: Rotor = Rotor {},
+  speeds: [u32; max_batch] = [0; max_batch],
 }
 
 pub fn Cruise.new(engine: Engine) -> Cruise? {
@@ -62,26 +75,45 @@ pub fn Cruise.new(engine: Engine) -> Cruise? {
 }
 
 // Takes that many steps, or fails.
-pub simd fn Cruise.run(edit self, steps: Steps) {
+pub fn Cruise.run(edit self, steps: Steps) {
   claim never allocates
 
-  for _ in 0..steps {
+  while @tally.steps < steps {
+    @rotor = @drive.rotor()
+    (count, refused) = @run_batch(min(steps - @tally.steps, max_batch))
+    @drive.catch_up(@rotor, @speeds[..count])
+    @tally.add(@speeds[..count])
+
+    if refused is some(torque) {
+      @drive.step(torque)
+      @speed = Forward.of(@drive.speed) else fail OutOfRange {}
+      @angle = within_turn(@angle + @speed)
+      @tally.add([u32(@speed)])
+    }
+  }
+}
+
+// This is the program's hot loop. It steps until the rotor reaches a change of load, and returns
+// how many speeds it listed. If the rotor refused a step, it also returns that step's torque.
+simd fn Cruise.run_batch(edit self, most: Size) -> (Size, Torque?) {
+  require most <= max_batch
+
+  var left = @rotor.reach
+  for count in 0..most {
     @raise_steam()
 
     var torque = 0
     for edit each in @cylinders { torque += each.step(edit @pipes, @angle) }
 
     @governor.step(i32(@speed))
-    @drive.step(torque)
-    @speed = Forward.of(@drive.speed) else fail OutOfRange {}
+    @speed = @rotor.step(torque, @speed) else return (count, torque)
+    @speeds[count] = u32(@speed)
     @angle = within_turn(@angle + @speed)
-    @tally = Tally {
-      steps: @tally.steps + 1,
-      turned: @tally.turned + @speed,
-      slowest: min(@tally.slowest, @speed),
-      fastest: max(@tally.fastest, @speed),
-    }
+    if left <= @speed { return (count + 1, none) }
+    left -= @speed
   }
+
+  (most, none)
 }
 
 inline fn Cruise.raise_steam(edit self) {

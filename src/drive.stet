@@ -1,6 +1,7 @@
 // The flywheel, and the row of machines that it drives.
 import ./lockstep { Lockstep }
 import ./machine { Inertia, Machine, Momentum, impulse, max_machines }
+import ./rotor { Rotor }
 import ./units { Angle, Micrometers, Milligrams, Speed, Torque }
 
 pub data Flywheel {
@@ -56,6 +57,16 @@ pub inline fn Drive.step(edit self, torque: Torque) {
     @solve_each_belt(pushed)
     @renew_lockstep()
   }
+}
+
+pub fn Drive.rotor(self) -> Rotor { @lockstep?.rotor(@momentum, @speed) else Rotor {} }
+
+// Takes the steps that its rotor has taken, at these speeds.
+pub fn Drive.catch_up(edit self, rotor: Rotor, speeds: [u32]) {
+  @speed = speeds.last() else return
+  edit lockstep = @lockstep else panic("only a lockstep's rotor takes steps")
+  @momentum = lockstep.flywheel_momentum(rotor, @speed)
+  if not lockstep.catch_up(edit @machines, speeds) { @renew_lockstep() }
 }
 
 fn Drive.leave_lockstep(edit self) {

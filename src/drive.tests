@@ -2,6 +2,7 @@ import math { tau }
 import sim
 import ./helpers { is_near }
 import ./plain { PlainDrive }
+import ./rotor { Forward }
 import ./units { rpm, steps_per_second, turn }
 
 // Its inertia is 0.000175 kg m2.
@@ -97,9 +98,26 @@ test "the belts' solver agrees with bisection, through any jolts" (
   }
 }
 
+// Takes the steps with the drive's rotor, as far as that will go.
+fn Drive.step_by_rotor(edit self, torque: Torque, steps: Int) {
+  var left = steps
+  while left > 0 {
+    var rotor = @rotor(), speeds = List<u32>(), turned = 0
+    while speeds.size < left and (speeds.is_empty() or turned < rotor.reach) {
+      last_speed = Forward.of(speeds.last().map(speed => Int(speed)) else @speed) else break
+      speed = rotor.step(torque, last_speed) else break
+      speeds.push(u32(speed))
+      turned += speed
+    }
+
+    if speeds.is_empty() { @step(torque) } else { @catch_up(rotor, speeds) }
+    left -= max(speeds.size, 1)
+  }
+}
+
 // The belts are so weak that a step changes a machine's speed by only a few units, which keeps them
 // at the edge of slipping, where the solver's rounding matters.
-test "lockstep gives the plain drive's answers, as weak belts grip and slip" (
+test "lockstep and its rotor give the plain drive's answers, as weak belts grip and slip" (
   is_light: Bool,
   count: u8,
 ) {
@@ -109,19 +127,29 @@ test "lockstep gives the plain drive's answers, as weak belts grip and slip" (
   })
 
   var drive = Drive.new(flywheel, designs, 0), model = PlainDrive.new(flywheel, designs, 0)
+  var batched = copy drive
   for _ in 0..10 {
     working = List.filled_by(designs.size, index => Size(index)).filter(_ => Sim.below(8) > 0)
     drive.set_belts(working)
+    batched.set_belts(working)
     model.set_belts(working)
 
-    var torque = 0
+    var torque = 0, owed = 0
     for _ in 0..300 {
-      if Sim.below(10) == 0 { torque = (Sim.below(1000) - 400) * designs.size }
+      if Sim.below(10) == 0 {
+        batched.step_by_rotor(torque, replace(edit owed, 0))
+        torque = (Sim.below(1000) - 400) * designs.size
+      }
+
+      owed += 1
       drive.step(torque)
       model.step(torque)
       expect (drive.speed, drive.momentum) == (model.speed, model.momentum)
     }
 
+    batched.step_by_rotor(torque, owed)
+    expect (batched.speed, batched.momentum) == (model.speed, model.momentum)
     expect drive.followed() == model.machines.map(machine => machine.followed)
+    expect batched.followed() == drive.followed()
   }
 }

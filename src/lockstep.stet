@@ -3,7 +3,8 @@
 // exactly the answers of solving the belts one by one.
 import ./divisor { Divisor }
 import ./machine { Inertia, Machine, Momentum, max_machines }
-import ./units { Angle, Speed, share }
+import ./rotor { Rotor, max_batch }
+import ./units { Angle, Speed, share, turn, whole }
 
 type Count = Int where 0 <= it <= max_machines
 
@@ -142,6 +143,47 @@ pub inline fn Lockstep.follow(edit self, edit machines: [Machine], speed: u32) -
 
 fn Lockstep.follow_loosely(self, edit machines: [Machine], speed: Speed) {
   for_each_bit(@loose, index => machines[index].follow(speed, 1))
+}
+
+// `momentum` and `speed` are the flywheel's. There's no rotor while a belt slips.
+pub fn Lockstep.rotor(self, momentum: Momentum, speed: Speed) -> Rotor? {
+  if @slip != 0 { return none }
+
+  // A shaft's steps are rounded down, so it can't get to its change any sooner than this.
+  var reach = turn
+  for shaft in @shafts[..@shaft_count] { reach = min(reach, shaft.left * whole / shaft.ratio) }
+
+  Rotor {
+    momentum: momentum + @inertia * speed,
+    drag: @drag,
+    inertia: @total_inertia,
+    least_gain: @least_gain,
+    most_gain: @most_gain,
+    reach,
+  }
+}
+
+// The flywheel's part of the rotor's momentum.
+pub fn Lockstep.flywheel_momentum(self, rotor: Rotor, speed: Speed) -> Momentum {
+  rotor.momentum - @inertia * speed
+}
+
+// Does what `follow` would for each of the rotor's steps.
+pub simd fn Lockstep.catch_up(edit self, edit machines: [Machine], speeds: [u32]) -> Bool {
+  require speeds.size <= max_batch
+
+  @turned += speeds.sum(speed => Int(speed))
+  if @loose != 0 {
+    for speed in speeds { @follow_loosely(edit machines, speed) }
+  }
+
+  var is_current = true
+  for edit shaft in @shafts[..@shaft_count] {
+    shaft.left -= speeds.sum(speed => Int((u64(speed) * shaft.ratio) >> 20))
+    if shaft.left <= 0 { is_current = false }
+  }
+
+  is_current
 }
 
 // The turning that has reached the machine at this position, but that it hasn't been told of.

@@ -1,0 +1,35 @@
+// The flywheel and the machines that are in step with it, as one weight with one load. It's all of
+// the drive that a cruise has to step. The machines catch up afterward, from a list of its speeds.
+import ./divisor { Divisor }
+import ./engine { max_speed }
+import ./machine { Momentum, impulse }
+import ./units { Angle, Speed, Torque }
+
+pub type Forward = Speed where 0 < it <= max_speed
+
+// The most steps that it takes before the machines catch up.
+pub const max_batch = 512
+
+pub data Rotor {
+  momentum: Momentum = 0,
+  drag: Momentum = 0,
+  inertia: Divisor = Divisor.new(2),
+
+  // It holds while each step changes the speed by this much. By default none does.
+  least_gain: Speed = 1,
+  most_gain: Speed = 0,
+
+  // No load changes until the crank has turned this far.
+  reach: Angle = 0,
+}
+
+// Returns the new speed. It's none, and nothing changes, if the step needs the whole drive.
+pub inline fn Rotor.step(edit self, torque: Torque, last_speed: Forward) -> Forward? {
+  momentum = @momentum - @drag + impulse(torque)
+  if momentum < 0 { return none }
+
+  speed = try Forward.of(@inertia.divide(momentum))
+  if not @least_gain <= speed - last_speed <= @most_gain { return none }
+  @momentum = momentum
+  speed
+}

@@ -1,10 +1,7 @@
 // A boiler full of boiling water. The burner warms it, the steam that's drawn off cools it, and its
 // temperature sets its pressure.
-import ./divisor { Divisor }
-import ./steam { LatentHeat }
-import ./units {
-  Amount, Density, Milligrams, Pascals, Picograms, Steps, Temperature, steps_per_second,
-}
+import ./steam { Band, BoilingDensity }
+import ./units { Milligrams, Pascals, Picograms, Steps, Temperature, steps_per_second }
 import ./water { Ledger }
 
 pub data Design {
@@ -28,34 +25,59 @@ fn Design.blow_off_temperature(self) -> Temperature {
 const picojoules_per_milliwatt_step = 1_000_000_000 / steps_per_second
 
 // One millijoule warms this much water by a degree.
-const water_per_millijoule: Picograms = 235_000_000
+const water_per_millijoule: u64 = 235_000_000
 const copper_millijoules_per_gram = 385
 
 type Heat = Int where 0 <= it < 1 << 40
+type HeatCapacity = Int where 0 < it < 1 << 32  // millijoules for a degree
+
+// The steam of one step.
+pub type Puff = Picograms where 0 <= it < 1 << 40
+
+// What holds until the temperature leaves a band, which is all on one side of blowing off.
+data Regime {
+  band: Band,
+  boiled: Puff,       // by the burner, rounded down
+  blows_below: Puff,  // the safety valve is open in a step that draws less than this
+}
 
 pub type Boiler {
   temperature: Temperature,
+  pub readonly density: BoilingDensity,
+  regime: Regime,
   blow_off_temperature: Temperature,
   picojoules_per_step: Heat,
-  shell_millijoules_per_degree: u32,
+  shell_heat_capacity: HeatCapacity,
+}
 
-  // These follow from the temperature, which stands still while the safety valve is blowing.
-  pub readonly density: Density,
-  latent_heat: LatentHeat,
-  per_latent_heat: Divisor,
+fn Regime.at(temperature: Temperature, blow_off: Temperature, picojoules: Heat) -> Regime {
+  band = Band.around(temperature)
+  if temperature < blow_off {
+    return Regime {
+      band: Band { ..band, high: min(band.high, blow_off) },
+      boiled: 0,
+      blows_below: 0,
+    }
+  }
+
+  Regime {
+    band: Band { ..band, low: max(band.low, blow_off) },
+    boiled: picojoules / band.latent_heat,
+    blows_below: picojoules.ceil_div(band.latent_heat),
+  }
 }
 
 // It begins with steam up, and the safety valve about to lift.
 pub fn Boiler.new(design: Design) -> Boiler {
   temperature = design.blow_off_temperature()
+  picojoules_per_step = design.burner_milliwatts * picojoules_per_milliwatt_step
   Boiler {
     temperature,
-    blow_off_temperature: temperature,
-    picojoules_per_step: design.burner_milliwatts * picojoules_per_milliwatt_step,
-    shell_millijoules_per_degree: u32(design.shell * copper_millijoules_per_gram / 1000),
     density: steam.boiling_density(temperature),
-    latent_heat: steam.latent_heat(temperature),
-    per_latent_heat: Divisor.new(steam.latent_heat(temperature)),
+    regime: Regime.at(temperature, temperature, picojoules_per_step),
+    blow_off_temperature: temperature,
+    picojoules_per_step,
+    shell_heat_capacity: design.shell * copper_millijoules_per_gram / 1000,
   }
 }
 
@@ -63,34 +85,33 @@ pub fn Boiler.new(design: Design) -> Boiler {
 pub fn Boiler.pressure(self) -> Pascals { steam.pressure(@density) - steam.open_air_pressure }
 
 // Sends the steam that's wanted to the steam chest, or as much as there is.
-pub inline fn Boiler.step(edit self, edit ledger: Ledger, wanted: Amount) {
+pub inline fn Boiler.step(edit self, edit ledger: Ledger, wanted: Puff) {
   claim ledger.filled == old ledger.filled
 
   drawn = min(wanted, ledger.held(:boiler))
   ledger.move(:boiler, :chest, drawn)
 
-  ledger.draw(:safety_valve, @burn(drawn, ledger.held(:boiler)))
+  if @blow_off(drawn) is some(spare) {
+    ledger.draw(:safety_valve, spare)
+  } else {
+    @warm(drawn, u64(ledger.held(:boiler)))
+  }
 }
 
-// Heats the boiler for a step in which it gave up `drawn`, and was left with `water`. Returns the
-// steam that the safety valve would let out.
-pub inline fn Boiler.burn(edit self, drawn: Amount, water: Amount) -> Amount {
-  spare_picojoules = @picojoules_per_step - drawn * @latent_heat
-  if @temperature >= @blow_off_temperature and spare_picojoules > 0 {
-    return Int(@per_latent_heat.divide(spare_picojoules))
-  }
-
-  millijoules_per_degree = water / water_per_millijoule + @shell_millijoules_per_degree
-  @warm(spare_picojoules * 1000 / millijoules_per_degree)
-  0
+// What the safety valve lets out in a step that draws this much, or none if it's shut. While it's
+// open, the temperature stands still.
+pub inline fn Boiler.blow_off(self, drawn: Puff) -> Puff? {
+  if drawn < @regime.blows_below { @regime.boiled - drawn } else { none }
 }
 
-inline fn Boiler.warm(edit self, rise: Temperature) {
-  @temperature += rise
-  @density = steam.boiling_density(@temperature)
-
-  latent_heat = steam.latent_heat(@temperature)
-  if latent_heat != @latent_heat {
-    (@latent_heat, @per_latent_heat) = (latent_heat, Divisor.new(latent_heat))
+// Warms or cools it for a step with the safety valve shut. `water` is what's left after the draw.
+pub inline fn Boiler.warm(edit self, drawn: Puff, water: u64) {
+  spare_picojoules = @picojoules_per_step - drawn * @regime.band.latent_heat
+  @temperature += spare_picojoules * 1000
+    / (Int(water / water_per_millijoule) + @shell_heat_capacity)
+  if not @regime.band.low <= @temperature < @regime.band.high {
+    @regime = Regime.at(@temperature, @blow_off_temperature, @picojoules_per_step)
   }
+
+  @density = @regime.band.density(@temperature)
 }

@@ -1,15 +1,15 @@
 // A quicker way to take many steps, for an engine of a toy's size that keeps turning forward. It
 // works on a copy of the engine, and gives exactly the answers of `Engine.step`. If anything
 // unusual happens, the copy is dropped, and the engine has to take those steps itself.
-import ./boiler { Boiler }
+import ./boiler { Boiler, Puff }
 import ./drive { Drive }
 import ./engine { Engine, max_speed }
 import ./governor { Governor }
 import ./quick_cylinder { Pipes, QuickCylinder }
-import ./quick_steam { Density, Gauge, Mass, OutOfRange, Throughput, Volume }
+import ./quick_steam { Gauge, Mass, OutOfRange, Throughput, Volume }
 import ./rotor { Forward, Rotor, max_batch }
 import ./steam
-import ./units { Angle, Phase, Steps, Torque, within_turn }
+import ./units { Angle, Phase, Picograms, Steps, Torque, within_turn }
 import ./water { Ledger }
 
 // How the crank moved.
@@ -105,7 +105,7 @@ simd fn Cruise.run_batch(edit self, most: Size) -> (Size, Torque?) {
     var torque = 0
     for edit each in @cylinders { torque += each.step(edit @pipes, @angle) }
 
-    @governor.step(i32(@speed))
+    @governor.step(@speed)
     @speed = @rotor.step(torque, @speed) else return (count, torque)
     @speeds[count] = u32(@speed)
     @angle = within_turn(@angle + @speed)
@@ -117,7 +117,7 @@ simd fn Cruise.run_batch(edit self, most: Size) -> (Size, Torque?) {
 }
 
 inline fn Cruise.raise_steam(edit self) {
-  upstream = Density.of(@boiler.density) else fail OutOfRange {}
+  upstream = @boiler.density
   throttle = Throughput.of(steam.throughput(@governor.opening())) else fail OutOfRange {}
   downstream = @pipes.chest_density()
   drawn = if upstream > downstream {
@@ -126,14 +126,21 @@ inline fn Cruise.raise_steam(edit self) {
     0
   }
 
-  if drawn >= @water { fail OutOfRange {} }
-  @water -= drawn
   @pipes.chest += drawn
 
-  blown_off = u64(@boiler.burn(Int(drawn), Int(@water)))
-  if blown_off >= @water { fail OutOfRange {} }
-  @water -= blown_off
-  @blown_off += blown_off
+  puff = Puff(Int(drawn))
+  if @boiler.blow_off(puff) is some(spare) {
+    @spend(puff + spare)
+    @blown_off += u64(spare)
+  } else {
+    @spend(puff)
+    @boiler.warm(puff, @water)
+  }
+}
+
+inline fn Cruise.spend(edit self, amount: Picograms) {
+  if u64(amount) >= @water { fail OutOfRange {} }
+  @water -= u64(amount)
 }
 
 // Moves the water in the ledger that this began from to where it is now. It all goes by way of the

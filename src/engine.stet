@@ -94,7 +94,7 @@ pub inline fn Engine.step(edit self) -> Motion {
   var torque = 0
   for edit each in @cylinders { torque += each.step(edit @ledger, @angle) }
 
-  @governor.step(i32(@drive.speed))
+  @governor.step(@drive.speed)
   @drive.step(torque)
 
   speed = @drive.speed

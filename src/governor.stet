@@ -1,9 +1,9 @@
 // The governor: weights that spin with the crankshaft, fly out against a spring, and close a
 // butterfly throttle as they rise.
-import ./divisor { Divisor }
-import ./tables { sine }
+import ./divisor { ratio }
+import ./tables { quarter_sine }
 import ./units {
-  Area, Fraction, HoleArea, Micrometers, Speed, circle_area, share, steps_per_second, turn, whole,
+  Fraction, HoleArea, Micrometers, Speed, circle_area, share, steps_per_second, whole,
 }
 
 pub data Design {
@@ -29,13 +29,13 @@ type Lift = Int where 0 <= it <= full_lift
 type LiftPerStep = Int where -full_lift <= it <= full_lift
 type SpringForce = Fraction where 0 <= it < 8 * whole
 
-// The fastest engine goes 333 times as fast as the slowest governor is set.
-type RelativeSpeed = u64 where it < 512 * whole
+// No engine that's stepped comes near the ends of this range.
+type Pace = Speed where -(1 << 30) < it < 1 << 30
 
 pub type Governor {
   lift: Lift = 0,
   lift_per_step: LiftPerStep = 0,
-  per_set_speed: Divisor,
+  per_set_speed: u64,
   spring_preload: SpringForce,
   spring_rate: SpringForce,
   bore_area: HoleArea,
@@ -51,21 +51,19 @@ inline fn fling(relative_speed: Fraction, lift: Fraction) -> Fraction {
 pub fn Governor.new(design: Design) -> Governor {
   spring_preload = fling(whole - design.band / 2, 0)
   Governor {
-    per_set_speed: Divisor.new(design.speed),
+    per_set_speed: ratio(whole, design.speed),
     spring_preload,
     spring_rate: fling(whole + design.band / 2, whole) - spring_preload,
     bore_area: circle_area(design.throttle),
   }
 }
 
-pub inline fn Governor.opening(self) -> Area {
-  share(@bore_area, whole - sine(@lift / whole * (turn / 4 / whole)))
-}
+pub fn Governor.opening(self) -> HoleArea { share(@bore_area, whole - quarter_sine(@lift / whole)) }
 
-pub inline fn Governor.step(edit self, speed: i32) {
+pub inline fn Governor.step(edit self, speed: Pace) {
   lift = @lift / whole
-  relative_speed = RelativeSpeed(@per_set_speed.divide(Int(speed).abs() * whole))
-  force = fling(Int(relative_speed), lift) - @spring_preload - share(@spring_rate, lift)
+  relative_speed = Int(u64(speed.abs()).mul_high(@per_set_speed))
+  force = fling(relative_speed, lift) - @spring_preload - share(@spring_rate, lift)
   rise = @lift_per_step
     + force * whole / (steps_per_spindle_radian * steps_per_spindle_radian)
     - @lift_per_step / damping_steps

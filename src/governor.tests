@@ -1,8 +1,8 @@
 import ./units { percent, rpm }
 
-fn settled_opening(engine_rpm: Int) -> Area {
+fn settled_opening(engine_rpm: Int) -> HoleArea {
   var governor = Governor.new(Design { speed: rpm(1000), band: percent(20), throttle: 2000 })
-  for _ in 0..2 * steps_per_second { governor.step(i32(rpm(engine_rpm))) }
+  for _ in 0..2 * steps_per_second { governor.step(rpm(engine_rpm)) }
   governor.opening()
 }
 

@@ -97,6 +97,41 @@ pub inline fn latent_heat(temperature: Temperature) -> LatentHeat {
   interpolate(latent_heats, degree_celsius, temperature)
 }
 
+type Celsius = Temperature where 0 <= it <= hottest_celsius * degree_celsius
+type WithinDegree = Temperature where 0 <= it < degree_celsius
+type DensityPerDegree = Int where 0 <= it < 1 << 18
+pub type BoilingDensity = Density where it < 1 << 24
+
+// A range of temperatures within one degree, and with one latent heat. It leaves out `high`.
+pub data Band {
+  low: Celsius,
+  high: Celsius,
+  latent_heat: LatentHeat,
+  degree: Celsius,
+  density_at_degree: BoilingDensity,
+  density_per_degree: DensityPerDegree,
+}
+
+pub fn Band.around(temperature: Temperature) -> Band {
+  (index, past) = (temperature / degree_celsius, temperature % degree_celsius)
+  degree = temperature - past
+  fall = Int(latent_heats[index] - latent_heats[index + 1])
+  fallen = fall * past / degree_celsius
+  Band {
+    low: degree + (fallen * degree_celsius).ceil_div(fall),
+    high: degree + ((fallen + 1) * degree_celsius).ceil_div(fall),
+    latent_heat: latent_heats[index] - fallen,
+    degree,
+    density_at_degree: boiling_densities[index],
+    density_per_degree: boiling_densities[index + 1] - boiling_densities[index],
+  }
+}
+
+// The `boiling_density` at a temperature in this band.
+pub inline fn Band.density(self, temperature: Temperature) -> BoilingDensity {
+  @density_at_degree + @density_per_degree * WithinDegree(temperature - @degree) / degree_celsius
+}
+
 // The lowest temperature at which water's steam reaches this absolute pressure.
 pub fn boiling_point(absolute: Pascals) -> Temperature {
   var low = 0, high = hottest_celsius * degree_celsius

@@ -34,3 +34,13 @@ test "the pressure is the plain table's, even past its end" (density: Density, h
   thinner = density >> (halvings % 16)
   expect pressure(thinner) - open_air_pressure == plain.gauge_pressure(thinner)
 }
+
+test "a band has one latent heat from end to end, and gives the table's densities" (part: u32) {
+  temperature = each(0..hottest_celsius) * degree_celsius + Int(part) * 232
+  band = Band.around(temperature)
+  expect band.low <= temperature < band.high
+  for inside in [band.low, temperature, band.high - 1] {
+    expect (band.latent_heat, band.density(inside))
+      == (latent_heat(inside), boiling_density(inside))
+  }
+}

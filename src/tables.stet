@@ -1,7 +1,7 @@
 // Integer tables of smooth curves. Floats fill them while the program is built, and only integers
 // read them while it runs.
 import math { tau }
-import ./units { Angle, Fraction, turn, whole, within_turn }
+import ./units { Angle, Fraction, Portion, share, turn, whole, within_turn }
 
 // Samples `curve` at 0, 1 and so on, up to and including `last`.
 pub fn tabulate(last: Size, curve: fn(F64) -> F64) -> List<i32> {
@@ -57,6 +57,18 @@ pub inline fn sine(angle: Angle) -> Fraction {
 pub inline fn cosine(angle: Angle) -> Fraction {
   phase = within_turn(angle)
   arcs[1][phase >> arc_bits].read(arc_bits, phase)
+}
+
+const quarter_bits = arc_bits - 14
+const quarter_arcs = lines<257>(wave, quarter_bits)
+
+// The sine of that share of a right angle.
+pub inline fn quarter_sine(portion: Portion) -> Portion {
+  quarter_arcs[portion >> quarter_bits].read(quarter_bits, portion)
+}
+
+test "the sine of a share of a right angle is the sine of that angle" (portion: Portion) {
+  for at in [portion, whole] { expect quarter_sine(at) == sine(share(turn / 4, at)) }
 }
 
 expect interpolate([0, 100, 400], 10, 15) == 250

@@ -5,8 +5,8 @@ import ./boiler { Boiler, Puff }
 import ./drive { Drive }
 import ./engine { Engine, max_speed }
 import ./governor { Governor }
-import ./quick_cylinder { Pipes, QuickCylinder }
-import ./quick_steam { Gauge, Mass, OutOfRange, Throughput, Volume }
+import ./quick_cylinders { QuickCylinders }
+import ./quick_steam { Mass, OutOfRange }
 import ./rotor { Forward, Rotor, max_batch }
 import ./steam
 import ./units { Angle, Phase, Picograms, Steps, Torque, within_turn }
@@ -41,21 +41,12 @@ pub type Cruise {
   speed: Forward,
   water: Mass,  // in the boiler
   blown_off: Mass = 0,
-  pipes: Pipes,
-  cylinders: List<QuickCylinder>,
+  cylinders: QuickCylinders,
   rotor: Rotor = Rotor {},
   speeds: [u32; max_batch] = [0; max_batch],
 }
 
 pub fn Cruise.new(engine: Engine) -> Cruise? {
-  chest_volume = try Volume.of(engine.chest.volume)
-  var cylinders = List<QuickCylinder>(), largest: Volume = chest_volume
-  for each in engine.cylinders {
-    quick = try QuickCylinder.new(each, engine.ledger)
-    largest = max(largest, try Volume.of(quick.largest_volume()))
-    cylinders.push(quick)
-  }
-
   Cruise {
     boiler: engine.boiler,
     governor: engine.governor,
@@ -63,14 +54,7 @@ pub fn Cruise.new(engine: Engine) -> Cruise? {
     angle: engine.angle,
     speed: try Forward.of(engine.drive.speed),
     water: u64(engine.ledger.held(:boiler)),
-    pipes: Pipes {
-      chest: u64(engine.ledger.held(:chest)),
-      exhaust: u64(engine.ledger.held(:exhaust)),
-      chest_volume,
-      chest_gauge: Gauge.new(chest_volume),
-      ceiling: quick_steam.ceiling(largest),
-    },
-    cylinders,
+    cylinders: try QuickCylinders.new(engine.cylinders, engine.chest.volume, engine.ledger),
   }
 }
 
@@ -80,7 +64,13 @@ pub fn Cruise.run(edit self, steps: Steps) {
 
   while @tally.steps < steps {
     @rotor = @drive.rotor()
-    (count, refused) = @run_batch(min(steps - @tally.steps, max_batch))
+    most = min(steps - @tally.steps, max_batch)
+    (count, refused) = match @cylinders.count {
+      1 => @run_batch<1>(most)
+      2 => @run_batch<2>(most)
+      else => @run_batch<0>(most)
+    }
+
     @drive.catch_up(@rotor, @speeds[..count])
     @tally.add(@speeds[..count])
 
@@ -95,7 +85,7 @@ pub fn Cruise.run(edit self, steps: Steps) {
 
 // This is the program's hot loop. It steps until the rotor reaches a change of load, and returns
 // how many speeds it listed. If the rotor refused a step, it also returns that step's torque.
-simd fn Cruise.run_batch(edit self, most: Size) -> (Size, Torque?) {
+simd fn Cruise.run_batch<known>(edit self, most: Size) -> (Size, Torque?) {
   require most <= max_batch
 
   var left = @rotor.reach
@@ -103,7 +93,11 @@ simd fn Cruise.run_batch(edit self, most: Size) -> (Size, Torque?) {
     @raise_steam()
 
     var torque = 0
-    for edit each in @cylinders { torque += each.step(edit @pipes, @angle) }
+    if known > 0 { torque += @cylinders.step(0, @angle) }
+    if known > 1 { torque += @cylinders.step(1, @angle) }
+    if known == 0 {
+      for index in 0..@cylinders.count { torque += @cylinders.step(index, @angle) }
+    }
 
     @governor.step(@speed)
     @speed = @rotor.step(torque, @speed) else return (count, torque)
@@ -117,18 +111,8 @@ simd fn Cruise.run_batch(edit self, most: Size) -> (Size, Torque?) {
 }
 
 inline fn Cruise.raise_steam(edit self) {
-  upstream = @boiler.density
-  throttle = Throughput.of(steam.throughput(@governor.opening())) else fail OutOfRange {}
-  downstream = @pipes.chest_density()
-  drawn = if upstream > downstream {
-    quick_steam.flow(upstream, downstream, throttle, @pipes.chest_volume)
-  } else {
-    0
-  }
-
-  @pipes.chest += drawn
-
-  puff = Puff(Int(drawn))
+  throttle = steam.throughput(@governor.opening())
+  puff = Puff(Int(@cylinders.feed(u64(@boiler.density), u64(throttle))))
   if @boiler.blow_off(puff) is some(spare) {
     @spend(puff + spare)
     @blown_off += u64(spare)
@@ -143,25 +127,11 @@ inline fn Cruise.spend(edit self, amount: Picograms) {
   @water -= u64(amount)
 }
 
-// Moves the water in the ledger that this began from to where it is now. It all goes by way of the
-// chest, where just the right amount has to be left.
+// Moves the water in the ledger that this began from to where it is now.
 pub fn Cruise.post(self, edit ledger: Ledger) {
   claim ledger.filled == old ledger.filled
 
   ledger.move(:boiler, :safety_valve, Int(@blown_off))
   ledger.move(:boiler, :chest, ledger.held(:boiler) - Int(@water))
-  ledger.empty(:exhaust, :chest)
-  for chamber in 0..2 * @cylinders.size {
-    ledger.empty(:steam(chamber), :chest)
-    ledger.empty(:condensate(chamber), :chest)
-  }
-
-  ledger.move(:chest, :exhaust, Int(@pipes.exhaust))
-  for chamber in 0..2 * @cylinders.size {
-    end = @cylinders[chamber / 2].ends[chamber % 2]
-    ledger.move(:chest, :steam(chamber), Int(end.steam))
-    ledger.move(:chest, :condensate(chamber), Int(end.condensate))
-  }
-
-  if ledger.held(:chest) != Int(@pipes.chest) { panic("a cruise neither makes nor loses water") }
+  @cylinders.post(edit ledger)
 }

@@ -1,9 +1,11 @@
 // The steam's sums for the sizes and pressures of a toy. They give exactly what steam.stet does,
 // but their narrow ranges let them multiply where it divides, and do without its tests for
-// overflow.
+// overflow. They're unsigned, since that makes quicker shifts and divisions.
 import ./divisor { ratio }
-import ./steam { density_bits, drop_bits, flow_lines, open_air_density, pressure_lines }
-import ./units { Fraction, Nanoliters, Pascals, Portion, share, whole }
+import ./steam {
+  density_bits, drop_bits, flow_line_count, flow_lines, open_air_density, pressure_lines,
+}
+import ./units { Pascals }
 
 // Something has left the ranges here, so the work has to be done the general way.
 pub data OutOfRange {}
@@ -12,83 +14,104 @@ pub type Mass = u64  // picograms
 
 // The pressure table ends at this density, which is about 34 bar.
 const density_limit = 1 << 24
-pub type Density = Int where 0 <= it < density_limit
+pub type Density = u64 where it < density_limit
 pub type Ceiling = u64 where it <= density_limit
+pub const open_air: Density = u64(open_air_density)
 
-// From a microliter to 134 ml.
-pub type Volume = Nanoliters where 1000 < it < 1 << 27
+// In nanoliters, from a microliter to 134 ml. Room allows for the steam that condenses.
+pub type Volume = u64 where 1000 < it < 1 << 27
+pub type Room = u64 where it < 1 << 30
 
-// The throughput of a hole of up to 16 mm.
-pub type Throughput = Nanoliters where 0 <= it < 1 << 21
+// Any hole of up to 25 mm has less.
+pub type Throughput = u64 where it < 5_200_000
+
+const whole = 1 << 20
+pub type Portion = u64 where it <= whole
+
+pub inline fn share(amount: u64, fraction: u64) -> u64 { (amount * fraction) >> 20 }
 
 // What gives the density in a volume.
 pub type Gauge { per_volume: u64 }
 
-pub inline fn Gauge.new(volume: Volume) -> Gauge { Gauge { per_volume: ratio(1000, volume) } }
+pub inline fn Gauge.new(volume: Volume) -> Gauge { Gauge { per_volume: ratio(1000, Int(volume)) } }
 
 // A gauge is exact below this density, if its volume is no more than `largest`.
 pub fn ceiling(largest: Volume) -> Ceiling {
   u64(min(i128(u64.max_value()) * 1000 / largest / largest, density_limit))
 }
 
-pub inline fn Gauge.density(self, mass: Mass, ceiling: Ceiling) -> Density {
-  density = mass.mul_high(@per_volume)
-  if density >= ceiling { fail OutOfRange {} }
-  Int(density)
+// It's the density if it's below the ceiling.
+pub inline fn Gauge.read(self, mass: Mass) -> u64 { mass.mul_high(@per_volume) }
+
+pub inline fn trusted(reading: u64, ceiling: Ceiling) -> Density {
+  if reading >= ceiling { fail OutOfRange {} }
+  reading
 }
 
 pub inline fn pressure(density: Density) -> Pascals {
-  pressure_lines[density >> density_bits].read(density_bits, density)
+  pressure_lines[Int(density >> density_bits)].read(density_bits, Int(density))
 }
 
 const per_thousand = ratio(1, 1000)
 
-inline fn thousandth(amount: Int) -> Int {
-  require 0 <= amount < 1 << 54
+// It's exact below 2^54, which the ranges here ensure.
+inline fn thousandth(amount: u64) -> u64 { amount.mul_high(per_thousand) }
 
-  Int(u64(amount).mul_high(per_thousand))
+// One of the steam's `flow_lines`.
+data FlowLine { slope: Slope, intercept: Intercept }
+type Slope = u64 where it <= 51_200
+type Intercept = u64 where it <= whole << drop_bits
+
+const unsigned_flow_lines = convert_flow_lines()
+
+fn convert_flow_lines() -> [FlowLine; flow_line_count] {
+  var made = [FlowLine { slope: 0, intercept: 0 }; flow_line_count]
+  for index, line in flow_lines {
+    made[index] = FlowLine { slope: u64(line.slope), intercept: u64(line.intercept) }
+  }
+
+  made
 }
 
-inline fn flow_share(from: Density, drop: Density) -> Fraction {
-  lost = Int(u64(0).div_wide(u64(drop * whole), u64(from)).0)
-  flow_lines[lost >> drop_bits].read(drop_bits, lost)
+inline fn flow_share(from: Density, drop: Density) -> u64 {
+  lost = drop * whole / from
+  line = unsigned_flow_lines[Int(lost >> drop_bits)]
+  (line.slope * lost + line.intercept) >> drop_bits
 }
 
-inline fn passed(
-  from: Density,
-  drop: Density,
-  hole: Throughput,
-  portion: Fraction,
-  volume: Nanoliters,
-) -> Mass {
-  u64(min(share(thousandth(from * hole), portion), thousandth(drop * volume)))
+inline fn passed(from: Density, drop: Density, hole: Throughput, portion: u64, room: Room) -> Mass {
+  min(share(thousandth(from * hole), portion), thousandth(drop * room))
 }
 
-pub inline fn flow(from: Density, to: Density, hole: Throughput, volume: Nanoliters) -> Mass {
+pub inline fn flow(from: Density, to: Density, hole: Throughput, room: Room) -> Mass {
   require from > to
 
-  passed(from, from - to, hole, flow_share(from, from - to), volume)
+  passed(from, from - to, hole, flow_share(from, from - to), room)
 }
 
 // Through most of an exhaust stroke, the steam is only a little denser than the open air. This has
-// the `flow_share` for each such difference.
+// the `flow_share` for each such difference. They're all far below any ceiling.
 const gentle_drops = 1 << 14
 const vent_shares = tabulate_vent_shares()
 
-fn tabulate_vent_shares() -> [u32; gentle_drops] {
-  var shares = [u32(0); gentle_drops]
+type SmallPortion = u32 where it <= whole
+
+fn tabulate_vent_shares() -> [SmallPortion; gentle_drops] {
+  var shares: [SmallPortion; gentle_drops] = [0; gentle_drops]
   for drop in 0..gentle_drops {
-    shares[drop] = u32(flow_share(open_air_density + drop, drop))
+    shares[drop] = u32(flow_share(open_air + u64(drop), u64(drop)))
   }
 
   shares
 }
 
-// The `flow` to the open air.
-pub inline fn vent(from: Density, hole: Throughput, volume: Volume) -> Mass {
-  require from >= open_air_density
+pub inline fn is_gentle(reading: u64) -> Bool { open_air <= reading < open_air + gentle_drops }
 
-  drop = from - open_air_density
-  portion = if drop < gentle_drops { Int(vent_shares[drop]) } else { flow_share(from, drop) }
+// The `flow` to the open air.
+pub inline fn vent_gently(from: u64, hole: Throughput, volume: Volume) -> Mass {
+  require is_gentle(from)
+
+  drop = from - open_air
+  portion: Portion = u64(vent_shares[Int(drop)])
   passed(from, drop, hole, portion, volume)
 }

@@ -6,24 +6,24 @@ test "a gauge gives the quotient, right up to its ceiling" (
   halvings: u8,
 ) {
   volume = max(size >> (halvings % 18), 1001)
-  top = Int(ceiling(volume))
+  (gauge, top) = (Gauge.new(volume), ceiling(volume))
   density = each(top - 2, thin % (top - 1))
-  mass = max((density * volume).ceil_div(1000) - each(0, 1), 0)
-  expect Gauge.new(volume).density(u64(mass), ceiling(volume)) == mass * 1000 / volume
-
-  too_much = u64((top * volume).ceil_div(1000))
-  expect Gauge.new(volume).density(too_much, ceiling(volume)) fails OutOfRange {}
+  mass = (density * volume).ceil_div(1000).saturating_sub(each(0, 1))
+  expect trusted(gauge.read(mass), top) == mass * 1000 / volume
+  expect trusted(gauge.read((top * volume).ceil_div(1000)), top) fails OutOfRange {}
 }
 
-test "a flow is the plain one" (a: Density, b: Density, hole: u32, volume: Volume, halvings: u8) {
-  (from, area) = (max(a, 1), Int(hole >> 5) >> (halvings % 16))
+test "a flow is the plain one" (a: Density, b: Density, hole: u32, room: Room, halvings: u8) {
+  (from, area) = (max(a, 1), Int(hole >> 3) >> (halvings % 16))
   to = each(b % from, from - 1 - b % min(from, 1000))
-  expect flow(from, to, steam.throughput(area), volume) == plain.flow(from, to, area, volume)
+  expect flow(from, to, u64(steam.throughput(area)), room)
+    == plain.flow(Int(from), Int(to), area, Int(room))
 }
 
-test "venting is the plain flow to the open air, within its table and past it" {
-  for from in open_air_density..open_air_density + gentle_drops + 10 {
-    expect vent(from, steam.throughput(3_000_000), 1 << 22)
+test "venting gently is the plain flow to the open air" {
+  expect not is_gentle(open_air - 1) and not is_gentle(open_air + gentle_drops)
+  for from in open_air_density..open_air_density + gentle_drops {
+    expect vent_gently(u64(from), u64(steam.throughput(3_000_000)), 1 << 22)
       == plain.flow(from, open_air_density, 3_000_000, 1 << 22)
   }
 }

@@ -60,7 +60,7 @@ const flow_shares: List<i32> = tabulate(flow_entries + 1, at => {
   F64(whole) * (1.0 - unchoked * unchoked).sqrt()
 })
 
-const flow_line_count = flow_entries + 1  // The last is for a hole into a vacuum.
+pub const flow_line_count = flow_entries + 1  // The last is for a hole into a vacuum.
 pub const flow_lines = lines<flow_line_count>(flow_shares, drop_bits)
 
 // A choked hole drains the vessel behind it at 190 m/s: 70% of what a perfect nozzle would.

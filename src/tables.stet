@@ -24,7 +24,7 @@ type Slope = Int where -(1 << 16) < it < 1 << 16
 type Intercept = Int where -(1 << 52) < it < 1 << 52
 
 // The stretch between two entries of a table, in a form that takes one multiplication to read.
-pub type Line { slope: Slope, intercept: Intercept }
+pub type Line { pub readonly slope: Slope, pub readonly intercept: Intercept }
 
 // The lines between entries that are `1 << bits` apart. They give just what `interpolate` does.
 pub fn lines<count>(entries: [i32], bits: Int) -> [Line; count] {

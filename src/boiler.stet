@@ -1,7 +1,7 @@
 // A boiler full of boiling water. The burner warms it, the steam that's drawn off cools it, and its
 // temperature sets its pressure.
 import ./steam { Band, BoilingDensity }
-import ./units { Milligrams, Pascals, Picograms, Steps, Temperature, steps_per_second }
+import ./units { Amount, Milligrams, Pascals, Picograms, Steps, Temperature, steps_per_second }
 import ./water { Ledger }
 
 pub data Design {
@@ -25,21 +25,21 @@ fn Design.blow_off_temperature(self) -> Temperature {
 const picojoules_per_milliwatt_step = 1_000_000_000 / steps_per_second
 
 // One millijoule warms this much water by a degree.
-const water_per_millijoule: u64 = 235_000_000
+const water_per_millijoule: Picograms = 235_000_000
 const copper_millijoules_per_gram = 385
 
 type Heat = Int where 0 <= it < 1 << 40
 type HeatCapacity = Int where 0 < it < 1 << 32  // millijoules for a degree
 
 // The steam of one step.
-pub type Puff = Picograms where 0 <= it < 1 << 40
+pub type Puff = Picograms where 0 <= it < 1 << 44
 
 // What holds until the temperature leaves a band, which is all on one side of blowing off.
 data Regime {
   band: Band,
   boiled: Puff,       // by the burner, rounded down
   blows_below: Puff,  // the safety valve is open in a step that draws less than this
-}
+} where blows_below <= boiled + 1
 
 pub type Boiler {
   temperature: Temperature,
@@ -94,7 +94,7 @@ pub inline fn Boiler.step(edit self, edit ledger: Ledger, wanted: Puff) {
   if @blow_off(drawn) is some(spare) {
     ledger.draw(:safety_valve, spare)
   } else {
-    @warm(drawn, u64(ledger.held(:boiler)))
+    @warm(drawn, ledger.held(:boiler))
   }
 }
 
@@ -105,10 +105,9 @@ pub inline fn Boiler.blow_off(self, drawn: Puff) -> Puff? {
 }
 
 // Warms or cools it for a step with the safety valve shut. `water` is what's left after the draw.
-pub inline fn Boiler.warm(edit self, drawn: Puff, water: u64) {
+pub inline fn Boiler.warm(edit self, drawn: Puff, water: Amount) {
   spare_picojoules = @picojoules_per_step - drawn * @regime.band.latent_heat
-  @temperature += spare_picojoules * 1000
-    / (Int(water / water_per_millijoule) + @shell_heat_capacity)
+  @temperature += spare_picojoules * 1000 / (water / water_per_millijoule + @shell_heat_capacity)
   if not @regime.band.low <= @temperature < @regime.band.high {
     @regime = Regime.at(@temperature, @blow_off_temperature, @picojoules_per_step)
   }

@@ -1,7 +1,7 @@
 // A quicker way to take many steps, for an engine of a toy's size that keeps turning forward. It
 // works on a copy of the engine, and gives exactly the answers of `Engine.step`. If anything
 // unusual happens, the copy is dropped, and the engine has to take those steps itself.
-import ./boiler { Boiler, Puff }
+import ./boiler { Boiler }
 import ./drive { Drive }
 import ./engine { Engine, max_speed }
 import ./governor { Governor }
@@ -9,7 +9,7 @@ import ./quick_cylinders { QuickCylinders }
 import ./quick_steam { Mass, OutOfRange }
 import ./rotor { Forward, Rotor, max_batch }
 import ./steam
-import ./units { Angle, Phase, Picograms, Steps, Torque, within_turn }
+import ./units { Amount, Angle, Phase, Picograms, Steps, Torque, within_turn }
 import ./water { Ledger }
 
 // How the crank moved.
@@ -39,7 +39,7 @@ pub type Cruise {
   pub readonly angle: Phase,
   pub readonly tally: Tally = Tally {},
   speed: Forward,
-  water: Mass,  // in the boiler
+  water: Amount,  // in the boiler
   blown_off: Mass = 0,
   cylinders: QuickCylinders,
   rotor: Rotor = Rotor {},
@@ -53,7 +53,7 @@ pub fn Cruise.new(engine: Engine) -> Cruise? {
     drive: engine.drive,
     angle: engine.angle,
     speed: try Forward.of(engine.drive.speed),
-    water: u64(engine.ledger.held(:boiler)),
+    water: engine.ledger.held(:boiler),
     cylinders: try QuickCylinders.new(engine.cylinders, engine.chest.volume, engine.ledger),
   }
 }
@@ -99,7 +99,7 @@ simd fn Cruise.run_batch<known>(edit self, most: Size) -> (Size, Torque?) {
       for index in 0..@cylinders.count { torque += @cylinders.step(index, @angle) }
     }
 
-    @governor.step(@speed)
+    @governor.step_forward(u64(@speed))
     @speed = @rotor.step(torque, @speed) else return (count, torque)
     @speeds[count] = u32(@speed)
     @angle = within_turn(@angle + @speed)
@@ -112,7 +112,7 @@ simd fn Cruise.run_batch<known>(edit self, most: Size) -> (Size, Torque?) {
 
 inline fn Cruise.raise_steam(edit self) {
   throttle = steam.throughput(@governor.opening())
-  puff = Puff(Int(@cylinders.feed(u64(@boiler.density), u64(throttle))))
+  puff = Int(@cylinders.feed(u64(@boiler.density), u64(throttle)))
   if @boiler.blow_off(puff) is some(spare) {
     @spend(puff + spare)
     @blown_off += u64(spare)
@@ -123,8 +123,8 @@ inline fn Cruise.raise_steam(edit self) {
 }
 
 inline fn Cruise.spend(edit self, amount: Picograms) {
-  if u64(amount) >= @water { fail OutOfRange {} }
-  @water -= u64(amount)
+  if amount >= @water { fail OutOfRange {} }
+  @water -= amount
 }
 
 // Moves the water in the ledger that this began from to where it is now.
@@ -132,6 +132,6 @@ pub fn Cruise.post(self, edit ledger: Ledger) {
   claim ledger.filled == old ledger.filled
 
   ledger.move(:boiler, :safety_valve, Int(@blown_off))
-  ledger.move(:boiler, :chest, ledger.held(:boiler) - Int(@water))
+  ledger.move(:boiler, :chest, ledger.held(:boiler) - @water)
   @cylinders.post(edit ledger)
 }

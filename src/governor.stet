@@ -29,8 +29,8 @@ type Lift = Int where 0 <= it <= full_lift
 type LiftPerStep = Int where -full_lift <= it <= full_lift
 type SpringForce = Fraction where 0 <= it < 8 * whole
 
-// No engine that's stepped comes near the ends of this range.
-type Pace = Speed where -(1 << 30) < it < 1 << 30
+// The fastest engine goes 333 times as fast as the slowest governor is set.
+type RelativeSpeed = u64 where it < 512 * whole
 
 pub type Governor {
   lift: Lift = 0,
@@ -60,9 +60,11 @@ pub fn Governor.new(design: Design) -> Governor {
 
 pub fn Governor.opening(self) -> HoleArea { share(@bore_area, whole - quarter_sine(@lift / whole)) }
 
-pub inline fn Governor.step(edit self, speed: Pace) {
+pub inline fn Governor.step(edit self, speed: Speed) { @step_forward(u64(speed.abs())) }
+
+pub inline fn Governor.step_forward(edit self, speed: u64) {
   lift = @lift / whole
-  relative_speed = Int(u64(speed.abs()).mul_high(@per_set_speed))
+  relative_speed = Int(RelativeSpeed(speed.mul_high(@per_set_speed)))
   force = fling(relative_speed, lift) - @spring_preload - share(@spring_rate, lift)
   rise = @lift_per_step
     + force * whole / (steps_per_spindle_radian * steps_per_spindle_radian)

@@ -3,11 +3,11 @@
 import ./cylinder { Cylinder, piston_motion }
 import ./engine { max_cylinders }
 import ./quick_steam {
-  Ceiling, Density, Gauge, Mass, OutOfRange, Portion, Room, Throughput, Volume, open_air, share,
-  trusted,
+  Ceiling, Density, Flow, Gauge, Pressure, Mass, OutOfRange, Portion, Room, Throughput, Volume,
+  open_air, share, trusted,
 }
 import ./steam { open_air_pressure }
-import ./units { Angle, Fraction, Nanoliters, Pascals, Phase, Torque, turn, whole, within_turn }
+import ./units { Angle, Fraction, Nanoliters, Phase, Torque, turn, whole, within_turn }
 import ./water { ChamberIndex, Ledger }
 
 data End { steam: Mass, condensate: Mass }
@@ -102,17 +102,17 @@ inline fn QuickCylinders.chest_density(self) -> Density {
 }
 
 // Lets steam into the chest from the boiler, and returns how much.
-pub inline fn QuickCylinders.feed(edit self, upstream: Density, throttle: Throughput) -> Mass {
+pub inline fn QuickCylinders.feed(edit self, upstream: Density, throttle: Throughput) -> Flow {
   downstream = @chest_density()
   if upstream <= downstream { return 0 }
 
-  drawn = quick_steam.flow(upstream, downstream, throttle, @chest_volume)
+  drawn = quick_steam.throttled_flow(upstream, downstream, throttle, @chest_volume)
   @chest += drawn
   drawn
 }
 
 // Steps one of the cylinders, and returns its torque.
-pub inline fn QuickCylinders.step(edit self, index: Index, flywheel: Phase) -> Torque {
+pub inline fn QuickCylinders.step(edit self, index: Index, flywheel: Angle) -> Torque {
   phase = within_turn(flywheel - @pistons[index].crank)
   (travel, leverage) = piston_motion(phase, @pistons[index].obliquity)
   push = if phase < turn / 2 {
@@ -139,7 +139,7 @@ inline fn QuickCylinders.go_out(
   index: Index,
   side: Side,
   travel: units.Portion,
-) -> Pascals {
+) -> Pressure {
   @breathe(index, side, travel, travel < @pistons[index].cutoff, travel < @pistons[index].release)
 }
 
@@ -149,7 +149,7 @@ inline fn QuickCylinders.come_back(
   side: Side,
   phase: Phase,
   travel: units.Portion,
-) -> Pascals {
+) -> Pressure {
   @breathe(
     index,
     side,
@@ -167,7 +167,7 @@ inline fn QuickCylinders.breathe(
   travel: units.Portion,
   is_open: Bool,
   is_shut: Bool,
-) -> Pascals {
+) -> Pressure {
   volume = @pistons[index].clearance_volume + share(@pistons[index].swept_volume, u64(travel))
   gauge = Gauge.new(volume)
   before = @pistons[index].ends[side].steam
@@ -229,16 +229,17 @@ inline fn QuickCylinders.release(
   reading: u64,
   volume: Volume,
 ) -> Mass {
-  condensate = @pistons[index].ends[side].condensate
-  @pistons[index].ends[side].condensate = 0
+  if @pistons[index].ends[side].condensate > 0 {
+    @exhaust += replace(edit @pistons[index].ends[side].condensate, 0)
+  }
+
   port = @pistons[index].port
   if quick_steam.is_gentle(reading) {
     vented = quick_steam.vent_gently(reading, port, volume)
-    @exhaust += condensate + vented
+    @exhaust += vented
     return steam - vented
   }
 
-  @exhaust += condensate
   inside = trusted(reading, @ceiling)
   amount = quick_steam.flow(max(open_air, inside), min(open_air, inside), port, volume)
   if inside > open_air {

@@ -48,8 +48,27 @@ pub inline fn trusted(reading: u64, ceiling: Ceiling) -> Density {
   reading
 }
 
-pub inline fn pressure(density: Density) -> Pascals {
-  pressure_lines[Int(density >> density_bits)].read(density_bits, Int(density))
+// These are the steam's lines, in types that have their ranges.
+data PressureLine { slope: PressureSlope, intercept: PressureIntercept }
+type PressureSlope = Int where 0 <= it < 1 << 12
+type PressureIntercept = Int where -(1 << 33) < it <= 0
+
+const narrow_pressure_lines = narrow_pressures()
+
+fn narrow_pressures() -> [PressureLine; 1024] {
+  var made = [PressureLine { slope: 0, intercept: 0 }; 1024]
+  for index, line in pressure_lines {
+    made[index] = PressureLine { slope: line.slope, intercept: line.intercept }
+  }
+
+  made
+}
+
+pub type Pressure = Pascals where -(1 << 22) < it < 1 << 22
+
+pub fn pressure(density: Density) -> Pressure {
+  line = narrow_pressure_lines[Int(density >> density_bits)]
+  (line.slope * Int(density) + line.intercept) >> density_bits
 }
 
 const per_thousand = ratio(1, 1000)
@@ -73,17 +92,31 @@ fn convert_flow_lines() -> [FlowLine; flow_line_count] {
   made
 }
 
-inline fn flow_share(from: Density, drop: Density) -> u64 {
+inline fn flow_share(from: Density, drop: Density) -> FlowShare {
   lost = drop * whole / from
   line = unsigned_flow_lines[Int(lost >> drop_bits)]
   (line.slope * lost + line.intercept) >> drop_bits
 }
 
-inline fn passed(from: Density, drop: Density, hole: Throughput, portion: u64, room: Room) -> Mass {
-  min(share(thousandth(from * hole), portion), thousandth(drop * room))
+type Choked = u64 where it < 90_000_000_000
+type FlowShare = u64 where it < 1 << 27
+pub type Flow = u64 where it < 1 << 44
+
+fn choked(from: Density, hole: Throughput) -> Choked { thousandth(from * hole) }
+
+fn passed(from: Density, drop: Density, hole: Throughput, portion: FlowShare, room: Room) -> Flow {
+  min(share(choked(from, hole), portion), thousandth(drop * room))
 }
 
-pub inline fn flow(from: Density, to: Density, hole: Throughput, room: Room) -> Mass {
+// The same as `flow`, but quicker if the hole is choked, as a throttle often is.
+pub inline fn throttled_flow(from: Density, to: Density, hole: Throughput, room: Room) -> Flow {
+  require from > to
+
+  if 7 * to > 4 * from { return flow(from, to, hole, room) }
+  min(choked(from, hole), thousandth((from - to) * room))
+}
+
+pub inline fn flow(from: Density, to: Density, hole: Throughput, room: Room) -> Flow {
   require from > to
 
   passed(from, from - to, hole, flow_share(from, from - to), room)
@@ -108,7 +141,7 @@ fn tabulate_vent_shares() -> [SmallPortion; gentle_drops] {
 pub inline fn is_gentle(reading: u64) -> Bool { open_air <= reading < open_air + gentle_drops }
 
 // The `flow` to the open air.
-pub inline fn vent_gently(from: u64, hole: Throughput, volume: Volume) -> Mass {
+pub inline fn vent_gently(from: u64, hole: Throughput, volume: Volume) -> Flow {
   require is_gentle(from)
 
   drop = from - open_air

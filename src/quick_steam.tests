@@ -27,3 +27,18 @@ test "venting gently is the plain flow to the open air" {
       == plain.flow(from, open_air_density, 3_000_000, 1 << 22)
   }
 }
+
+test "a throttled flow is the same as any other, on both sides of choking" (
+  a: Density,
+  b: Density,
+  hole: Throughput,
+  room: Room,
+) {
+  from = max(a, 10)
+  to = each(b % from, from * 4 / 7, from * 4 / 7 + 1)
+  expect throttled_flow(from, to, hole, room) == flow(from, to, hole, room)
+}
+
+test "the pressure is the general one" (density: Density) {
+  expect pressure(density) == steam.pressure(Int(density))
+}

@@ -7,12 +7,15 @@ import ./units { Angle, Speed, Torque }
 
 pub type Forward = Speed where 0 < it <= max_speed
 
+type Total = Momentum where 0 <= it < 1 << 61
+type Drag = Momentum where -(1 << 60) < it < 1 << 60
+
 // The most steps that it takes before the machines catch up.
 pub const max_batch = 512
 
 pub data Rotor {
-  momentum: Momentum = 0,
-  drag: Momentum = 0,
+  momentum: Total = 0,
+  drag: Drag = 0,
   inertia: Divisor = Divisor.new(2),
 
   // It holds while each step changes the speed by this much. By default none does.
@@ -25,9 +28,7 @@ pub data Rotor {
 
 // Returns the new speed. It's none, and nothing changes, if the step needs the whole drive.
 pub inline fn Rotor.step(edit self, torque: Torque, last_speed: Forward) -> Forward? {
-  momentum = @momentum - @drag + impulse(torque)
-  if momentum < 0 { return none }
-
+  momentum = try Total.of(@momentum - @drag + impulse(torque))
   speed = try Forward.of(@inertia.divide(momentum))
   if not @least_gain <= speed - last_speed <= @most_gain { return none }
   @momentum = momentum

@@ -39,7 +39,8 @@ pub type Cruise {
   pub readonly angle: Phase,
   pub readonly tally: Tally = Tally {},
   speed: Forward,
-  water: Amount,  // in the boiler
+  next_angle: Phase = 0,  // only a guess
+  water: Amount,          // in the boiler
   blown_off: Mass = 0,
   cylinders: QuickCylinders,
   rotor: Rotor = Rotor {},
@@ -76,8 +77,9 @@ pub fn Cruise.run(edit self, steps: Steps) {
 
     if refused is some(torque) {
       @drive.step(torque)
+      last_speed = @speed
       @speed = Forward.of(@drive.speed) else fail OutOfRange {}
-      @angle = within_turn(@angle + @speed)
+      @advance(last_speed)
       @tally.add([u32(@speed)])
     }
   }
@@ -92,22 +94,24 @@ simd fn Cruise.run_batch<known>(edit self, most: Size) -> (Size, Torque?) {
   for count in 0..most {
     @raise_steam()
 
-    var torque = 0
-    if known > 0 { torque += @cylinders.step(0, @angle) }
-    if known > 1 { torque += @cylinders.step(1, @angle) }
-    if known == 0 {
-      for index in 0..@cylinders.count { torque += @cylinders.step(index, @angle) }
-    }
-
     @governor.step_forward(u64(@speed))
+    torque = @cylinders.step<known>(@angle, @next_angle)
+
+    last_speed = @speed
     @speed = @rotor.step(torque, @speed) else return (count, torque)
     @speeds[count] = u32(@speed)
-    @angle = within_turn(@angle + @speed)
+    @advance(last_speed)
     if left <= @speed { return (count + 1, none) }
     left -= @speed
   }
 
   (most, none)
+}
+
+// Turns the crank, and guesses that the next step will change its speed as much as this one did.
+inline fn Cruise.advance(edit self, last_speed: Forward) {
+  @angle = within_turn(@angle + @speed)
+  @next_angle = within_turn(@angle + 2 * @speed - last_speed)
 }
 
 inline fn Cruise.raise_steam(edit self) {

@@ -1,7 +1,7 @@
 // A cylinder, with its piston, rod and valve. It turns steam from the chest into torque.
 import ./chest { Chest }
 import ./steam { Throughput, density_of, open_air_density, open_air_pressure }
-import ./tables { cosine, sine }
+import ./tables { Bearing }
 import ./units {
   Angle, Fraction, Micrometers, Nanoliters, Pascals, Phase, Portion, Torque, Volume, circle_area,
   share, turn, whole, within_turn,
@@ -63,8 +63,8 @@ pub fn Cylinder.new(design: Design, index: Size, timing: Timing, chest: Chest) -
 
 // Returns the piston's distance from the head end, and how fast that grows with each radian of the
 // crank. Both are shares of the stroke, with the usual second-order term for the slant of the rod.
-pub inline fn piston_motion(phase: Angle, obliquity: Portion) -> (Portion, Fraction) {
-  (sin, cos) = (sine(phase), cosine(phase))
+pub inline fn piston_motion(bearing: Bearing, obliquity: Portion) -> (Portion, Fraction) {
+  (sin, cos) = (bearing.sine, bearing.cosine)
   slant = share(sin, obliquity)
   ((whole - cos + (share(slant, sin) >> 1)) >> 1, (sin + share(slant, cos)) / 2)
 }
@@ -74,7 +74,7 @@ pub inline fn Cylinder.step(edit self, edit ledger: Ledger, flywheel: Phase) -> 
   claim ledger.filled == old ledger.filled
 
   phase = within_turn(flywheel - @crank)
-  (travel, leverage) = piston_motion(phase, @obliquity)
+  (travel, leverage) = piston_motion(Bearing.of(phase), @obliquity)
   @head_end = @breathe(edit ledger, @head_chamber, phase, travel)
   if @rod_chamber is some(chamber) {
     @rod_end = @breathe(edit ledger, chamber, within_turn(phase + turn / 2), whole - travel)
@@ -159,7 +159,7 @@ inline fn Cylinder.release(self, edit ledger: Ledger, chamber: ChamberIndex, vol
 pub fn Cylinder.warm_through(self, edit ledger: Ledger, flywheel: Angle) {
   claim ledger.filled == old ledger.filled
 
-  (travel, _) = piston_motion(flywheel - @crank, @obliquity)
+  (travel, _) = piston_motion(Bearing.of(flywheel - @crank), @obliquity)
   ledger.draw(:steam(@head_chamber), steam.mass_of(open_air_density, @volume(travel)))
   if @rod_chamber is some(chamber) {
     ledger.draw(:steam(chamber), steam.mass_of(open_air_density, @volume(whole - travel)))

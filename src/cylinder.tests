@@ -57,7 +57,7 @@ test "the piston is where a real rod would put it" {
   angle = each(0..360)
   radians = F64(angle).to_radians()
   exact = (1.0 - radians.cos() + 4.0 - (16.0 - radians.sin().powi(2)).sqrt()) / 2.0
-  (travel, _) = piston_motion(degrees(angle), whole / 4)
+  (travel, _) = piston_motion(Bearing.of(degrees(angle)), whole / 4)
   expect (F64(travel) / F64(whole) - exact).abs() < 0.0011
 }
 

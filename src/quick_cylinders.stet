@@ -7,7 +7,8 @@ import ./quick_steam {
   open_air, share, trusted,
 }
 import ./steam { open_air_pressure }
-import ./units { Angle, Fraction, Nanoliters, Phase, Torque, turn, whole, within_turn }
+import ./tables { Bearing }
+import ./units { Angle, Fraction, Nanoliters, Pascals, Phase, Torque, turn, whole, within_turn }
 import ./water { ChamberIndex, Ledger }
 
 data End { steam: Mass, condensate: Mass }
@@ -15,18 +16,42 @@ data End { steam: Mass, condensate: Mass }
 type Part = Volume where it < 1 << 26
 type Multiple = u64 where it < 8 << 20
 
-// The arrays have the head end, and then the rod end.
+type Arm = Nanoliters where -(1 << 36) < it < 1 << 36
+
+// One end of a cylinder, with the piston in some position.
+data Space { travel: Fraction, volume: Volume, gauge: Gauge }
+
+// All that follows from the crank's bearing. `arm` is the volume that's swept for each radian.
+data Pose { bearing: Bearing, spaces: [Space; 2], arm: Arm }
+
+data Shape { swept_volume: Part, clearance_volume: Part, obliquity: units.Portion }
+
+inline fn Shape.pose(self, bearing: Bearing) -> Pose {
+  (travel, leverage) = piston_motion(bearing, @obliquity)
+  Pose {
+    bearing,
+    spaces: [@space(travel), @space(whole - travel)],
+    arm: units.share(Int(@swept_volume), leverage),
+  }
+}
+
+inline fn Shape.space(self, travel: units.Portion) -> Space {
+  volume = @clearance_volume + share(@swept_volume, u64(travel))
+  Space { travel, volume, gauge: Gauge.new(volume) }
+}
+
+// The arrays here have the head end, and then the rod end.
 data Piston {
   ends: [End; 2],
-  admission: [Angle; 2],  // the piston's phase when the lead begins
-  is_double_acting: Bool,
+  phase: Phase = 0,
+  pose: Pose,
+  shape: Shape,
   crank: Phase,
-  swept_volume: Part,
-  clearance_volume: Part,
-  obliquity: units.Portion,
+  is_double_acting: Bool,
   port: Throughput,
   condensation: Portion,
   intake_per_steam: Multiple,
+  admission: [Angle; 2],  // the piston's phase when the lead begins
   cutoff: Fraction,
   release: Fraction,
   compression: Fraction,
@@ -41,17 +66,22 @@ fn End.new(ledger: Ledger, chamber: ChamberIndex) -> End {
 
 fn Piston.new(cylinder: Cylinder, ledger: Ledger) -> Piston? {
   timing = cylinder.timing
-  Piston {
-    ends: [End.new(ledger, cylinder.head_chamber), End.new(ledger, cylinder.head_chamber + 1)],
-    admission: [turn - timing.lead, turn / 2 - timing.lead],
-    is_double_acting: cylinder.rod_chamber is not none,
-    crank: cylinder.crank,
+  shape = Shape {
     swept_volume: try Part.of(cylinder.swept_volume),
     clearance_volume: try Part.of(cylinder.clearance_volume),
     obliquity: cylinder.obliquity,
+  }
+
+  Piston {
+    ends: [End.new(ledger, cylinder.head_chamber), End.new(ledger, cylinder.head_chamber + 1)],
+    pose: shape.pose(Bearing.of(0)),
+    shape,
+    crank: cylinder.crank,
+    is_double_acting: cylinder.rod_chamber is not none,
     port: try Throughput.of(cylinder.port),
     condensation: u64(cylinder.condensation),
     intake_per_steam: u64(cylinder.intake_per_steam),
+    admission: [turn - timing.lead, turn / 2 - timing.lead],
     cutoff: timing.cutoff,
     release: timing.release,
     compression: timing.compression,
@@ -82,7 +112,7 @@ pub fn QuickCylinders.new(
   var largest: Volume = chest_volume
   for index, each in cylinders {
     piston = try Piston.new(each, ledger)
-    largest = max(largest, piston.clearance_volume + piston.swept_volume)
+    largest = max(largest, piston.shape.clearance_volume + piston.shape.swept_volume)
     pistons[index] = piston
   }
 
@@ -111,50 +141,66 @@ pub inline fn QuickCylinders.feed(edit self, upstream: Density, throttle: Throug
   drawn
 }
 
-// Steps one of the cylinders, and returns its torque.
-pub inline fn QuickCylinders.step(edit self, index: Index, flywheel: Angle) -> Torque {
-  phase = within_turn(flywheel - @pistons[index].crank)
-  (travel, leverage) = piston_motion(phase, @pistons[index].obliquity)
-  push = if phase < turn / 2 {
-    @go_out(index, 0, travel)
-      - if @pistons[index].is_double_acting {
-        @come_back(index, 1, phase, whole - travel)
-      } else {
-        open_air_pressure
-      }
-  } else {
-    @come_back(index, 0, phase, travel)
-      - if @pistons[index].is_double_acting {
-        @go_out(index, 1, whole - travel)
-      } else {
-        open_air_pressure
-      }
+// Steps every cylinder, and returns the torque. `known` is their count, or 0 to have them looped
+// over.
+//
+// A step's pose depends on the last step's torque, which depends on the last pose, and the
+// processor would spend much of its time waiting on that chain. So each pose is worked out a step
+// early, for a guess at the flywheel's `next` angle. That nearly always has the same sine and
+// cosine as the real one. If it doesn't, the pose is worked out again, so a bad guess only costs
+// time.
+pub inline fn QuickCylinders.step<known>(edit self, flywheel: Phase, next: Phase) -> Torque {
+  count = @count
+  for_each_index<known>(count, index => {
+    phase = within_turn(flywheel - @pistons[index].crank)
+    @pistons[index].phase = phase
+    bearing = Bearing.of(phase)
+    if bearing != @pistons[index].pose.bearing { @turn_to(index, bearing) }
+  })
+
+  var torque = 0
+  for_each_index<known>(count, index => {
+    torque += @push(index) * @pistons[index].pose.arm / 1_000_000
+  })
+
+  for_each_index<known>(count, index => @turn_to(index, Bearing.of(next - @pistons[index].crank)))
+  torque
+}
+
+inline fn for_each_index<known>(count: Count, visit: fn(Index) fails OutOfRange) {
+  if known >= 1 { visit(0) }
+  if known == 2 { visit(1) }
+  if known == 0 {
+    for index in 0..count { visit(index) }
   }
-
-  push * units.share(Int(@pistons[index].swept_volume), leverage) / 1_000_000
 }
 
-inline fn QuickCylinders.go_out(
-  edit self,
-  index: Index,
-  side: Side,
-  travel: units.Portion,
-) -> Pressure {
-  @breathe(index, side, travel, travel < @pistons[index].cutoff, travel < @pistons[index].release)
+inline fn QuickCylinders.turn_to(edit self, index: Index, bearing: Bearing) {
+  @pistons[index].pose = @pistons[index].shape.pose(bearing)
 }
 
-inline fn QuickCylinders.come_back(
-  edit self,
-  index: Index,
-  side: Side,
-  phase: Phase,
-  travel: units.Portion,
-) -> Pressure {
+// Lets steam in and out of a cylinder, and returns the difference in pressure across its piston.
+inline fn QuickCylinders.push(edit self, index: Index) -> Pascals {
+  if @pistons[index].phase < turn / 2 {
+    head = @go_out(index, 0)
+    head - if @pistons[index].is_double_acting { @come_back(index, 1) } else { open_air_pressure }
+  } else {
+    head = @come_back(index, 0)
+    head - if @pistons[index].is_double_acting { @go_out(index, 1) } else { open_air_pressure }
+  }
+}
+
+inline fn QuickCylinders.go_out(edit self, index: Index, side: Side) -> Pressure {
+  travel = @pistons[index].pose.spaces[side].travel
+  @breathe(index, side, travel < @pistons[index].cutoff, travel < @pistons[index].release)
+}
+
+inline fn QuickCylinders.come_back(edit self, index: Index, side: Side) -> Pressure {
+  travel = @pistons[index].pose.spaces[side].travel
   @breathe(
     index,
     side,
-    travel,
-    phase >= @pistons[index].admission[side],
+    @pistons[index].phase >= @pistons[index].admission[side],
     travel < @pistons[index].compression,
   )
 }
@@ -164,12 +210,11 @@ inline fn QuickCylinders.breathe(
   edit self,
   index: Index,
   side: Side,
-  travel: units.Portion,
   is_open: Bool,
   is_shut: Bool,
 ) -> Pressure {
-  volume = @pistons[index].clearance_volume + share(@pistons[index].swept_volume, u64(travel))
-  gauge = Gauge.new(volume)
+  volume = @pistons[index].pose.spaces[side].volume
+  gauge = @pistons[index].pose.spaces[side].gauge
   before = @pistons[index].ends[side].steam
   var reading = gauge.read(before)
   if is_open {

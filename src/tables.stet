@@ -59,6 +59,12 @@ pub inline fn cosine(angle: Angle) -> Fraction {
   arcs[1][phase >> arc_bits].read(arc_bits, phase)
 }
 
+pub data Bearing { sine: Fraction, cosine: Fraction }
+
+pub inline fn Bearing.of(angle: Angle) -> Bearing {
+  Bearing { sine: sine(angle), cosine: cosine(angle) }
+}
+
 const quarter_bits = arc_bits - 14
 const quarter_arcs = lines<257>(wave, quarter_bits)
 

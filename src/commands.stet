@@ -1,4 +1,5 @@
 // What each command works out and says. None of them uses a port.
+import parallel
 import ./comparison
 import ./indicator { LastLegs }
 import ./report
@@ -12,7 +13,10 @@ pub data Answer { text: Text, is_success: Bool }
 
 pub fn run(workshop: Workshop, setting: Setting) -> Answer {
   var speeds = Tachograph.new(workshop.start.run_up, workshop.stages.sum(stage => stage.steps))
-  result = trial.run_watched(workshop, setting.timing, edit speeds)
+  (result, survey) = parallel.both_complete(
+    () => trial.run_watched(workshop, setting.timing, edit speeds),
+    () => starts.survey(workshop, setting.timing),
+  )
 
   var sections: List<Text> = [report.verdict(workshop, setting.name, result)]
   if not result.stages.is_empty() {
@@ -20,7 +24,7 @@ pub fn run(workshop: Workshop, setting: Setting) -> Answer {
   }
 
   sections.push(report.water_account(result.water, workshop.engine.boiler.fill()))
-  sections.push(report.starting(starts.survey(workshop, setting.timing)))
+  sections.push(report.starting(survey))
   Answer { text: sections.join("\n"), is_success: result.fault(workshop) is none }
 }
 

@@ -70,6 +70,20 @@ pub fn Engine.is_chest_full(self) -> Bool {
   1000 * @chest.density(@ledger) >= 999 * @boiler.density
 }
 
+// Whether it's at rest, and a step changes nothing but the steam that's blown off. No later step
+// would then, since the boiler's level doesn't matter while nothing is drawn or warmed.
+pub fn Engine.has_settled(self) -> Bool {
+  var next = copy self
+  if next.step() is not :still { return false }
+
+  next.ledger.move(
+    :safety_valve,
+    :boiler,
+    next.ledger.held(:safety_valve) - @ledger.held(:safety_valve),
+  )
+  next == self
+}
+
 // What a step did. After `too_fast`, the engine is outside the model and mustn't be stepped again.
 pub type Motion = forward | still | backward | too_fast
 

@@ -12,6 +12,7 @@ const least_movement: Angle = degrees(1)
 const under_way: Angle = 2 * turn
 const longest_rest = steps_per_second / 2
 const longest_try = 20 * steps_per_second
+const steps_between_looks = 256
 
 // Opens the steam to an engine that's at rest at this many degrees, under the first stage's load.
 pub fn try_from(workshop: Workshop, timing: Timing, position: Int) -> Outcome {
@@ -29,6 +30,10 @@ pub fn try_from(workshop: Workshop, timing: Timing, position: Int) -> Outcome {
 
     has_moved = has_moved or turned.abs() >= least_movement
     steps_at_rest = if motion is :still { steps_at_rest + 1 } else { 0 }
+
+    if steps_at_rest % steps_between_looks == steps_between_looks - 1 and engine.has_settled() {
+      break
+    }
 
     // A narrow throttle can take seconds to fill the chest, so wait for that too.
     if turned <= -under_way or (steps_at_rest >= longest_rest and engine.is_chest_full()) { break }

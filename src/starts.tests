@@ -1,4 +1,6 @@
 import ./helpers { bench }
+import ./plain { PlainEngine }
+import ./random_workshop { any_workshop }
 
 fn outcome(text: Str, position: Int) -> Outcome {
   shop = workshop.parse(text)
@@ -38,4 +40,41 @@ test "a large engine with a narrow throttle is given time to fill" {
     .replace("throttle=1mm", "throttle=0.3mm")
     .replace("friction=6mNm", "friction=6000mNm")
   expect outcome(slow, 60) == :faltered
+}
+
+// The same try with the plain engine, which never stops early for having settled.
+fn plain_outcome(shop: Workshop, position: Int) -> Outcome {
+  var engine = PlainEngine.new(shop.engine, shop.settings[0].timing, degrees(position), 0)
+  engine.drive.set_belts(shop.stages[0].working)
+
+  var turned = 0, farthest = 0, steps_at_rest = 0
+  for _ in 0..20 * steps_per_second {
+    motion = engine.step()
+    turned += engine.drive.speed
+    if turned >= 2 * turn or (motion is :too_fast and engine.drive.speed > 0) { return :started }
+    if motion is :too_fast { return :faltered }
+
+    farthest = max(farthest, turned.abs())
+    steps_at_rest = if motion is :still { steps_at_rest + 1 } else { 0 }
+    if turned <= -2 * turn or (steps_at_rest >= steps_per_second / 2 and engine.is_chest_full()) {
+      break
+    }
+  }
+
+  if farthest >= degrees(1) { :faltered } else { :dead }
+}
+
+test "any try comes out as the plain one does" (position: u16) {
+  set_time_limit(120s)
+  text = any_workshop()
+  trace(text)
+  expect outcome(text, position % 360) == plain_outcome(workshop.parse(text), position % 360)
+}
+
+test "an engine on dead center settles, but not while its chest is filling" {
+  shop = workshop.parse(bench)
+  var engine = Engine.new(shop.engine, shop.settings[0].timing, 0, 0)
+  expect not engine.has_settled()
+  for _ in 0..steps_per_second / 4 { _ = engine.step() }
+  expect engine.has_settled()
 }

@@ -2,9 +2,7 @@
 // but their narrow ranges let them multiply where it divides, and do without its tests for
 // overflow. They're unsigned, since that makes quicker shifts and divisions.
 import ./divisor { ratio }
-import ./steam {
-  density_bits, drop_bits, flow_line_count, flow_lines, open_air_density, pressure_lines,
-}
+import ./steam { FlowShare, density_bits, open_air_density, pressure_lines, share_for_loss }
 import ./units { Pascals }
 
 // Something has left the ranges here, so the work has to be done the general way.
@@ -48,26 +46,10 @@ pub inline fn trusted(reading: u64, ceiling: Ceiling) -> Density {
   reading
 }
 
-// These are the steam's lines, in types that have their ranges.
-data PressureLine { slope: PressureSlope, intercept: PressureIntercept }
-type PressureSlope = Int where 0 <= it < 1 << 12
-type PressureIntercept = Int where -(1 << 33) < it <= 0
-
-const narrow_pressure_lines = narrow_pressures()
-
-fn narrow_pressures() -> [PressureLine; 1024] {
-  var made = [PressureLine { slope: 0, intercept: 0 }; 1024]
-  for index, line in pressure_lines {
-    made[index] = PressureLine { slope: line.slope, intercept: line.intercept }
-  }
-
-  made
-}
-
 pub type Pressure = Pascals where -(1 << 22) < it < 1 << 22
 
 pub fn pressure(density: Density) -> Pressure {
-  line = narrow_pressure_lines[Int(density >> density_bits)]
+  line = pressure_lines[Int(density >> density_bits)]
   (line.slope * Int(density) + line.intercept) >> density_bits
 }
 
@@ -76,30 +58,11 @@ const per_thousand = ratio(1, 1000)
 // It's exact below 2^54, which the ranges here ensure.
 inline fn thousandth(amount: u64) -> u64 { amount.mul_high(per_thousand) }
 
-// One of the steam's `flow_lines`.
-data FlowLine { slope: Slope, intercept: Intercept }
-type Slope = u64 where it <= 51_200
-type Intercept = u64 where it <= whole << drop_bits
-
-const unsigned_flow_lines = convert_flow_lines()
-
-fn convert_flow_lines() -> [FlowLine; flow_line_count] {
-  var made = [FlowLine { slope: 0, intercept: 0 }; flow_line_count]
-  for index, line in flow_lines {
-    made[index] = FlowLine { slope: u64(line.slope), intercept: u64(line.intercept) }
-  }
-
-  made
-}
-
 inline fn flow_share(from: Density, drop: Density) -> FlowShare {
-  lost = drop * whole / from
-  line = unsigned_flow_lines[Int(lost >> drop_bits)]
-  (line.slope * lost + line.intercept) >> drop_bits
+  share_for_loss(drop * whole / from)
 }
 
 type Choked = u64 where it < 90_000_000_000
-type FlowShare = u64 where it < 1 << 27
 pub type Flow = u64 where it < 1 << 44
 
 fn choked(from: Density, hole: Throughput) -> Choked { thousandth(from * hole) }

@@ -1,6 +1,6 @@
 // Saturated steam. All steam in the engine is taken to be saturated, so its density alone gives its
 // pressure, and it flows from the denser vessel to the thinner.
-import ./tables { Line, interpolate, lines, tabulate }
+import ./tables { interpolate, lines, tabulate }
 import ./units {
   Amount, Density, Fraction, HoleArea, Nanoliters, Pascals, Temperature, UnsignedDensity, Volume,
   degree_celsius, share, steps_per_second, whole,
@@ -21,7 +21,21 @@ const pressures: List<i32> = tabulate(pressure_entries, at => {
   standard_atmosphere * (at * F64(1 << density_bits) / F64(open_air_density)).pow(expansion_index)
 })
 
-pub const pressure_lines = lines<pressure_entries>(pressures, density_bits)
+// A `Line` of this table, in types that have its ranges.
+pub data PressureLine { slope: PressureSlope, intercept: PressureIntercept }
+pub type PressureSlope = Int where 0 <= it < 1 << 12
+pub type PressureIntercept = Int where -(1 << 33) < it <= 0
+
+pub const pressure_lines = narrow_pressure_lines()
+
+fn narrow_pressure_lines() -> [PressureLine; pressure_entries] {
+  var made = [PressureLine { slope: 0, intercept: 0 }; pressure_entries]
+  for index, line in lines<pressure_entries>(pressures, density_bits) {
+    made[index] = PressureLine { slope: line.slope, intercept: line.intercept }
+  }
+
+  made
+}
 
 // Wagner and Pruss's equation for the pressure of boiling water.
 fn boiling_pascals(celsius: F64) -> F64 {
@@ -51,7 +65,7 @@ const latent_heats: List<i32> =
 
 // The share of its choked flow that a hole passes, by the share of the density that's lost across
 // it. It's a quarter of an ellipse, which levels off where the steam reaches the speed of sound.
-pub const drop_bits = 9
+const drop_bits = 9
 const flow_entries = whole >> drop_bits
 const choking_drop = 0.42
 
@@ -60,17 +74,38 @@ const flow_shares: List<i32> = tabulate(flow_entries + 1, at => {
   F64(whole) * (1.0 - unchoked * unchoked).sqrt()
 })
 
-pub const flow_line_count = flow_entries + 1  // The last is for a hole into a vacuum.
-pub const flow_lines = lines<flow_line_count>(flow_shares, drop_bits)
+const flow_line_count = flow_entries + 1  // The last is for a hole into a vacuum.
+
+// A `Line` of this table, in types that have its ranges.
+pub data FlowLine { slope: FlowSlope, intercept: FlowIntercept }
+pub type FlowSlope = u64 where it <= 51_200
+pub type FlowIntercept = u64 where it <= whole << drop_bits
+
+const flow_lines = narrow_flow_lines()
+
+fn narrow_flow_lines() -> [FlowLine; flow_line_count] {
+  var made = [FlowLine { slope: 0, intercept: 0 }; flow_line_count]
+  for index, line in lines<flow_line_count>(flow_shares, drop_bits) {
+    made[index] = FlowLine { slope: u64(line.slope), intercept: u64(line.intercept) }
+  }
+
+  made
+}
+
+pub type FlowShare = u64 where it < 1 << 27
+
+pub inline fn share_for_loss(lost: u64) -> FlowShare {
+  line = flow_lines[Int(lost >> drop_bits)]
+  (line.slope * lost + line.intercept) >> drop_bits
+}
 
 // A choked hole drains the vessel behind it at 190 m/s: 70% of what a perfect nozzle would.
 const choked_micrometers_per_step = 190_000_000 / steps_per_second
 
 // The absolute pressure. Past the end of the table, its last line carries on.
 pub fn pressure(density: Density) -> Pascals {
-  index = density >> density_bits
-  if index < pressure_lines.size { return pressure_lines[index].read(density_bits, density) }
-  pressure_lines[pressure_lines.size - 1].read(density_bits, density)
+  line = pressure_lines[min(density >> density_bits, pressure_entries - 1)]
+  (line.slope * density + line.intercept) >> density_bits
 }
 
 pub fn density_of(mass: Amount, volume: Volume) -> Density {
@@ -148,13 +183,10 @@ pub type Throughput = Nanoliters where 0 <= it < 1 << 24
 
 pub fn throughput(hole: HoleArea) -> Throughput { hole * choked_micrometers_per_step / 1_000_000 }
 
-type UnsignedPortion = u64 where it <= whole
-
 fn flow_share(from: Density, drop: Density) -> Fraction {
   require 0 < drop <= from
 
-  lost = Int(UnsignedPortion(u64(drop * whole) / u64(from)))
-  flow_lines[lost >> drop_bits].read(drop_bits, lost)
+  Int(share_for_loss(u64(drop * whole) / u64(from)))
 }
 
 fn choked_flow(from: Density, hole: Throughput) -> Amount { from * hole / 1000 }

@@ -65,7 +65,7 @@ pub fn Cruise.run(edit self, steps: Steps) {
 
   while @tally.steps < steps {
     @rotor = @drive.rotor()
-    most = min(steps - @tally.steps, max_batch)
+    most = min(steps - @tally.steps, @rotor.most_steps)
     (count, refused) = match @cylinders.count {
       1 => @run_batch<1>(most)
       2 => @run_batch<2>(most)

@@ -59,7 +59,7 @@ pub inline fn Drive.step(edit self, torque: Torque) {
   }
 }
 
-pub fn Drive.rotor(self) -> Rotor { @lockstep?.rotor(@momentum, @speed) else Rotor {} }
+pub fn Drive.rotor(self) -> Rotor { @lockstep?.rotor(@machines, @momentum, @speed) else Rotor {} }
 
 // Takes the steps that its rotor has taken, at these speeds.
 pub fn Drive.catch_up(edit self, rotor: Rotor, speeds: [u32]) {

@@ -103,7 +103,8 @@ fn Drive.step_by_rotor(edit self, torque: Torque, steps: Int) {
   var left = steps
   while left > 0 {
     var rotor = @rotor(), speeds = List<u32>(), turned = 0
-    while speeds.size < left and (speeds.is_empty() or turned < rotor.reach) {
+    while speeds.size < min(left, rotor.most_steps)
+        and (speeds.is_empty() or turned < rotor.reach) {
       last_speed = Forward.of(speeds.last().map(speed => Int(speed)) else @speed) else break
       speed = rotor.step(torque, last_speed) else break
       speeds.push(u32(speed))

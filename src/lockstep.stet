@@ -145,9 +145,23 @@ fn Lockstep.follow_loosely(self, edit machines: [Machine], speed: Speed) {
   for_each_bit(@loose, index => machines[index].follow(speed, 1))
 }
 
-// `momentum` and `speed` are the flywheel's. There's no rotor while a belt slips.
-pub fn Lockstep.rotor(self, momentum: Momentum, speed: Speed) -> Rotor? {
-  if @slip != 0 { return none }
+// `momentum` and `speed` are the flywheel's. It's none if a belt that slips might soon grip.
+pub fn Lockstep.rotor(self, machines: [Machine], momentum: Momentum, speed: Speed) -> Rotor? {
+  if @slip < 0 { return none }
+
+  // In a step, a machine that's behind gains no more than its grip. If the crank comes toward it no
+  // faster than that either, its lag says how long its belt is sure to keep slipping.
+  var most_steps = max_batch, least_gain = @least_gain
+  for_each_bit(@loose, index => {
+    machine = machines[index]
+    if machine.grip > 0 {
+      lag = if machine.momentum < 0 { 0 } else { machine.lag(speed - @margin) }
+      most_steps = min(most_steps, (lag - 1) / (2 * machine.grip))
+      least_gain = max(least_gain, -machine.grip / machine.inertia)
+    }
+  })
+
+  if most_steps <= 0 { return none }
 
   // A shaft's steps are rounded down, so it can't get to its change any sooner than this.
   var reach = turn
@@ -157,8 +171,9 @@ pub fn Lockstep.rotor(self, momentum: Momentum, speed: Speed) -> Rotor? {
     momentum: momentum + @inertia * speed,
     drag: @drag,
     inertia: @total_inertia,
-    least_gain: @least_gain,
+    least_gain,
     most_gain: @most_gain,
+    most_steps,
     reach,
   }
 }

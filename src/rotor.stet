@@ -12,6 +12,7 @@ type Drag = Momentum where -(1 << 60) < it < 1 << 60
 
 // The most steps that it takes before the machines catch up.
 pub const max_batch = 512
+pub type BatchLength = Int where 0 < it <= max_batch
 
 pub data Rotor {
   momentum: Total = 0,
@@ -21,6 +22,8 @@ pub data Rotor {
   // It holds while each step changes the speed by this much. By default none does.
   least_gain: Speed = 1,
   most_gain: Speed = 0,
+
+  most_steps: BatchLength = 1,
 
   // No load changes until the crank has turned this far.
   reach: Angle = 0,

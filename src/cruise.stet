@@ -23,8 +23,13 @@ pub data Tally {
 simd fn Tally.add(edit self, speeds: [u32]) {
   require speeds.size <= max_batch
 
+  // A step is counted only if it went forward.
+  claim @steps == old @steps + speeds.size, every speed in speeds { speed > 0 }
+
   var turned = 0, slowest = u32(@slowest), fastest = u32(@fastest)
-  for speed in speeds {
+  for index, speed in speeds {
+    invariant every earlier in speeds[..index] { earlier >= slowest }
+
     turned += speed
     (slowest, fastest) = (min(slowest, speed), max(fastest, speed))
   }
@@ -48,6 +53,8 @@ pub type Cruise {
 }
 
 pub fn Cruise.new(engine: Engine) -> Cruise? {
+  claim if result is some(cruise) { cruise.tally.steps == 0 }
+
   Cruise {
     boiler: engine.boiler,
     governor: engine.governor,
@@ -59,11 +66,15 @@ pub fn Cruise.new(engine: Engine) -> Cruise? {
   }
 }
 
-// Takes that many steps, or fails.
+// Carries on until it has taken that many steps, or fails.
 pub fn Cruise.run(edit self, steps: Steps) {
+  require steps >= @tally.steps
   claim never allocates
+  claim if succeeds { @tally.steps == steps }
 
   while @tally.steps < steps {
+    invariant @tally.steps <= steps
+
     @rotor = @drive.rotor()
     most = min(steps - @tally.steps, @rotor.most_steps)
     (count, refused) = match @cylinders.count {
@@ -89,11 +100,12 @@ pub fn Cruise.run(edit self, steps: Steps) {
 // how many speeds it listed. If the rotor refused a step, it also returns that step's torque.
 simd fn Cruise.run_batch<known>(edit self, most: Size) -> (Size, Torque?) {
   require most <= max_batch
+  claim @tally == old @tally
+  claim if succeeds { result.0 + Int(result.1 is not none) <= most }
 
   var left = @rotor.reach
   for count in 0..most {
     @raise_steam()
-
     @governor.step_forward(u64(@speed))
     torque = @cylinders.step<known>(@angle, @next_angle)
 

@@ -121,6 +121,10 @@ pub inline fn Engine.step(edit self) -> Motion {
 // Takes that many steps the quick way, if they all go forward and leave water in the boiler.
 // Otherwise it returns none, and changes nothing. The cylinders' readings aren't kept up.
 pub fn Engine.cruise(edit self, steps: Steps) -> Tally? {
+  require steps >= 0
+  claim @ledger.filled == old @ledger.filled
+  claim @forward_steps == old @forward_steps + if result is none { 0 } else { steps }
+
   var cruise = try Cruise.new(self)
   cruise.run(steps) catch _ { return none }
 

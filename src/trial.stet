@@ -30,11 +30,14 @@ fn Stretch.followed_by(self, next: Stretch) -> Stretch {
   }
 }
 
+// Takes the steps one by one, until one ends the trial.
 fn step_through(edit engine: Engine, steps: Steps) -> Stretch {
   require steps >= 0
   claim never allocates
   claim engine.ledger.filled == old engine.ledger.filled
-  claim if result.ending is :finished { engine.forward_steps == old engine.forward_steps + steps }
+  claim if result.ending is :finished {
+    result.steps == steps and engine.forward_steps == old engine.forward_steps + steps
+  }
 
   var stretch = Stretch {}
   while stretch.steps < steps and stretch.ending is :finished {
@@ -58,6 +61,12 @@ fn step_through(edit engine: Engine, steps: Steps) -> Stretch {
 const longest_leg = 1 << 13
 
 fn run_leg(edit engine: Engine, steps: Steps) -> Stretch {
+  require steps >= 0
+  claim engine.ledger.filled == old engine.ledger.filled
+  claim if result.ending is :finished {
+    result.steps == steps and engine.forward_steps == old engine.forward_steps + steps
+  }
+
   used_before = engine.ledger.account().used()
   var leg = if engine.cruise(steps) is some(tally) {
     Stretch { steps, turned: tally.turned, slowest: tally.slowest, fastest: tally.fastest }
@@ -93,6 +102,10 @@ fn run_for<W: Watcher>(edit engine: Engine, steps: Steps, edit watcher: W) -> St
 
   var stretch = Stretch {}
   while stretch.steps < steps and stretch.ending is :finished {
+    invariant if stretch.ending is :finished {
+      stretch.steps <= steps and engine.forward_steps == old engine.forward_steps + stretch.steps
+    }
+
     length = min(min(watcher.before_leg(engine), longest_leg), steps - stretch.steps)
     leg = run_leg(edit engine, length)
     watcher.after_leg(leg)

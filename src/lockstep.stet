@@ -2,11 +2,9 @@
 // machines whose belts grip then act as one more weight on the flywheel, with one load. It gives
 // exactly the answers of solving the belts one by one.
 import ./divisor { Divisor }
-import ./machine { Inertia, Machine, Momentum, max_machines }
+import ./machine { Count, Inertia, Machine, Momentum, max_machines }
 import ./rotor { Rotor, max_batch }
 import ./units { Angle, Speed, share, turn, whole }
-
-type Count = Int where 0 <= it <= max_machines
 
 // A machine that's in step, and whose load changes as it turns. Its own shaft has `left` to go
 // before the next change, which is at `change`.

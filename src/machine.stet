@@ -6,6 +6,7 @@ import ./units {
 }
 
 pub const max_machines = 16
+pub type Count = Int where 0 <= it <= max_machines
 
 pub type Inertia = Int   // gram square millimeters
 pub type Momentum = Int  // an Inertia times a Speed
@@ -62,6 +63,18 @@ pub fn Machine.new(design: Design) -> Machine {
     grip_when_on: impulse(design.grip_millinewtons * radius) / 1000,
     loads,
     is_steady: loads.all(load => load == loads[0]),
+  }
+}
+
+// Fills a place in the row where there's no machine.
+pub fn Machine.absent() -> Machine {
+  Machine {
+    inertia: 1,
+    load: 0,
+    ratio: whole,
+    grip_when_on: 0,
+    loads: [0; sectors],
+    is_steady: true,
   }
 }
 

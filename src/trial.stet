@@ -62,6 +62,7 @@ const longest_leg = 1 << 13
 
 fn run_leg(edit engine: Engine, steps: Steps) -> Stretch {
   require steps >= 0
+  claim never allocates
   claim engine.ledger.filled == old engine.ledger.filled
   claim if result.ending is :finished {
     result.steps == steps and engine.forward_steps == old engine.forward_steps + steps

@@ -28,7 +28,7 @@ inline fn Place.slot(self) -> Int {
   }
 }
 
-pub type Ledger { pub readonly filled: Picograms, slots: [Amount; slot_count] }
+pub type Ledger { pub readonly filled: Picograms, slots: [Picograms; slot_count] }
   // No water appears or vanishes, and no place holds less than none.
   claim @slots[..].sum() == @filled
   claim every amount in @slots { amount >= 0 }
@@ -37,7 +37,7 @@ pub fn Ledger.new(filled: Picograms) -> Ledger {
   require filled >= 0
   claim result.filled == filled, result.held(:boiler) == filled
 
-  var slots: [Amount; slot_count] = [0; slot_count]
+  var slots = [0; slot_count]
   slots[Place.boiler.slot()] = filled
   Ledger { filled, slots }
 }

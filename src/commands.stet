@@ -1,7 +1,7 @@
 // What each command works out and says. None of them uses a port.
 import parallel
 import ./comparison
-import ./indicator { LastLegs }
+import ./indicator { LastLaps }
 import ./report
 import ./starts
 import ./tachograph { Tachograph }
@@ -54,9 +54,9 @@ pub fn draw(workshop: Workshop, setting: Setting, stage: Size) -> Answer {
   require stage < workshop.stages.size
 
   shortened = Workshop { ..workshop, stages: workshop.stages[..stage + 1] }
-  var last_legs = LastLegs.new()
-  result = trial.run_watched(shortened, setting.timing, edit last_legs)
-  recorder = last_legs.replay()
+  var last_laps = LastLaps.new()
+  result = trial.run_watched(shortened, setting.timing, edit last_laps)
+  recorder = last_laps.replay()
   is_success = result.fault(shortened) is none
 
   var heading = if is_success { "" } else { report.verdict(shortened, setting.name, result) }

@@ -5,7 +5,7 @@ import ./engine { Engine }
 import ./figures
 import ./plot { Point }
 import ./trial { LegLength, Stretch, Watcher }
-import ./units { Angle, Pascals, Steps, steps_per_second, turn, whole }
+import ./units { Angle, Pascals, Steps, turn, whole }
 import ./valve { Port }
 
 const slot_count = 1024
@@ -39,41 +39,46 @@ fn Indicator.record(edit self, engine: Engine) {
   @slots_passed += advance
 }
 
-// A stretch of a trial that can be run again.
-data Leg { start: Engine, steps: Steps = 0, turned: Angle = 0 }
+// A stretch of a trial that can be run again. It ends with its stage, or with the leg that
+// takes it past a turn.
+data Lap { start: Engine, steps: Steps = 0, turned: Angle = 0 }
 
 // Only the last turn is drawn, so a trial runs with no indicator, and its end is then run again
-// with one. This keeps the legs that cover the last two turns.
-pub type LastLegs { legs: Deque<Leg> = Deque(), turned: Angle = 0 }
+// with one. This keeps the laps that cover the last two turns.
+pub type LastLaps { laps: Deque<Lap> = Deque(), turned: Angle = 0 }
 
-pub fn LastLegs.new() -> LastLegs { LastLegs {} }
+pub fn LastLaps.new() -> LastLaps { LastLaps {} }
 
-// A leg is long enough that copying the engine costs next to nothing.
-const leg_length = steps_per_second / 5
+fn LastLaps.begin_lap(edit self, engine: Engine) {
+  while @laps.first() is some(oldest) and @turned - oldest.turned >= 2 * turn {
+    @turned -= oldest.turned
+    _ = @laps.pop_front()
+  }
 
-pub LastLegs is Watcher {
+  @laps.push_back(Lap { start: engine })
+}
+
+pub LastLaps is Watcher {
+  fn begin_stage(edit self, engine: Engine) { @begin_lap(engine) }
+
   fn before_leg(edit self, engine: Engine) -> LegLength {
-    while @legs.first() is some(oldest) and @turned - oldest.turned >= 2 * turn {
-      @turned -= oldest.turned
-      _ = @legs.pop_front()
-    }
-
-    @legs.push_back(Leg { start: engine })
-    leg_length
+    if @laps[@laps.size - 1].turned >= turn { @begin_lap(engine) }
+    Int.max_value()
   }
 
   fn after_leg(edit self, leg: Stretch) {
-    edit latest = @legs[@legs.size - 1]
-    (latest.steps, latest.turned) = (leg.steps, leg.turned)
+    edit latest = @laps[@laps.size - 1]
+    latest.steps += leg.steps
+    latest.turned += leg.turned
     @turned += leg.turned
   }
 }
 
-pub fn LastLegs.replay(self) -> Indicator {
-  var indicator = Indicator.new(@legs[0].start.cylinders.size)
-  for leg in @legs {
-    var engine = copy leg.start
-    for _ in 0..leg.steps {
+pub fn LastLaps.replay(self) -> Indicator {
+  var indicator = Indicator.new(@laps[0].start.cylinders.size)
+  for lap in @laps {
+    var engine = copy lap.start
+    for _ in 0..lap.steps {
       _ = engine.step()
       indicator.record(engine)
     }

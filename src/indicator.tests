@@ -6,9 +6,9 @@ import ./workshop
 // The last turn of an engine that has settled against 40 mNm of friction, and nothing else.
 fn settled_turn() -> List<Sample> {
   shop = workshop.parse(bench.replace("friction=6mNm", "friction=40mNm").replace("0.5s saw", "4s"))
-  var last_legs = LastLegs.new()
-  _ = trial.run_watched(shop, shop.settings[0].timing, edit last_legs)
-  last_legs.replay().samples(0)
+  var last_laps = LastLaps.new()
+  _ = trial.run_watched(shop, shop.settings[0].timing, edit last_laps)
+  last_laps.replay().samples(0)
 }
 
 test "the area of the diagrams is the work that friction took" {
@@ -29,6 +29,8 @@ test "the strips show cutoff at 50%, release at 95% and compression at 10%" {
 data Recorder { indicator: Indicator }
 
 Recorder is Watcher {
+  fn begin_stage(edit self, _engine: Engine) {}
+
   fn before_leg(edit self, engine: Engine) -> LegLength {
     var ahead = copy engine
     _ = ahead.step()
@@ -39,7 +41,7 @@ Recorder is Watcher {
   fn after_leg(edit self, _leg: Stretch) {}
 }
 
-test "replaying the last legs draws what recording every step does" {
+test "replaying the last laps draws what recording every step does" {
   shop = workshop.parse(
     each(
       bench,
@@ -49,9 +51,21 @@ test "replaying the last legs draws what recording every step does" {
       bench.replace("flick=600rpm", "flick=0rpm"),
     )
   )
-  var last_legs = LastLegs.new(), recorder = Recorder { indicator: Indicator.new(1) }
-  _ = trial.run_watched(shop, shop.settings[0].timing, edit last_legs)
+  var last_laps = LastLaps.new(), recorder = Recorder { indicator: Indicator.new(1) }
+  _ = trial.run_watched(shop, shop.settings[0].timing, edit last_laps)
   _ = trial.run_watched(shop, shop.settings[0].timing, edit recorder)
-  expect last_legs.replay().samples(0) == recorder.indicator.samples(0)
-  expect last_legs.replay().has_whole_turn() == recorder.indicator.has_whole_turn()
+  expect last_laps.replay().samples(0) == recorder.indicator.samples(0)
+  expect last_laps.replay().has_whole_turn() == recorder.indicator.has_whole_turn()
+}
+
+test "an engine that creeps keeps only a few laps" {
+  shop = workshop.parse(bench)
+  engine = Engine.new(shop.engine, shop.settings[0].timing, 0, 1)
+  var last_laps = LastLaps.new()
+  last_laps.begin_stage(engine)
+  for _ in 0..10_000 {
+    _ = last_laps.before_leg(engine)
+    last_laps.after_leg(Stretch { steps: 8000, turned: turn / 1000 })
+    expect last_laps.laps.size <= 3
+  }
 }

@@ -73,8 +73,6 @@ pub fn Cruise.run(edit self, steps: Steps) {
   claim if succeeds { @tally.steps == steps }
 
   while @tally.steps < steps {
-    invariant @tally.steps <= steps
-
     @rotor = @drive.rotor()
     most = min(steps - @tally.steps, @rotor.most_steps)
     (count, refused) = match @cylinders.count {

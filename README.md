@@ -98,24 +98,38 @@ refused, with its range. Settings with no default are required.
 ## How far to trust it
 The steam is saturated, valves snap open and shut, nothing leaks, and friction doesn't change with
 speed. It hasn't been measured against a real engine, so trust its comparisons more than its exact
-figures. A minute of the mill example takes about a quarter of a second for each setting.
+figures.
 
 **Proved,** whenever the program gives an answer:
 - The water in the boiler, the cylinders and the exhaust adds up to exactly what was filled, and
   none of them holds less than nothing.
 - A setting is recommended only if its crank moved forward in every step, from the flick to the end
-  of the script.
+  of the script. Where steps are taken in batches, that covers the speeds that a batch lists. That
+  those are the speeds that it turned at is only tested.
 - If any settings are judged to have run the workshop, one is recommended, and none of the others
   scores both steadier and thriftier. Judging belt slip, and measuring the scores, are only tested.
 - Each of the 360 starting positions is in the list of dead ones exactly if the try from there came
   out dead. The try itself is only tested.
-- A belt's pull is never more than its grip, and a machine gains no more from it than that.
+- Where a belt's pull is worked out, it's never more than its grip, and a machine gains no more from
+  it than that. Most steps skip that for the belts that grip, and that they do hold is only tested.
 - Stepping the engine never allocates.
 
 **Only tested:** the physics, against a published steam table, the textbook indicator diagram, dead
-positions worked out by hand, and a separate model in floats, to 1%; reading the file; and all that's
-printed and drawn.
+positions worked out by hand, and a separate model in floats, to 1%; that every shortcut gives
+exactly the answers of the plain engine in src/plain.tests; reading the file; and all that's printed
+and drawn.
 
-**Checked as it runs:** no integer overflows, and no vessel gives up more water than it holds. Either
-would stop the program. Tests try mixtures of the extreme sizes. Floats only fill the tables, while
-the program is built.
+**Checked as it runs:** no integer overflows, no vessel gives up more water than it holds, and the
+water that a cruise (below) hands back is just what it was given. Any of those would stop the
+program. Tests try mixtures of the extreme sizes. Floats only fill the tables, while the program is
+built.
+
+## Speed
+A minute of the mill example takes under a tenth of a second for each setting, and `compare` uses
+every core. Each command needs about 2.5 MB. To time a whole filling of the boiler, run
+`PROGRAM=tmp/steam sh bench/load.sh`, which takes about 18 s on four cores.
+
+There are two ways to step the engine, with the same answers. `Engine.step` takes any step of any
+engine. A *cruise* (src/cruise.stet) is quicker, and takes thousands of steps at a time for an engine
+that keeps turning forward, if no cylinder sweeps more than 67 ml. A change to the physics may have
+to be made in both, and in the plain engine. The tests fail until all three agree.

@@ -130,6 +130,7 @@ every core. Each command needs about 2.5 MB. To time a whole filling of the boil
 `PROGRAM=tmp/steam sh bench/load.sh`, which takes about 18 s on four cores.
 
 There are two ways to step the engine, with the same answers. `Engine.step` takes any step of any
-engine. A *cruise* (src/cruise.stet) is quicker, and takes thousands of steps at a time for an engine
-that keeps turning forward, if no cylinder sweeps more than 67 ml. A change to the physics may have
-to be made in both, and in the plain engine. The tests fail until all three agree.
+engine. A *cruise* (src/cruise.stet) is quicker, and takes thousands of steps at a time while an
+engine keeps turning forward. It's for a toy's sizes, which are at most 67 ml swept by a cylinder and
+134 ml in all, and less at high pressures. A change to the physics may have to be made in both, and
+in the plain engine that the tests compare them with.

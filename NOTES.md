@@ -20,8 +20,9 @@
 - A run ends at the first step in which the crank doesn't go forward, the engine passes 10,000 rpm
   or the boiler is empty. Any of those rules a setting out, even during the run-up.
 - The run-up and the starting tries have the first stage's belts on. The run-up isn't scored.
-- A starting position is dead if the crank never gets a degree from it. The engine has started if
-  it gets two turns forward within 20 s, even after a kick backward. Other cases are listed apart.
+- A starting position is dead if the crank never gets a degree from it in 20 s. The engine has
+  started if it gets two turns forward in that time, even after a kick backward of under two turns.
+  Other cases are listed apart.
 - Of settings that tie, the first in the file wins.
 - `compare` lists the dead positions of the recommended setting. `run` lists them for any.
 - In the water account, "cylinders" includes the steam chest and condensed water, and "exhaust"

@@ -65,11 +65,6 @@ pub fn Engine.new(design: Design, timing: Timing, angle: Phase, speed: Speed) ->
 
 pub fn Engine.set_belts(edit self, working: [Size]) { @drive.set_belts(working) }
 
-// Whether the chest is within a thousandth of the boiler's steam.
-pub fn Engine.is_chest_full(self) -> Bool {
-  1000 * @chest.density(@ledger) >= 999 * @boiler.density
-}
-
 // Whether it's at rest, and a step changes nothing but the steam that's blown off. No later step
 // would then, since the boiler's level doesn't matter while nothing is drawn or warmed.
 pub fn Engine.has_settled(self) -> Bool {

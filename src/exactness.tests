@@ -14,7 +14,11 @@ fn expect_alike(engine: Engine, model: PlainEngine) {
   expect (engine.angle, engine.drive.speed) == (model.angle, model.drive.speed)
   expect engine.ledger.account() == model.account()
   expect engine.boiler.pressure() == model.boiler_pressure()
-  expect engine.is_chest_full() == model.is_chest_full()
+  expect engine.ledger.held(:chest) == model.chest
+  for index, chamber in model.chambers {
+    expect engine.ledger.held(:steam(index)) == chamber.steam
+    expect engine.ledger.held(:condensate(index)) == chamber.condensate
+  }
 }
 
 fn expect_same_readings(engine: Engine, model: PlainEngine) {

@@ -265,10 +265,6 @@ fn PlainEngine.draw(edit self, wanted: Int) -> Int {
 
 pub fn PlainEngine.boiler_pressure(self) -> Int { gauge_pressure(boiling_density(@temperature)) }
 
-pub fn PlainEngine.is_chest_full(self) -> Bool {
-  1000 * (@chest * 1000 / @chest_volume) >= 999 * boiling_density(@temperature)
-}
-
 pub fn PlainEngine.account(self) -> Account {
   Account {
     boiler: @boiler,

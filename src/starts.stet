@@ -10,7 +10,6 @@ pub type Outcome = started | dead | faltered
 
 const least_movement: Angle = degrees(1)
 const under_way: Angle = 2 * turn
-const longest_rest = steps_per_second / 2
 const longest_try = 20 * steps_per_second
 const steps_between_looks = 256
 
@@ -31,12 +30,12 @@ pub fn try_from(workshop: Workshop, timing: Timing, position: Int) -> Outcome {
     has_moved = has_moved or turned.abs() >= least_movement
     steps_at_rest = if motion is :still { steps_at_rest + 1 } else { 0 }
 
+    // A long rest isn't enough, since a narrow passage can take many seconds to fill a cylinder.
     if steps_at_rest % steps_between_looks == steps_between_looks - 1 and engine.has_settled() {
       break
     }
 
-    // A narrow throttle can take seconds to fill the chest, so wait for that too.
-    if turned <= -under_way or (steps_at_rest >= longest_rest and engine.is_chest_full()) { break }
+    if turned <= -under_way { break }
   }
 
   if has_moved { :faltered } else { :dead }

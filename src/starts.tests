@@ -42,12 +42,22 @@ test "a large engine with a narrow throttle is given time to fill" {
   expect outcome(slow, 60) == :faltered
 }
 
+// The chest is full at once, but the cylinder takes over a second to get up the pressure to move.
+test "an engine with a narrow port isn't dead while its cylinder is filling" {
+  slow = bench
+    .replace("bore=12mm stroke=16mm", "bore=30mm stroke=30mm port=0.2mm")
+    .replace("throttle=1mm", "throttle=3mm")
+    .replace("friction=6mNm", "friction=900mNm")
+  expect outcome(slow, 60) == :faltered
+  expect outcome(slow, 10) == :dead
+}
+
 // The same try with the plain engine, which never stops early for having settled.
 fn plain_outcome(shop: Workshop, position: Int) -> Outcome {
   var engine = PlainEngine.new(shop.engine, shop.settings[0].timing, degrees(position), 0)
   engine.drive.set_belts(shop.stages[0].working)
 
-  var turned = 0, farthest = 0, steps_at_rest = 0
+  var turned = 0, farthest = 0
   for _ in 0..20 * steps_per_second {
     motion = engine.step()
     turned += engine.drive.speed
@@ -55,10 +65,7 @@ fn plain_outcome(shop: Workshop, position: Int) -> Outcome {
     if motion is :too_fast { return :faltered }
 
     farthest = max(farthest, turned.abs())
-    steps_at_rest = if motion is :still { steps_at_rest + 1 } else { 0 }
-    if turned <= -2 * turn or (steps_at_rest >= steps_per_second / 2 and engine.is_chest_full()) {
-      break
-    }
+    if turned <= -2 * turn { break }
   }
 
   if farthest >= degrees(1) { :faltered } else { :dead }

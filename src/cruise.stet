@@ -62,7 +62,7 @@ pub fn Cruise.new(engine: Engine) -> Cruise? {
     angle: engine.angle,
     speed: try Forward.of(engine.drive.speed),
     water: engine.ledger.held(:boiler),
-    cylinders: try QuickCylinders.new(engine.cylinders, engine.chest.volume, engine.ledger),
+    cylinders: try QuickCylinders.new(engine.cylinders(), engine.chest.volume, engine.ledger),
   }
 }
 

@@ -25,9 +25,12 @@ pub data Design {
   machines: List<machine.Design>,
 } where 1 <= cylinders.size <= max_cylinders and machines.size <= machine.max_machines
 
+pub type CylinderCount = Int where 0 < it <= max_cylinders
+
 pub type Engine {
   pub readonly ledger: Ledger,
-  pub readonly cylinders: List<Cylinder>,
+  cylinder_row: [Cylinder; max_cylinders],  // not a list, so that a copy doesn't allocate
+  cylinder_count: CylinderCount,
   pub readonly drive: Drive,
   pub readonly angle: Phase,
   pub readonly forward_steps: Steps = 0,  // how many steps in a row have turned the crank forward
@@ -42,19 +45,22 @@ pub fn Engine.new(design: Design, timing: Timing, angle: Phase, speed: Speed) ->
 
   // The chest and its pipes are taken to hold what the pistons sweep.
   chest = Chest.new(design.cylinders.sum(each => each.swept_volume()))
-  cylinders = List.filled_by(design.cylinders.size, index => {
-    Cylinder.new(design.cylinders[index], index, timing, chest)
-  })
+  cylinder_count = design.cylinders.size
+  var cylinder_row = [Cylinder.new(design.cylinders[0], 0, timing, chest); max_cylinders]
+  for index, each in design.cylinders {
+    cylinder_row[index] = Cylinder.new(each, index, timing, chest)
+  }
 
   // The exhaust pipe gets as much steam as the chest, so there's some for a piston to suck back.
   var ledger = Ledger.new(design.boiler.fill())
   ledger.draw(:chest, steam.mass_of(steam.open_air_density, chest.volume))
   ledger.draw(:exhaust, ledger.held(:chest))
-  for each in cylinders { each.warm_through(edit ledger, angle) }
+  for each in cylinder_row[..cylinder_count] { each.warm_through(edit ledger, angle) }
 
   Engine {
     ledger,
-    cylinders,
+    cylinder_row,
+    cylinder_count,
     drive: Drive.new(design.flywheel, design.machines, speed),
     angle,
     boiler: Boiler.new(design.boiler),
@@ -62,6 +68,8 @@ pub fn Engine.new(design: Design, timing: Timing, angle: Phase, speed: Speed) ->
     chest,
   }
 }
+
+pub fn Engine.cylinders(self) -> [Cylinder] { @cylinder_row[..@cylinder_count] }
 
 pub fn Engine.set_belts(edit self, working: [Size]) { @drive.set_belts(working) }
 
@@ -101,7 +109,7 @@ pub inline fn Engine.step(edit self) -> Motion {
   @boiler.step(edit @ledger, wanted)
 
   var torque = 0
-  for edit each in @cylinders { torque += each.step(edit @ledger, @angle) }
+  for edit each in @cylinder_row[..@cylinder_count] { torque += each.step(edit @ledger, @angle) }
 
   @governor.step(@drive.speed)
   @drive.step(torque)

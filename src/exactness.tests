@@ -22,7 +22,7 @@ fn expect_alike(engine: Engine, model: PlainEngine) {
 }
 
 fn expect_same_readings(engine: Engine, model: PlainEngine) {
-  for index, cylinder in engine.cylinders {
+  for index, cylinder in engine.cylinders() {
     expect cylinder.head_end == model.chambers[2 * index].reading
     expect cylinder.rod_end == model.chambers[2 * index + 1].reading
   }

@@ -31,7 +31,7 @@ fn Indicator.record(edit self, engine: Engine) {
   for index, edit card in @cards {
     // A fast engine jumps over some slots, which mustn't keep an earlier turn's samples.
     for ahead in 1..advance { card[(@latest + ahead) % slot_count] = none }
-    cylinder = engine.cylinders[index]
+    cylinder = engine.cylinders()[index]
     card[slot] = Sample { head_end: cylinder.head_end, rod_end: cylinder.rod_end }
   }
 
@@ -75,7 +75,7 @@ pub LastLaps is Watcher {
 }
 
 pub fn LastLaps.replay(self) -> Indicator {
-  var indicator = Indicator.new(@laps[0].start.cylinders.size)
+  var indicator = Indicator.new(@laps[0].start.cylinders().size)
   for lap in @laps {
     var engine = copy lap.start
     for _ in 0..lap.steps {

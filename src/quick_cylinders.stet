@@ -1,7 +1,7 @@
 // The chest and the cylinders of a toy's size, as a cruise steps them. They do just what
 // `Cylinder.step` does, but keep their own water until the cruise ends.
 import ./cylinder { Cylinder, piston_motion }
-import ./engine { max_cylinders }
+import ./engine { CylinderCount, max_cylinders }
 import ./quick_steam {
   Ceiling, Density, Flow, Gauge, Pressure, Mass, OutOfRange, Portion, Room, Throughput, Volume,
   open_air, share, trusted,
@@ -89,7 +89,6 @@ fn Piston.new(cylinder: Cylinder, ledger: Ledger) -> Piston? {
 }
 
 type Index = Int where 0 <= it < max_cylinders
-type Count = Int where 0 < it <= max_cylinders
 type Side = Int where 0 <= it <= 1
 
 pub type QuickCylinders {
@@ -98,7 +97,7 @@ pub type QuickCylinders {
   chest_volume: Volume,
   chest_gauge: Gauge,
   ceiling: Ceiling,
-  pub readonly count: Count,
+  pub readonly count: CylinderCount,
   pistons: [Piston; max_cylinders],
 }
 
@@ -167,7 +166,7 @@ pub inline fn QuickCylinders.step<known>(edit self, flywheel: Phase, next: Phase
   torque
 }
 
-inline fn for_each_index<known>(count: Count, visit: fn(Index) fails OutOfRange) {
+inline fn for_each_index<known>(count: CylinderCount, visit: fn(Index) fails OutOfRange) {
   if known >= 1 { visit(0) }
   if known == 2 { visit(1) }
   if known == 0 {

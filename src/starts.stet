@@ -15,6 +15,8 @@ const steps_between_looks = 256
 
 // Opens the steam to an engine that's at rest at this many degrees, under the first stage's load.
 pub fn try_from(workshop: Workshop, timing: Timing, position: Int) -> Outcome {
+  claim never allocates
+
   var engine = Engine.new(workshop.engine, timing, degrees(position), 0)
   engine.set_belts(workshop.stages[0].working)
 

@@ -56,7 +56,7 @@ pub fn draw(workshop: Workshop, setting: Setting, stage: Size) -> Answer {
   shortened = Workshop { ..workshop, stages: workshop.stages[..stage + 1] }
   var last_laps = LastLaps.new()
   result = trial.run_watched(shortened, setting.timing, edit last_laps)
-  recorder = last_laps.replay()
+  recorder = last_laps.replay(shortened)
   is_success = result.fault(shortened) is none
 
   var heading = if is_success { "" } else { report.verdict(shortened, setting.name, result) }

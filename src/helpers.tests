@@ -23,8 +23,6 @@ pub const bench = """
 pub data Diary { speeds: List<Int> = [], used: List<Int> = [] }
 
 pub Diary is Watcher {
-  fn begin_stage(edit self, _engine: Engine) {}
-
   fn before_leg(edit self, engine: Engine) -> LegLength {
     ledger = engine.ledger
     @used.push(ledger.filled - ledger.held(:boiler) - ledger.held(:safety_valve))

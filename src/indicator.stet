@@ -7,6 +7,7 @@ import ./plot { Point }
 import ./trial { LegLength, Stretch, Watcher }
 import ./units { Angle, Pascals, Steps, turn, whole }
 import ./valve { Port }
+import ./workshop { Workshop }
 
 const slot_count = 1024
 
@@ -39,48 +40,43 @@ fn Indicator.record(edit self, engine: Engine) {
   @slots_passed += advance
 }
 
-// A stretch of a trial that can be run again. It ends with its stage, or with the leg that
-// takes it past a turn.
-data Lap { start: Engine, steps: Steps = 0, turned: Angle = 0 }
+// A stretch of a trial that can be run again. It ends with the leg that takes it past a turn.
+data Lap { start: Engine, began: Steps, turned: Angle = 0 }
 
 // Only the last turn is drawn, so a trial runs with no indicator, and its end is then run again
-// with one. This keeps the laps that cover the last two turns.
-pub type LastLaps { laps: Deque<Lap> = Deque(), turned: Angle = 0 }
+// with one. This keeps the latest lap and the two before it, newest first.
+pub type LastLaps { laps: [Lap?; 3] = [none; 3], now: Steps = 0 }
 
 pub fn LastLaps.new() -> LastLaps { LastLaps {} }
 
-fn LastLaps.begin_lap(edit self, engine: Engine) {
-  while @laps.first() is some(oldest) and @turned - oldest.turned >= 2 * turn {
-    @turned -= oldest.turned
-    _ = @laps.pop_front()
-  }
-
-  @laps.push_back(Lap { start: engine })
-}
-
 pub LastLaps is Watcher {
-  fn begin_stage(edit self, engine: Engine) { @begin_lap(engine) }
-
   fn before_leg(edit self, engine: Engine) -> LegLength {
-    if @laps[@laps.size - 1].turned >= turn { @begin_lap(engine) }
+    if (@laps[0]?.turned else turn) >= turn {
+      @laps = [Lap { start: engine, began: @now }, @laps[0], @laps[1]]
+    }
+
     Int.max_value()
   }
 
   fn after_leg(edit self, leg: Stretch) {
-    edit latest = @laps[@laps.size - 1]
-    latest.steps += leg.steps
+    edit latest = @laps[0] else panic("before_leg begins a lap")
     latest.turned += leg.turned
-    @turned += leg.turned
+    @now += leg.steps
   }
 }
 
-pub fn LastLaps.replay(self) -> Indicator {
-  var indicator = Indicator.new(@laps[0].start.cylinders().size)
-  for lap in @laps {
-    var engine = copy lap.start
-    for _ in 0..lap.steps {
+// `workshop` is the one whose trial was watched.
+pub fn LastLaps.replay(self, workshop: Workshop) -> Indicator {
+  oldest = @laps[2] else @laps[1] else @laps[0] else panic("a trial has at least one leg")
+  var indicator = Indicator.new(workshop.engine.cylinders.size)
+  var engine = copy oldest.start, now = oldest.began, stage_end = workshop.start.run_up
+  for stage in workshop.stages {
+    stage_end += stage.steps
+    if now < stage_end { engine.set_belts(stage.working) }
+    while now < min(stage_end, @now) {
       _ = engine.step()
       indicator.record(engine)
+      now += 1
     }
   }
 

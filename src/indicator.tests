@@ -8,7 +8,7 @@ fn settled_turn() -> List<Sample> {
   shop = workshop.parse(bench.replace("friction=6mNm", "friction=40mNm").replace("0.5s saw", "4s"))
   var last_laps = LastLaps.new()
   _ = trial.run_watched(shop, shop.settings[0].timing, edit last_laps)
-  last_laps.replay().samples(0)
+  last_laps.replay(shop).samples(0)
 }
 
 test "the area of the diagrams is the work that friction took" {
@@ -29,8 +29,6 @@ test "the strips show cutoff at 50%, release at 95% and compression at 10%" {
 data Recorder { indicator: Indicator }
 
 Recorder is Watcher {
-  fn begin_stage(edit self, _engine: Engine) {}
-
   fn before_leg(edit self, engine: Engine) -> LegLength {
     var ahead = copy engine
     _ = ahead.step()
@@ -46,6 +44,8 @@ test "replaying the last laps draws what recording every step does" {
     each(
       bench,
       bench + "\nrun 0.1s",
+      bench.replace("=600rpm", "=200rpm") + "\nrun 0.1s\nrun 0.1s saw".repeat(3),
+      bench.replace("0.3s\nrun 0.5s saw", "0.1s saw\nrun 0.1s"),
       bench.replace("40mNm", "2000mNm").replace("5N", "100N"),
       bench.replace("=600rpm", "=100rpm").replace("0.5s", "2s"),
       bench.replace("flick=600rpm", "flick=0rpm"),
@@ -54,18 +54,6 @@ test "replaying the last laps draws what recording every step does" {
   var last_laps = LastLaps.new(), recorder = Recorder { indicator: Indicator.new(1) }
   _ = trial.run_watched(shop, shop.settings[0].timing, edit last_laps)
   _ = trial.run_watched(shop, shop.settings[0].timing, edit recorder)
-  expect last_laps.replay().samples(0) == recorder.indicator.samples(0)
-  expect last_laps.replay().has_whole_turn() == recorder.indicator.has_whole_turn()
-}
-
-test "an engine that creeps keeps only a few laps" {
-  shop = workshop.parse(bench)
-  engine = Engine.new(shop.engine, shop.settings[0].timing, 0, 1)
-  var last_laps = LastLaps.new()
-  last_laps.begin_stage(engine)
-  for _ in 0..10_000 {
-    _ = last_laps.before_leg(engine)
-    last_laps.after_leg(Stretch { steps: 8000, turned: turn / 1000 })
-    expect last_laps.laps.size <= 3
-  }
+  expect last_laps.replay(shop).samples(0) == recorder.indicator.samples(0)
+  expect last_laps.replay(shop).has_whole_turn() == recorder.indicator.has_whole_turn()
 }

@@ -19,8 +19,6 @@ pub fn Tachograph.new(run_up: Steps, script_steps: Steps) -> Tachograph {
 
 // Each leg lies within one slice.
 pub Tachograph is Watcher {
-  fn begin_stage(edit self, _engine: Engine) {}
-
   fn before_leg(edit self, _engine: Engine) -> LegLength {
     if @now < 0 { return -@now }
     ((@current_slice() + 1) * @script_steps).ceil_div(slice_count) - @now

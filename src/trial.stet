@@ -84,9 +84,6 @@ pub type LegLength = Steps where it > 0
 // Looks in on a trial between its legs, so that the steps themselves do no work for it. No belt is
 // put on or taken off during a leg.
 pub trait Watcher {
-  // The belts have been set, for the run-up or a stage.
-  begin_stage(edit self, engine: Engine)
-
   // Returns the most steps that the next leg may take.
   before_leg(edit self, engine: Engine) -> LegLength
   after_leg(edit self, leg: Stretch)
@@ -95,17 +92,15 @@ pub trait Watcher {
 data Nobody {}
 
 Nobody is Watcher {
-  fn begin_stage(edit self, _engine: Engine) {}
   fn before_leg(edit self, _engine: Engine) -> LegLength { Int.max_value() }
   fn after_leg(edit self, _leg: Stretch) {}
 }
 
 fn run_for<W: Watcher>(edit engine: Engine, steps: Steps, edit watcher: W) -> Stretch {
   require steps >= 0
+  claim never allocates
   claim engine.ledger.filled == old engine.ledger.filled
   claim if result.ending is :finished { engine.forward_steps == old engine.forward_steps + steps }
-
-  watcher.begin_stage(engine)
 
   var stretch = Stretch {}
   while stretch.steps < steps and stretch.ending is :finished {

@@ -102,7 +102,8 @@ figures.
 
 **Proved,** whenever the program gives an answer:
 - The water in the boiler, the cylinders and the exhaust adds up to exactly what was filled, and
-  none of them holds less than nothing.
+  none of them holds less than nothing. A cruise (below) keeps its own water for a while. It neither
+  makes nor loses any, and hands back just what's in each vessel.
 - A setting is recommended only if its crank moved forward in every step, from the flick to the end
   of the script. Where steps are taken in batches, that covers the speeds that a batch lists. That
   those are the speeds that it turned at is only tested.
@@ -112,16 +113,15 @@ figures.
   out dead. The try itself is only tested.
 - Where a belt's pull is worked out, it's never more than its grip, and a machine gains no more from
   it than that. Most steps skip that for the belts that grip, and that they do hold is only tested.
-- Stepping the engine never allocates.
+- Nothing is allocated through a whole stage, even to record a graph, or through a starting try.
 
 **Only tested:** the physics, against a published steam table, the textbook indicator diagram, dead
 positions worked out by hand, and a separate model in floats, to 1%; that every shortcut gives
 exactly the answers of the plain engine in src/plain.tests; reading the file; and all that's printed
 and drawn.
 
-**Checked as it runs:** no integer overflows, no vessel gives up more water than it holds, and the
-water that a cruise (below) hands back is just what it was given. Any of those would stop the
-program. Tests try mixtures of the extreme sizes. Floats only fill the tables, while the program is
+**Checked as it runs:** no integer overflows, and no vessel gives up more water than it holds. Either
+would stop the program. Tests try mixtures of the extreme sizes. Floats only fill the tables, while the program is
 built.
 
 ## Speed

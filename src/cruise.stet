@@ -52,7 +52,23 @@ pub type Cruise {
   speeds: [u32; max_batch] = [0; max_batch],
 }
 
+// Whether it has all the water that it had earlier and no more, and none went back into the boiler.
+pub spec fn Cruise.keeps_water_of(self, earlier: Cruise) -> Bool {
+  @water + @blown_off + @cylinders.water()
+      == earlier.water + earlier.blown_off + earlier.cylinders.water()
+    and @water + @blown_off <= earlier.water + earlier.blown_off
+    and @cylinders.count == earlier.cylinders.count
+}
+
+// Whether its water is just what the ledger has, though it may have moved on from the boiler.
+pub spec fn Cruise.balances(self, ledger: Ledger) -> Bool {
+  @water + @blown_off + @cylinders.water()
+      == ledger.held(:boiler) + ledger.past_throttle(@cylinders.count)
+    and @water + @blown_off <= ledger.held(:boiler)
+}
+
 pub fn Cruise.new(engine: Engine) -> Cruise? {
+  claim if result is some(cruise) { cruise.balances(engine.ledger) }
   claim if result is some(cruise) { cruise.tally.steps == 0 }
 
   Cruise {
@@ -71,6 +87,7 @@ pub fn Cruise.run(edit self, steps: Steps) {
   require steps >= @tally.steps
   claim never allocates
   claim if succeeds { @tally.steps == steps }
+  claim if succeeds { @keeps_water_of(old self) }
 
   while @tally.steps < steps {
     @rotor = @drive.rotor()
@@ -98,7 +115,9 @@ pub fn Cruise.run(edit self, steps: Steps) {
 // how many speeds it listed. If the rotor refused a step, it also returns that step's torque.
 simd fn Cruise.run_batch<known>(edit self, most: Size) -> (Size, Torque?) {
   require most <= max_batch
+  proved require known == 0 or known == @cylinders.count
   claim @tally == old @tally
+  claim if succeeds { @keeps_water_of(old self) }
   claim if succeeds { result.0 + Int(result.1 is not none) <= most }
 
   var left = @rotor.reach
@@ -125,6 +144,8 @@ inline fn Cruise.advance(edit self, last_speed: Forward) {
 }
 
 inline fn Cruise.raise_steam(edit self) {
+  claim if succeeds { @keeps_water_of(old self) }
+
   throttle = steam.throughput(@governor.opening())
   puff = Int(@cylinders.feed(u64(@boiler.density), u64(throttle)))
   if @boiler.blow_off(puff) is some(spare) {
@@ -143,7 +164,11 @@ inline fn Cruise.spend(edit self, amount: Picograms) {
 
 // Moves the water in the ledger that this began from to where it is now.
 pub fn Cruise.post(self, edit ledger: Ledger) {
+  proved require @balances(ledger)
+  claim never panics
   claim ledger.filled == old ledger.filled
+  claim ledger.held(:boiler) == @water, @cylinders.matches(ledger)
+  claim ledger.held(:safety_valve) == (old ledger).held(:safety_valve) + @blown_off
 
   ledger.move(:boiler, :safety_valve, Int(@blown_off))
   ledger.move(:boiler, :chest, ledger.held(:boiler) - @water)

@@ -9,7 +9,7 @@ import ./quick_steam {
 import ./steam { open_air_pressure }
 import ./tables { Bearing }
 import ./units { Angle, Fraction, Nanoliters, Pascals, Phase, Torque, turn, whole, within_turn }
-import ./water { ChamberIndex, Ledger }
+import ./water { ChamberIndex, Ledger, max_chambers }
 
 data End { steam: Mass, condensate: Mass }
 
@@ -64,7 +64,7 @@ fn End.new(ledger: Ledger, chamber: ChamberIndex) -> End {
   }
 }
 
-fn Piston.new(cylinder: Cylinder, ledger: Ledger) -> Piston? {
+fn Piston.new(cylinder: Cylinder, index: Index, ledger: Ledger) -> Piston? {
   timing = cylinder.timing
   shape = Shape {
     swept_volume: try Part.of(cylinder.swept_volume),
@@ -73,7 +73,7 @@ fn Piston.new(cylinder: Cylinder, ledger: Ledger) -> Piston? {
   }
 
   Piston {
-    ends: [End.new(ledger, cylinder.head_chamber), End.new(ledger, cylinder.head_chamber + 1)],
+    ends: [End.new(ledger, 2 * index), End.new(ledger, 2 * index + 1)],
     pose: shape.pose(Bearing.of(0)),
     shape,
     crank: cylinder.crank,
@@ -86,6 +86,10 @@ fn Piston.new(cylinder: Cylinder, ledger: Ledger) -> Piston? {
     release: timing.release,
     compression: timing.compression,
   }
+}
+
+spec fn Piston.water(self) -> Int {
+  @ends[0].steam + @ends[0].condensate + @ends[1].steam + @ends[1].condensate
 }
 
 type Index = Int where 0 <= it < max_cylinders
@@ -101,16 +105,45 @@ pub type QuickCylinders {
   pistons: [Piston; max_cylinders],
 }
 
+// All the water that it keeps.
+pub spec fn QuickCylinders.water(self) -> Int {
+  @chest + @exhaust + @pistons[..@count].sum(piston => piston.water())
+}
+
+spec fn End.matches(self, ledger: Ledger, chamber: ChamberIndex) -> Bool {
+  @steam == ledger.chamber(chamber).0 and @condensate == ledger.chamber(chamber).1
+}
+
+spec fn Piston.matches(self, ledger: Ledger, index: Index) -> Bool {
+  @ends[0].matches(ledger, 2 * index) and @ends[1].matches(ledger, 2 * index + 1)
+}
+
+// Whether the ledger has just what this does, in each vessel.
+pub spec fn QuickCylinders.matches(self, ledger: Ledger) -> Bool {
+  @chest == ledger.held(:chest)
+    and @exhaust == ledger.held(:exhaust)
+    and every index in 0..@count { @pistons[index].matches(ledger, index) }
+}
+
 pub fn QuickCylinders.new(
   cylinders: [Cylinder],
   chest: Nanoliters,
   ledger: Ledger,
 ) -> QuickCylinders? {
+  claim if result is some(made) {
+    made.count == cylinders.size
+      and made.matches(ledger)
+      and made.water() == ledger.past_throttle(made.count)
+  }
+
   chest_volume = try Volume.of(chest)
-  var pistons = [try Piston.new(cylinders[0], ledger); max_cylinders]
+  var pistons = [try Piston.new(cylinders[0], 0, ledger); max_cylinders]
   var largest: Volume = chest_volume
   for index, each in cylinders {
-    piston = try Piston.new(each, ledger)
+    invariant every done in 0..index { pistons[done].matches(ledger, done) }
+    invariant pistons[..index].sum(piston => piston.water()) == ledger.in_cylinders(index)
+
+    piston = try Piston.new(each, index, ledger)
     largest = max(largest, piston.shape.clearance_volume + piston.shape.swept_volume)
     pistons[index] = piston
   }
@@ -132,6 +165,8 @@ inline fn QuickCylinders.chest_density(self) -> Density {
 
 // Lets steam into the chest from the boiler, and returns how much.
 pub inline fn QuickCylinders.feed(edit self, upstream: Density, throttle: Throughput) -> Flow {
+  claim if succeeds { @water() == (old self).water() + result }
+
   downstream = @chest_density()
   if upstream <= downstream { return 0 }
 
@@ -149,6 +184,9 @@ pub inline fn QuickCylinders.feed(edit self, upstream: Density, throttle: Throug
 // cosine as the real one. If it doesn't, the pose is worked out again, so a bad guess only costs
 // time.
 pub inline fn QuickCylinders.step<known>(edit self, flywheel: Phase, next: Phase) -> Torque {
+  proved require known == 0 or known == @count
+  claim if succeeds { @water() == (old self).water() }
+
   count = @count
   for_each_index<known>(count, index => {
     phase = within_turn(flywheel - @pistons[index].crank)
@@ -175,11 +213,16 @@ inline fn for_each_index<known>(count: CylinderCount, visit: fn(Index) fails Out
 }
 
 inline fn QuickCylinders.turn_to(edit self, index: Index, bearing: Bearing) {
+  claim @water() == (old self).water()
+
   @pistons[index].pose = @pistons[index].shape.pose(bearing)
 }
 
 // Lets steam in and out of a cylinder, and returns the difference in pressure across its piston.
 inline fn QuickCylinders.push(edit self, index: Index) -> Pascals {
+  proved require index < @count
+  claim if succeeds { @water() == (old self).water() }
+
   if @pistons[index].phase < turn / 2 {
     head = @go_out(index, 0)
     head - if @pistons[index].is_double_acting { @come_back(index, 1) } else { open_air_pressure }
@@ -190,11 +233,17 @@ inline fn QuickCylinders.push(edit self, index: Index) -> Pascals {
 }
 
 inline fn QuickCylinders.go_out(edit self, index: Index, side: Side) -> Pressure {
+  proved require index < @count
+  claim if succeeds { @water() == (old self).water() }
+
   travel = @pistons[index].pose.spaces[side].travel
   @breathe(index, side, travel < @pistons[index].cutoff, travel < @pistons[index].release)
 }
 
 inline fn QuickCylinders.come_back(edit self, index: Index, side: Side) -> Pressure {
+  proved require index < @count
+  claim if succeeds { @water() == (old self).water() }
+
   travel = @pistons[index].pose.spaces[side].travel
   @breathe(
     index,
@@ -212,6 +261,9 @@ inline fn QuickCylinders.breathe(
   is_open: Bool,
   is_shut: Bool,
 ) -> Pressure {
+  proved require index < @count
+  claim if succeeds { @water() == (old self).water() }
+
   volume = @pistons[index].pose.spaces[side].volume
   gauge = @pistons[index].pose.spaces[side].gauge
   before = @pistons[index].ends[side].steam
@@ -297,22 +349,61 @@ inline fn QuickCylinders.release(
 }
 
 // Moves the water in the ledger that this began from to where it is now. It all goes by way of the
-// chest, where just the right amount has to be left.
+// chest, where just the right amount is left.
 pub fn QuickCylinders.post(self, edit ledger: Ledger) {
-  claim ledger.filled == old ledger.filled
+  proved require @water() == ledger.past_throttle(@count)
+  claim never panics
+  claim @matches(ledger), ledger.has_boiler_of(old ledger)
 
   ledger.empty(:exhaust, :chest)
-  for chamber in 0..2 * @count {
-    ledger.empty(:steam(chamber), :chest)
-    ledger.empty(:condensate(chamber), :chest)
+  for index in 0..@count {
+    invariant ledger.held(:chest) == (old ledger).past_throttle(index)
+    invariant ledger.held(:exhaust) == 0 and ledger.has_boiler_of(old ledger)
+    invariant every chamber in 0..2 * index { ledger.chamber(chamber) == (0, 0) }
+    invariant every chamber in 2 * index..max_chambers {
+      ledger.chamber(chamber) == (old ledger).chamber(chamber)
+    }
+
+    drain(edit ledger, 2 * index)
+    drain(edit ledger, 2 * index + 1)
   }
 
   ledger.move(:chest, :exhaust, Int(@exhaust))
-  for chamber in 0..2 * @count {
-    end = @pistons[chamber / 2].ends[chamber % 2]
-    ledger.move(:chest, :steam(chamber), Int(end.steam))
-    ledger.move(:chest, :condensate(chamber), Int(end.condensate))
-  }
+  for index, piston in @pistons[..@count] {
+    invariant ledger.held(:chest) == @chest + @pistons[index..@count].sum(each => each.water())
+    invariant ledger.held(:exhaust) == @exhaust and ledger.has_boiler_of(old ledger)
+    invariant every done in 0..index { @pistons[done].matches(ledger, done) }
+    invariant every chamber in 2 * index..2 * @count { ledger.chamber(chamber) == (0, 0) }
 
-  if ledger.held(:chest) != Int(@chest) { panic("a cruise neither makes nor loses water") }
+    prove ledger.held(:chest) >= piston.water()
+    piston.ends[0].fill(edit ledger, 2 * index)
+    piston.ends[1].fill(edit ledger, 2 * index + 1)
+  }
+}
+
+// Whether the ledgers differ only in the chest and this chamber.
+spec fn differ_only_in(chamber: Int, a: Ledger, b: Ledger) -> Bool {
+  a.has_boiler_of(b) and a.held(:exhaust) == b.held(:exhaust) and every other in 0..max_chambers {
+    if other != chamber { a.chamber(other) == b.chamber(other) }
+  }
+}
+
+fn drain(edit ledger: Ledger, chamber: ChamberIndex) {
+  claim never panics
+  claim ledger.chamber(chamber) == (0, 0), differ_only_in(chamber, ledger, old ledger)
+  claim ledger.held(:chest)
+    == (old ledger).held(:chest) + (old ledger).chamber(chamber).0 + (old ledger).chamber(chamber).1
+
+  ledger.empty(:steam(chamber), :chest)
+  ledger.empty(:condensate(chamber), :chest)
+}
+
+fn End.fill(self, edit ledger: Ledger, chamber: ChamberIndex) {
+  proved require ledger.chamber(chamber) == (0, 0), ledger.held(:chest) >= @steam + @condensate
+  claim never panics
+  claim @matches(ledger, chamber), differ_only_in(chamber, ledger, old ledger)
+  claim ledger.held(:chest) == (old ledger).held(:chest) - @steam - @condensate
+
+  ledger.move(:chest, :steam(chamber), Int(@steam))
+  ledger.move(:chest, :condensate(chamber), Int(@condensate))
 }

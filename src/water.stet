@@ -44,10 +44,42 @@ pub fn Ledger.new(filled: Picograms) -> Ledger {
 
 pub inline fn Ledger.held(self, place: Place) -> Amount { @slots[place.slot()] }
 
+// A chamber's steam and its condensate.
+pub spec fn Ledger.chamber(self, index: ChamberIndex) -> (Int, Int) {
+  (@held(:steam(index)), @held(:condensate(index)))
+}
+
+// Whether the same has been filled, is in the boiler and has been blown off.
+pub spec fn Ledger.has_boiler_of(self, other: Ledger) -> Bool {
+  @filled == other.filled
+    and @held(:boiler) == other.held(:boiler)
+    and @held(:safety_valve) == other.held(:safety_valve)
+}
+
+// The water in that many of the first cylinders, which have two chambers each.
+pub spec fn Ledger.in_cylinders(self, count: Int) -> Int {
+  require 0 <= 2 * count <= max_chambers
+
+  range_list(0, count).sum(index => {
+    @held(:steam(2 * index))
+      + @held(:condensate(2 * index))
+      + @held(:steam(2 * index + 1))
+      + @held(:condensate(2 * index + 1))
+  })
+}
+
+// The water in the chest, that many cylinders and their exhaust.
+pub spec fn Ledger.past_throttle(self, count: Int) -> Int {
+  require 0 <= 2 * count <= max_chambers
+
+  @held(:chest) + @held(:exhaust) + @in_cylinders(count)
+}
+
 pub inline fn Ledger.move(edit self, from: Place, to: Place, amount: Picograms) {
   require from != to, 0 <= amount <= @held(from)
   claim @filled == old @filled
   claim @held(from) == (old self).held(from) - amount, @held(to) == (old self).held(to) + amount
+  claim never panics
 
   @slots[from.slot()] -= amount
   @slots[to.slot()] += amount

@@ -105,8 +105,8 @@ figures.
   none of them holds less than nothing. A cruise (below) keeps its own water for a while. It neither
   makes nor loses any, and hands back just what's in each vessel.
 - A setting is recommended only if its crank moved forward in every step, from the flick to the end
-  of the script. Where steps are taken in batches, that covers the speeds that a batch lists. That
-  those are the speeds that it turned at is only tested.
+  of the script. Where steps are taken in batches, the crank turns by just the speeds that a batch
+  lists.
 - If any settings are judged to have run the workshop, one is recommended, and none of the others
   scores both steadier and thriftier. Judging belt slip, and measuring the scores, are only tested.
 - Each of the 360 starting positions is in the list of dead ones exactly if the try from there came

@@ -9,7 +9,7 @@ import ./quick_cylinders { QuickCylinders }
 import ./quick_steam { Mass, OutOfRange }
 import ./rotor { Forward, Rotor, max_batch }
 import ./steam
-import ./units { Amount, Angle, Phase, Picograms, Steps, Torque, within_turn }
+import ./units { Amount, Angle, Phase, Picograms, Steps, Torque, turn, within_turn }
 import ./water { Ledger }
 
 // How the crank moved.
@@ -20,15 +20,30 @@ pub data Tally {
   fastest: Forward = 1,
 }
 
+// Whether that many steps could cover this angle, at speeds from the slowest to the fastest.
+pub spec fn Tally.is_consistent(self) -> Bool {
+  @steps * @slowest <= @turned <= @steps * @fastest and @steps >= 0
+}
+
 simd fn Tally.add(edit self, speeds: [u32]) {
   require speeds.size <= max_batch
 
   // A step is counted only if it went forward.
   claim @steps == old @steps + speeds.size, every speed in speeds { speed > 0 }
+  claim @turned == old @turned + speeds.sum()
+  claim @slowest == old @slowest or speeds.has(u32(@slowest))
+  claim @fastest == old @fastest or speeds.has(u32(@fastest))
+  claim @slowest <= old @slowest, @fastest >= old @fastest
+  claim every speed in speeds { @slowest <= speed <= @fastest }
+  claim if (old self).is_consistent() { @is_consistent() }
 
   var turned = 0, slowest = u32(@slowest), fastest = u32(@fastest)
   for index, speed in speeds {
-    invariant every earlier in speeds[..index] { earlier >= slowest }
+    invariant every earlier in speeds[..index] { slowest <= earlier <= fastest }
+    invariant turned == speeds[..index].sum()
+    invariant index * slowest <= turned <= index * fastest
+    invariant slowest == @slowest or speeds[..index].has(slowest)
+    invariant fastest == @fastest or speeds[..index].has(fastest)
 
     turned += speed
     (slowest, fastest) = (min(slowest, speed), max(fastest, speed))
@@ -67,9 +82,13 @@ pub spec fn Cruise.balances(self, ledger: Ledger) -> Bool {
     and @water + @blown_off <= ledger.held(:boiler)
 }
 
+pub spec fn Cruise.is_turning(self) -> Bool { @drive.speed == @speed }
+
 pub fn Cruise.new(engine: Engine) -> Cruise? {
   claim if result is some(cruise) { cruise.balances(engine.ledger) }
-  claim if result is some(cruise) { cruise.tally.steps == 0 }
+  claim if result is some(cruise) {
+    cruise.tally == Tally {} and cruise.angle == engine.angle and cruise.is_turning()
+  }
 
   Cruise {
     boiler: engine.boiler,
@@ -85,11 +104,24 @@ pub fn Cruise.new(engine: Engine) -> Cruise? {
 // Carries on until it has taken that many steps, or fails.
 pub fn Cruise.run(edit self, steps: Steps) {
   require steps >= @tally.steps
+  proved require @is_turning(), @tally.is_consistent()
   claim never allocates
-  claim if succeeds { @tally.steps == steps }
+  claim if succeeds {
+    @tally.steps == steps and @tally.is_consistent() and @is_turning()
+  }
+
+  claim if succeeds {
+    @angle == (old @angle + @tally.turned - old @tally.turned).floor_mod(turn)
+  }
+
+  claim if succeeds and steps > old @tally.steps { @water > 0 }
   claim if succeeds { @keeps_water_of(old self) }
 
   while @tally.steps < steps {
+    invariant @angle == (old @angle + @tally.turned - old @tally.turned).floor_mod(turn)
+    invariant @tally.is_consistent() and @is_turning()
+    invariant @tally.steps == old @tally.steps or @water > 0
+
     @rotor = @drive.rotor()
     most = min(steps - @tally.steps, @rotor.most_steps)
     (count, refused) = match @cylinders.count {
@@ -116,12 +148,27 @@ pub fn Cruise.run(edit self, steps: Steps) {
 simd fn Cruise.run_batch<known>(edit self, most: Size) -> (Size, Torque?) {
   require most <= max_batch
   proved require known == 0 or known == @cylinders.count
-  claim @tally == old @tally
+  claim @tally == old @tally, @drive == old @drive
   claim if succeeds { @keeps_water_of(old self) }
   claim if succeeds { result.0 + Int(result.1 is not none) <= most }
+  claim if succeeds and most > 0 { @water > 0 }
+
+  // The crank turned by just the speeds that are listed, and is left at the last of them.
+  claim if succeeds {
+    @angle == (old @angle + @speeds[..result.0].sum()).floor_mod(turn)
+  }
+
+  claim if succeeds {
+    @speed == if result.0 == 0 { old @speed } else { @speeds[result.0 - 1] }
+  }
 
   var left = @rotor.reach
   for count in 0..most {
+    // So it did in each step, and the cylinders see it there.
+    invariant @angle == (old @angle + @speeds[..count].sum()).floor_mod(turn)
+    invariant @speed == if count == 0 { old @speed } else { @speeds[count - 1] }
+    invariant count == 0 or @water > 0
+
     @raise_steam()
     @governor.step_forward(u64(@speed))
     torque = @cylinders.step<known>(@angle, @next_angle)

@@ -68,6 +68,8 @@ pub fn Drive.rotor(self) -> Rotor {
 
 // Takes the steps that its rotor has taken, at these speeds.
 pub fn Drive.catch_up(edit self, rotor: Rotor, speeds: [u32]) {
+  claim @speed == if speeds.is_empty() { old @speed } else { speeds[speeds.size - 1] }
+
   @speed = speeds.last() else return
   edit lockstep = @lockstep else panic("only a lockstep's rotor takes steps")
   @momentum = lockstep.flywheel_momentum(rotor, @speed)

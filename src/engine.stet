@@ -7,7 +7,7 @@ import ./drive { Drive, Flywheel }
 import ./governor { Governor }
 import ./machine
 import ./steam
-import ./units { Phase, Speed, Steps, rpm, within_turn }
+import ./units { Phase, Speed, Steps, rpm, turn, within_turn }
 import ./valve { Timing }
 import ./water { Ledger }
 
@@ -127,6 +127,17 @@ pub fn Engine.cruise(edit self, steps: Steps) -> Tally? {
   require steps >= 0
   claim @ledger.filled == old @ledger.filled
   claim @forward_steps == old @forward_steps + if result is none { 0 } else { steps }
+  claim if result is some(tally) {
+    tally.steps == steps
+      and tally.is_consistent()
+      and @angle == (old @angle + tally.turned).floor_mod(turn)
+  } else {
+    self == old self
+  }
+
+  claim if result is not none and steps > 0 {
+    0 < @drive.speed <= max_speed and @ledger.held(:boiler) > 0
+  }
 
   var cruise = try Cruise.new(self)
   cruise.run(steps) catch _ { return none }

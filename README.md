@@ -107,8 +107,11 @@ figures.
 - A setting is recommended only if its crank moved forward in every step, from the flick to the end
   of the script. Where steps are taken in batches, the crank turns by just the speeds that a batch
   lists.
-- If any settings are judged to have run the workshop, one is recommended, and none of the others
-  scores both steadier and thriftier. Judging belt slip, and measuring the scores, are only tested.
+- A trial is said to have stalled, run away or boiled dry only if its last step did. A setting is
+  judged to have run the workshop exactly if it finished every stage, and no working machine lost
+  over a quarter of its turns in one. Counting a machine's turns is only tested.
+- If any settings ran the workshop, one of those is recommended, and none of the others scores both
+  steadier and thriftier. The scores are those of its stages' figures.
 - Each of the 360 starting positions is in the list of dead ones exactly if the try from there came
   out dead. The try itself is only tested.
 - Where a belt's pull is worked out, it's never more than its grip, and a machine gains no more from

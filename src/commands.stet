@@ -29,6 +29,8 @@ pub fn run(workshop: Workshop, setting: Setting) -> Answer {
 }
 
 pub fn compare(workshop: Workshop) -> Answer {
+  claim result.is_success == (comparison.compare(workshop).recommended is not none)
+
   compared = comparison.compare(workshop)
   var sections = report.settings(workshop, compared)
   sections.push(report.recommendation(workshop, compared))

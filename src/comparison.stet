@@ -1,6 +1,6 @@
 // Runs the load script with every valve setting, and chooses among them.
 import parallel
-import ./trial { Fault, Trial }
+import ./trial { Fault, StageResult, Trial }
 import ./units { Picograms, Speed, Steps, turn }
 import ./workshop { Workshop }
 
@@ -15,10 +15,37 @@ pub data Score {
 
 pub type Verdict = ran(Score) | failed(Fault)
 
+// Whether it has the figures of that trial's stages, taken together.
+spec fn Score.measures(self, trial: Trial) -> Bool {
+  turned = trial.stages.sum(stage => stage.stretch.turned)
+  @steps == trial.stages.sum(stage => stage.stretch.steps)
+    and @water_used == trial.stages.sum(stage => stage.stretch.water_used)
+    and @steps != 0
+    and @mean_speed == turned / @steps
+    and @mean_speed != 0
+    and @water_per_turn == @water_used * turn / max(turned, turn)
+    and @swing == (fastest_of(trial.stages) - slowest_of(trial.stages)) * 1_000_000 / @mean_speed
+}
+
+spec fn slowest_of(stages: [StageResult]) -> Int {
+  last = stages.last() else return Int.max_value()
+  min(slowest_of(stages[..stages.size - 1]), last.stretch.slowest)
+}
+
+spec fn fastest_of(stages: [StageResult]) -> Int {
+  last = stages.last() else return 0
+  max(fastest_of(stages[..stages.size - 1]), last.stretch.fastest)
+}
+
 fn score(trial: Trial) -> Score {
+  claim result.measures(trial)
+
   var steps = 0, water_used = 0, slowest = Int.max_value(), fastest = 0
   var turned: i128 = 0
-  for stage in trial.stages {
+  for index, stage in trial.stages {
+    invariant slowest == slowest_of(trial.stages[..index])
+    invariant fastest == fastest_of(trial.stages[..index])
+
     steps += stage.stretch.steps
     turned += stage.stretch.turned
     water_used += stage.stretch.water_used
@@ -37,8 +64,16 @@ fn score(trial: Trial) -> Score {
   }
 }
 
+// Whether it says that the trial ran the workshop if it did, and otherwise what went wrong.
+pub spec fn Verdict.is_fair_to(self, trial: Trial, workshop: Workshop) -> Bool {
+  match self {
+    :ran(found) => trial.ran(workshop) and found.measures(trial)
+    :failed(fault) => not trial.ran(workshop) and trial.had(workshop, fault)
+  }
+}
+
 fn judge(workshop: Workshop, trial: Trial) -> Verdict {
-  claim if result is :ran(_) { trial.ending is :finished }
+  claim result.is_fair_to(trial, workshop)
 
   if trial.fault(workshop) is some(fault) { :failed(fault) } else { :ran(score(trial)) }
 }
@@ -89,6 +124,19 @@ pub fn compare(workshop: Workshop) -> Comparison {
   claim if result.recommended is some(index) {
     index < workshop.settings.size
       and trial.run(workshop, workshop.settings[index].timing).kept_turning(workshop)
+  }
+
+  // Each setting has its own trial, and a verdict that's true of it.
+  claim result.trials.size == workshop.settings.size, result.verdicts.size == workshop.settings.size
+  claim every index, setting in workshop.settings {
+    result.trials[index] == trial.run(workshop, setting.timing)
+      and result.verdicts[index].is_fair_to(result.trials[index], workshop)
+  }
+
+  // No belt slipped badly for the one that's recommended, and none is only if all of them failed.
+  claim match result.recommended {
+    some(index) => index < result.trials.size and result.trials[index].ran(workshop)
+    none => every each in result.trials { not each.ran(workshop) }
   }
 
   // If any setting ran the workshop, one is recommended, and none is both steadier and thriftier.

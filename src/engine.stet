@@ -95,6 +95,8 @@ pub inline fn Engine.step(edit self) -> Motion {
   claim @ledger.filled == old @ledger.filled
   claim @angle == within_turn(old @angle + @drive.speed)
   claim (result is :forward) == (0 < @drive.speed <= max_speed)
+  claim (result is :too_fast) == (@drive.speed.abs() > max_speed)
+  claim (result is :still) == (@drive.speed == 0)
   claim @forward_steps == if @drive.speed > 0 { old @forward_steps + 1 } else { 0 }
 
   // Steam never goes back into the boiler.

@@ -1,11 +1,18 @@
 // One run of the load script with one valve setting.
-import ./engine { Engine }
-import ./units { Angle, Pascals, Picograms, Speed, Steps }
+import ./engine { Engine, max_speed }
+import ./units { Angle, Pascals, Picograms, Speed, Steps, turn }
 import ./valve { Timing }
 import ./water { Account }
 import ./workshop { Workshop }
 
 pub type Ending = finished | stalled | ran_away | boiled_dry
+
+// How things stand after a step that ends at this speed, with this much in the boiler.
+pub spec fn ending_at(speed: Int, water: Int) -> Ending {
+  if speed.abs() > max_speed { return :ran_away }
+  if speed <= 0 { return :stalled }
+  if water == 0 { :boiled_dry } else { :finished }
+}
 
 // What happened over a stretch of time, including the step that ended it.
 pub data Stretch {
@@ -18,6 +25,32 @@ pub data Stretch {
 }
 
 pub fn Stretch.mean_speed(self) -> Speed { @turned / @steps }
+
+// Whether it took all of these steps, or else ended in one of them.
+pub spec fn Stretch.was_given(self, steps: Int) -> Bool {
+  if @ending is :finished { @steps == steps } else { 0 < @steps <= steps }
+}
+
+// Whether each of its steps went forward, and none too fast.
+pub spec fn Stretch.went_forward(self) -> Bool {
+  0 < @slowest and @fastest <= max_speed and @steps <= @turned <= @steps * max_speed
+}
+
+// Whether it's a true record of how the engine got from one state to the other.
+spec fn Stretch.tells_of(self, before: Engine, after: Engine) -> Bool {
+  if @steps == 0 {
+    return after == before and @turned == 0 and @ending is :finished and @went_forward()
+  }
+
+  @steps > 0
+    and after.angle == (before.angle + @turned).floor_mod(turn)
+    and @ending == ending_at(after.drive.speed, after.ledger.held(:boiler))
+    and if @ending is :finished {
+      @went_forward() and after.forward_steps == before.forward_steps + @steps
+    } else {
+      true
+    }
+}
 
 fn Stretch.followed_by(self, next: Stretch) -> Stretch {
   Stretch {
@@ -35,12 +68,12 @@ fn step_through(edit engine: Engine, steps: Steps) -> Stretch {
   require steps >= 0
   claim never allocates
   claim engine.ledger.filled == old engine.ledger.filled
-  claim if result.ending is :finished {
-    result.steps == steps and engine.forward_steps == old engine.forward_steps + steps
-  }
+  claim result.tells_of(old engine, engine), result.was_given(steps)
 
   var stretch = Stretch {}
   while stretch.steps < steps and stretch.ending is :finished {
+    invariant stretch.tells_of(old engine, engine) and stretch.steps <= steps
+
     stretch.ending = match engine.step() {
       :forward => if engine.ledger.held(:boiler) == 0 { :boiled_dry } else { :finished }
       :still | :backward => :stalled
@@ -61,12 +94,10 @@ fn step_through(edit engine: Engine, steps: Steps) -> Stretch {
 const longest_leg = 1 << 13
 
 fn run_leg(edit engine: Engine, steps: Steps) -> Stretch {
-  require steps >= 0
+  require steps > 0
   claim never allocates
   claim engine.ledger.filled == old engine.ledger.filled
-  claim if result.ending is :finished {
-    result.steps == steps and engine.forward_steps == old engine.forward_steps + steps
-  }
+  claim result.tells_of(old engine, engine), result.was_given(steps)
 
   used_before = engine.ledger.account().used()
   var leg = if engine.cruise(steps) is some(tally) {
@@ -100,13 +131,11 @@ fn run_for<W: Watcher>(edit engine: Engine, steps: Steps, edit watcher: W) -> St
   require steps >= 0
   claim never allocates
   claim engine.ledger.filled == old engine.ledger.filled
-  claim if result.ending is :finished { engine.forward_steps == old engine.forward_steps + steps }
+  claim result.tells_of(old engine, engine), result.was_given(steps)
 
   var stretch = Stretch {}
   while stretch.steps < steps and stretch.ending is :finished {
-    invariant if stretch.ending is :finished {
-      stretch.steps <= steps and engine.forward_steps == old engine.forward_steps + stretch.steps
-    }
+    invariant stretch.tells_of(old engine, engine) and stretch.steps <= steps
 
     length = min(min(watcher.before_leg(engine), longest_leg), steps - stretch.steps)
     leg = run_leg(edit engine, length)
@@ -122,8 +151,9 @@ pub data StageResult { stretch: Stretch, boiler_pressure: Pascals, followed: Lis
 
 pub type Trial {
   pub readonly ending: Ending,
-  pub readonly steps: Steps,  // from the flick to the ending
+  pub readonly steps: Steps,          // from the flick to the ending
   pub readonly forward_steps: Steps,  // how many of the last steps all turned the crank forward
+  pub readonly last_speed: Speed,
   pub readonly stages: List<StageResult>,  // those that were begun
   pub readonly water: Account,
 }
@@ -133,16 +163,42 @@ pub spec fn Trial.kept_turning(self, workshop: Workshop) -> Bool {
   @forward_steps == workshop.start.run_up + workshop.stages.sum(stage => stage.steps)
 }
 
+// Whether it has a result for each stage, and each took all of its steps forward.
+pub spec fn Trial.finished_every_stage(self, workshop: Workshop) -> Bool {
+  @stages.size == workshop.stages.size and every index, stage in @stages {
+    stage.stretch.steps == workshop.stages[index].steps and stage.stretch.went_forward()
+  }
+}
+
+// Whether it's called finished only if it got through the script, and otherwise for a true reason.
+pub spec fn Trial.is_truthful(self, workshop: Workshop) -> Bool {
+  @ending == ending_at(@last_speed, @water.boiler)
+    and if @ending is :finished {
+      @kept_turning(workshop) and @finished_every_stage(workshop)
+    } else {
+      true
+    }
+}
+
 pub fn run_watched<W: Watcher>(workshop: Workshop, timing: Timing, edit watcher: W) -> Trial {
   claim result.water.adds_up_to(workshop.engine.boiler.fill())
-  claim if result.ending is :finished { result.kept_turning(workshop) }
+  claim result.is_truthful(workshop)
 
   var engine = Engine.new(workshop.engine, timing, 0, workshop.start.flick)
   engine.set_belts(workshop.stages[0].working)
   run_up = run_for(edit engine, workshop.start.run_up, edit watcher)
 
   var ending = run_up.ending, steps = run_up.steps, stages = List<StageResult>()
-  for stage in workshop.stages {
+  for index, stage in workshop.stages {
+    invariant stages.size == index
+    invariant (index == 0 and ending is :finished)
+      or ending == ending_at(engine.drive.speed, engine.ledger.held(:boiler))
+    invariant if ending is :finished {
+      every at, done in stages {
+        done.stretch.steps == workshop.stages[at].steps and done.stretch.went_forward()
+      }
+    }
+
     if ending is not :finished { break }
 
     engine.set_belts(stage.working)
@@ -157,6 +213,7 @@ pub fn run_watched<W: Watcher>(workshop: Workshop, timing: Timing, edit watcher:
     ending,
     steps,
     forward_steps: engine.forward_steps,
+    last_speed: engine.drive.speed,
     stages,
     water: engine.ledger.account(),
   }
@@ -164,7 +221,7 @@ pub fn run_watched<W: Watcher>(workshop: Workshop, timing: Timing, edit watcher:
 
 pub fn run(workshop: Workshop, timing: Timing) -> Trial {
   claim result.water.adds_up_to(workshop.engine.boiler.fill())
-  claim if result.ending is :finished { result.kept_turning(workshop) }
+  claim result.is_truthful(workshop)
 
   var nobody = Nobody {}
   run_watched(workshop, timing, edit nobody)
@@ -178,8 +235,40 @@ fn StageResult.lost_over_a_quarter(self, machine: Size) -> Bool {
   4 * @followed[machine] < 3 * @stretch.turned
 }
 
+// Whether at least three quarters of the crank's turning reached that machine in that stage.
+spec fn Trial.drove(self, stage: Int, machine: Int) -> Bool {
+  0 <= stage < @stages.size
+    and 0 <= machine < @stages[stage].followed.size
+    and 100 * (@stages[stage].stretch.turned - @stages[stage].followed[machine])
+      <= 25 * @stages[stage].stretch.turned
+}
+
+spec fn Trial.drove_stage(self, workshop: Workshop, stage: Int) -> Bool {
+  0 <= stage < workshop.stages.size
+    and every machine in workshop.stages[stage].working { @drove(stage, machine) }
+}
+
+// Whether it got to the end, and no working machine lost over a quarter of its turns in any stage.
+pub spec fn Trial.ran(self, workshop: Workshop) -> Bool {
+  @ending is :finished and every stage in 0..@stages.size { @drove_stage(workshop, stage) }
+}
+
+// Whether that's something that really went wrong.
+pub spec fn Trial.had(self, workshop: Workshop, fault: Fault) -> Bool {
+  match fault {
+    :stalled => @ending is :stalled
+    :ran_away => @ending is :ran_away
+    :boiled_dry => @ending is :boiled_dry
+    :slipped(stage, machine) => @ending is :finished
+      and stage < workshop.stages.size
+      and workshop.stages[stage].working.has(machine)
+      and not @drove(stage, machine)
+  }
+}
+
 pub fn Trial.fault(self, workshop: Workshop) -> Fault? {
-  claim if result is none { @ending is :finished }
+  claim (result is none) == @ran(workshop)
+  claim if result is some(fault) { @had(workshop, fault) }
 
   match @ending {
     :stalled => return :stalled
@@ -189,7 +278,11 @@ pub fn Trial.fault(self, workshop: Workshop) -> Fault? {
   }
 
   for index, stage in @stages {
-    for machine in workshop.stages[index].working {
+    invariant every done in 0..index { @drove_stage(workshop, done) }
+
+    for at, machine in workshop.stages[index].working {
+      invariant every done in workshop.stages[index].working[..at] { @drove(index, done) }
+
       if stage.lost_over_a_quarter(machine) { return :slipped(stage: index, machine: machine) }
     }
   }

@@ -120,7 +120,7 @@ pub spec fn Account.adds_up_to(self, filled: Int) -> Bool {
 pub fn Account.used(self) -> Picograms { @cylinders + @exhaust - @blown_off }
 
 pub fn Ledger.account(self) -> Account {
-  claim result.adds_up_to(@filled)
+  claim result.adds_up_to(@filled), result.boiler == @held(:boiler)
 
   Account {
     boiler: @held(:boiler),

@@ -112,8 +112,9 @@ figures.
   over a quarter of its turns in one. Counting a machine's turns is only tested.
 - If any settings ran the workshop, one of those is recommended, and none of the others scores both
   steadier and thriftier. The scores are those of its stages' figures.
-- Each of the 360 starting positions is in the list of dead ones exactly if the try from there came
-  out dead. The try itself is only tested.
+- Each of the 360 starting positions is in the list of dead ones exactly if the crank, let go from
+  rest there, never gets a degree away in 20 s. That holds although a try ends once the engine has
+  settled. Telling an engine that started from one that only moved is only tested.
 - Where a belt's pull is worked out, it's never more than its grip, and a machine gains no more from
   it than that. Most steps skip that for the belts that grip, and that they do hold is only tested.
 - Nothing is allocated through a whole stage, even to record a graph, or through a starting try.

@@ -1,4 +1,6 @@
 // A cylinder, with its piston, rod and valve. It turns steam from the chest into torque.
+part settling_cylinder
+
 import ./chest { Chest }
 import ./steam { Throughput, density_of, open_air_density, open_air_pressure }
 import ./tables { Bearing }
@@ -71,7 +73,7 @@ pub inline fn piston_motion(bearing: Bearing, obliquity: Portion) -> (Portion, F
 
 // Lets steam in and out for one step, and returns the torque on the crankshaft.
 pub inline fn Cylinder.step(edit self, edit ledger: Ledger, flywheel: Phase) -> Torque {
-  claim ledger.filled == old ledger.filled
+  claim ledger.has_boiler_of(old ledger)
 
   phase = within_turn(flywheel - @crank)
   (travel, leverage) = piston_motion(Bearing.of(phase), @obliquity)
@@ -90,7 +92,7 @@ inline fn Cylinder.breathe(
   phase: Angle,
   travel: Fraction,
 ) -> Reading {
-  claim ledger.filled == old ledger.filled
+  claim ledger.has_boiler_of(old ledger)
 
   volume = @volume(travel)
   port = @timing.port(phase, travel)
@@ -108,7 +110,7 @@ inline fn Cylinder.breathe(
 }
 
 inline fn Cylinder.admit(self, edit ledger: Ledger, chamber: ChamberIndex, volume: Nanoliters) {
-  claim ledger.filled == old ledger.filled
+  claim ledger.has_boiler_of(old ledger)
 
   supply = @chest.density(ledger)
   inside = density_of(ledger.held(:steam(chamber)), volume)
@@ -140,7 +142,7 @@ inline fn Cylinder.leveling_volume(self, room: Nanoliters) -> Nanoliters {
 }
 
 inline fn Cylinder.release(self, edit ledger: Ledger, chamber: ChamberIndex, volume: Nanoliters) {
-  claim ledger.filled == old ledger.filled
+  claim ledger.has_boiler_of(old ledger)
 
   condensate = ledger.held(:condensate(chamber))
   if condensate > 0 { ledger.move(:condensate(chamber), :exhaust, condensate) }

@@ -1,4 +1,6 @@
 // The whole plant, from the boiler to the machines, and one step of its time.
+part settling
+
 import ./boiler { Boiler }
 import ./chest { Chest }
 import ./cruise { Cruise, Tally }
@@ -7,7 +9,7 @@ import ./drive { Drive, Flywheel }
 import ./governor { Governor }
 import ./machine
 import ./steam
-import ./units { Phase, Speed, Steps, rpm, turn, within_turn }
+import ./units { Phase, Speed, Steps, Torque, rpm, turn, within_turn }
 import ./valve { Timing }
 import ./water { Ledger }
 
@@ -25,11 +27,12 @@ pub data Design {
   machines: List<machine.Design>,
 } where 1 <= cylinders.size <= max_cylinders and machines.size <= machine.max_machines
 
+type CylinderRow = [Cylinder; max_cylinders]  // not a list, so that a copy doesn't allocate
 pub type CylinderCount = Int where 0 < it <= max_cylinders
 
 pub type Engine {
   pub readonly ledger: Ledger,
-  cylinder_row: [Cylinder; max_cylinders],  // not a list, so that a copy doesn't allocate
+  cylinder_row: CylinderRow,
   cylinder_count: CylinderCount,
   pub readonly drive: Drive,
   pub readonly angle: Phase,
@@ -73,9 +76,28 @@ pub fn Engine.cylinders(self) -> [Cylinder] { @cylinder_row[..@cylinder_count] }
 
 pub fn Engine.set_belts(edit self, working: [Size]) { @drive.set_belts(working) }
 
+// The engine a step later. To a proof, it's none if that step would panic.
+pub fn Engine.next(self) -> Engine? {
+  var next = copy self
+  _ = next.step()
+  next
+}
+
+// Whether it's at rest, and the same as the other but for steam that's gone from the boiler to the
+// safety valve.
+pub spec fn Engine.rests_like(self, other: Engine) -> Bool {
+  @drive.speed == 0
+    and @ledger.is_blown_from(other.ledger)
+    and self == Engine { ..other, ledger: @ledger }
+    and (@ledger.held(:boiler) == other.ledger.held(:boiler)
+      or other.boiler.blow_off(0) is not none)
+}
+
 // Whether it's at rest, and a step changes nothing but the steam that's blown off. No later step
 // would then, since the boiler's level doesn't matter while nothing is drawn or warmed.
 pub fn Engine.has_settled(self) -> Bool {
+  claim if result { @next() is some(next) and next.rests_like(self) }
+
   var next = copy self
   if next.step() is not :still { return false }
 
@@ -98,21 +120,10 @@ pub inline fn Engine.step(edit self) -> Motion {
   claim (result is :too_fast) == (@drive.speed.abs() > max_speed)
   claim (result is :still) == (@drive.speed == 0)
   claim @forward_steps == if @drive.speed > 0 { old @forward_steps + 1 } else { 0 }
+  claim is_step(old self, self)
 
-  // Steam never goes back into the boiler.
-  (upstream, downstream) = (@boiler.density, @chest.density(@ledger))
-  throttle = steam.throughput(@governor.opening())
-  wanted = if upstream > downstream {
-    steam.flow(upstream, downstream, throttle, @chest.volume)
-  } else {
-    0
-  }
-
-  @boiler.step(edit @ledger, wanted)
-
-  var torque = 0
-  for edit each in @cylinder_row[..@cylinder_count] { torque += each.step(edit @ledger, @angle) }
-
+  raise_steam(edit @boiler, edit @ledger, @chest, @governor)
+  torque = step_cylinders(edit @cylinder_row, @cylinder_count, edit @ledger, @angle)
   @governor.step(@drive.speed)
   @drive.step(torque)
 
@@ -121,6 +132,32 @@ pub inline fn Engine.step(edit self) -> Motion {
   @forward_steps = if speed > 0 { @forward_steps + 1 } else { 0 }
   if speed.abs() > max_speed { return :too_fast }
   if speed > 0 { :forward } else if speed < 0 { :backward } else { :still }
+}
+
+inline fn raise_steam(edit boiler: Boiler, edit ledger: Ledger, chest: Chest, governor: Governor) {
+  // Steam never goes back into the boiler.
+  (upstream, downstream) = (boiler.density, chest.density(ledger))
+  throttle = steam.throughput(governor.opening())
+  wanted = if upstream > downstream {
+    steam.flow(upstream, downstream, throttle, chest.volume)
+  } else {
+    0
+  }
+
+  boiler.step(edit ledger, wanted)
+}
+
+inline fn step_cylinders(
+  edit row: CylinderRow,
+  count: CylinderCount,
+  edit ledger: Ledger,
+  angle: Phase,
+) -> Torque {
+  claim ledger.has_boiler_of(old ledger)
+
+  var torque = 0
+  for index in 0..count { torque += row[index].step(edit ledger, angle) }
+  torque
 }
 
 // Takes that many steps the quick way, if they all go forward and leave water in the boiler.

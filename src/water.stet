@@ -56,6 +56,23 @@ pub spec fn Ledger.has_boiler_of(self, other: Ledger) -> Bool {
     and @held(:safety_valve) == other.held(:safety_valve)
 }
 
+// Whether the two have the same in every place but the boiler and the safety valve.
+pub spec fn Ledger.has_engine_of(self, other: Ledger) -> Bool {
+  every slot in 0..slot_count {
+    if slot != Place.boiler.slot() and slot != Place.safety_valve.slot() {
+      @slots[slot] == other.slots[slot]
+    }
+  }
+}
+
+// Whether all that has happened since the earlier one is that steam has been blown off.
+pub spec fn Ledger.is_blown_from(self, earlier: Ledger) -> Bool {
+  @filled == earlier.filled
+    and @has_engine_of(earlier)
+    and @held(:boiler) <= earlier.held(:boiler)
+    and @held(:boiler) + @held(:safety_valve) == earlier.held(:boiler) + earlier.held(:safety_valve)
+}
+
 // The water in that many of the first cylinders, which have two chambers each.
 pub spec fn Ledger.in_cylinders(self, count: Int) -> Int {
   require 0 <= 2 * count <= max_chambers

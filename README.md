@@ -115,8 +115,9 @@ figures.
 - Each of the 360 starting positions is in the list of dead ones exactly if the crank, let go from
   rest there, never gets a degree away in 20 s. That holds although a try ends once the engine has
   settled. Telling an engine that started from one that only moved is only tested.
-- Where a belt's pull is worked out, it's never more than its grip, and a machine gains no more from
-  it than that. Most steps skip that for the belts that grip, and that they do hold is only tested.
+- In a step of the whole drive, each belt takes from the flywheel just what it gives its machine,
+  and that's never more than its grip, even where the belts that grip are stepped as one weight.
+  That they hold through a cruise's batches is only tested.
 - Nothing is allocated through a whole stage, even to record a graph, or through a starting try.
 
 **Only tested:** the physics, against a published steam table, the textbook indicator diagram, dead

@@ -1,6 +1,10 @@
 // The flywheel, and the row of machines that it drives.
+part proofs/drive
+
 import ./lockstep { Lockstep }
-import ./machine { Count, Inertia, Machine, Momentum, impulse, max_machines }
+import ./machine {
+  Count, Inertia, Machine, Momentum, PositiveInertia, impulse, max_machines, slowed,
+}
 import ./rotor { Rotor }
 import ./units { Angle, Micrometers, Milligrams, Speed, Torque }
 
@@ -18,9 +22,64 @@ pub type Drive {
   machines: [Machine; max_machines],  // not a list, so that a cruise can copy it without allocating
   count: Count,
   momentum: Momentum,  // also holds what's too little to show in `speed`, so that none is lost
-  inertia: Inertia,
+  inertia: PositiveInertia,
   friction: Momentum,
   lockstep: Lockstep? = none,
+}
+  claim if @lockstep is some(lockstep) {
+    lockstep.fits(@machines[..@count]) and lockstep.friction == @friction
+  }
+
+// The momentum that the machine at this position really has.
+spec fn Drive.momentum_of(self, index: Int) -> Int {
+  require 0 <= index < @count
+
+  machine = @machines[index]
+  if @lockstep is some(lockstep) {
+    lockstep.momentum_of(machine, index, @speed)
+  } else {
+    machine.momentum
+  }
+}
+
+// What that many of the first belts pull, in a step that ends at this speed.
+spec fn Drive.pulls(self, count: Int, speed: Int, direction: Int) -> Int {
+  require count <= @count
+
+  if count <= 0 { return 0 }
+  @pulls(count - 1, speed, direction)
+    + @machines[count - 1].belt_pull(@momentum_of(count - 1), speed, direction)
+}
+
+// Whether all that has passed between the flywheel and each machine is its belt's pull. `pushed` is
+// the flywheel's momentum with the step's torque in it.
+spec fn Drive.has_turned(self, before: Drive, pushed: Int, direction: Int) -> Bool {
+  @count == before.count
+    and @momentum == pushed - direction * before.friction - before.pulls(@count, @speed, direction)
+    and every index in 0..@count {
+      @momentum_of(index)
+        == before.machines[index].pulled(before.momentum_of(index), @speed, direction)
+    }
+}
+
+// Whether the flywheel is held by no more than its friction and its belts, which drag the machines.
+spec fn Drive.has_stopped(self, before: Drive, pushed: Int) -> Bool {
+  @count == before.count
+    and @momentum == 0
+    and @speed == 0
+    and pushed - before.pulls(@count, 0, 1) <= before.friction
+    and pushed - before.pulls(@count, 0, -1) >= -before.friction
+    and every index in 0..@count {
+      @momentum_of(index) == slowed(
+        before.momentum_of(index),
+        before.machines[index].load + before.machines[index].grip,
+      )
+    }
+}
+
+pub spec fn Drive.has_stepped(self, before: Drive, torque: Torque) -> Bool {
+  pushed = before.momentum + torque * 27_343
+  @has_turned(before, pushed, 1) or @has_turned(before, pushed, -1) or @has_stopped(before, pushed)
 }
 
 pub fn Drive.new(flywheel: Flywheel, machines: [machine.Design], speed: Speed) -> Drive {
@@ -51,14 +110,21 @@ pub fn Drive.followed(self) -> List<Angle> {
 }
 
 pub inline fn Drive.step(edit self, torque: Torque) {
+  claim @has_stepped(old self, torque)
+
   pushed = @momentum + impulse(torque)
   if edit @lockstep is some(lockstep)
       and lockstep.solve(@machines[..@count], pushed, @speed) is some((momentum, speed)) {
+    proof pulls_in_lockstep(old self, lockstep, @count, speed)
     (@momentum, @speed) = (momentum, speed)
-    if not lockstep.follow(edit @machines[..@count], speed) { @renew_lockstep() }
+    if not lockstep.follow(edit @machines[..@count], speed) {
+      @lockstep = lockstep.renewed(edit @machines[..@count], @speed, @inertia, @friction)
+    }
+
+    prove @has_turned(old self, pushed, 1)
   } else {
     @solve_each_belt(pushed)
-    @renew_lockstep()
+    @lockstep = Lockstep.new(@machines[..@count], @speed, @inertia, @friction)
   }
 }
 
@@ -73,45 +139,85 @@ pub fn Drive.catch_up(edit self, rotor: Rotor, speeds: [u32]) {
   @speed = speeds.last() else return
   edit lockstep = @lockstep else panic("only a lockstep's rotor takes steps")
   @momentum = lockstep.flywheel_momentum(rotor, @speed)
-  if not lockstep.catch_up(edit @machines[..@count], speeds) { @renew_lockstep() }
+  if not lockstep.catch_up(edit @machines[..@count], speeds) {
+    @lockstep = lockstep.renewed(edit @machines[..@count], @speed, @inertia, @friction)
+  }
 }
 
 fn Drive.leave_lockstep(edit self) {
+  claim @lockstep is none, @is_like(old self), @has_loads_of(old self)
+
   if @lockstep is some(lockstep) { lockstep.release(edit @machines[..@count], @speed) }
   @lockstep = none
-}
-
-fn Drive.renew_lockstep(edit self) {
-  @leave_lockstep()
-  @lockstep = Lockstep.new(@machines[..@count], @speed, @inertia, @friction)
 }
 
 // The flywheel and all the belts are solved together, for the speed at the end of the step. Taking
 // them in turn would let a stalled engine creep, and a light machine chatter.
 fn Drive.solve_each_belt(edit self, pushed: Momentum) {
+  claim @lockstep is none, @friction == old @friction
+  claim @has_turned(old self, pushed, 1)
+    or @has_turned(old self, pushed, -1)
+    or @has_stopped(old self, pushed)
+
   @leave_lockstep()
   @momentum = pushed
+  spec apart = self
+  prove every speed: Int {
+    apart.pulls(@count, speed, 1) == (old self).pulls(@count, speed, 1)
+      and apart.pulls(@count, speed, -1) == (old self).pulls(@count, speed, -1)
+  } by {
+    pulls_agree(apart, old self, @count, speed, 1)
+    pulls_agree(apart, old self, @count, speed, -1)
+  }
+
   if @can_turn(1) {
     @turn(1)
   } else if @can_turn(-1) {
     @turn(-1)
   } else {
     (@momentum, @speed) = (0, 0)
-    for edit machine in @machines[..@count] { machine.run_down() }
+    for index in 0..@count {
+      invariant every done in 0..index {
+        @machines[done].momentum == slowed(
+          apart.machines[done].momentum,
+          apart.machines[done].load + apart.machines[done].grip,
+        )
+      }
+
+      invariant every later in index..@count { @machines[later] == apart.machines[later] }
+
+      @machines[index].run_down()
+    }
   }
 }
 
 inline fn Drive.can_turn(self, direction: Int) -> Bool {
+  proved require @lockstep is none
+  claim result == (direction * (@momentum - @pulls(@count, 0, direction)) > @friction)
+
+  proof pulls_apart(self, @count, direction)
   direction * (@momentum - @machines[..@count].sum(machine => machine.pull(0, direction)))
     > @friction
 }
 
 inline fn Drive.turn(edit self, direction: Int) {
+  proved require @lockstep is none
+  claim @lockstep is none, @has_turned(old self, old @momentum, direction)
+
   @momentum -= direction * @friction
   @speed = @balanced_speed(direction)
-  for edit machine in @machines[..@count] {
-    @momentum -= machine.pull(@speed, direction)
-    machine.follow(@speed, direction)
+  for index in 0..@count {
+    invariant @momentum
+      == old @momentum - direction * @friction - (old self).pulls(index, @speed, direction)
+    invariant every done in 0..index {
+      @machines[done].momentum
+        == (old @machines)[done].pulled((old @machines)[done].momentum, @speed, direction)
+    }
+
+    invariant every later in index..@count { @machines[later] == (old @machines)[later] }
+
+    @momentum -= @machines[index].pull(@speed, direction)
+    @machines[index].follow(@speed, direction)
   }
 }
 

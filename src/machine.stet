@@ -2,13 +2,14 @@
 // inertia and load are kept as the crankshaft feels them, so a belt that grips makes the two speeds
 // equal.
 import ./units {
-  Angle, Fraction, Micrometers, Milligrams, Speed, Torque, share, turn, whole, within_turn,
+  Angle, Fraction, Micrometers, Milligrams, Phase, Speed, Torque, share, turn, whole, within_turn,
 }
 
 pub const max_machines = 16
 pub type Count = Int where 0 <= it <= max_machines
 
-pub type Inertia = Int   // gram square millimeters
+pub type Inertia = Int  // gram square millimeters
+pub type PositiveInertia = Inertia where it > 0
 pub type Momentum = Int  // an Inertia times a Speed
 
 // The momentum that a torque gives in one step. The factor is 1000 * turn / (2 pi * steps a second
@@ -37,17 +38,55 @@ pub data Design {
 }
 
 pub type Machine {
-  pub readonly inertia: Inertia,
+  pub readonly inertia: PositiveInertia,
   pub readonly momentum: Momentum = 0,
   pub readonly grip: Momentum = 0,   // the most that the belt passes in a step, or 0 if it's off
   pub readonly load: Momentum,       // what the work takes in a step, at this angle
   pub readonly followed: Angle = 0,  // how much of the crank's turning has reached the machine
-  pub readonly angle: Angle = 0,
+  pub readonly angle: Phase = 0,
   pub readonly ratio: Fraction,
   grip_when_on: Momentum,
   loads: [Momentum; sectors],
   is_steady: Bool,
 } where grip >= 0 and load >= 0
+  claim @load == @loads[@angle / sector_angle]
+
+// Whether its load would be what it is now, all the way between these angles of its own shaft.
+pub spec fn Machine.keeps_load(self, from: Int, to: Int) -> Bool {
+  every angle in from..to { @load_at(angle) == @load }
+}
+
+pub spec fn Machine.load_at(self, angle: Int) -> Int {
+  @loads[angle.floor_mod(turn) / sector_angle]
+}
+
+// Whether it's the same machine, with its belt on or off as the other's is.
+pub spec fn Machine.is_rigged_like(self, other: Machine) -> Bool {
+  @inertia == other.inertia and @grip == other.grip and @loads == other.loads
+}
+
+// What its belt passes in a step, if the machine has this momentum and the crank ends at this
+// speed.
+pub spec fn Machine.belt_pull(self, momentum: Int, speed: Int, direction: Int) -> Int {
+  // A belt never pulls harder than its grip.
+  claim result.abs() <= @grip
+
+  max(-@grip, min(@inertia * speed - momentum + direction * @load, @grip))
+}
+
+// Its momentum after that step, in which it gets only the belt's pull and loses only to its load.
+pub spec fn Machine.pulled(self, momentum: Int, speed: Int, direction: Int) -> Int {
+  slowed(momentum + @belt_pull(momentum, speed, direction), @load)
+}
+
+pub spec fn slowed(momentum: Int, friction: Int) -> Int {
+  if momentum > 0 { max(momentum - friction, 0) } else { min(momentum + friction, 0) }
+}
+
+// Whether its belt holds in a forward step that changes its speed by anything in this range.
+pub spec fn Machine.holds_between(self, least_gain: Int, most_gain: Int) -> Bool {
+  @inertia * least_gain + @load >= -@grip and @inertia * most_gain + @load <= @grip
+}
 
 // It begins at rest, with its belt off.
 pub fn Machine.new(design: Design) -> Machine {
@@ -96,6 +135,7 @@ pub inline fn Machine.demand(self, speed: Speed, direction: Int) -> Momentum {
 // What the belt does pass.
 pub inline fn Machine.pull(self, speed: Speed, direction: Int) -> Momentum {
   claim -@grip <= result <= @grip
+  claim result == @belt_pull(@momentum, speed, direction)
 
   @demand(speed, direction).clamp(-@grip, @grip)
 }
@@ -114,6 +154,8 @@ inline fn brake(momentum: Momentum, friction: Momentum) -> Momentum {
 pub inline fn Machine.follow(edit self, crank_speed: Speed, direction: Int) {
   // However the crankshaft is jerked, the machine gains no more than its belt can pass.
   claim @momentum.abs() <= (old @momentum).abs() + old @grip
+  claim @momentum == (old self).pulled(old @momentum, crank_speed, direction),
+    @is_rigged_like(old self)
 
   @momentum = brake(@momentum + @pull(crank_speed, direction), @load)
 
@@ -124,6 +166,7 @@ pub inline fn Machine.follow(edit self, crank_speed: Speed, direction: Int) {
 // Moves for one step while the crankshaft stands still, so that the belt only drags.
 pub fn Machine.run_down(edit self) {
   claim @momentum.abs() <= (old @momentum).abs()
+  claim @momentum == slowed(old @momentum, old @load + old @grip), @is_rigged_like(old self)
 
   @momentum = brake(@momentum, @load + @grip)
   @advance(@momentum / @inertia)
@@ -135,6 +178,8 @@ inline fn Machine.advance(edit self, speed: Speed) {
 }
 
 pub inline fn Machine.turn_to(edit self, angle: Angle) {
+  claim @load == (old self).load_at(angle), @momentum == old @momentum, @is_rigged_like(old self)
+
   @angle = within_turn(angle)
   @load = @loads[@angle / sector_angle]
 }
@@ -149,9 +194,16 @@ pub fn Machine.keep_pace(edit self, crank_speed: Speed, turned: Angle) {
 // The next angle at which the load is different, which may be past a whole turn. It's none if the
 // load is steady.
 pub fn Machine.next_load_change(self) -> Angle? {
+  claim if result is some(change) { change > @angle and @keeps_load(@angle, change) }
+
   if @is_steady { return none }
 
   var sector = @angle / sector_angle + 1
-  while @loads[sector % sectors] == @load { sector += 1 }
+  while @loads[sector % sectors] == @load {
+    invariant sector * sector_angle > @angle and @keeps_load(@angle, sector * sector_angle)
+
+    sector += 1
+  }
+
   sector * sector_angle
 }

@@ -117,7 +117,8 @@ figures.
   settled. Telling an engine that started from one that only moved is only tested.
 - In a step of the whole drive, each belt takes from the flywheel just what it gives its machine,
   and that's never more than its grip, even where the belts that grip are stepped as one weight.
-  That they hold through a cruise's batches is only tested.
+  No belt pulls harder than its grip in any step of a batch either. That the loads which it works
+  against are right for the machines' angles is only tested.
 - Nothing is allocated through a whole stage, even to record a graph, or through a starting try.
 
 **Only tested:** the physics, against a published steam table, the textbook indicator diagram, dead

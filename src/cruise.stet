@@ -130,6 +130,7 @@ pub fn Cruise.run(edit self, steps: Steps) {
       else => @run_batch<0>(most)
     }
 
+    proof drive.belts_hold_throughout(@drive, @rotor, @speeds[..count])
     @drive.catch_up(@rotor, @speeds[..count])
     @tally.add(@speeds[..count])
 
@@ -153,6 +154,10 @@ simd fn Cruise.run_batch<known>(edit self, most: Size) -> (Size, Torque?) {
   claim if succeeds { result.0 + Int(result.1 is not none) <= most }
   claim if succeeds and most > 0 { @water > 0 }
 
+  claim if succeeds {
+    @rotor.is_like(old @rotor) and @rotor.allows_all(old @speed, @speeds[..result.0])
+  }
+
   // The crank turned by just the speeds that are listed, and is left at the last of them.
   claim if succeeds {
     @angle == (old @angle + @speeds[..result.0].sum()).floor_mod(turn)
@@ -168,6 +173,7 @@ simd fn Cruise.run_batch<known>(edit self, most: Size) -> (Size, Torque?) {
     invariant @angle == (old @angle + @speeds[..count].sum()).floor_mod(turn)
     invariant @speed == if count == 0 { old @speed } else { @speeds[count - 1] }
     invariant count == 0 or @water > 0
+    invariant @rotor.is_like(old @rotor) and @rotor.allows_all(old @speed, @speeds[..count])
 
     @raise_steam()
     @governor.step_forward(u64(@speed))

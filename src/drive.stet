@@ -128,12 +128,43 @@ pub inline fn Drive.step(edit self, torque: Torque) {
   }
 }
 
+// Whether the rotor could be this drive's. One with no lockstep behind it takes no step.
+pub spec fn Drive.is_modeled_by(self, rotor: Rotor) -> Bool {
+  rotor.least_gain > rotor.most_gain
+    or (@lockstep is some(lockstep) and lockstep.is_modeled_by(rotor))
+}
+
+// Whether no belt pulls harder than its grip, in any of these steps of the rotor.
+pub spec fn Drive.belts_hold(self, rotor: Rotor, speeds: [u32]) -> Bool {
+  every step, speed in speeds {
+    last_speed = if step == 0 { @speed } else { speeds[step - 1] }
+    @lockstep is some(lockstep)
+      and lockstep.belts_hold(@machines[..@count], rotor, speed - last_speed)
+  }
+}
+
+// Whether each machine is in step as it was, or else has gained no more than its grip in each step.
+pub spec fn Drive.has_caught_up(self, before: Drive, steps: Int) -> Bool {
+  @count == before.count and every index in 0..@count {
+    machine = before.machines[index]
+    if before.lockstep is some(lockstep) and lockstep.is_in_step(index) {
+      @momentum_of(index) == machine.inertia * @speed
+    } else {
+      @momentum_of(index).abs() <= machine.momentum.abs() + steps * machine.grip
+    }
+  }
+}
+
 pub fn Drive.rotor(self) -> Rotor {
+  claim @is_modeled_by(result)
+
   @lockstep?.rotor(@machines[..@count], @momentum, @speed) else Rotor {}
 }
 
 // Takes the steps that its rotor has taken, at these speeds.
 pub fn Drive.catch_up(edit self, rotor: Rotor, speeds: [u32]) {
+  proved require @belts_hold(rotor, speeds)
+  claim @has_caught_up(old self, speeds.size)
   claim @speed == if speeds.is_empty() { old @speed } else { speeds[speeds.size - 1] }
 
   @speed = speeds.last() else return

@@ -49,6 +49,8 @@ inline fn with_bit(bits: u32, index: Int) -> u32 {
   bits | (u32(1) << index)
 }
 
+pub spec fn Lockstep.is_in_step(self, index: Int) -> Bool { has(@in_step, index) }
+
 // The momentum that the machine at this position really has, while the crank turns at this speed.
 pub spec fn Lockstep.momentum_of(self, machine: Machine, index: Int, speed: Int) -> Int {
   if has(@in_step, index) { machine.inertia * speed } else { machine.momentum }
@@ -294,8 +296,36 @@ fn Lockstep.follow_loosely(self, edit machines: [Machine], speed: Speed) {
   }
 }
 
+// What a rotor takes this machine's belt to pull, in a step that gains this much speed.
+pub spec fn Lockstep.rotor_pull(self, machine: Machine, index: Int, gain: Int) -> Int {
+  if has(@in_step, index) { machine.inertia * gain + machine.load } else { @slip * machine.grip }
+}
+
+pub spec fn Lockstep.rotor_pulls(self, machines: [Machine], count: Int, gain: Int) -> Int {
+  require count <= machines.size
+
+  if count <= 0 { return 0 }
+  @rotor_pulls(machines, count - 1, gain) + @rotor_pull(machines[count - 1], count - 1, gain)
+}
+
+// Whether a step of the rotor that gains this much takes only the friction and the belts' pulls
+// from the flywheel, and no belt pulls harder than its grip.
+pub spec fn Lockstep.belts_hold(self, machines: [Machine], rotor: Rotor, gain: Int) -> Bool {
+  rotor.drag + @inertia * gain == @friction + @rotor_pulls(machines, machines.size, gain)
+    and every index, machine in machines { @rotor_pull(machine, index, gain).abs() <= machine.grip }
+}
+
+// Whether the rotor has its drag, and takes no step that it wouldn't.
+pub spec fn Lockstep.is_modeled_by(self, rotor: Rotor) -> Bool {
+  rotor.drag == @drag and rotor.least_gain >= @least_gain and rotor.most_gain <= @most_gain
+}
+
 // `momentum` and `speed` are the flywheel's. It's none if a belt that slips might soon grip.
 pub fn Lockstep.rotor(self, machines: [Machine], momentum: Momentum, speed: Speed) -> Rotor? {
+  claim if result is some(made) {
+    @is_modeled_by(made) and @flywheel_momentum(made, speed) == momentum
+  }
+
   if @slip < 0 { return none }
 
   // In a step, a machine that's behind gains no more than its grip. If the crank comes toward it no

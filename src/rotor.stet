@@ -29,8 +29,32 @@ pub data Rotor {
   reach: Angle = 0,
 }
 
+// Whether it takes a step between these speeds.
+pub spec fn Rotor.allows(self, last_speed: Int, speed: Int) -> Bool {
+  @least_gain <= speed - last_speed <= @most_gain
+}
+
+// Whether it takes each of these steps in turn, from that speed.
+pub spec fn Rotor.allows_all(self, from: Int, speeds: [u32]) -> Bool {
+  every step, speed in speeds {
+    @allows(if step == 0 { from } else { speeds[step - 1] }, speed)
+  }
+}
+
+// Whether only its momentum differs.
+pub spec fn Rotor.is_like(self, other: Rotor) -> Bool {
+  self == Rotor { ..other, momentum: @momentum }
+}
+
 // Returns the new speed. It's none, and nothing changes, if the step needs the whole drive.
 pub inline fn Rotor.step(edit self, torque: Torque, last_speed: Forward) -> Forward? {
+  claim @is_like(old self)
+  claim if result is some(speed) {
+    @allows(last_speed, speed) and @momentum == old @momentum - @drag + torque * 27_343
+  } else {
+    @momentum == old @momentum
+  }
+
   momentum = try Total.of(@momentum - @drag + impulse(torque))
   speed = try Forward.of(@inertia.divide(momentum))
   if not @least_gain <= speed - last_speed <= @most_gain { return none }

@@ -35,3 +35,25 @@ proof fn pulls_apart(drive: Drive, count: Int, direction: Int) {
 
   if count > 0 { pulls_apart(drive, count - 1, direction) }
 }
+
+pub proof fn belts_hold_throughout(drive: Drive, rotor: Rotor, speeds: [u32]) {
+  require drive.is_modeled_by(rotor), rotor.allows_all(drive.speed, speeds)
+  claim drive.belts_hold(rotor, speeds)
+
+  if drive.lockstep is some(current) {
+    prove every step, speed in speeds {
+      current.belts_hold(
+        drive.machines[..drive.count],
+        rotor,
+        speed - if step == 0 { drive.speed } else { speeds[step - 1] },
+      )
+    } by {
+      lockstep.belts_hold_in_range(
+        current,
+        drive.machines[..drive.count],
+        rotor,
+        speed - if step == 0 { drive.speed } else { speeds[step - 1] },
+      )
+    }
+  }
+}

@@ -137,3 +137,25 @@ proof fn pulls_add_up(
     pulls_one(lockstep, machines, count - 1, last_speed, speed)
   }
 }
+
+proof fn rotor_pulls_add_up(lockstep: Lockstep, machines: [Machine], count: Int, gain: Int) {
+  require 0 <= count <= machines.size
+  claim lockstep.rotor_pulls(machines, count, gain)
+    == belt_drag(lockstep.in_step, lockstep.slip, machines, count)
+      + inertia_in_step(lockstep.in_step, machines, count) * gain
+
+  if count > 0 { rotor_pulls_add_up(lockstep, machines, count - 1, gain) }
+}
+
+pub proof fn belts_hold_in_range(lockstep: Lockstep, machines: [Machine], rotor: Rotor, gain: Int) {
+  require lockstep.fits(machines), lockstep.is_modeled_by(rotor)
+  require rotor.least_gain <= gain <= rotor.most_gain
+  claim lockstep.belts_hold(machines, rotor, gain)
+
+  rotor_pulls_add_up(lockstep, machines, machines.size, gain)
+  prove every index, machine in machines {
+    lockstep.rotor_pull(machine, index, gain).abs() <= machine.grip
+  } by {
+    holds_within(machine, lockstep.least_gain, lockstep.most_gain, gain, gain)
+  }
+}

@@ -1,5 +1,5 @@
 // A cylinder, with its piston, rod and valve. It turns steam from the chest into torque.
-part settling_cylinder
+part proofs/cylinder
 
 import ./chest { Chest }
 import ./steam { Throughput, density_of, open_air_density, open_air_pressure }

@@ -1,5 +1,5 @@
 // The whole plant, from the boiler to the machines, and one step of its time.
-part settling
+part proofs/settling
 
 import ./boiler { Boiler }
 import ./chest { Chest }

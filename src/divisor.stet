@@ -4,22 +4,57 @@
 type Natural = Int where it >= 0
 type Shift = Int where 0 <= it < 63
 
-pub type Divisor { multiplier: u64, shift: Shift }
+pub type Divisor { pub readonly value: Int, multiplier: u64, shift: Shift }
+  claim 0 < @multiplier * @value - (1 << (64 + @shift)) <= @value <= 2 << @shift
 
 pub fn Divisor.new(value: Int) -> Divisor {
   require value >= 2
+  claim result.value == value
+  claim never panics
 
   shift = (value - 1).bit_width() - 1
   (quotient, _) = u64(1 << shift).div_wide(0, u64(value))
-  Divisor { multiplier: quotient + 1, shift }
+  prove 1 << shift < value <= 2 << shift
+  prove (1 << shift) * (1 << 64) == 1 << (64 + shift) by { cases shift }
+  Divisor { value, multiplier: quotient + 1, shift }
 }
 
-pub fn Divisor.divide(self, amount: Natural) -> u64 { u64(amount).mul_high(@multiplier) >> @shift }
+pub fn Divisor.divide(self, amount: Natural) -> u64 {
+  claim result == amount / @value
+
+  proof rounds_down(amount, 1, @value, @multiplier, 1 << (64 + @shift))
+  u64(amount).mul_high(@multiplier) >> @shift
+}
+
+// Whether `multiplier / scale` is `over / under`, rounded up.
+pub spec fn is_ratio(multiplier: Int, scale: Int, over: Int, under: Int) -> Bool {
+  0 < multiplier * under - over * scale <= under
+}
+
+// The rounding can't add up to a whole unit, as long as the amount is small enough.
+pub proof fn rounds_down(amount: Int, over: Int, under: Int, multiplier: Int, scale: Int) {
+  require amount >= 0,
+    over >= 0,
+    under > 0,
+    is_ratio(multiplier, scale, over, under),
+    amount * under < scale
+  claim amount * multiplier / scale == amount * over / under
+
+  quotient = amount * over / under
+  error = multiplier * under - over * scale
+  prove 0 <= amount * error < scale
+  prove amount * multiplier * under == amount * over * scale + amount * error
+  prove quotient * under * scale <= amount * over * scale
+  prove (amount * over + 1) * scale <= (quotient + 1) * under * scale
+  prove quotient * scale <= amount * multiplier
+  prove amount * multiplier < (quotient + 1) * scale
+}
 
 // `over / under`, in 64 binary places and rounded up. Multiplying by it with `mul_high` gives just
 // `amount * over / under`, as long as `amount * under` is below 2^64.
 pub inline fn ratio(over: Natural, under: Natural) -> u64 {
   require over < under
+  claim is_ratio(result, 1 << 64, over, under)
 
   (quotient, _) = u64(over).div_wide(0, u64(under))
   quotient + 1

@@ -38,6 +38,27 @@ pub fn ceiling(largest: Volume) -> Ceiling {
   u64(min(i128(u64.max_value()) * 1000 / largest / largest, density_limit))
 }
 
+// A reading that's trusted is the density that the general way would find.
+pub proof fn gauges_are_exact(mass: Mass, volume: Volume, largest: Volume) {
+  require volume <= largest
+  claim if Gauge.new(volume).read(mass) < ceiling(largest) {
+    Gauge.new(volume).read(mass) == mass * 1000 / volume
+  }
+
+  per_volume = Gauge.new(volume).per_volume
+  top = ceiling(largest)
+  if Gauge.new(volume).read(mass) < top {
+    prove mass * per_volume < top * (1 << 64)
+    prove mass * per_volume * volume < top * (1 << 64) * volume
+    prove mass * 1000 * (1 << 64) <= mass * per_volume * volume
+    prove mass * 1000 < top * volume
+    prove top * largest * largest <= 1000 * (1 << 64)
+    prove top * volume * volume <= top * largest * largest
+    prove mass * 1000 * volume < top * volume * volume
+    divisor.rounds_down(mass, 1000, volume, per_volume, 1 << 64)
+  }
+}
+
 // It's the density if it's below the ceiling.
 pub inline fn Gauge.read(self, mass: Mass) -> u64 { mass.mul_high(@per_volume) }
 
@@ -49,6 +70,8 @@ pub inline fn trusted(reading: u64, ceiling: Ceiling) -> Density {
 pub type Pressure = Pascals where -(1 << 22) < it < 1 << 22
 
 pub fn pressure(density: Density) -> Pressure {
+  claim result == steam.pressure(Int(density))
+
   line = pressure_lines[Int(density >> density_bits)]
   (line.slope * Int(density) + line.intercept) >> density_bits
 }
@@ -56,7 +79,12 @@ pub fn pressure(density: Density) -> Pressure {
 const per_thousand = ratio(1, 1000)
 
 // It's exact below 2^54, which the ranges here ensure.
-inline fn thousandth(amount: u64) -> u64 { amount.mul_high(per_thousand) }
+inline fn thousandth(amount: u64) -> u64 {
+  proved require amount < 1 << 54
+  claim result == amount / 1000
+
+  amount.mul_high(per_thousand)
+}
 
 inline fn flow_share(from: Density, drop: Density) -> FlowShare {
   share_for_loss(drop * whole / from)
@@ -74,13 +102,16 @@ fn passed(from: Density, drop: Density, hole: Throughput, portion: FlowShare, ro
 // The same as `flow`, but quicker if the hole is choked, as a throttle often is.
 pub inline fn throttled_flow(from: Density, to: Density, hole: Throughput, room: Room) -> Flow {
   require from > to
+  claim result == flow(from, to, hole, room)
 
   if 7 * to > 4 * from { return flow(from, to, hole, room) }
+  proof steam.is_choked((from - to) * whole / from)
   min(choked(from, hole), thousandth((from - to) * room))
 }
 
 pub inline fn flow(from: Density, to: Density, hole: Throughput, room: Room) -> Flow {
   require from > to
+  claim result == steam.flow(Int(from), Int(to), Int(hole), Int(room))
 
   passed(from, from - to, hole, flow_share(from, from - to), room)
 }
@@ -106,7 +137,9 @@ pub inline fn is_gentle(reading: u64) -> Bool { open_air <= reading < open_air +
 // The `flow` to the open air.
 pub inline fn vent_gently(from: u64, hole: Throughput, volume: Volume) -> Flow {
   require is_gentle(from)
+  claim result == if from == open_air { 0 } else { flow(from, open_air, hole, volume) }
 
+  prove every at in 0..gentle_drops { vent_shares[at] == flow_share(open_air + u64(at), u64(at)) }
   drop = from - open_air
   portion: Portion = u64(vent_shares[Int(drop)])
   passed(from, drop, hole, portion, volume)

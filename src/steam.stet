@@ -99,6 +99,16 @@ pub inline fn share_for_loss(lost: u64) -> FlowShare {
   (line.slope * lost + line.intercept) >> drop_bits
 }
 
+// A hole is choked once three sevenths of the density is lost across it.
+pub proof fn is_choked(lost: u64) {
+  require 3 * whole / 7 <= lost <= whole
+  claim share_for_loss(lost) == whole
+
+  prove every index in 877..flow_line_count {
+    flow_lines[index].slope == 0 and flow_lines[index].intercept == whole << drop_bits
+  }
+}
+
 // A choked hole drains the vessel behind it at 190 m/s: 70% of what a perfect nozzle would.
 const choked_micrometers_per_step = 190_000_000 / steps_per_second
 

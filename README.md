@@ -119,8 +119,9 @@ figures.
   and that's never more than its grip, even where the belts that grip are stepped as one weight.
   No belt pulls harder than its grip in any step of a batch either. That the loads which it works
   against are right for the machines' angles is only tested.
-- The cruise's quick sums for a density, a pressure and a flow give exactly what the general ones
-  do, and so does dividing by a multiplication.
+- From the same water and crank angle, a cruise's step of the boiler and the cylinders leaves the
+  same water in each vessel as the general step, and gives the same torque. So a change to the
+  physics of one that isn't made in the other stops the proof.
 - Nothing is allocated through a whole stage, even to record a graph, or through a starting try.
 
 **Only tested:** the physics, against a published steam table, the textbook indicator diagram, dead

@@ -2,6 +2,7 @@
 // works on a copy of the engine, and gives exactly the answers of `Engine.step`. If anything
 // unusual happens, the copy is dropped, and the engine has to take those steps itself.
 import ./boiler { Boiler }
+import ./chest { Chest }
 import ./drive { Drive }
 import ./engine { Engine, max_speed }
 import ./governor { Governor }
@@ -82,10 +83,22 @@ pub spec fn Cruise.balances(self, ledger: Ledger) -> Bool {
     and @water + @blown_off <= ledger.held(:boiler)
 }
 
+spec fn Cruise.matches(self, ledger: Ledger) -> Bool {
+  @water == ledger.held(:boiler) and @cylinders.matches(ledger)
+}
+
+pub spec fn Cruise.is_posed(self) -> Bool { @cylinders.is_posed() }
+
 pub spec fn Cruise.is_turning(self) -> Bool { @drive.speed == @speed }
 
 pub fn Cruise.new(engine: Engine) -> Cruise? {
   claim if result is some(cruise) { cruise.balances(engine.ledger) }
+  claim if result is some(cruise) {
+    cruise.cylinders.stands_for(engine.cylinders())
+      and cruise.cylinders.is_behind(engine.chest.volume)
+      and cruise.matches(engine.ledger)
+  }
+
   claim if result is some(cruise) {
     cruise.tally == Tally {} and cruise.angle == engine.angle and cruise.is_turning()
   }
@@ -104,7 +117,11 @@ pub fn Cruise.new(engine: Engine) -> Cruise? {
 // Carries on until it has taken that many steps, or fails.
 pub fn Cruise.run(edit self, steps: Steps) {
   require steps >= @tally.steps
-  proved require @is_turning(), @tally.is_consistent()
+  proved require @is_turning(), @tally.is_consistent(), @is_posed()
+  claim if succeeds {
+    @cylinders.is_built_like(old @cylinders) and @cylinders.is_posed()
+  }
+
   claim never allocates
   claim if succeeds {
     @tally.steps == steps and @tally.is_consistent() and @is_turning()
@@ -120,6 +137,7 @@ pub fn Cruise.run(edit self, steps: Steps) {
   while @tally.steps < steps {
     invariant @angle == (old @angle + @tally.turned - old @tally.turned).floor_mod(turn)
     invariant @tally.is_consistent() and @is_turning()
+    invariant @cylinders.is_built_like(old @cylinders) and @cylinders.is_posed()
     invariant @tally.steps == old @tally.steps or @water > 0
 
     @rotor = @drive.rotor()
@@ -148,7 +166,11 @@ pub fn Cruise.run(edit self, steps: Steps) {
 // how many speeds it listed. If the rotor refused a step, it also returns that step's torque.
 simd fn Cruise.run_batch<known>(edit self, most: Size) -> (Size, Torque?) {
   require most <= max_batch
-  proved require known == 0 or known == @cylinders.count
+  proved require known == 0 or known == @cylinders.count, @is_posed()
+  claim if succeeds {
+    @cylinders.is_built_like(old @cylinders) and @cylinders.is_posed()
+  }
+
   claim @tally == old @tally, @drive == old @drive
   claim if succeeds { @keeps_water_of(old self) }
   claim if succeeds { result.0 + Int(result.1 is not none) <= most }
@@ -173,6 +195,7 @@ simd fn Cruise.run_batch<known>(edit self, most: Size) -> (Size, Torque?) {
     invariant @angle == (old @angle + @speeds[..count].sum()).floor_mod(turn)
     invariant @speed == if count == 0 { old @speed } else { @speeds[count - 1] }
     invariant count == 0 or @water > 0
+    invariant @cylinders.is_built_like(old @cylinders) and @cylinders.is_posed()
     invariant @rotor.is_like(old @rotor) and @rotor.allows_all(old @speed, @speeds[..count])
 
     @raise_steam()
@@ -197,6 +220,18 @@ inline fn Cruise.advance(edit self, last_speed: Forward) {
 }
 
 inline fn Cruise.raise_steam(edit self) {
+  // It does just what the engine would, from the same water.
+  claim every ledger: Ledger, chest: Chest {
+    if succeeds
+        and (old self).matches(ledger)
+        and (old @cylinders).is_behind(chest.volume)
+        and engine.raised(old @boiler, ledger, chest, @governor) is some((boiler, after)) {
+      @boiler == boiler
+        and @matches(after)
+        and @blown_off - old @blown_off == after.held(:safety_valve) - ledger.held(:safety_valve)
+    }
+  }
+
   claim if succeeds { @keeps_water_of(old self) }
 
   throttle = steam.throughput(@governor.opening())

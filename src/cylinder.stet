@@ -48,6 +48,8 @@ pub type Cylinder {
 
 // `index` is the cylinder's position in the engine, which picks its places in the ledger.
 pub fn Cylinder.new(design: Design, index: Size, timing: Timing, chest: Chest) -> Cylinder {
+  claim result.is_placed(index, chest.volume)
+
   Cylinder {
     crank: within_turn(design.crank),
     swept_volume: design.swept_volume(),
@@ -73,6 +75,8 @@ pub inline fn piston_motion(bearing: Bearing, obliquity: Portion) -> (Portion, F
 
 // Lets steam in and out for one step, and returns the torque on the crankshaft.
 pub inline fn Cylinder.step(edit self, edit ledger: Ledger, flywheel: Phase) -> Torque {
+  claim @has_pushed(old self, old ledger, ledger, flywheel, result)
+  claim self == Cylinder { ..old self, head_end: @head_end, rod_end: @rod_end }
   claim ledger.has_boiler_of(old ledger)
 
   phase = within_turn(flywheel - @crank)
@@ -137,7 +141,7 @@ inline fn Cylinder.admit(self, edit ledger: Ledger, chamber: ChamberIndex, volum
 }
 
 // The chest empties as the chamber fills, so the two are level sooner.
-inline fn Cylinder.leveling_volume(self, room: Nanoliters) -> Nanoliters {
+pub inline fn Cylinder.leveling_volume(self, room: Nanoliters) -> Nanoliters {
   share(room, @chest.volume * whole / (@chest.volume + room))
 }
 

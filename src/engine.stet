@@ -27,7 +27,7 @@ pub data Design {
   machines: List<machine.Design>,
 } where 1 <= cylinders.size <= max_cylinders and machines.size <= machine.max_machines
 
-type CylinderRow = [Cylinder; max_cylinders]  // not a list, so that a copy doesn't allocate
+pub type CylinderRow = [Cylinder; max_cylinders]  // not a list, so that a copy doesn't allocate
 pub type CylinderCount = Int where 0 < it <= max_cylinders
 
 pub type Engine {
@@ -41,6 +41,11 @@ pub type Engine {
   pub readonly governor: Governor,
   pub readonly chest: Chest,
 }
+  claim are_placed(@cylinder_row, @cylinder_count, @chest.volume)
+
+pub spec fn are_placed(row: [Cylinder], count: Int, chest_volume: Int) -> Bool {
+  count <= row.size and every index in 0..count { row[index].is_placed(index, chest_volume) }
+}
 
 // An engine that's warmed through, with steam up and every belt off.
 pub fn Engine.new(design: Design, timing: Timing, angle: Phase, speed: Speed) -> Engine {
@@ -51,6 +56,8 @@ pub fn Engine.new(design: Design, timing: Timing, angle: Phase, speed: Speed) ->
   cylinder_count = design.cylinders.size
   var cylinder_row = [Cylinder.new(design.cylinders[0], 0, timing, chest); max_cylinders]
   for index, each in design.cylinders {
+    invariant are_placed(cylinder_row, index, chest.volume)
+
     cylinder_row[index] = Cylinder.new(each, index, timing, chest)
   }
 
@@ -154,9 +161,26 @@ inline fn step_cylinders(
   angle: Phase,
 ) -> Torque {
   claim ledger.has_boiler_of(old ledger)
+  claim cylinder.pushed_in_turn(old row, old ledger, angle, count) is some((after, total))
+    and ledger == after
+    and result == total
+  claim every volume: Int {
+    if are_placed(old row, count, volume) { are_placed(row, count, volume) }
+  }
 
   var torque = 0
-  for index in 0..count { torque += row[index].step(edit ledger, angle) }
+  for index in 0..count {
+    invariant cylinder.pushed_in_turn(old row, old ledger, angle, index) is some((after, total))
+      and ledger == after
+      and torque == total
+    invariant every later in index..count { row[later] == (old row)[later] }
+    invariant every volume: Int {
+      if are_placed(old row, count, volume) { are_placed(row, count, volume) }
+    }
+
+    torque += row[index].step(edit ledger, angle)
+  }
+
   torque
 }
 

@@ -1,7 +1,9 @@
 // The chest and the cylinders of a toy's size, as a cruise steps them. They do just what
 // `Cylinder.step` does, but keep their own water until the cruise ends.
+part proofs/quick_cylinders
+
 import ./cylinder { Cylinder, piston_motion }
-import ./engine { CylinderCount, max_cylinders }
+import ./engine { CylinderCount, CylinderRow, max_cylinders }
 import ./quick_steam {
   Ceiling, Density, Flow, Gauge, Pressure, Mass, OutOfRange, Portion, Room, Throughput, Volume,
   open_air, share, trusted,
@@ -65,6 +67,10 @@ fn End.new(ledger: Ledger, chamber: ChamberIndex) -> End {
 }
 
 fn Piston.new(cylinder: Cylinder, index: Index, ledger: Ledger) -> Piston? {
+  claim if result is some(made) {
+    made.stands_for(cylinder) and made.is_posed() and made.matches(ledger, index)
+  }
+
   timing = cylinder.timing
   shape = Shape {
     swept_volume: try Part.of(cylinder.swept_volume),
@@ -125,11 +131,43 @@ pub spec fn QuickCylinders.matches(self, ledger: Ledger) -> Bool {
     and every index in 0..@count { @pistons[index].matches(ledger, index) }
 }
 
+// Whether its chest is this large, and has a gauge that can be trusted.
+pub spec fn QuickCylinders.is_behind(self, chest: Int) -> Bool {
+  @chest_volume == chest
+    and @chest_gauge.is_for(chest)
+    and quick_steam.is_ceiling_for(@ceiling, chest)
+}
+
+// Whether it has the sizes of these cylinders.
+pub spec fn QuickCylinders.stands_for(self, row: [Cylinder]) -> Bool {
+  @count <= row.size and @is_posed() and every index in 0..@count { @models(index, row[index]) }
+}
+
+// Whether stepping that many of the engine's own cylinders would leave the same water in each
+// vessel, and give this torque.
+pub spec fn QuickCylinders.agrees(
+  self,
+  before: QuickCylinders,
+  flywheel: Phase,
+  count: Int,
+  torque: Int,
+) -> Bool {
+  every row: CylinderRow, ledger: Ledger {
+    if before.stands_for(row)
+        and before.matches(ledger)
+        and cylinder.pushed_in_turn(row, ledger, flywheel, count) is some((after, total)) {
+      @matches(after) and torque == total
+    }
+  }
+}
+
 pub fn QuickCylinders.new(
   cylinders: [Cylinder],
   chest: Nanoliters,
   ledger: Ledger,
 ) -> QuickCylinders? {
+  proved require engine.are_placed(cylinders, cylinders.size, chest)
+  claim if result is some(made) { made.stands_for(cylinders) and made.is_behind(chest) }
   claim if result is some(made) {
     made.count == cylinders.size
       and made.matches(ledger)
@@ -140,12 +178,25 @@ pub fn QuickCylinders.new(
   var pistons = [try Piston.new(cylinders[0], 0, ledger); max_cylinders]
   var largest: Volume = chest_volume
   for index, each in cylinders {
+    invariant largest >= chest_volume
+    invariant every done in 0..index {
+      pistons[done].stands_for(cylinders[done])
+        and pistons[done].is_posed()
+        and pistons[done].shape.clearance_volume + pistons[done].shape.swept_volume <= largest
+    }
+
     invariant every done in 0..index { pistons[done].matches(ledger, done) }
     invariant pistons[..index].sum(piston => piston.water()) == ledger.in_cylinders(index)
 
     piston = try Piston.new(each, index, ledger)
     largest = max(largest, piston.shape.clearance_volume + piston.shape.swept_volume)
     pistons[index] = piston
+  }
+
+  prove every volume in 0..=largest {
+    quick_steam.is_ceiling_for(quick_steam.ceiling(largest), volume)
+  } by {
+    quick_steam.suits_smaller(quick_steam.ceiling(largest), largest, volume)
   }
 
   QuickCylinders {
@@ -160,11 +211,21 @@ pub fn QuickCylinders.new(
 }
 
 inline fn QuickCylinders.chest_density(self) -> Density {
+  claim if succeeds and @is_behind(@chest_volume) { result == @chest * 1000 / @chest_volume }
+
+  proof if @is_behind(@chest_volume) {
+    quick_steam.reads_exactly(@chest_gauge, @chest, @chest_volume, @ceiling)
+  }
+
   trusted(@chest_gauge.read(@chest), @ceiling)
 }
 
 // Lets steam into the chest from the boiler, and returns how much.
 pub inline fn QuickCylinders.feed(edit self, upstream: Density, throttle: Throughput) -> Flow {
+  claim if succeeds {
+    self == QuickCylinders { ..old self, chest: @chest } and @chest == old @chest + result
+  }
+
   claim if succeeds { @water() == (old self).water() + result }
 
   downstream = @chest_density()
@@ -184,11 +245,16 @@ pub inline fn QuickCylinders.feed(edit self, upstream: Density, throttle: Throug
 // cosine as the real one. If it doesn't, the pose is worked out again, so a bad guess only costs
 // time.
 pub inline fn QuickCylinders.step<known>(edit self, flywheel: Phase, next: Phase) -> Torque {
-  proved require known == 0 or known == @count
+  proved require known == 0 or known == @count, @is_posed()
+  claim if succeeds { @agrees(old self, flywheel, @count, result) }
+  claim if succeeds { @is_built_like(old self) and @is_posed() }
   claim if succeeds { @water() == (old self).water() }
 
   count = @count
   for_each_index<known>(count, index => {
+    invariant @is_built_like(old self) and @has_water_of(old self) and @is_posed()
+    invariant every done in 0..index { @pistons[done].is_turned_to(flywheel) }
+
     phase = within_turn(flywheel - @pistons[index].crank)
     @pistons[index].phase = phase
     bearing = Bearing.of(phase)
@@ -197,14 +263,27 @@ pub inline fn QuickCylinders.step<known>(edit self, flywheel: Phase, next: Phase
 
   var torque = 0
   for_each_index<known>(count, index => {
+    invariant @is_built_like(old self) and @is_posed()
+    invariant every at in 0..count { @pistons[at].is_turned_to(flywheel) }
+    invariant @agrees(old self, flywheel, index, torque)
+
+    spec before = self
+    spec earlier = torque
     torque += @push(index) * @pistons[index].pose.arm / 1_000_000
+    proof goes_on_agreeing(old self, before, flywheel, index, earlier)
   })
 
-  for_each_index<known>(count, index => @turn_to(index, Bearing.of(next - @pistons[index].crank)))
+  spec pushed = self
+  for_each_index<known>(count, index => {
+    invariant @is_built_like(old self) and @has_water_of(pushed) and @is_posed()
+
+    @turn_to(index, Bearing.of(next - @pistons[index].crank))
+  })
+
   torque
 }
 
-inline fn for_each_index<known>(count: CylinderCount, visit: fn(Index) fails OutOfRange) {
+inline fn for_each_index<known>(count: CylinderCount, visit: fn(Int) fails OutOfRange) {
   if known >= 1 { visit(0) }
   if known == 2 { visit(1) }
   if known == 0 {
@@ -213,6 +292,7 @@ inline fn for_each_index<known>(count: CylinderCount, visit: fn(Index) fails Out
 }
 
 inline fn QuickCylinders.turn_to(edit self, index: Index, bearing: Bearing) {
+  claim @pistons[index].is_posed(), @pistons[index].pose.bearing == bearing
   claim @water() == (old self).water()
 
   @pistons[index].pose = @pistons[index].shape.pose(bearing)
@@ -221,6 +301,10 @@ inline fn QuickCylinders.turn_to(edit self, index: Index, bearing: Bearing) {
 // Lets steam in and out of a cylinder, and returns the difference in pressure across its piston.
 inline fn QuickCylinders.push(edit self, index: Index) -> Pascals {
   proved require index < @count
+  claim if succeeds {
+    @has_pushed(old self, index, result) and @has_parts_of(old self, index)
+  }
+
   claim if succeeds { @water() == (old self).water() }
 
   if @pistons[index].phase < turn / 2 {
@@ -262,6 +346,7 @@ inline fn QuickCylinders.breathe(
   is_shut: Bool,
 ) -> Pressure {
   proved require index < @count
+  claim if succeeds { @has_parts_of(old self, index) }
   claim if succeeds { @water() == (old self).water() }
 
   volume = @pistons[index].pose.spaces[side].volume

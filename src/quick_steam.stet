@@ -31,31 +31,48 @@ pub inline fn share(amount: u64, fraction: u64) -> u64 { (amount * fraction) >> 
 // What gives the density in a volume.
 pub type Gauge { per_volume: u64 }
 
-pub inline fn Gauge.new(volume: Volume) -> Gauge { Gauge { per_volume: ratio(1000, Int(volume)) } }
+pub inline fn Gauge.new(volume: Volume) -> Gauge {
+  claim result.is_for(volume)
+
+  Gauge { per_volume: ratio(1000, Int(volume)) }
+}
 
 // A gauge is exact below this density, if its volume is no more than `largest`.
 pub fn ceiling(largest: Volume) -> Ceiling {
+  claim is_ceiling_for(result, largest)
+
   u64(min(i128(u64.max_value()) * 1000 / largest / largest, density_limit))
 }
 
-// A reading that's trusted is the density that the general way would find.
-pub proof fn gauges_are_exact(mass: Mass, volume: Volume, largest: Volume) {
-  require volume <= largest
-  claim if Gauge.new(volume).read(mass) < ceiling(largest) {
-    Gauge.new(volume).read(mass) == mass * 1000 / volume
-  }
+// Whether it's the gauge for this volume.
+pub spec fn Gauge.is_for(self, volume: Int) -> Bool {
+  divisor.is_ratio(@per_volume, 1 << 64, 1000, volume)
+}
 
-  per_volume = Gauge.new(volume).per_volume
-  top = ceiling(largest)
-  if Gauge.new(volume).read(mass) < top {
-    prove mass * per_volume < top * (1 << 64)
-    prove mass * per_volume * volume < top * (1 << 64) * volume
-    prove mass * 1000 * (1 << 64) <= mass * per_volume * volume
+// Whether it's low enough for this volume, but above the gentle densities, which aren't tested.
+pub spec fn is_ceiling_for(top: Int, volume: Int) -> Bool {
+  top * volume * volume <= 1000 << 64 and top >= open_air + gentle_drops
+}
+
+pub proof fn suits_smaller(top: Int, largest: Int, volume: Int) {
+  require is_ceiling_for(top, largest), 0 <= volume <= largest
+  claim is_ceiling_for(top, volume)
+
+  prove top * volume * volume <= top * largest * largest
+}
+
+// A reading that's trusted is the density that the general way would find.
+pub proof fn reads_exactly(gauge: Gauge, mass: Mass, volume: Volume, top: Ceiling) {
+  require gauge.is_for(volume), is_ceiling_for(top, volume)
+  claim if gauge.read(mass) < top { gauge.read(mass) == mass * 1000 / volume }
+
+  if gauge.read(mass) < top {
+    prove mass * gauge.per_volume < top * (1 << 64)
+    prove mass * gauge.per_volume * volume < top * (1 << 64) * volume
+    prove mass * 1000 * (1 << 64) <= mass * gauge.per_volume * volume
     prove mass * 1000 < top * volume
-    prove top * largest * largest <= 1000 * (1 << 64)
-    prove top * volume * volume <= top * largest * largest
     prove mass * 1000 * volume < top * volume * volume
-    divisor.rounds_down(mass, 1000, volume, per_volume, 1 << 64)
+    divisor.rounds_down(mass, 1000, volume, gauge.per_volume, 1 << 64)
   }
 }
 

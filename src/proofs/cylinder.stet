@@ -1,7 +1,7 @@
 // Why a cylinder does the same, whatever the boiler's level. Nothing here runs. See settling.stet.
 part of cylinder
 
-fn admitted(
+pub fn admitted(
   cylinder: Cylinder,
   take ledger: Ledger,
   chamber: ChamberIndex,
@@ -11,7 +11,7 @@ fn admitted(
   ledger
 }
 
-fn released(
+pub fn released(
   cylinder: Cylinder,
   take ledger: Ledger,
   chamber: ChamberIndex,
@@ -21,7 +21,7 @@ fn released(
   ledger
 }
 
-fn breathed(
+pub fn breathed(
   cylinder: Cylinder,
   take ledger: Ledger,
   chamber: ChamberIndex,
@@ -114,4 +114,68 @@ pub proof fn ignores_the_boiler(cylinder: Cylinder, a: Ledger, b: Ledger, angle:
       )
     }
   }
+}
+
+// Whether it's the cylinder at this position of an engine whose chest is this large.
+pub spec fn Cylinder.is_placed(self, index: Int, chest_volume: Int) -> Bool {
+  @head_chamber == 2 * index
+    and @chest.volume == chest_volume
+    and if @rod_chamber is some(chamber) {
+      chamber == 2 * index + 1
+    } else {
+      @rod_end.pressure == 0
+    }
+}
+
+pub spec fn Cylinder.with_head_end(self, head_end: Reading) -> Cylinder {
+  Cylinder { ..self, head_end }
+}
+
+// The ledger and the torque, once that many of these cylinders have stepped in turn.
+pub spec fn pushed_in_turn(
+  row: [Cylinder],
+  ledger: Ledger,
+  angle: Phase,
+  count: Int,
+) -> (Ledger, Int)? {
+  if count <= 0 { return (ledger, 0) }
+  (before, earlier) = try pushed_in_turn(row, ledger, angle, count - 1)
+  (_, after, torque) = try pushed(try row.get(count - 1), before, angle)
+  (after, earlier + torque)
+}
+
+pub fn motion(bearing: Bearing, obliquity: Portion) -> (Portion, Fraction)? {
+  piston_motion(bearing, obliquity)
+}
+
+// Whether the working ends breathed in turn, and the torque is from the difference in their
+// pressures.
+pub spec fn Cylinder.has_pushed(
+  self,
+  before: Cylinder,
+  from: Ledger,
+  to: Ledger,
+  flywheel: Phase,
+  torque: Int,
+) -> Bool {
+  phase = within_turn(flywheel - before.crank)
+  (travel, leverage) = motion(Bearing.of(phase), before.obliquity) else return false
+  (halfway, head_end) = breathed(before, from, before.head_chamber, phase, travel) else return false
+  if @head_end != head_end or head_end.travel != travel { return false }
+  if torque
+      != (head_end.pressure - @rod_end.pressure) * ((before.swept_volume * leverage) >> 20)
+        / 1_000_000 {
+    return false
+  }
+
+  chamber = before.rod_chamber else return to == halfway and @rod_end == before.rod_end
+  breathed(
+    before.with_head_end(head_end),
+    halfway,
+    chamber,
+    within_turn(phase + turn / 2),
+    whole - travel,
+  ) is some((after, rod_end))
+    and to == after
+    and @rod_end == rod_end
 }

@@ -2,7 +2,7 @@
 // that edits its arguments, so each part of a step has a wrapper that returns what it leaves.
 part of engine
 
-fn raised(
+pub fn raised(
   take boiler: Boiler,
   take ledger: Ledger,
   chest: Chest,

@@ -122,6 +122,8 @@ figures.
 - From the same water and crank angle, a cruise's step of the boiler and the cylinders leaves the
   same water in each vessel as the general step, and gives the same torque. So a change to the
   physics of one that isn't made in the other stops the proof.
+- As a cruise moves steam in and out of a cylinder, no sum overflows, and no vessel gives up more
+  than it holds.
 - Nothing is allocated through a whole stage, even to record a graph, or through a starting try.
 
 **Only tested:** the physics, against a published steam table, the textbook indicator diagram, dead

@@ -399,6 +399,8 @@ inline fn QuickCylinders.admit(
 }
 
 inline fn QuickCylinders.leveling_volume(self, room: Room) -> Room {
+  claim result <= room, result <= @chest_volume
+
   share(room, (@chest_volume << 20) / (@chest_volume + room))
 }
 

@@ -87,6 +87,7 @@ pub inline fn trusted(reading: u64, ceiling: Ceiling) -> Density {
 pub type Pressure = Pascals where -(1 << 22) < it < 1 << 22
 
 pub fn pressure(density: Density) -> Pressure {
+  claim never panics
   claim result == steam.pressure(Int(density))
 
   line = pressure_lines[Int(density >> density_bits)]
@@ -119,6 +120,7 @@ fn passed(from: Density, drop: Density, hole: Throughput, portion: FlowShare, ro
 // The same as `flow`, but quicker if the hole is choked, as a throttle often is.
 pub inline fn throttled_flow(from: Density, to: Density, hole: Throughput, room: Room) -> Flow {
   require from > to
+  claim never panics
   claim result == flow(from, to, hole, room)
 
   if 7 * to > 4 * from { return flow(from, to, hole, room) }
@@ -128,6 +130,8 @@ pub inline fn throttled_flow(from: Density, to: Density, hole: Throughput, room:
 
 pub inline fn flow(from: Density, to: Density, hole: Throughput, room: Room) -> Flow {
   require from > to
+  claim never panics
+  claim 1000 * result <= (from - to) * room
   claim result == steam.flow(Int(from), Int(to), Int(hole), Int(room))
 
   passed(from, from - to, hole, flow_share(from, from - to), room)
@@ -154,6 +158,7 @@ pub inline fn is_gentle(reading: u64) -> Bool { open_air <= reading < open_air +
 // The `flow` to the open air.
 pub inline fn vent_gently(from: u64, hole: Throughput, volume: Volume) -> Flow {
   require is_gentle(from)
+  claim never panics
   claim result == if from == open_air { 0 } else { flow(from, open_air, hole, volume) }
 
   prove every at in 0..gentle_drops { vent_shares[at] == flow_share(open_air + u64(at), u64(at)) }

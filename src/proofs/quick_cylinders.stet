@@ -241,6 +241,13 @@ proof fn breathes_the_same(
       space.volume,
       quick.ceiling,
     )
+    if cylinder.breathed(general, ledger, 2 * index + side, phase, travel) returns some(y) {
+      prove x.0.matches(y.0)
+      prove x.0.pistons[index].ends[side].matches(y.0, 2 * index + side)
+      density = (before + x.0.pistons[index].ends[side].steam) / 2 * 1000 / space.volume
+      prove density < quick.ceiling and x.1 == quick_steam.pressure(u64(density))
+      prove y.1.pressure + open_air_pressure == steam.pressure(density)
+    }
   }
 }
 
@@ -353,4 +360,31 @@ proof fn goes_on_agreeing(
       }
     }
   }
+}
+
+// No sum overflows as a cruise moves steam in or out of an end, and no vessel gives up more than it
+// holds. What it requires is what every step keeps.
+pub fn breathing_never_panics(
+  quick: QuickCylinders,
+  general: Cylinder,
+  index: Index,
+  side: Side,
+  is_open: Bool,
+  is_shut: Bool,
+) {
+  proved require quick.models(index, general), quick.is_posed(), quick.water() <= Int.max_value()
+  claim never panics
+
+  spec piston = quick.pistons[index]
+  spec space = piston.pose.spaces[side]
+  prove piston.is_posed()
+  prove quick.chest + quick.exhaust + piston.water() <= quick.water()
+  proof quick_steam.suits_smaller(
+    quick.ceiling,
+    piston.shape.clearance_volume + piston.shape.swept_volume,
+    space.volume,
+  )
+  proof quick_steam.reads_exactly(space.gauge, piston.ends[side].steam, space.volume, quick.ceiling)
+  var breathing = copy quick
+  _ = breathing.breathe(index, side, is_open, is_shut) catch _ { 0 }
 }

@@ -132,8 +132,10 @@ exactly the answers of the plain engine in src/plain.tests; reading the file; an
 and drawn.
 
 **Checked as it runs:** no integer overflows, and no vessel gives up more water than it holds. Either
-would stop the program. Tests try mixtures of the extreme sizes. Floats only fill the tables, while the program is
-built.
+would stop the program. Tests try mixtures of the extreme sizes.
+
+Floats only fill the tables, while the program is built. test/integers_only.sh checks that none of
+the project's machine code works in them.
 
 ## Speed
 A minute of the mill example takes under a tenth of a second for each setting, and `compare` uses

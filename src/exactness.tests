@@ -62,7 +62,7 @@ test "any workshop steps exactly as the plain engine does" (position: u8, is_fli
 
 // Gives each stage that many legs of any length, and cruises through those that it can. Returns how
 // many that was.
-fn cruise_both(shop: Workshop, setting: Size, legs: Int, longest_leg: Steps) -> Int {
+pub fn cruise_both(shop: Workshop, setting: Size, legs: Int, longest_leg: Steps) -> Int {
   timing = shop.settings[setting].timing
   var engine = Engine.new(shop.engine, timing, 0, shop.start.flick), cruises = 0
   var model = PlainEngine.new(shop.engine, timing, 0, shop.start.flick)
@@ -115,4 +115,23 @@ test "any workshop cruises exactly as the plain engine steps" (longest_leg: u8) 
   text = any_workshop()
   trace(text)
   _ = cruise_both(workshop.parse(text), 0, 6, 1 + 3 * Int(longest_leg))
+}
+
+// Each of the two stages takes about two seconds, which is long enough for the governor to act, the
+// belts to take hold and each machine to come round many times.
+test "any workshop that gets going cruises for seconds as the plain engine steps" (_run: u8) {
+  set_time_limit(120s)
+  for _ in 0..200 {
+    text = any_workshop()
+    shop = workshop.parse(text)
+    var engine = Engine.new(shop.engine, shop.settings[0].timing, 0, shop.start.flick)
+    engine.set_belts(shop.stages[0].working)
+    if engine.cruise(8192) is none { continue }
+
+    trace(text)
+    expect cruise_both(shop, 0, 10, 8192) > 0
+    return
+  }
+
+  panic("many generated workshops get going")
 }

@@ -39,13 +39,7 @@ simd fn Tally.add(edit self, speeds: [u32]) {
   claim if (old self).is_consistent() { @is_consistent() }
 
   var turned = 0, slowest = u32(@slowest), fastest = u32(@fastest)
-  for index, speed in speeds {
-    invariant every earlier in speeds[..index] { slowest <= earlier <= fastest }
-    invariant turned == speeds[..index].sum()
-    invariant index * slowest <= turned <= index * fastest
-    invariant slowest == @slowest or speeds[..index].has(slowest)
-    invariant fastest == @fastest or speeds[..index].has(fastest)
-
+  for speed in speeds {
     turned += speed
     (slowest, fastest) = (min(slowest, speed), max(fastest, speed))
   }

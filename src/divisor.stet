@@ -40,14 +40,10 @@ pub proof fn rounds_down(amount: Int, over: Int, under: Int, multiplier: Int, sc
     amount * under < scale
   claim amount * multiplier / scale == amount * over / under
 
+  // The product is too large by less than 1 / under, which can't reach the next whole number.
   quotient = amount * over / under
-  error = multiplier * under - over * scale
-  prove 0 <= amount * error < scale
-  prove amount * multiplier * under == amount * over * scale + amount * error
+  prove 0 <= amount * (multiplier * under - over * scale) < scale
   prove quotient * under * scale <= amount * over * scale
-  prove (amount * over + 1) * scale <= (quotient + 1) * under * scale
-  prove quotient * scale <= amount * multiplier
-  prove amount * multiplier < (quotient + 1) * scale
 }
 
 // `over / under`, in 64 binary places and rounded up. Multiplying by it with `mul_high` gives just

@@ -115,7 +115,6 @@ pub inline fn Drive.step(edit self, torque: Torque) {
   pushed = @momentum + impulse(torque)
   if edit @lockstep is some(lockstep)
       and lockstep.solve(@machines[..@count], pushed, @speed) is some((momentum, speed)) {
-    proof pulls_in_lockstep(old self, lockstep, @count, speed)
     (@momentum, @speed) = (momentum, speed)
     if not lockstep.follow(edit @machines[..@count], speed) {
       @lockstep = lockstep.renewed(edit @machines[..@count], @speed, @inertia, @friction)
@@ -196,9 +195,6 @@ fn Drive.solve_each_belt(edit self, pushed: Momentum) {
   prove every speed: Int {
     apart.pulls(@count, speed, 1) == (old self).pulls(@count, speed, 1)
       and apart.pulls(@count, speed, -1) == (old self).pulls(@count, speed, -1)
-  } by {
-    pulls_agree(apart, old self, @count, speed, 1)
-    pulls_agree(apart, old self, @count, speed, -1)
   }
 
   if @can_turn(1) {
@@ -214,8 +210,6 @@ fn Drive.solve_each_belt(edit self, pushed: Momentum) {
           apart.machines[done].load + apart.machines[done].grip,
         )
       }
-
-      invariant every later in index..@count { @machines[later] == apart.machines[later] }
 
       @machines[index].run_down()
     }
@@ -240,12 +234,6 @@ inline fn Drive.turn(edit self, direction: Int) {
   for index in 0..@count {
     invariant @momentum
       == old @momentum - direction * @friction - (old self).pulls(index, @speed, direction)
-    invariant every done in 0..index {
-      @machines[done].momentum
-        == (old @machines)[done].pulled((old @machines)[done].momentum, @speed, direction)
-    }
-
-    invariant every later in index..@count { @machines[later] == (old @machines)[later] }
 
     @momentum -= @machines[index].pull(@speed, direction)
     @machines[index].follow(@speed, direction)

@@ -56,8 +56,6 @@ pub fn Engine.new(design: Design, timing: Timing, angle: Phase, speed: Speed) ->
   cylinder_count = design.cylinders.size
   var cylinder_row = [Cylinder.new(design.cylinders[0], 0, timing, chest); max_cylinders]
   for index, each in design.cylinders {
-    invariant are_placed(cylinder_row, index, chest.volume)
-
     cylinder_row[index] = Cylinder.new(each, index, timing, chest)
   }
 

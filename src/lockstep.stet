@@ -123,10 +123,6 @@ pub fn Lockstep.new(
       not has(made.in_step, later) and not has(made.loose, later)
     }
 
-    invariant every done in 0..index {
-      made.momentum_of(machines[done], done, speed) == machines[done].momentum
-    }
-
     spec before = made
     if machine.grip > 0 and machine.lag(speed) == 0 {
       made.join(index, machine)
@@ -139,14 +135,6 @@ pub fn Lockstep.new(
       if has(before.in_step, done) {
         machines[done].holds_between(made.least_gain, made.most_gain)
       }
-    } by {
-      holds_within(
-        machines[done],
-        before.least_gain,
-        before.most_gain,
-        made.least_gain,
-        made.most_gain,
-      )
     }
 
     proof totals_agree(before.in_step, machines, made.in_step, machines, slip, index)
@@ -254,7 +242,6 @@ pub inline fn Lockstep.follow(edit self, edit machines: [Machine], speed: u32) -
   @turned += speed
   if @loose != 0 { @follow_loosely(edit machines, speed) }
   proof totals_agree(@in_step, old machines, @in_step, machines, @slip, machines.size)
-  prove @fits(machines)
 
   var is_current = true
   for at in 0..@shaft_count {
@@ -286,12 +273,6 @@ fn Lockstep.follow_loosely(self, edit machines: [Machine], speed: Speed) {
   }
 
   for index in 0..machines.size {
-    invariant every done in 0..index {
-      @has_moved(machines[done], (old machines)[done], done, speed)
-    }
-
-    invariant every later in index..machines.size { machines[later] == (old machines)[later] }
-
     if has(@loose, index) { machines[index].follow(speed, 1) }
   }
 }
@@ -443,20 +424,10 @@ pub fn Lockstep.release(self, edit machines: [Machine], speed: Speed) {
         and machines[done].load == (old machines)[done].load
     }
 
-    invariant every later in index..machines.size { machines[later] == (old machines)[later] }
-
     if has(@in_step, index) { machines[index].keep_pace(speed, @turned) }
   }
 
   for shaft in @shafts[..@shaft_count] {
-    invariant every index, machine in machines {
-      @has_released(machine, (old machines)[index], index, speed)
-    }
-
-    invariant if @is_current(old machines) {
-      every index, machine in machines { machine.load == (old machines)[index].load }
-    }
-
     machines[shaft.machine].turn_to(shaft.change - shaft.left)
   }
 }

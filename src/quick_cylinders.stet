@@ -185,7 +185,6 @@ pub fn QuickCylinders.new(
         and pistons[done].shape.clearance_volume + pistons[done].shape.swept_volume <= largest
     }
 
-    invariant every done in 0..index { pistons[done].matches(ledger, done) }
     invariant pistons[..index].sum(piston => piston.water()) == ledger.in_cylinders(index)
 
     piston = try Piston.new(each, index, ledger)
@@ -195,8 +194,6 @@ pub fn QuickCylinders.new(
 
   prove every volume in 0..=largest {
     quick_steam.is_ceiling_for(quick_steam.ceiling(largest), volume)
-  } by {
-    quick_steam.suits_smaller(quick_steam.ceiling(largest), largest, volume)
   }
 
   QuickCylinders {

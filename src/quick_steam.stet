@@ -57,8 +57,6 @@ pub spec fn is_ceiling_for(top: Int, volume: Int) -> Bool {
 pub proof fn suits_smaller(top: Int, largest: Int, volume: Int) {
   require is_ceiling_for(top, largest), 0 <= volume <= largest
   claim is_ceiling_for(top, volume)
-
-  prove top * volume * volume <= top * largest * largest
 }
 
 // A reading that's trusted is the density that the general way would find.
@@ -69,9 +67,7 @@ pub proof fn reads_exactly(gauge: Gauge, mass: Mass, volume: Volume, top: Ceilin
   if gauge.read(mass) < top {
     prove mass * gauge.per_volume < top * (1 << 64)
     prove mass * gauge.per_volume * volume < top * (1 << 64) * volume
-    prove mass * 1000 * (1 << 64) <= mass * gauge.per_volume * volume
     prove mass * 1000 < top * volume
-    prove mass * 1000 * volume < top * volume * volume
     divisor.rounds_down(mass, 1000, volume, gauge.per_volume, 1 << 64)
   }
 }

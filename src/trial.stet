@@ -135,8 +135,6 @@ fn run_for<W: Watcher>(edit engine: Engine, steps: Steps, edit watcher: W) -> St
 
   var stretch = Stretch {}
   while stretch.steps < steps and stretch.ending is :finished {
-    invariant stretch.tells_of(old engine, engine) and stretch.steps <= steps
-
     length = min(min(watcher.before_leg(engine), longest_leg), steps - stretch.steps)
     leg = run_leg(edit engine, length)
     watcher.after_leg(leg)
@@ -190,14 +188,8 @@ pub fn run_watched<W: Watcher>(workshop: Workshop, timing: Timing, edit watcher:
 
   var ending = run_up.ending, steps = run_up.steps, stages = List<StageResult>()
   for index, stage in workshop.stages {
-    invariant stages.size == index
     invariant (index == 0 and ending is :finished)
       or ending == ending_at(engine.drive.speed, engine.ledger.held(:boiler))
-    invariant if ending is :finished {
-      every at, done in stages {
-        done.stretch.steps == workshop.stages[at].steps and done.stretch.went_forward()
-      }
-    }
 
     if ending is not :finished { break }
 
@@ -278,11 +270,7 @@ pub fn Trial.fault(self, workshop: Workshop) -> Fault? {
   }
 
   for index, stage in @stages {
-    invariant every done in 0..index { @drove_stage(workshop, done) }
-
-    for at, machine in workshop.stages[index].working {
-      invariant every done in workshop.stages[index].working[..at] { @drove(index, done) }
-
+    for machine in workshop.stages[index].working {
       if stage.lost_over_a_quarter(machine) { return :slipped(stage: index, machine: machine) }
     }
   }

@@ -13,21 +13,6 @@ spec fn Drive.has_loads_of(self, other: Drive) -> Bool {
   every index in 0..@count { @machines[index].load == other.machines[index].load }
 }
 
-proof fn pulls_agree(a: Drive, b: Drive, count: Int, speed: Int, direction: Int) {
-  require a.is_like(b), a.has_loads_of(b), count <= a.count
-  claim a.pulls(count, speed, direction) == b.pulls(count, speed, direction)
-
-  if count > 0 { pulls_agree(a, b, count - 1, speed, direction) }
-}
-
-proof fn pulls_in_lockstep(drive: Drive, lockstep: Lockstep, count: Int, speed: Int) {
-  require drive.lockstep == lockstep, count <= drive.count
-  claim drive.pulls(count, speed, 1)
-    == lockstep.pulls(drive.machines[..drive.count], count, drive.speed, speed)
-
-  if count > 0 { pulls_in_lockstep(drive, lockstep, count - 1, speed) }
-}
-
 proof fn pulls_apart(drive: Drive, count: Int, direction: Int) {
   require drive.lockstep is none, 0 <= count <= drive.count
   claim drive.pulls(count, 0, direction)

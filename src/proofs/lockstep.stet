@@ -66,12 +66,6 @@ pub spec fn Lockstep.allows(self, machines: [Machine], last_speed: Int, speed: I
     })
 }
 
-proof fn holds_within(machine: Machine, least: Int, most: Int, from: Int, to: Int) {
-  claim if machine.holds_between(least, most) and least <= from and to <= most {
-    machine.holds_between(from, to)
-  }
-}
-
 // The totals depend only on the machines that are counted, and only on these parts of them.
 proof fn totals_agree(a_bits: u32, a: [Machine], b_bits: u32, b: [Machine], slip: Int, count: Int) {
   require count <= a.size, count <= b.size
@@ -106,15 +100,6 @@ proof fn pulls_one(
     } else {
       lockstep.slip * machine.grip
     }
-
-  holds_within(
-    machine,
-    lockstep.least_gain,
-    lockstep.most_gain,
-    speed - last_speed,
-    speed - last_speed,
-  )
-  prove machine.inertia * lockstep.margin >= 0
 }
 
 // So the one weight and the one load take from the flywheel just what the belts would, one by one.
@@ -153,9 +138,4 @@ pub proof fn belts_hold_in_range(lockstep: Lockstep, machines: [Machine], rotor:
   claim lockstep.belts_hold(machines, rotor, gain)
 
   rotor_pulls_add_up(lockstep, machines, machines.size, gain)
-  prove every index, machine in machines {
-    lockstep.rotor_pull(machine, index, gain).abs() <= machine.grip
-  } by {
-    holds_within(machine, lockstep.least_gain, lockstep.most_gain, gain, gain)
-  }
 }

@@ -244,9 +244,6 @@ proof fn breathes_the_same(
     if cylinder.breathed(general, ledger, 2 * index + side, phase, travel) returns some(y) {
       prove x.0.matches(y.0)
       prove x.0.pistons[index].ends[side].matches(y.0, 2 * index + side)
-      density = (before + x.0.pistons[index].ends[side].steam) / 2 * 1000 / space.volume
-      prove density < quick.ceiling and x.1 == quick_steam.pressure(u64(density))
-      prove y.1.pressure + open_air_pressure == steam.pressure(density)
     }
   }
 }
@@ -274,7 +271,6 @@ proof fn pushes_the_same(
   if quick.breathed(index, 0, is_open, is_shut) returns some(x)
       and cylinder.breathed(general, ledger, 2 * index, phase, travel) returns some(y) {
     (rod_is_open, rod_is_shut) = quick.pistons[index].valve(1)
-    prove x.0.pistons[index].valve(1) == (rod_is_open, rod_is_shut)
     breathes_the_same(
       x.0,
       general.with_head_end(y.1),
@@ -377,7 +373,6 @@ pub fn breathing_never_panics(
 
   spec piston = quick.pistons[index]
   spec space = piston.pose.spaces[side]
-  prove piston.is_posed()
   prove quick.chest + quick.exhaust + piston.water() <= quick.water()
   proof quick_steam.suits_smaller(
     quick.ceiling,

@@ -83,6 +83,12 @@ spec fn Cruise.matches(self, ledger: Ledger) -> Bool {
 
 pub spec fn Cruise.is_posed(self) -> Bool { @cylinders.is_posed() }
 
+// Whether its cylinders still have the sizes that they had, so they still stand for the engine's.
+pub spec fn Cruise.has_cylinders_of(self, earlier: Cruise) -> Bool {
+  @cylinders.is_built_like(earlier.cylinders) and @cylinders.is_posed()
+}
+
+// Whether the drive has caught up with the crank.
 pub spec fn Cruise.is_turning(self) -> Bool { @drive.speed == @speed }
 
 pub fn Cruise.new(engine: Engine) -> Cruise? {
@@ -112,26 +118,22 @@ pub fn Cruise.new(engine: Engine) -> Cruise? {
 pub fn Cruise.run(edit self, steps: Steps) {
   require steps >= @tally.steps
   proved require @is_turning(), @tally.is_consistent(), @is_posed()
-  claim if succeeds {
-    @cylinders.is_built_like(old @cylinders) and @cylinders.is_posed()
-  }
-
   claim never allocates
-  claim if succeeds {
-    @tally.steps == steps and @tally.is_consistent() and @is_turning()
-  }
-
-  claim if succeeds {
-    @angle == (old @angle + @tally.turned - old @tally.turned).floor_mod(turn)
-  }
-
+  claim if succeeds { @keeps_water_of(old self) and @has_cylinders_of(old self) }
   claim if succeeds and steps > old @tally.steps { @water > 0 }
-  claim if succeeds { @keeps_water_of(old self) }
+
+  // The crank turned by just what's tallied, in steps that all went forward.
+  claim if succeeds {
+    @tally.steps == steps
+      and @tally.is_consistent()
+      and @is_turning()
+      and @angle == (old @angle + @tally.turned - old @tally.turned).floor_mod(turn)
+  }
 
   while @tally.steps < steps {
     invariant @angle == (old @angle + @tally.turned - old @tally.turned).floor_mod(turn)
     invariant @tally.is_consistent() and @is_turning()
-    invariant @cylinders.is_built_like(old @cylinders) and @cylinders.is_posed()
+    invariant @has_cylinders_of(old self)
     invariant @tally.steps == old @tally.steps or @water > 0
 
     @rotor = @drive.rotor()
@@ -161,12 +163,8 @@ pub fn Cruise.run(edit self, steps: Steps) {
 simd fn Cruise.run_batch<known>(edit self, most: Size) -> (Size, Torque?) {
   require most <= max_batch
   proved require known == 0 or known == @cylinders.count, @is_posed()
-  claim if succeeds {
-    @cylinders.is_built_like(old @cylinders) and @cylinders.is_posed()
-  }
-
   claim @tally == old @tally, @drive == old @drive
-  claim if succeeds { @keeps_water_of(old self) }
+  claim if succeeds { @keeps_water_of(old self) and @has_cylinders_of(old self) }
   claim if succeeds { result.0 + Int(result.1 is not none) <= most }
   claim if succeeds and most > 0 { @water > 0 }
 
@@ -185,11 +183,11 @@ simd fn Cruise.run_batch<known>(edit self, most: Size) -> (Size, Torque?) {
 
   var left = @rotor.reach
   for count in 0..most {
-    // So it did in each step, and the cylinders see it there.
+    // The cylinders see the crank where the speeds so far have put it.
     invariant @angle == (old @angle + @speeds[..count].sum()).floor_mod(turn)
     invariant @speed == if count == 0 { old @speed } else { @speeds[count - 1] }
     invariant count == 0 or @water > 0
-    invariant @cylinders.is_built_like(old @cylinders) and @cylinders.is_posed()
+    invariant @has_cylinders_of(old self)
     invariant @rotor.is_like(old @rotor) and @rotor.allows_all(old @speed, @speeds[..count])
 
     @raise_steam()

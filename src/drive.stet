@@ -77,6 +77,7 @@ spec fn Drive.has_stopped(self, before: Drive, pushed: Int) -> Bool {
     }
 }
 
+// Whether it has taken one step, in which no belt pulled harder than its grip. See `belt_pull`.
 pub spec fn Drive.has_stepped(self, before: Drive, torque: Torque) -> Bool {
   pushed = before.momentum + torque * 27_343
   @has_turned(before, pushed, 1) or @has_turned(before, pushed, -1) or @has_stopped(before, pushed)

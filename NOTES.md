@@ -7,6 +7,8 @@
   isn't recommended if a machine loses over a quarter of its turns in any stage.
 - **Must a recommended setting start by itself?** Taken as no, since no single cylinder does from
   every position. The script begins with a flick of the flywheel, and the dead positions are listed.
+- **How long may an engine take to move?** Taken as 20 s. One whose passages are so narrow that it
+  would first move after that is listed as dead there.
 
 ## Rules that must always hold
 1. No water appears or vanishes: what I filled is in the boiler, the cylinders or the exhaust.

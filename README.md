@@ -105,42 +105,50 @@ figures.
   none of them holds less than nothing. A cruise (below) keeps its own water for a while. It neither
   makes nor loses any, and hands back just what's in each vessel.
 - A setting is recommended only if its crank moved forward in every step, from the flick to the end
-  of the script. Where steps are taken in batches, the crank turns by just the speeds that a batch
-  lists.
-- A trial is said to have stalled, run away or boiled dry only if its last step did. A setting is
-  judged to have run the workshop exactly if it finished every stage, and no working machine lost
+  of the script. In a cruise too, the crank turns by just the speeds that are counted.
+- A trial is said to have stalled, run away or boiled dry only if its last step did. `compare` judges
+  a setting to have run the workshop exactly if it finished every stage, and no working machine lost
   over a quarter of its turns in one. Counting a machine's turns is only tested.
 - If any settings ran the workshop, one of those is recommended, and none of the others scores both
-  steadier and thriftier. The scores are those of its stages' figures.
+  steadier and thriftier. Each score follows from its stages' figures. That a stage's water use and
+  its slowest and fastest instants are recorded rightly is only tested.
 - Each of the 360 starting positions is in the list of dead ones exactly if the crank, let go from
   rest there, never gets a degree away in 20 s. That holds although a try ends once the engine has
   settled. Telling an engine that started from one that only moved is only tested.
-- In a step of the whole drive, each belt takes from the flywheel just what it gives its machine,
-  and that's never more than its grip, even where the belts that grip are stepped as one weight.
-  No belt pulls harder than its grip in any step of a batch either. That the loads which it works
-  against are right for the machines' angles is only tested.
-- From the same water and crank angle, a cruise's step of the boiler and the cylinders leaves the
-  same water in each vessel as the general step, and gives the same torque. So a change to the
-  physics of one that isn't made in the other stops the proof.
+- No belt pulls harder than its grip in any step, even where the belts that grip are stepped as one
+  weight, or in a cruise's batches. Outside a batch, a turning flywheel loses to each belt just what
+  the belt gives its machine. That a machine's load is the right one for its angle is only tested,
+  and so is that a batch leaves the flywheel as single steps would.
+- From the same water and crank angle, a cruise's step of the boiler, or of the cylinders, either
+  gives up or leaves the same water and torque as the general step. That whole cruises, with their
+  governor and belts, come out the same is only tested.
 - As a cruise moves steam in and out of a cylinder, no sum overflows, and no vessel gives up more
   than it holds.
-- Nothing is allocated through a whole stage, even to record a graph, or through a starting try.
+- Nothing is allocated through a stage, even to record a graph, or through a starting try. Saving a
+  stage's results does allocate.
 
-**Only tested:** the physics, against a published steam table, the textbook indicator diagram, dead
-positions worked out by hand, and a separate model in floats, to 1%; that every shortcut gives
-exactly the answers of the plain engine in src/plain.tests; reading the file; and all that's printed
-and drawn.
+The lemmas behind these are in src/proofs/, and their saved searches are in proofs/found/.
 
-**Checked as it runs:** no integer overflows, and no vessel gives up more water than it holds. Either
-would stop the program. Tests try mixtures of the extreme sizes.
+**Only tested:**
+- The physics, against a published steam table, the textbook indicator diagram, dead positions worked
+  out by hand, and a separate model in floats. That agrees to 1% at 2 bar, for one to three
+  cylinders, single or double acting, through a script of every kind of machine.
+- That every shortcut gives exactly the answers of the plain engine in src/plain.tests, on generated
+  workshops for about four seconds each, and on both sides of a cruise's limits.
+- That the program works only in integers. Floats fill the tables while it's built, and
+  test/integers_only.sh looks for them in the machine code of every module.
+- Reading the file, and all that's printed and drawn.
 
-Floats only fill the tables, while the program is built. test/integers_only.sh checks that none of
-the project's machine code works in them.
+**Checked as it runs:** everywhere else, that no integer overflows and no vessel gives up more water
+than it holds. Either would stop the program. Tests try mixtures of the extreme sizes.
 
 ## Speed
 A minute of the mill example takes under a tenth of a second for each setting, and `compare` uses
 every core. Each command needs about 2.5 MB. To time a whole filling of the boiler, run
 `PROGRAM=tmp/steam sh bench/load.sh`, which takes about 18 s on four cores.
+
+A starting try that neither gets going nor settles takes all of its 20 s, so listing the dead
+positions of an odd engine can take some seconds.
 
 There are two ways to step the engine, with the same answers. `Engine.step` takes any step of any
 engine. A *cruise* (src/cruise.stet) is quicker, and takes thousands of steps at a time while an

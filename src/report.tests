@@ -1,3 +1,4 @@
+import sim
 import ./helpers { bench }
 import ./workshop
 
@@ -34,4 +35,46 @@ test "the burner that's needed keeps up with work that follows an idle spell" {
 test "an engine that was short of steam is said to need more than it got" {
   starved = needs(with_burner(idle_then_sawing(), 30)) else panic("it gets through")
   expect starved.starts_with("over ")
+}
+
+// The bench with any small boiler, valve and saw, which idles and saws by turns.
+fn any_bench() -> Text {
+  var text = bench
+    .replace("100ml", "{2 + Sim.below(4)}ml")
+    .replace("50%", "{40 + Sim.below(56)}%")
+    .replace("40mNm", "{Sim.below(200)}mNm")
+    .replace("5N", "20N")
+    .replace("run 0.3s\nrun 0.5s saw", "")
+  first = Sim.below(2)
+  for stage in first..=first + Sim.below(4) {
+    text.add("run {1 + Sim.below(5)}s {if stage % 2 == 0 { "" } else { "saw" }}\n")
+  }
+
+  text
+}
+
+test "whatever burner is in the file, one of the size that's needed keeps up" (_run: u8) {
+  set_time_limit(120s)
+  text = any_bench()
+  trace(text)
+  for watts in [20, 40, 80, 160] {
+    figure = needs(with_burner(text, watts)) else continue
+    if figure.to_int() is some(needed) {
+      expect keeps_up(with_burner(text, needed))
+    } else {
+      expect figure.starts_with("over ") and not keeps_up(with_burner(text, watts))
+    }
+  }
+}
+
+// Boiling water at 2 bar takes 2163 J a gram.
+test "no more burner is asked for than some stage uses" (_run: u8) {
+  text = any_bench()
+  trace(text)
+  needed = needs(text)?.to_int() else return
+  shop = workshop.parse(text)
+  expect trial.run(shop, shop.settings[0].timing).stages.any(stage => {
+    grams_a_second = F64(stage.stretch.water_used) / 1e12 / (F64(stage.stretch.steps) / 20_000.0)
+    F64(needed) <= 2163.0 * grams_a_second * 1.01 + 1.0
+  })
 }

@@ -31,6 +31,8 @@
   includes the safety valve. A stage's or a setting's water use leaves the safety valve out.
 - A caution doesn't rule a setting out. There's one if a stage's mean speed is below the governor's
   band, and one if the boiler ends more than a tenth below its pressure.
+- `needs W` is rounded up, and leaves out the run-up. It says `over` if the boiler ended any stage
+  more than a tenth below its pressure.
 - In `run`'s table, `bar` is the boiler's pressure at the end of the stage.
 - `draw` runs the script only as far as its stage, and its exit code covers just that much. If the
   engine stopped sooner, it draws the last turn before that.

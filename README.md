@@ -15,10 +15,10 @@ the file, and 3 if its output was lost. The graphs need a terminal that shows Un
 ```
 $ tmp/steam compare examples/mill.txt
 valve  cutoff  rpm  swing  water g  mg a turn  needs W
-early     35%  958  8.91%    2.040      2.130       73
-half      50%  959  7.15%    2.377      2.480       86
-late      70%  956  4.99%    2.900      3.034      104
-full      95%  948  5.29%    4.143      4.371      149
+early     35%  958  8.91%    2.040      2.130       83
+half      50%  959  7.15%    2.377      2.480       97
+late      70%  956  4.99%    2.900      3.034      117
+full      95%  948  5.29%    4.143      4.371      167
 
 With valve short, the engine stalled 7.4 s into stage 4.
 
@@ -32,8 +32,10 @@ It starts by itself from 226 of 360 positions of the crank, in degrees.
 
 *Swing* is the gap between the slowest and fastest instants, as a share of the mean speed. The
 setting with the lowest swing times water per turn is recommended. *Needs W* is the burner that
-would just raise its steam. With a larger one, the water that a setting saves goes out of the safety
-valve instead. Positions are measured from where a `crank=0deg` piston is at the head end.
+would just keep up with its hungriest stage. With a larger one, the water that a setting saves goes
+out of the safety valve instead. If it says `over`, the boiler ran down and the engine was short of
+steam, so put a larger burner in the file to get the figure. Positions are measured from where a
+`crank=0deg` piston is at the head end.
 
 `draw` shows the last turn of a stage, for each working end of each cylinder:
 

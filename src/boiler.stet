@@ -18,6 +18,9 @@ pub fn Design.milliwatts_to_boil(self, mass: Picograms, steps: Steps) -> Int {
   mass / steps * steam.latent_heat(@blow_off_temperature()) / picojoules_per_milliwatt_step
 }
 
+// Whether a gauge that shows this is more than a tenth below full pressure.
+pub fn Design.has_run_down(self, gauge: Pascals) -> Bool { 10 * gauge < 9 * @pressure }
+
 fn Design.blow_off_temperature(self) -> Temperature {
   steam.boiling_point(steam.open_air_pressure + @pressure)
 }

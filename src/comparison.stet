@@ -1,7 +1,7 @@
 // Runs the load script with every valve setting, and chooses among them.
 import parallel
 import ./trial { Fault, StageResult, Trial }
-import ./units { Picograms, Speed, Steps, turn }
+import ./units { Picograms, Speed, turn }
 import ./workshop { Workshop }
 
 // How a setting that ran the workshop did over the whole script, leaving out the run-up.
@@ -10,7 +10,6 @@ pub data Score {
   water_per_turn: Size,  // picograms. It's by the turn so that running slowly doesn't look thrifty.
   mean_speed: Speed,
   water_used: Picograms,
-  steps: Steps,
 }
 
 pub type Verdict = ran(Score) | failed(Fault)
@@ -18,10 +17,10 @@ pub type Verdict = ran(Score) | failed(Fault)
 // Whether it has the figures of that trial's stages, taken together.
 spec fn Score.measures(self, trial: Trial) -> Bool {
   turned = trial.stages.sum(stage => stage.stretch.turned)
-  @steps == trial.stages.sum(stage => stage.stretch.steps)
-    and @water_used == trial.stages.sum(stage => stage.stretch.water_used)
-    and @steps != 0
-    and @mean_speed == turned / @steps
+  steps = trial.stages.sum(stage => stage.stretch.steps)
+  @water_used == trial.stages.sum(stage => stage.stretch.water_used)
+    and steps != 0
+    and @mean_speed == turned / steps
     and @mean_speed != 0
     and @water_per_turn == @water_used * turn / max(turned, turn)
     and @swing == (fastest_of(trial.stages) - slowest_of(trial.stages)) * 1_000_000 / @mean_speed
@@ -60,7 +59,6 @@ fn score(trial: Trial) -> Score {
     water_per_turn: Int(i128(water_used) * turn / max(turned, turn)),
     mean_speed,
     water_used,
-    steps,
   }
 }
 

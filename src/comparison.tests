@@ -1,7 +1,7 @@
 import ./helpers { Diary, bench, is_near }
 
 fn ran(swing: Size, water_per_turn: Size) -> Verdict {
-  :ran(Score { swing, water_per_turn, mean_speed: 1, water_used: 1, steps: 1 })
+  :ran(Score { swing, water_per_turn, mean_speed: 1, water_used: 1 })
 }
 
 test "the best balance needn't be the best at either, and a tie goes to the first" {

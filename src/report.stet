@@ -47,7 +47,7 @@ pub fn cautions(workshop: Workshop, trial: Trial) -> Text {
   }
 
   pressure = trial.stages[trial.stages.size - 1].boiler_pressure
-  if 10 * pressure < 9 * workshop.engine.boiler.pressure {
+  if workshop.engine.boiler.has_run_down(pressure) {
     text.add(
       "Caution: the burner didn't keep up, and the boiler ended at {figures.bar(pressure)} bar.\n"
     )
@@ -120,6 +120,23 @@ pub fn starting(survey: Survey) -> Text {
   text
 }
 
+// The burner for the hungriest stage, since a boiler can't save up the heat that's spare in others.
+// An engine that was short of steam would have used more, so its figure is only a lower limit.
+fn watts_needed(workshop: Workshop, trial: Trial) -> Text {
+  boiler = workshop.engine.boiler
+  var milliwatts = 0
+  for stage in trial.stages {
+    stretch = stage.stretch
+    milliwatts = max(milliwatts, boiler.milliwatts_to_boil(stretch.water_used, stretch.steps))
+  }
+
+  if trial.stages.any(stage => boiler.has_run_down(stage.boiler_pressure)) {
+    "over {milliwatts / 1000}"
+  } else {
+    "{milliwatts.ceil_div(1000)}"
+  }
+}
+
 // A table of the settings that ran the workshop, and then a line for each that didn't.
 pub fn settings(workshop: Workshop, compared: Comparison) -> List<Text> {
   var rows: List<List<Text>> = [
@@ -136,11 +153,7 @@ pub fn settings(workshop: Workshop, compared: Comparison) -> List<Text> {
         figures.percent(score.swing, 1_000_000, 2),
         figures.grams(score.water_used, 3),
         figures.decimal(score.water_per_turn, 1_000_000_000, 3),
-        figures.decimal(
-          workshop.engine.boiler.milliwatts_to_boil(score.water_used, score.steps),
-          1000,
-          0,
-        ),
+        watts_needed(workshop, compared.trials[index]),
       ])
     }
   }

@@ -109,3 +109,13 @@ test "an engine that only just gets through comes with a caution" with scenarios
     )
   })
 }
+
+test "an engine that starts by itself needs no flick" with scenarios {
+  twin = bench.replace("50%", "80%") + "\ncylinder bore=12mm stroke=16mm crank=90deg"
+  with_shop(twin.replace("flick=600rpm", "flick=0rpm"), () => {
+    ran = run_command("run shop")
+    expect ran.stdout.ends_with("It starts by itself from all 360 positions of the crank.\n")
+    expect ran.stdout.starts_with("With valve half, the engine ran the whole workshop.\n")
+    expect run_command("compare shop").stdout.contains("Recommended: half\n")
+  })
+}

@@ -1,6 +1,9 @@
 import ./helpers { Diary, bench }
+import ./plain { PlainEngine }
 import ./quantity { Quantity }
+import ./random_workshop { any_workshop }
 import ./units { rpm }
+import ./workshop { Stage, Start }
 
 fn fault_of(text: Str) -> Fault? {
   shop = workshop.parse(text)
@@ -32,6 +35,46 @@ test "each way of failing is told apart" {
     .replace("500g diameter=110mm", "50g diameter=50mm")
     .replace("600rpm throttle=1mm", "6000rpm throttle=20mm")
   expect fault_of(racer) == :ran_away
+}
+
+// Whether the plain engine, let go from rest, gets two turns within 2 s, and then keeps going
+// forward under steam for as long as the first stage.
+fn runs_from_rest(shop: Workshop) -> Bool {
+  var plain = PlainEngine.new(shop.engine, shop.settings[0].timing, 0, 0), turned = 0
+  plain.drive.set_belts(shop.stages[0].working)
+  for _ in 0..40_000 {
+    if plain.step() is :too_fast { return false }
+    turned += plain.drive.speed
+    if turned >= 2 * turn { break }
+  }
+
+  if turned < 2 * turn { return false }
+  for _ in 0..shop.stages[0].steps {
+    if plain.step() is not :forward or plain.boiler == 0 { return false }
+  }
+
+  true
+}
+
+test "any engine that runs from rest gets through its trial with no flick" (_run: u8) {
+  set_time_limit(120s)
+  for _ in 0..200 {
+    text = any_workshop()
+    parsed = workshop.parse(text)
+    shop = Workshop {
+      ..parsed,
+      start: Start { flick: 0, run_up: 0 },
+      stages: [Stage { steps: 10_000, working: parsed.stages[0].working }],
+    }
+
+    if not runs_from_rest(shop) { continue }
+
+    trace(text)
+    expect run(shop, shop.settings[0].timing).ending == :finished
+    return
+  }
+
+  panic("many generated engines run from rest")
 }
 
 type Extreme = usual | least | most

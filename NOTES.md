@@ -21,6 +21,8 @@
 ## Other rules
 - A run ends at the first step in which the crank doesn't go forward, the engine passes 10,000 rpm
   or the boiler is empty. Any of those rules a setting out, even during the run-up.
+- With `flick=0rpm`, an engine that starts by itself from 0 degrees may first wait for steam or kick
+  back, and its run-up begins when it sets off for good. A flick that dies away is a stall.
 - The run-up and the starting tries have the first stage's belts on. The run-up isn't scored.
 - A starting position is dead if the crank never gets a degree from it in 20 s. The engine has
   started if it gets two turns forward in that time, even after a kick backward of under two turns.

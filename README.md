@@ -93,7 +93,7 @@ refused, with its range. Settings with no default are required.
 | | `lead` | how far before dead center it's let in | 0deg |
 | | `release` | where the exhaust opens | 95%, or a later cutoff |
 | | `compression` | how much of the return is left when it shuts | 10% |
-| `start`, optional | `flick` | the speed that a finger gives the flywheel, at 0 degrees | 300rpm |
+| `start`, optional | `flick` | the speed that a finger gives the flywheel, at 0 degrees. With 0rpm, it has to start by itself from there | 300rpm |
 | | `run-up` | time to settle before the script | 5s |
 | `run TIME MACHINES...` | | a stage of the load script, with those machines' belts on | |
 
@@ -106,8 +106,8 @@ figures.
 - The water in the boiler, the cylinders and the exhaust adds up to exactly what was filled, and
   none of them holds less than nothing. A cruise (below) keeps its own water for a while. It neither
   makes nor loses any, and hands back just what's in each vessel.
-- A setting is recommended only if its crank moved forward in every step, from the flick to the end
-  of the script. In a cruise too, the crank turns by just the speeds that are counted.
+- A setting is recommended only if its crank moved forward in every step of the run-up and the
+  script. In a cruise too, the crank turns by just the speeds that are counted.
 - A trial is said to have stalled, run away or boiled dry only if its last step did. `compare` judges
   a setting to have run the workshop exactly if it finished every stage, and no working machine lost
   over a quarter of its turns in one. Counting a machine's turns is only tested.

@@ -5,7 +5,7 @@ import ./engine { Engine }
 import ./figures
 import ./plot { Point }
 import ./trial { LegLength, Stretch, Watcher }
-import ./units { Angle, Pascals, Steps, turn, whole }
+import ./units { Angle, Pascals, Phase, Steps, turn, whole }
 import ./valve { Port }
 import ./workshop { Workshop }
 
@@ -15,11 +15,17 @@ pub data Sample { head_end: Reading, rod_end: Reading }
 
 // A card for each cylinder, with a slot for each small arc of the crank, which every turn
 // overwrites.
-pub type Indicator { cards: List<List<Sample?>>, latest: Size = 0, slots_passed: Int = 0 }
+pub type Indicator { cards: List<List<Sample?>>, latest: Size, slots_passed: Int = 0 }
 
-fn Indicator.new(cylinder_count: Size) -> Indicator {
+fn slot_of(angle: Phase) -> Size { angle / (turn / slot_count) }
+
+// `angle` is where the crank is to begin with.
+fn Indicator.new(cylinder_count: Size, angle: Phase) -> Indicator {
   blank: Sample? = none
-  Indicator { cards: List.filled(cylinder_count, List.filled(slot_count, blank)) }
+  Indicator {
+    cards: List.filled(cylinder_count, List.filled(slot_count, blank)),
+    latest: slot_of(angle),
+  }
 }
 
 fn Indicator.record(edit self, engine: Engine) {
@@ -27,7 +33,7 @@ fn Indicator.record(edit self, engine: Engine) {
 
   if engine.drive.speed <= 0 { return }
 
-  slot = engine.angle / (turn / slot_count)
+  slot = slot_of(engine.angle)
   advance = (slot - @latest).floor_mod(slot_count)
   for index, edit card in @cards {
     // A fast engine jumps over some slots, which mustn't keep an earlier turn's samples.
@@ -68,7 +74,7 @@ pub LastLaps is Watcher {
 // `workshop` is the one whose trial was watched.
 pub fn LastLaps.replay(self, workshop: Workshop) -> Indicator {
   oldest = @laps[2] else @laps[1] else @laps[0] else panic("a trial has at least one leg")
-  var indicator = Indicator.new(workshop.engine.cylinders.size)
+  var indicator = Indicator.new(workshop.engine.cylinders.size, oldest.start.angle)
   var engine = copy oldest.start, now = oldest.began, stage_end = workshop.start.run_up
   for stage in workshop.stages {
     stage_end += stage.steps

@@ -51,7 +51,7 @@ test "replaying the last laps draws what recording every step does" {
       bench.replace("flick=600rpm", "flick=0rpm"),
     )
   )
-  var last_laps = LastLaps.new(), recorder = Recorder { indicator: Indicator.new(1) }
+  var last_laps = LastLaps.new(), recorder = Recorder { indicator: Indicator.new(1, 0) }
   _ = trial.run_watched(shop, shop.settings[0].timing, edit last_laps)
   _ = trial.run_watched(shop, shop.settings[0].timing, edit recorder)
   expect last_laps.replay(shop).samples(0) == recorder.indicator.samples(0)

@@ -119,3 +119,17 @@ test "an engine that starts by itself needs no flick" with scenarios {
     expect run_command("compare shop").stdout.contains("Recommended: half\n")
   })
 }
+
+// Its lead sends it backward from here, so it sets off from the far end of a turn.
+test "draw counts a whole turn from where an engine set off, after a kick backward" with scenarios {
+  kicked = bench
+    .replace("16mm", "16mm crank=3deg")
+    .replace("50%", "70% lead=4deg")
+    .replace("flick=600rpm run-up=0.2s", "flick=0rpm run-up=0s")
+    .replace("run 0.3s\nrun 0.5s saw", "run 0.3s\nrun 2s")
+  with_shop(kicked, () => {
+    expect run_command("draw shop --stage 1").stdout
+      == "It didn't make a whole turn, so there's nothing to draw.\n"
+    expect run_command("draw shop").stdout.starts_with("This is the last turn of stage 2")
+  })
+}

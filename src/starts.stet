@@ -98,6 +98,29 @@ pub fn try_from(workshop: Workshop, timing: Timing, position: Int) -> Outcome {
   if has_moved { :faltered } else { :dead }
 }
 
+// The engine as a trial begins, with the first stage's belts on. One that gets no flick may wait
+// for steam or kick back, so if it starts by itself, its trial begins as it sets off for good.
+pub fn setting_off(workshop: Workshop, timing: Timing) -> Engine {
+  claim result.ledger.filled == workshop.engine.boiler.fill(), result.forward_steps == 0
+
+  var engine = Engine.new(workshop.engine, timing, 0, workshop.start.flick)
+  engine.set_belts(workshop.stages[0].working)
+  if workshop.start.flick > 0 or try_from(workshop, timing, 0) is not :started { return engine }
+
+  var ahead = copy engine, turned = 0
+  while turned < under_way {
+    match ahead.step() {
+      :forward => {}
+      :still | :backward => engine = ahead
+      :too_fast => break
+    }
+
+    turned += ahead.drive.speed
+  }
+
+  engine
+}
+
 // Positions in degrees, in rising order.
 pub data Survey { dead: List<Int>, faltered: List<Int> }
 

@@ -1,5 +1,6 @@
 // One run of the load script with one valve setting.
 import ./engine { Engine, max_speed }
+import ./starts
 import ./units { Angle, Pascals, Picograms, Speed, Steps, turn }
 import ./valve { Timing }
 import ./water { Account }
@@ -149,14 +150,14 @@ pub data StageResult { stretch: Stretch, boiler_pressure: Pascals, followed: Lis
 
 pub type Trial {
   pub readonly ending: Ending,
-  pub readonly steps: Steps,          // from the flick to the ending
+  pub readonly steps: Steps,          // from setting off to the ending
   pub readonly forward_steps: Steps,  // how many of the last steps all turned the crank forward
   pub readonly last_speed: Speed,
   pub readonly stages: List<StageResult>,  // those that were begun
   pub readonly water: Account,
 }
 
-// Whether the crank moved forward in every step, from the flick to the end of the last stage.
+// Whether the crank moved forward in every step of the run-up and the script.
 pub spec fn Trial.kept_turning(self, workshop: Workshop) -> Bool {
   @forward_steps == workshop.start.run_up + workshop.stages.sum(stage => stage.steps)
 }
@@ -182,8 +183,7 @@ pub fn run_watched<W: Watcher>(workshop: Workshop, timing: Timing, edit watcher:
   claim result.water.adds_up_to(workshop.engine.boiler.fill())
   claim result.is_truthful(workshop)
 
-  var engine = Engine.new(workshop.engine, timing, 0, workshop.start.flick)
-  engine.set_belts(workshop.stages[0].working)
+  var engine = starts.setting_off(workshop, timing)
   run_up = run_for(edit engine, workshop.start.run_up, edit watcher)
 
   var ending = run_up.ending, steps = run_up.steps, stages = List<StageResult>()

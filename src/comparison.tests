@@ -11,6 +11,17 @@ test "the best balance needn't be the best at either, and a tie goes to the firs
   expect best(verdicts, :both) == 2
 }
 
+// The flick is above the governor's band, so the throttle stays shut through this short script.
+test "of two settings that use no water, the steadier is recommended" {
+  coasting = bench
+    .replace("flick=600rpm", "flick=1200rpm")
+    .replace("valve half", "valve rough cutoff=20% compression=50%\nvalve half")
+  compared = compare(workshop.parse(coasting))
+  expect compared.verdicts.all(verdict => verdict is :ran(found) and found.water_per_turn == 0)
+  expect best(compared.verdicts, :steady) == 1
+  expect compared.recommended == 1
+}
+
 test "a thrifty setting that stalls in the last stage isn't recommended" {
   light = bench.replace("valve half", "valve short cutoff=8%\nvalve half")
   expect best(compare(workshop.parse(light)).verdicts, :thrifty) == 0

@@ -114,6 +114,13 @@ pub fn best(verdicts: [Verdict], aim: Aim) -> Size? {
   found.map(((index, _)) => index)
 }
 
+// Whether it's steadier or thriftier than the other, and no worse at either.
+spec fn Score.beats(self, other: Score) -> Bool {
+  @swing <= other.swing
+    and @water_per_turn <= other.water_per_turn
+    and (@swing < other.swing or @water_per_turn < other.water_per_turn)
+}
+
 // The lists have an item for each of the workshop's settings.
 pub data Comparison { trials: List<Trial>, verdicts: List<Verdict>, recommended: Size? }
 
@@ -137,12 +144,12 @@ pub fn compare(workshop: Workshop) -> Comparison {
     none => every each in result.trials { not each.ran(workshop) }
   }
 
-  // If any setting ran the workshop, one is recommended, and none is both steadier and thriftier.
+  // If any setting ran the workshop, one is recommended, and no other beats it.
   claim every verdict in result.verdicts {
     if verdict is :ran(other) {
       result.recommended is some(index)
         and result.verdicts[index] is :ran(chosen)
-        and not (other.swing < chosen.swing and other.water_per_turn < chosen.water_per_turn)
+        and not other.beats(chosen)
     }
   }
 

@@ -13,7 +13,8 @@
 ## Rules that must always hold
 1. No water appears or vanishes: what I filled is in the boiler, the cylinders or the exhaust.
 2. A valve setting is recommended only if it kept turning through the whole load script.
-3. I'm never told to use a setting when another that ran the workshop is both steadier and thriftier.
+3. I'm never told to use a setting when another that ran the workshop is steadier or thriftier, and
+   no worse at either.
 4. Every starting position where the engine failed to move is listed, and no other is called dead.
 5. A belt never pulls harder than its grip. It slips.
 6. Stepping the engine uses only integers, and never allocates.

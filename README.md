@@ -111,9 +111,10 @@ figures.
 - A trial is said to have stalled, run away or boiled dry only if its last step did. `compare` judges
   a setting to have run the workshop exactly if it finished every stage, and no working machine lost
   over a quarter of its turns in one. Counting a machine's turns is only tested.
-- If any settings ran the workshop, one of those is recommended, and none of the others scores both
-  steadier and thriftier. Each score follows from its stages' figures. That a stage's water use and
-  its slowest and fastest instants are recorded rightly is only tested.
+- If any settings ran the workshop, one of those is recommended, and none of the others scores
+  steadier or thriftier without being worse at the other. Each score follows from its stages'
+  figures. That a stage's water use and its slowest and fastest instants are recorded rightly is
+  only tested.
 - Each of the 360 starting positions is in the list of dead ones exactly if the crank, let go from
   rest there, never gets a degree away in 20 s. That holds although a try ends once the engine has
   settled. Telling an engine that started from one that only moved is only tested.

@@ -78,12 +78,13 @@ fn judge(workshop: Workshop, trial: Trial) -> Verdict {
 
 pub type Aim = steady | thrifty | both
 
-// Lower is better. In the product, 1% less swing is worth the same as 1% less water.
+// Lower is better. In the product, 1% less swing is worth the same as 1% less water. Each figure is
+// rounded up there, so that one of 0 doesn't hide the other.
 fn Score.cost(self, aim: Aim) -> i128 {
   match aim {
     :steady => @swing
     :thrifty => @water_per_turn
-    :both => i128(@swing) * @water_per_turn
+    :both => i128(@swing + 1) * (@water_per_turn + 1)
   }
 }
 

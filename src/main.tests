@@ -93,6 +93,14 @@ test "draw says so if the engine never turned" with scenarios {
   })
 }
 
+test "draw exits with 0 for a stage that ran, even if it was over within a turn" with scenarios {
+  with_shop(bench.replace("600rpm run-up=0.2s\nrun 0.3s", "300rpm run-up=0s\nrun 0.1s"), () => {
+    stdout = "It didn't make a whole turn, so there's nothing to draw.\n"
+    expect run_command("run shop").exit_code == 0
+    expect run_command("draw shop --stage 1") == CommandResult { exit_code: 0, stdout }
+  })
+}
+
 test "an engine that only just gets through comes with a caution" with scenarios {
   command = each("run shop", "compare shop")
   with_shop(bench, () => {

@@ -38,7 +38,8 @@
   more than a tenth below its pressure.
 - In `run`'s table, `bar` is the boiler's pressure at the end of the stage.
 - `draw` runs the script only as far as its stage, and its exit code covers just that much. If the
-  engine stopped sooner, it draws the last turn before that.
+  engine stopped sooner, it draws the last turn before that. If its stage is shorter than a turn,
+  the turn that's drawn begins before the stage does.
 - A machine's load only resists. A raised hammer never drives the engine backward.
 - The ranges of the file's numbers, and the limits of 8 cylinders and 16 machines, come from fitting
   the simulation in 64-bit integers. The spec gives none.

@@ -65,7 +65,7 @@ pub fn draw(workshop: Workshop, setting: Setting, stage: Size) -> Answer {
   if not recorder.has_whole_turn() {
     return Answer {
       text: heading + "It didn't make a whole turn, so there's nothing to draw.\n",
-      is_success: false,
+      is_success,
     }
   }
 

@@ -96,6 +96,7 @@ pub fn Quantity.expectation(self) -> Text {
 }
 
 expect Quantity.bore.read("0.4375in") == 11_112
+expect Quantity.bore.read("0.3333333in") == 8467
 expect Quantity.shell.read("1.5kg") == 1_500_000
 expect Quantity.stage.read("2min") == 120_000
 expect Quantity.bore.expectation() == "from 2mm to 100mm, in mm or in"

@@ -106,6 +106,15 @@ test "a number needs a unit of the right kind, and has to be in range" {
   expect Quantity.bore.read(text) is none
 }
 
+test "a number in range is read, however many places it has" (digits: List<u8>, size: u8) {
+  whole = (2 + Int(size) % 98).zero_pad(2)
+  places = digits.map(digit => "{digit % 10}").join("")
+  number = each("{whole}.{places}", "0.{whole}{places}e2", "+{whole}{places}e-{places.size}")
+  exact = 1000.0 * (number.to_float() else panic("it's a number"))
+  micrometers = Quantity.bore.read("{number}mm")
+  expect micrometers is some(found) and (F64(found) - exact).abs() <= 0.501
+}
+
 test "both ends of every range are allowed" {
   quantity = each(Quantity.all)
   expect quantity.read(each(quantity.least, quantity.most)) is not none

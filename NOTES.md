@@ -41,5 +41,6 @@
   engine stopped sooner, it draws the last turn before that. If its stage is shorter than a turn,
   the turn that's drawn begins before the stage does.
 - A machine's load only resists. A raised hammer never drives the engine backward.
+- A number's digits past the sixth decimal place are ignored.
 - The ranges of the file's numbers, and the limits of 8 cylinders and 16 machines, come from fitting
   the simulation in 64-bit integers. The spec gives none.

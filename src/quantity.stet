@@ -1,4 +1,5 @@
 // The quantities in a workshop file, such as 12mm or 22psi, and the range that each may have.
+import decimal
 
 type Dimension =
   | length
@@ -64,15 +65,22 @@ pub table Quantity  | dimension: Dimension | least: Str | most: Str {
   stage             | :time                | "0.1s"     | "120min"
 }
 
-type Number = Decimal(6)
+// A number in millionths. Any later digits are too fine to matter, and are dropped.
+fn read_millionths(text: Str) -> Int? {
+  written = try decimal.split(text)
+  digits = written.digits()
+  dropped = (-written.scale() - 6).clamp(0, digits.size)
+  kept = try "0{digits[..digits.size - dropped]}".parse_digits(10)
+  decimal.from_digits(if written.is_negative { -kept } else { kept }, written.scale() + dropped, 6)
+}
 
 fn Dimension.units(self) -> List<Unit> { Unit.all.filter(unit => unit.dimension == self) }
 
 fn Dimension.read(self, text: Str) -> Int? {
   for unit in @units() {
     digits = text.strip_suffix(unit.suffix) else continue
-    number = Number.read(digits) else continue
-    return number.units.mul_div(unit.size, 1_000_000, :half_even)
+    millionths = read_millionths(digits) else continue
+    return millionths.mul_div(unit.size, 1_000_000, :half_even)
   }
 
   none

@@ -5,10 +5,21 @@
   the setting with the lowest product of speed swing and water per turn wins.
 - **Is an engine that turns while a belt slips "running the workshop"?** Taken as no. A setting
   isn't recommended if a machine loses over a quarter of its turns in any stage.
+- **Should a machine that jams for good always rule a setting out?** Today only that quarter counts.
+  If the engine slows as well, a press can stand jammed for the last 100 s of a 180 s stage and lose
+  only 24%, so the engine "ran the whole workshop". The same work in two stages fails, and `compare`
+  doesn't show slip. The alternative is to judge every few seconds by themselves.
+- **Should a setting that can't reach the governor's band beat one that can?** Today it may, with a
+  caution: a steady 357 rpm was recommended over 804 rpm, with the governor set to 702. The
+  alternative is to choose among those that reach the band first.
+- **Has an engine run the workshop if it only coasted?** Taken as yes. A heavy flywheel can get
+  through a short script on its flick or its run-up, with no steam and no caution.
 - **Must a recommended setting start by itself?** Taken as no, since no single cylinder does from
   every position. The script begins with a flick of the flywheel, and the dead positions are listed.
 - **How long may an engine take to move?** Taken as 20 s. One whose passages are so narrow that it
-  would first move after that is listed as dead there.
+  would first move after that is listed as dead there, such as a 70 mm bore with a 0.2 mm port.
+- **Has an engine started if it stops again?** Taken as yes, once it has made two turns. One that's
+  loaded to its limit can stop a little later. The alternative is to watch it for some seconds more.
 
 ## Rules that must always hold
 1. No water appears or vanishes: what I filled is in the boiler, the cylinders or the exhaust.

@@ -139,8 +139,11 @@ The lemmas behind these are in src/proofs/, and their saved searches are in proo
 - That every shortcut gives exactly the answers of the plain engine in src/plain.tests, on generated
   workshops for about four seconds each, and on both sides of a cruise's limits.
 - That the program works only in integers. Floats fill the tables while it's built, and
-  test/integers_only.sh looks for them in the machine code of every module.
-- Reading the file, and all that's printed and drawn.
+  test/integers_only.sh looks for them in the machine code of every module, if objdump is installed.
+- That the engine in the proofs above is the one in the file: its sizes, its valve timing, each
+  belt's grip, and which belts are on. So is finding the moment when one with no flick sets off.
+- Reading the file, and all that's printed and drawn, including the cautions, *needs W* and the exit
+  codes of `run` and `draw`.
 
 **Checked as it runs:** everywhere else, that no integer overflows and no vessel gives up more water
 than it holds. Either would stop the program. Tests try mixtures of the extreme sizes.

@@ -141,7 +141,8 @@ The lemmas behind these are in src/proofs/, and their saved searches are in proo
 - That the program works only in integers. Floats fill the tables while it's built, and
   test/integers_only.sh looks for them in the machine code of every module, if objdump is installed.
 - That the engine in the proofs above is the one in the file: its sizes, its valve timing, each
-  belt's grip, and which belts are on. So is finding the moment when one with no flick sets off.
+  belt's grip, and which belts are on.
+- Finding the moment when an engine with no flick sets off.
 - Reading the file, and all that's printed and drawn, including the cautions, *needs W* and the exit
   codes of `run` and `draw`.
 

@@ -141,3 +141,70 @@ test "draw counts a whole turn from where an engine set off, after a kick backwa
     expect run_command("draw shop").stdout.starts_with("This is the last turn of stage 2")
   })
 }
+
+fn expect_comparison(text: Str, lines: Str) {
+  with_shop(text, () => {
+    expect run_command("compare shop") == CommandResult { exit_code: 0, stdout: "{lines}\n" }
+  })
+}
+
+// Checks that all three commands fail, and give this reason.
+fn expect_ruled_out(text: Str, reason: Str) {
+  verdict = "With valve late, the engine kept turning, but {reason}.\n"
+  with_shop(text, () => {
+    stdout = "{verdict}\nNo valve setting ran the whole workshop, so none is recommended.\n"
+    expect run_command("compare shop") == CommandResult { exit_code: 1, stdout }
+    for command in ["run shop", "draw shop"] {
+      ran = run_command(command)
+      expect ran.exit_code == 1 and ran.stdout.starts_with(verdict)
+      expect not ran.stdout.contains("Caution")
+    }
+  })
+}
+
+// The boiler runs down, and after 100 s the press is too slow to carry itself over its peak.
+test "a press that jams late rules a setting out, however the work is staged" with scenarios {
+  set_time_limit(120s)
+  flagging = """
+    boiler water=30ml burner=48W pressure=2bar
+    cylinder bore=12mm stroke=16mm
+    flywheel mass=350g diameter=90mm friction=6mNm
+    governor speed=900rpm throttle=1.2mm
+    machine press action=press torque=90mNm drive=10mm pulley=50mm grip=1.5N mass=400g
+    valve late cutoff=70% lead=4deg
+    """
+  (script, stage) = each(("run 120s press", 1), ("run 60s press\nrun 60s press", 2))
+  expect_ruled_out("{flagging}\n{script}", "press jammed in stage {stage}")
+}
+
+const slow_grinder = """
+  boiler water=30ml burner=170W pressure=2bar
+  cylinder bore=12mm stroke=16mm
+  flywheel mass=350g diameter=90mm friction=6mNm
+  governor speed=900rpm throttle=1.2mm
+  machine grinder action=steady torque=4mNm drive=20mm pulley=16mm grip=0.6N mass=500g
+  valve late cutoff=70% lead=4deg
+  run 5s
+  run 30s grinder
+  """
+
+test "a machine hasn't jammed if it stands with its belt off, or gathers speed" with scenarios {
+  expect_comparison(slow_grinder, """
+    valve  cutoff  rpm  swing  water g  mg a turn  needs W
+    late      70%  960  1.95%    1.384      2.470       87
+
+    Steadiest:   late
+    Least water: late
+    Recommended: late
+
+    It starts by itself from 226 of 360 positions of the crank, in degrees.
+      It failed to move from 0-1, 109-176, 178-182, 299-356, 359.
+    """)
+}
+
+test "a machine that's turning, but lost over a quarter of its turns, has slipped" with scenarios {
+  expect_ruled_out(
+    slow_grinder.replace("30s", "5s"),
+    "the belt to grinder slipped badly in stage 2",
+  )
+}

@@ -106,6 +106,8 @@ pub fn PlainMachine.inertia(self) -> Int {
   @design.mass * (@design.drive_pulley / 2).pow(2) / 1_000_000_000
 }
 
+pub fn PlainMachine.speed(self) -> Int { @momentum / @inertia() }
+
 fn PlainMachine.load(self) -> Int {
   peak = impulse(@design.torque) * @design.drive_pulley / @design.pulley
   peak * @design.action.load_percents[@angle / (turn / 16)] / 100
@@ -127,7 +129,7 @@ fn PlainMachine.advance(edit self, pull: Int, friction: Int) {
   @momentum += pull
   @momentum -= @momentum.clamp(-friction, friction)
 
-  speed = @momentum / @inertia()
+  speed = @speed()
   @followed += speed
   @angle = (@angle + share(speed, @design.drive_pulley * whole / @design.pulley)).floor_mod(turn)
 }
@@ -295,6 +297,18 @@ pub fn PlainEngine.step(edit self) -> Motion {
   @angle = (@angle + @drive.speed).floor_mod(turn)
   if @drive.speed.abs() > rpm(10_000) { return :too_fast }
   if @drive.speed > 0 { :forward } else if @drive.speed < 0 { :backward } else { :still }
+}
+
+// Takes the steps with those belts on. Returns how far the crank turned, or none if the run ended.
+pub fn PlainEngine.run(edit self, working: [Size], steps: Int) -> Int? {
+  @drive.set_belts(working)
+  var turned = 0
+  for _ in 0..steps {
+    if @step() is not :forward or @boiler == 0 { return none }
+    turned += @drive.speed
+  }
+
+  turned
 }
 
 fn PlainEngine.step_boiler(edit self) {

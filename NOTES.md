@@ -3,12 +3,6 @@
 ## Open questions
 - **How does steady speed weigh against low water use?** The spec names both. They count equally:
   the setting with the lowest product of speed swing and water per turn wins.
-- **Is an engine that turns while a belt slips "running the workshop"?** Taken as no. A setting
-  isn't recommended if a machine loses over a quarter of its turns in any stage.
-- **Should a machine that jams for good always rule a setting out?** Today only that quarter counts.
-  If the engine slows as well, a press can stand jammed for the last 100 s of a 180 s stage and lose
-  only 24%, so the engine "ran the whole workshop". The same work in two stages fails, and `compare`
-  doesn't show slip. The alternative is to judge every few seconds by themselves.
 - **Should a setting that can't reach the governor's band beat one that can?** Today it may, with a
   caution: a steady 357 rpm was recommended over 804 rpm, with the governor set to 702. The
   alternative is to choose among those that reach the band first.
@@ -29,10 +23,15 @@
 4. Every starting position where the engine failed to move is listed, and no other is called dead.
 5. A belt never pulls harder than its grip. It slips.
 6. Stepping the engine uses only integers, and never allocates.
+7. A setting that leaves a machine jammed is never recommended, nor said to have run the workshop.
 
 ## Other rules
 - A run ends at the first step in which the crank doesn't go forward, the engine passes 10,000 rpm
   or the boiler is empty. Any of those rules a setting out, even during the run-up.
+- A machine has jammed if it's standing still, with its belt on, at the end of a stage. Its belt has
+  slipped badly if it lost over a quarter of a stage's turns. Either rules a setting out.
+- Stalling, running away and boiling dry are reported ahead of those. Otherwise it's the earliest
+  stage with either fault, a jam before a slip, and then the machine named first in that stage.
 - With `flick=0rpm`, an engine that starts by itself from 0 degrees may first wait for steam or kick
   back, and its run-up begins when it sets off for good. A flick that dies away is a stall.
 - The run-up and the starting tries have the first stage's belts on. The run-up isn't scored.

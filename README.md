@@ -12,6 +12,9 @@ slipping belts through it, 20,000 times for each simulated second.
 It exits with 0 if the engine ran the workshop, 1 if it didn't, 2 for a mistake in the command or
 the file, and 3 if its output was lost. The graphs need a terminal that shows Unicode.
 
+An engine that keeps turning still hasn't run the workshop if a machine *jammed*, which is to stand
+still with its belt on at the end of a stage, or if one lost over a quarter of a stage's turns.
+
 ```
 $ tmp/steam compare examples/mill.txt
 valve  cutoff  rpm  swing  water g  mg a turn  needs W
@@ -109,8 +112,11 @@ figures.
 - A setting is recommended only if its crank moved forward in every step of the run-up and the
   script. In a cruise too, the crank turns by just the speeds that are counted.
 - A trial is said to have stalled, run away or boiled dry only if its last step did. `compare` judges
-  a setting to have run the workshop exactly if it finished every stage, and no working machine lost
-  over a quarter of its turns in one. Counting a machine's turns is only tested.
+  a setting to have run the workshop exactly if it finished every stage, and no working machine
+  stood still at the end of one or lost over a quarter of its turns in one. No other is recommended.
+  A jam or a slip that it reports is from the earliest stage with either, and a jam comes first.
+  Recording a machine's turns and its last speed is only tested, and so is naming the first of two
+  machines with the same fault.
 - If any settings ran the workshop, one of those is recommended, and none of the others scores
   steadier or thriftier without being worse at the other. Each score follows from its stages'
   figures. That a stage's water use and its slowest and fastest instants are recorded rightly is

@@ -139,7 +139,7 @@ pub fn compare(workshop: Workshop) -> Comparison {
       and result.verdicts[index].is_fair_to(result.trials[index], workshop)
   }
 
-  // No belt slipped badly for the one that's recommended, and none is only if all of them failed.
+  // Nothing jammed or slipped badly for the recommended one, and there's none only if all failed.
   claim match result.recommended {
     some(index) => index < result.trials.size and result.trials[index].ran(workshop)
     none => every each in result.trials { not each.ran(workshop) }

@@ -110,6 +110,14 @@ pub fn Drive.followed(self) -> List<Angle> {
   List.filled_by(@count, index => { @machines[index].followed + (@lockstep?.owed(index) else 0) })
 }
 
+// How fast each machine is turning, as the crankshaft feels it.
+pub fn Drive.machine_speeds(self) -> List<Speed> {
+  List.filled_by(@count, index => {
+    if @lockstep is some(lockstep) and lockstep.is_in_step(index) { return @speed }
+    @machines[index].momentum / @machines[index].inertia
+  })
+}
+
 pub inline fn Drive.step(edit self, torque: Torque) {
   claim @has_stepped(old self, torque)
 

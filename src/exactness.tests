@@ -28,6 +28,11 @@ fn expect_same_readings(engine: Engine, model: PlainEngine) {
   }
 }
 
+fn expect_same_machines(engine: Engine, model: PlainEngine) {
+  expect engine.drive.followed() == model.drive.machines.map(each => each.followed)
+  expect engine.drive.machine_speeds() == model.drive.machines.map(each => each.speed())
+}
+
 // Gives each stage that many steps. It carries on if the engine stops, or turns backward.
 fn run_both(shop: Workshop, setting: Size, angle: Angle, speed: Speed, steps: Steps) {
   timing = shop.settings[setting].timing
@@ -44,7 +49,7 @@ fn run_both(shop: Workshop, setting: Size, angle: Angle, speed: Speed, steps: St
       if motion is :too_fast { return }
     }
 
-    expect engine.drive.followed() == model.drive.machines.map(each => each.followed)
+    expect_same_machines(engine, model)
   }
 }
 
@@ -81,7 +86,7 @@ pub fn cruise_both(shop: Workshop, setting: Size, legs: Int, longest_leg: Steps)
       }
 
       expect_alike(engine, model)
-      expect engine.drive.followed() == model.drive.machines.map(each => each.followed)
+      expect_same_machines(engine, model)
       if cruised is some(tally) {
         speeds.sort()
         expect tally

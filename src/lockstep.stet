@@ -49,7 +49,7 @@ inline fn with_bit(bits: u32, index: Int) -> u32 {
   bits | (u32(1) << index)
 }
 
-pub spec fn Lockstep.is_in_step(self, index: Int) -> Bool { has(@in_step, index) }
+pub fn Lockstep.is_in_step(self, index: Int) -> Bool { has(@in_step, index) }
 
 // The momentum that the machine at this position really has, while the crank turns at this speed.
 pub spec fn Lockstep.momentum_of(self, machine: Machine, index: Int, speed: Int) -> Int {

@@ -31,7 +31,7 @@ test "a jammed saw is a failure, though the engine keeps turning" with scenarios
   with_shop(bench.replace("40mNm", "2000mNm"), () => {
     ran = run_command("run shop --valve half")
     expect ran.exit_code == 1
-    expect ran.stdout.contains("kept turning, but the belt to saw slipped badly in stage 2.\n")
+    expect ran.stdout.contains("kept turning, but saw jammed in stage 2.\n")
     expect ran.stdout.contains("saw (slip 100%)\n")
   })
 }

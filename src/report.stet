@@ -20,6 +20,9 @@ fn fault_text(workshop: Workshop, trial: Trial, fault: Fault) -> Text {
     :stalled => "stalled {moment(trial)}"
     :ran_away => "ran away past {engine.max_rpm} rpm {moment(trial)}"
     :boiled_dry => "boiled dry {moment(trial)}"
+    :jammed(stage, machine) => {
+      "kept turning, but {workshop.engine.machines[machine].name} jammed in stage {stage + 1}"
+    }
     :slipped(stage, machine) => {
       name = workshop.engine.machines[machine].name
       "kept turning, but the belt to {name} slipped badly in stage {stage + 1}"

@@ -145,8 +145,13 @@ fn run_for<W: Watcher>(edit engine: Engine, steps: Steps, edit watcher: W) -> St
   stretch
 }
 
-// `followed` has how much of the crank's turning reached each of the workshop's machines.
-pub data StageResult { stretch: Stretch, boiler_pressure: Pascals, followed: List<Angle> }
+// The lists have an item for each of the workshop's machines.
+pub data StageResult {
+  stretch: Stretch,
+  boiler_pressure: Pascals,
+  followed: List<Angle>,        // how much of the crank's turning reached it
+  machine_speeds: List<Speed>,  // in the stage's last step
+}
 
 pub type Trial {
   pub readonly ending: Ending,
@@ -197,8 +202,12 @@ pub fn run_watched<W: Watcher>(workshop: Workshop, timing: Timing, edit watcher:
     stretch = run_for(edit engine, stage.steps, edit watcher)
     ending = stretch.ending
     steps += stretch.steps
-    followed = engine.drive.followed()
-    stages.push(StageResult { stretch, boiler_pressure: engine.boiler.pressure(), followed })
+    stages.push(StageResult {
+      stretch,
+      boiler_pressure: engine.boiler.pressure(),
+      followed: engine.drive.followed(),
+      machine_speeds: engine.drive.machine_speeds(),
+    })
   }
 
   Trial {
@@ -219,10 +228,15 @@ pub fn run(workshop: Workshop, timing: Timing) -> Trial {
   run_watched(workshop, timing, edit nobody)
 }
 
-// Why a setting didn't run the workshop. A slip has the positions of its stage and its machine.
-pub type Fault = stalled | ran_away | boiled_dry | slipped(stage: Size, machine: Size)
+// Why a setting didn't run the workshop. An engine can turn happily while a belt slides round its
+// machine, so a jam and a slip are faults too. They have the positions of a stage and a machine.
+pub type Fault =
+  | stalled
+  | ran_away
+  | boiled_dry
+  | jammed(stage: Size, machine: Size)
+  | slipped(stage: Size, machine: Size)
 
-// An engine can turn happily while a belt slides round a jammed machine, so that's a fault too.
 fn StageResult.lost_over_a_quarter(self, machine: Size) -> Bool {
   4 * @followed[machine] < 3 * @stretch.turned
 }
@@ -235,26 +249,45 @@ spec fn Trial.drove(self, stage: Int, machine: Int) -> Bool {
       <= 25 * @stages[stage].stretch.turned
 }
 
-spec fn Trial.drove_stage(self, workshop: Workshop, stage: Int) -> Bool {
-  0 <= stage < workshop.stages.size
-    and every machine in workshop.stages[stage].working { @drove(stage, machine) }
+// Whether that machine was moving at the end of that stage.
+spec fn Trial.left_turning(self, stage: Int, machine: Int) -> Bool {
+  0 <= stage < @stages.size
+    and 0 <= machine < @stages[stage].machine_speeds.size
+    and @stages[stage].machine_speeds[machine] != 0
 }
 
-// Whether it got to the end, and no working machine lost over a quarter of its turns in any stage.
+// Whether no working machine jammed, or lost over a quarter of its turns, in that many stages.
+spec fn Trial.worked_through(self, workshop: Workshop, count: Int) -> Bool {
+  count <= workshop.stages.size and every stage in 0..count {
+    every machine in workshop.stages[stage].working {
+      @left_turning(stage, machine) and @drove(stage, machine)
+    }
+  }
+}
+
+// Whether it got to the end, and every machine did its work.
 pub spec fn Trial.ran(self, workshop: Workshop) -> Bool {
-  @ending is :finished and every stage in 0..@stages.size { @drove_stage(workshop, stage) }
+  @ending is :finished and @worked_through(workshop, @stages.size)
 }
 
-// Whether that's something that really went wrong.
+// Whether that really went wrong, and is the kind of fault to report: the engine's own, or else one
+// from the earliest stage that has any, with a jam before a slip.
 pub spec fn Trial.had(self, workshop: Workshop, fault: Fault) -> Bool {
   match fault {
     :stalled => @ending is :stalled
     :ran_away => @ending is :ran_away
     :boiled_dry => @ending is :boiled_dry
+    :jammed(stage, machine) => @ending is :finished
+      and stage < workshop.stages.size
+      and @worked_through(workshop, stage)
+      and workshop.stages[stage].working.has(machine)
+      and not @left_turning(stage, machine)
     :slipped(stage, machine) => @ending is :finished
       and stage < workshop.stages.size
+      and @worked_through(workshop, stage)
       and workshop.stages[stage].working.has(machine)
       and not @drove(stage, machine)
+      and every other in workshop.stages[stage].working { @left_turning(stage, other) }
   }
 }
 
@@ -270,7 +303,14 @@ pub fn Trial.fault(self, workshop: Workshop) -> Fault? {
   }
 
   for index, stage in @stages {
-    for machine in workshop.stages[index].working {
+    invariant @worked_through(workshop, index)
+
+    working = workshop.stages[index].working
+    for machine in working {
+      if stage.machine_speeds[machine] == 0 { return :jammed(stage: index, machine: machine) }
+    }
+
+    for machine in working {
       if stage.lost_over_a_quarter(machine) { return :slipped(stage: index, machine: machine) }
     }
   }

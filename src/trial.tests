@@ -24,7 +24,8 @@ test "the governor holds the bench in its band, and the saw costs water" {
 test "each way of failing is told apart" {
   jammed = bench.replace("40mNm", "2000mNm")
   expect fault_of(jammed.replace("5N", "100N")) == :stalled
-  expect fault_of(jammed.replace("5N", "1N")) == :slipped(stage: 1, machine: 0)
+  expect fault_of(jammed.replace("5N", "1N")) == :jammed(stage: 1, machine: 0)
+  expect fault_of(bench.replace("80g", "5kg")) == :slipped(stage: 1, machine: 0)
   expect fault_of(bench.replace("100ml burner=200W", "1ml burner=2500W")) == :boiled_dry
   expect fault_of(bench.replace("flick=600rpm", "flick=0rpm")) == :stalled
 
@@ -35,6 +36,28 @@ test "each way of failing is told apart" {
     .replace("500g diameter=110mm", "50g diameter=50mm")
     .replace("600rpm throttle=1mm", "6000rpm throttle=20mm")
   expect fault_of(racer) == :ran_away
+}
+
+// The vise and the clamp are too stiff for their belts, and the stone is slow to gather speed.
+test "the fault is the engine's, or else the earliest, a jam before a slip, and the first named" {
+  shop = bench.replace(
+    "run 0.3s\nrun 0.5s saw",
+    """
+      machine vise action=steady torque=90mNm drive=10mm pulley=20mm grip=1N mass=50g
+      machine clamp action=steady torque=90mNm drive=10mm pulley=20mm grip=1N mass=50g
+      machine stone action=steady torque=1mNm drive=10mm pulley=20mm grip=0.5N mass=5kg
+      machine brake action=steady torque=9000mNm drive=20mm pulley=20mm grip=500N mass=50g
+
+      """,
+  )
+  (script, fault) = each(
+    ("run 0.3s vise\nrun 1s brake", Fault.stalled),
+    ("run 0.3s stone\nrun 0.3s vise", Fault.slipped(stage: 0, machine: 3)),
+    ("run 0.3s vise\nrun 0.3s", Fault.jammed(stage: 0, machine: 1)),
+    ("run 0.3s stone vise", Fault.jammed(stage: 0, machine: 1)),
+    ("run 0.3s\nrun 0.3s saw clamp vise", Fault.jammed(stage: 1, machine: 2)),
+  )
+  expect fault_of(shop + script) == fault
 }
 
 // Whether the plain engine, let go from rest, gets two turns within 2 s, and then keeps going

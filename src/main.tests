@@ -208,3 +208,47 @@ test "a machine that's turning, but lost over a quarter of its turns, has slippe
     "the belt to grinder slipped badly in stage 2",
   )
 }
+
+const hard_lathe = """
+  boiler water=150ml burner=170W pressure=2bar
+  cylinder bore=12mm stroke=16mm
+  flywheel mass=350g diameter=90mm friction=6mNm
+  governor speed=1200rpm band=5% throttle=1.2mm
+  machine lathe action=steady torque=30mNm drive=20mm pulley=20mm grip=8N mass=100g
+  valve short cutoff=20% lead=4deg
+  start flick=600rpm run-up=15s
+  run 30s lathe
+  """
+
+test "a slow setting is passed over for one that reaches the band, and is named" with scenarios {
+  expect_comparison(hard_lathe + "\nvalve late cutoff=70% lead=4deg", """
+    valve  cutoff   rpm  swing  water g  mg a turn  needs W
+    short     20%   776  6.37%    0.846      2.179       61
+    late      70%  1208  8.26%    2.191      3.626      158
+
+    Steadiest:   short
+    Least water: short
+    Recommended: late
+    Valve short scores better, but it ran below the governor's band.
+
+    It starts by itself from 202 of 360 positions of the crank, in degrees.
+      It failed to move from 0-9, 109-194, 299-359.
+      It moved, but didn't get going, from 108.
+    """)
+}
+
+test "a slow setting is recommended, with a caution, if no other ran" with scenarios {
+  expect_comparison(hard_lathe, """
+    valve  cutoff  rpm  swing  water g  mg a turn  needs W
+    short     20%  776  6.37%    0.846      2.179       61
+
+    Steadiest:   short
+    Least water: short
+    Recommended: short
+    Caution: it averaged 776 rpm in stage 1, below the governor's band.
+
+    It starts by itself from 40 of 360 positions of the crank, in degrees.
+      It failed to move from 0-9, 49-194, 239-359.
+      It moved, but didn't get going, from 27-48, 218-238.
+    """)
+}

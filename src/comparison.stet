@@ -145,6 +145,14 @@ pub fn compare(workshop: Workshop) -> Comparison {
     none => every each in result.trials { not each.ran(workshop) }
   }
 
+  // A slow setting is never recommended if one that isn't slow ran the workshop.
+  spec bottom = workshop.engine.governor.bottom_of_band()
+  claim every each in result.trials {
+    if each.ran(workshop) and each.kept_up_with(bottom) {
+      result.recommended is some(index) and result.trials[index].kept_up_with(bottom)
+    }
+  }
+
   // If any setting ran the workshop, one is recommended, and no other beats it.
   claim every verdict in result.verdicts {
     if verdict is :ran(other) {

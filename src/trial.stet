@@ -317,3 +317,8 @@ pub fn Trial.fault(self, workshop: Workshop) -> Fault? {
 
   none
 }
+
+// Whether the crank turned at least as far in each stage as it would have at this speed.
+pub spec fn Trial.kept_up_with(self, speed: Speed) -> Bool {
+  every stage in @stages { stage.stretch.turned >= speed * stage.stretch.steps }
+}

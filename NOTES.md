@@ -3,9 +3,6 @@
 ## Open questions
 - **How does steady speed weigh against low water use?** The spec names both. They count equally:
   the setting with the lowest product of speed swing and water per turn wins.
-- **Should a setting that can't reach the governor's band beat one that can?** Today it may, with a
-  caution: a steady 357 rpm was recommended over 804 rpm, with the governor set to 702. The
-  alternative is to choose among those that reach the band first.
 - **Has an engine run the workshop if it only coasted?** Taken as yes. A heavy flywheel can get
   through a short script on its flick or its run-up, with no steam and no caution.
 - **Must a recommended setting start by itself?** Taken as no, since no single cylinder does from
@@ -18,12 +15,14 @@
 ## Rules that must always hold
 1. No water appears or vanishes: what I filled is in the boiler, the cylinders or the exhaust.
 2. A valve setting is recommended only if it kept turning through the whole load script.
-3. I'm never told to use a setting when another that ran the workshop is steadier or thriftier, and
-   no worse at either.
+3. If any setting ran the workshop, one is recommended. No other that ran it is steadier or
+   thriftier while no worse at either, except that a slow one is passed over for one that isn't.
 4. Every starting position where the engine failed to move is listed, and no other is called dead.
 5. A belt never pulls harder than its grip. It slips.
 6. Stepping the engine uses only integers, and never allocates.
 7. A setting that leaves a machine jammed is never recommended, nor said to have run the workshop.
+8. I'm never told to use a slow setting when one that isn't slow ran the workshop. A setting is slow
+   if any stage's mean speed is below the governor's band.
 
 ## Other rules
 - A run ends at the first step in which the crank doesn't go forward, the engine passes 10,000 rpm
@@ -38,7 +37,8 @@
 - A starting position is dead if the crank never gets a degree from it in 20 s. The engine has
   started if it gets two turns forward in that time, even after a kick backward of under two turns.
   Other cases are listed apart.
-- Of settings that tie, the first in the file wins.
+- Of settings that tie, the first in the file wins. A slow one that would have won such a tie is
+  still said to score better.
 - `compare` lists the dead positions of the recommended setting. `run` lists them for any.
 - In the water account, "cylinders" includes the steam chest and condensed water, and "exhaust"
   includes the safety valve. A stage's or a setting's water use leaves the safety valve out.

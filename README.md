@@ -34,11 +34,14 @@ It starts by itself from 226 of 360 positions of the crank, in degrees.
 ```
 
 *Swing* is the gap between the slowest and fastest instants, as a share of the mean speed. The
-setting with the lowest swing times water per turn is recommended. *Needs W* is the burner that
-would just keep up with its hungriest stage. With a larger one, the water that a setting saves goes
-out of the safety valve instead. If it says `over`, the boiler ran down and the engine was short of
-steam, so put a larger burner in the file to get the figure. Positions are measured from where a
-`crank=0deg` piston is at the head end.
+setting with the lowest swing times water per turn is recommended, from among those that aren't
+*slow*. A setting is slow if any stage's mean speed is below the governor's band. Only if all that
+ran are slow is one of those chosen. If a slow one is passed over that would have won, it's named.
+
+*Needs W* is the burner that would just keep up with a setting's hungriest stage. With a larger one,
+the water that a setting saves goes out of the safety valve instead. If it says `over`, the boiler
+ran down and the engine was short of steam, so put a larger burner in the file to get the figure.
+Positions are measured from where a `crank=0deg` piston is at the head end.
 
 `draw` shows the last turn of a stage, for each working end of each cylinder:
 
@@ -117,10 +120,10 @@ figures.
   A jam or a slip that it reports is from the earliest stage with either, and a jam comes first.
   Recording a machine's turns and its last speed is only tested, and so is naming the first of two
   machines with the same fault.
-- If any settings ran the workshop, one of those is recommended, and none of the others scores
-  steadier or thriftier without being worse at the other. Each score follows from its stages'
-  figures. That a stage's water use and its slowest and fastest instants are recorded rightly is
-  only tested.
+- If any settings ran the workshop, one of those is recommended, and it's slow only if they all are.
+  None of those that it was chosen among scores steadier or thriftier without being worse at the
+  other. Each score follows from its stages' figures. That a stage's water use and its slowest and
+  fastest instants are recorded rightly is only tested, and so is where the governor's band begins.
 - Each of the 360 starting positions is in the list of dead ones exactly if the crank, let go from
   rest there, never gets a degree away in 20 s. That holds although a try ends once the engine has
   settled. Telling an engine that started from one that only moved is only tested.

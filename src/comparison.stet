@@ -10,12 +10,13 @@ pub data Score {
   water_per_turn: Size,  // picograms. It's by the turn so that running slowly doesn't look thrifty.
   mean_speed: Speed,
   water_used: Picograms,
+  is_slow: Bool,  // whether any stage's mean speed was below the governor's band
 }
 
 pub type Verdict = ran(Score) | failed(Fault)
 
 // Whether it has the figures of that trial's stages, taken together.
-spec fn Score.measures(self, trial: Trial) -> Bool {
+spec fn Score.measures(self, trial: Trial, workshop: Workshop) -> Bool {
   turned = trial.stages.sum(stage => stage.stretch.turned)
   steps = trial.stages.sum(stage => stage.stretch.steps)
   @water_used == trial.stages.sum(stage => stage.stretch.water_used)
@@ -24,6 +25,11 @@ spec fn Score.measures(self, trial: Trial) -> Bool {
     and @mean_speed != 0
     and @water_per_turn == @water_used * turn / max(turned, turn)
     and @swing == (fastest_of(trial.stages) - slowest_of(trial.stages)) * 1_000_000 / @mean_speed
+    and if trial.finished_every_stage(workshop) {
+      @is_slow == not trial.kept_up_with(workshop.engine.governor.bottom_of_band())
+    } else {
+      true
+    }
 }
 
 spec fn slowest_of(stages: [StageResult]) -> Int {
@@ -36,8 +42,8 @@ spec fn fastest_of(stages: [StageResult]) -> Int {
   max(fastest_of(stages[..stages.size - 1]), last.stretch.fastest)
 }
 
-fn score(trial: Trial) -> Score {
-  claim result.measures(trial)
+fn score(workshop: Workshop, trial: Trial) -> Score {
+  claim result.measures(trial, workshop)
 
   var steps = 0, water_used = 0, slowest = Int.max_value(), fastest = 0
   var turned: i128 = 0
@@ -59,13 +65,14 @@ fn score(trial: Trial) -> Score {
     water_per_turn: Int(i128(water_used) * turn / max(turned, turn)),
     mean_speed,
     water_used,
+    is_slow: trial.slow_stage(workshop) is not none,
   }
 }
 
 // Whether it says that the trial ran the workshop if it did, and otherwise what went wrong.
 pub spec fn Verdict.is_fair_to(self, trial: Trial, workshop: Workshop) -> Bool {
   match self {
-    :ran(found) => trial.ran(workshop) and found.measures(trial)
+    :ran(found) => trial.ran(workshop) and found.measures(trial, workshop)
     :failed(fault) => not trial.ran(workshop) and trial.had(workshop, fault)
   }
 }
@@ -73,10 +80,11 @@ pub spec fn Verdict.is_fair_to(self, trial: Trial, workshop: Workshop) -> Bool {
 fn judge(workshop: Workshop, trial: Trial) -> Verdict {
   claim result.is_fair_to(trial, workshop)
 
-  if trial.fault(workshop) is some(fault) { :failed(fault) } else { :ran(score(trial)) }
+  if trial.fault(workshop) is some(fault) { :failed(fault) } else { :ran(score(workshop, trial)) }
 }
 
-pub type Aim = steady | thrifty | both
+// `both_at_speed` is like `both`, but puts the slow settings behind all the others.
+pub type Aim = steady | thrifty | both | both_at_speed
 
 // Lower is better. In the product, 1% less swing is worth the same as 1% less water. Each figure is
 // rounded up there, so that one of 0 doesn't hide the other.
@@ -84,13 +92,18 @@ fn Score.cost(self, aim: Aim) -> i128 {
   match aim {
     :steady => @swing
     :thrifty => @water_per_turn
-    :both => i128(@swing + 1) * (@water_per_turn + 1)
+    :both | :both_at_speed => i128(@swing + 1) * (@water_per_turn + 1)
   }
+}
+
+fn Score.is_as_good_as(self, other: Score, aim: Aim) -> Bool {
+  if aim is :both_at_speed and @is_slow != other.is_slow { return other.is_slow }
+  @cost(aim) <= other.cost(aim)
 }
 
 spec fn is_best(verdicts: [Verdict], index: Size, aim: Aim) -> Bool {
   index < verdicts.size and verdicts[index] is :ran(chosen) and every verdict in verdicts {
-    if verdict is :ran(other) { chosen.cost(aim) <= other.cost(aim) }
+    if verdict is :ran(other) { chosen.is_as_good_as(other, aim) }
   }
 }
 
@@ -108,7 +121,7 @@ pub fn best(verdicts: [Verdict], aim: Aim) -> Size? {
     }
 
     :ran(candidate) = verdict else continue
-    if found is some((_, leader)) and leader.cost(aim) <= candidate.cost(aim) { continue }
+    if found is some((_, leader)) and leader.is_as_good_as(candidate, aim) { continue }
     found = (index, candidate)
   }
 
@@ -153,16 +166,17 @@ pub fn compare(workshop: Workshop) -> Comparison {
     }
   }
 
-  // If any setting ran the workshop, one is recommended, and no other beats it.
+  // If any setting ran the workshop, one is recommended. No other beats it, except a slow one
+  // that's passed over for one that isn't.
   claim every verdict in result.verdicts {
     if verdict is :ran(other) {
       result.recommended is some(index)
         and result.verdicts[index] is :ran(chosen)
-        and not other.beats(chosen)
+        and (not other.beats(chosen) or (other.is_slow and not chosen.is_slow))
     }
   }
 
   trials = parallel.map(workshop.settings, setting => trial.run(workshop, setting.timing))
   verdicts = trials.map(each => judge(workshop, each))
-  Comparison { trials, recommended: best(verdicts, :both), verdicts }
+  Comparison { trials, recommended: best(verdicts, :both_at_speed), verdicts }
 }

@@ -1,7 +1,7 @@
 import ./helpers { Diary, bench, is_near }
 
-fn ran(swing: Size, water_per_turn: Size) -> Verdict {
-  :ran(Score { swing, water_per_turn, mean_speed: 1, water_used: 1 })
+fn ran(swing: Size, water_per_turn: Size, is_slow: Bool = false) -> Verdict {
+  :ran(Score { swing, water_per_turn, mean_speed: 1, water_used: 1, is_slow })
 }
 
 test "the best balance needn't be the best at either, and a tie goes to the first" {
@@ -9,6 +9,15 @@ test "the best balance needn't be the best at either, and a tie goes to the firs
   expect best(verdicts, :steady) == 1
   expect best(verdicts, :thrifty) == 4
   expect best(verdicts, :both) == 2
+}
+
+test "slow settings are chosen among only if there are no others" {
+  slow: List<Verdict> = [:failed(:stalled), ran(5, 5, true), ran(1, 1, true), ran(1, 1, true)]
+  expect best(slow, :both_at_speed) == 2
+
+  mixed = slow + [ran(30, 30), ran(20, 30), ran(30, 20), ran(2, 2, true)]
+  expect best(mixed, :both_at_speed) == 5
+  expect best(mixed, each(Aim.steady, Aim.thrifty, Aim.both)) == 2
 }
 
 // The flick is above the governor's band, so the throttle stays shut through this short script.
@@ -39,7 +48,7 @@ test "the score is what someone who watched every step of the script would work 
   result = trial.run_watched(shop, shop.settings[0].timing, edit diary)
 
   script = diary.speeds[4000..].sorted()
-  found = score(result)
+  found = score(shop, result)
   expect found.mean_speed == script.sum() / 16_000
   expect found.water_used
     == shop.engine.boiler.fill() - result.water.boiler - result.water.blown_off - diary.used[4000]

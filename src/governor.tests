@@ -15,3 +15,8 @@ test "inside the band, more speed means less steam" {
   slower = 900 + 20 * each(0..10)
   expect settled_opening(slower + 20) < settled_opening(slower)
 }
+
+test "the band begins half its width below the set speed" {
+  design = Design { speed: rpm(1200), band: percent(5), throttle: 2000 }
+  expect (design.bottom_of_band() - rpm(1170)).abs() < rpm(1) / 100
+}

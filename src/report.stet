@@ -42,8 +42,7 @@ pub fn cautions(workshop: Workshop, trial: Trial) -> Text {
   require trial.ending is :finished
 
   var text = ""
-  bottom = workshop.engine.governor.bottom_of_band()
-  if trial.stages.find_where(stage => stage.stretch.mean_speed() < bottom) is some(index) {
+  if trial.slow_stage(workshop) is some(index) {
     speed = trial.stages[index].stretch.mean_speed()
     text.add("Caution: it averaged {figures.rpm(speed)} rpm in stage {index + 1}, ")
     text.add("below the governor's band.\n")
@@ -171,16 +170,24 @@ pub fn settings(workshop: Workshop, compared: Comparison) -> List<Text> {
 }
 
 pub fn recommendation(workshop: Workshop, compared: Comparison) -> Text {
-  (some(chosen), some(steadiest), some(thriftiest)) = (
+  (some(chosen), some(steadiest), some(thriftiest), some(top_scorer)) = (
     compared.recommended,
     best(compared.verdicts, :steady),
     best(compared.verdicts, :thrifty),
+    best(compared.verdicts, :both),
   ) else return "No valve setting ran the whole workshop, so none is recommended.\n"
+
+  passed_over = if top_scorer == chosen {
+    ""
+  } else {
+    name = workshop.settings[top_scorer].name
+    "Valve {name} scores better, but it ran below the governor's band.\n"
+  }
 
   """
     Steadiest:   {workshop.settings[steadiest].name}
     Least water: {workshop.settings[thriftiest].name}
     Recommended: {workshop.settings[chosen].name}
-    {cautions(workshop, compared.trials[chosen])}
+    {passed_over}{cautions(workshop, compared.trials[chosen])}
     """
 }

@@ -322,3 +322,13 @@ pub fn Trial.fault(self, workshop: Workshop) -> Fault? {
 pub spec fn Trial.kept_up_with(self, speed: Speed) -> Bool {
   every stage in @stages { stage.stretch.turned >= speed * stage.stretch.steps }
 }
+
+// The position of the first stage whose mean speed is below the governor's band.
+pub fn Trial.slow_stage(self, workshop: Workshop) -> Size? {
+  claim if @finished_every_stage(workshop) {
+    (result is none) == @kept_up_with(workshop.engine.governor.bottom_of_band())
+  }
+
+  bottom = workshop.engine.governor.bottom_of_band()
+  @stages.find_where(stage => stage.stretch.mean_speed() < bottom)
+}

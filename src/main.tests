@@ -252,3 +252,47 @@ test "a slow setting is recommended, with a caution, if no other ran" with scena
       It moved, but didn't get going, from 27-48, 218-238.
     """)
 }
+
+// Its cylinder is far too small for its work.
+const coaster = """
+  boiler water=150ml burner=170W pressure=2bar
+  cylinder bore=4mm stroke=8mm
+  flywheel mass=2kg diameter=150mm friction=6mNm
+  governor speed=300rpm throttle=1.2mm
+  machine hammer action=hammer torque=60mNm drive=10mm pulley=40mm grip=5N mass=60g
+  valve late cutoff=70% lead=4deg
+  start flick=400rpm
+  run 5s hammer
+  """
+
+test "a script that the flywheel could coast through comes with a caution" with scenarios {
+  expect_comparison(coaster, """
+    valve  cutoff  rpm   swing  water g  mg a turn  needs W
+    late      70%  281  19.88%    0.009      0.406        5
+
+    Steadiest:   late
+    Least water: late
+    Recommended: late
+    Caution: the flywheel could coast for 55 s, which is longer than the script.
+
+    It starts by itself from 0 of 360 positions of the crank, in degrees.
+      It failed to move from 0-359.
+    """)
+}
+
+test "a flywheel with no friction could coast for ever" with scenarios {
+  set_time_limit(120s)
+  expect_comparison(coaster.replace("friction=6mNm", "friction=0mNm"), """
+    valve  cutoff  rpm  swing  water g  mg a turn  needs W
+    late      70%  318  6.89%    0.010      0.385        5
+
+    Steadiest:   late
+    Least water: late
+    Recommended: late
+    Caution: the flywheel could coast for ever, which is longer than the script.
+
+    It starts by itself from 0 of 360 positions of the crank, in degrees.
+      It failed to move from 0-40, 109-236, 299-359.
+      It moved, but didn't get going, from 41-108, 237-298.
+    """)
+}

@@ -3,8 +3,6 @@
 ## Open questions
 - **How does steady speed weigh against low water use?** The spec names both. They count equally:
   the setting with the lowest product of speed swing and water per turn wins.
-- **Has an engine run the workshop if it only coasted?** Taken as yes. A heavy flywheel can get
-  through a short script on its flick or its run-up, with no steam and no caution.
 - **Must a recommended setting start by itself?** Taken as no, since no single cylinder does from
   every position. The script begins with a flick of the flywheel, and the dead positions are listed.
 - **How long may an engine take to move?** Taken as 20 s. One whose passages are so narrow that it
@@ -44,6 +42,9 @@
   includes the safety valve. A stage's or a setting's water use leaves the safety valve out.
 - A caution doesn't rule a setting out. There's one if a stage's mean speed is below the governor's
   band, and one if the boiler ends more than a tenth below its pressure.
+- The last caution is for stages that together, without the run-up, are shorter than the flywheel's
+  coasting time. That's compared before it's rounded to the nearest second, and with no friction
+  it's "for ever".
 - `needs W` is rounded up, and leaves out the run-up. It says `over` if the boiler ended any stage
   more than a tenth below its pressure.
 - In `run`'s table, `bar` is the boiler's pressure at the end of the stage.

@@ -43,6 +43,12 @@ the water that a setting saves goes out of the safety valve instead. If it says 
 ran down and the engine was short of steam, so put a larger burner in the file to get the figure.
 Positions are measured from where a `crank=0deg` piston is at the head end.
 
+A heavy flywheel can carry too weak an engine through a short script. So `run` and `compare` add a
+caution if the stages together are shorter than the time that the flywheel would take to stop
+against its `friction` alone, from the greater of the flick and the governor's `speed`. If you see
+it, lengthen the script. A flywheel can still carry an engine through one short stage of a longer
+script, and there's no caution for that.
+
 `draw` shows the last turn of a stage, for each working end of each cylinder:
 
 ```

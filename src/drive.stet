@@ -6,7 +6,7 @@ import ./machine {
   Count, Inertia, Machine, Momentum, PositiveInertia, impulse, max_machines, slowed,
 }
 import ./rotor { Rotor }
-import ./units { Angle, Micrometers, Milligrams, Speed, Torque }
+import ./units { Angle, Micrometers, Milligrams, Speed, Steps, Torque }
 
 pub data Flywheel {
   mass: Milligrams,
@@ -16,6 +16,12 @@ pub data Flywheel {
 
 // A spoked wheel has about 70% of the inertia of a thin ring.
 fn Flywheel.inertia(self) -> Inertia { @mass * (@diameter / 2).pow(2) / 100_000_000 * 7 / 100 }
+
+// How long its friction alone takes to stop it from this speed, or none if it never would.
+pub fn Flywheel.coasting_time(self, speed: Speed) -> Steps? {
+  if @friction == 0 { return none }
+  (@inertia() * speed).ceil_div(impulse(@friction))
+}
 
 pub type Drive {
   pub readonly speed: Speed,

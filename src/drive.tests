@@ -36,6 +36,18 @@ test "a torque speeds up the flywheel as Newton says, either way" {
   expect is_near(radians_a_second(drive.speed), F64(direction) * 100.0, 0.01)
 }
 
+test "a flywheel that's left alone stops in the last step of its coasting time" {
+  rubbing = Flywheel { ..wheel, friction: each(2500, 7001, 50_000_000) }
+  steps = rubbing.coasting_time(rpm(600)) else panic("it has friction")
+  var drive = Drive.new(rubbing, [], rpm(600))
+  for _ in 0..steps {
+    expect drive.momentum > 0
+    drive.step(0)
+  }
+
+  expect drive.momentum == 0
+}
+
 test "a belt that's put on slips, and then shares the flywheel's momentum" {
   drive = after_a_second(Drive.new(wheel, [drill(0, 2000, mass: 1_750_000)], rpm(600)), 0)
   expect drive.speed == rpm(600) / 2

@@ -103,7 +103,7 @@ test "draw exits with 0 for a stage that ran, even if it was over within a turn"
 
 test "an engine that only just gets through comes with a caution" with scenarios {
   command = each("run shop", "compare shop")
-  with_shop(bench, () => {
+  with_shop(bench + "\nrun 11s", () => {
     expect not run_command(command).stdout.contains("Caution")
 
     scenarios.write_file(
@@ -115,6 +115,7 @@ test "an engine that only just gets through comes with a caution" with scenarios
     expect ran.stdout.contains(
       " rpm in stage 1, below the governor's band.\nCaution: the burner didn't keep up"
     )
+    expect ran.stdout.contains(" bar.\nCaution: the flywheel could coast for 55 s,")
   })
 }
 
@@ -295,4 +296,14 @@ test "a flywheel with no friction could coast for ever" with scenarios {
       It failed to move from 0-40, 109-236, 299-359.
       It moved, but didn't get going, from 41-108, 237-298.
     """)
+}
+
+test "the setting that was passed over is named before any caution" with scenarios {
+  with_shop(hard_lathe.replace("30s", "5s") + "\nvalve late cutoff=70% lead=4deg", () => {
+    expect run_command("compare shop").stdout.contains("""
+      Recommended: late
+      Valve short scores better, but it ran below the governor's band.
+      Caution: the flywheel could coast for 10 s, which is longer than the script.
+      """)
+  })
 }

@@ -5,7 +5,7 @@ import ./engine
 import ./figures
 import ./starts { Survey }
 import ./trial { Fault, StageResult, Trial }
-import ./units { Picograms, Steps }
+import ./units { Picograms, Steps, steps_per_second }
 import ./water { Account }
 import ./workshop { Workshop }
 
@@ -37,7 +37,7 @@ pub fn verdict(workshop: Workshop, name: Str, trial: Trial) -> Text {
   "With valve {name}, the engine {fault_text(workshop, trial, fault)}.\n"
 }
 
-// A line for each sign that an engine which got through the script only just did.
+// A line for each sign that an engine which got through the script may not be up to its work.
 pub fn cautions(workshop: Workshop, trial: Trial) -> Text {
   require trial.ending is :finished
 
@@ -55,7 +55,19 @@ pub fn cautions(workshop: Workshop, trial: Trial) -> Text {
     )
   }
 
-  text
+  text + coasting_caution(workshop)
+}
+
+// It's empty if the script outlasts the flywheel's coasting.
+fn coasting_caution(workshop: Workshop) -> Text {
+  speed = max(workshop.start.flick, workshop.engine.governor.speed)
+  time = match workshop.engine.flywheel.coasting_time(speed) {
+    some(steps) if steps <= workshop.stages.sum(stage => stage.steps) => return ""
+    some(steps) => "{figures.decimal(steps, steps_per_second, 0)} s"
+    none => "ever"
+  }
+
+  "Caution: the flywheel could coast for {time}, which is longer than the script.\n"
 }
 
 // A machine's name, with the share of its turns that the belt lost if that rounds to 1% or more.

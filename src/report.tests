@@ -189,3 +189,20 @@ test "the last caution gives the coasting time, exactly if the script is shorter
     }
   }
 }
+
+// The bench coasts for 11.087 s, and its own stages take 0.8 s.
+test "the coasting time is compared before it's rounded" {
+  expect coasting_caution(workshop.parse(bench + "\nrun 10.287s")).contains(" for 11 s,")
+  expect coasting_caution(workshop.parse(bench + "\nrun 10.288s")) == ""
+}
+
+test "the largest flywheel's coasting time fits, with the least friction or the most" {
+  largest = bench
+    .replace("500g diameter=110mm", "20kg diameter=500mm")
+    .replace("speed=600rpm", "speed=6000rpm")
+  expect coasting_caution(workshop.parse(largest.replace("=6mNm", "=0.001mNm"))) != ""
+
+  stiff = largest.replace("=6mNm", "=50000mNm")
+  expect coasting_caution(workshop.parse(stiff)).contains(" for 11 s,")
+  expect coasting_caution(workshop.parse(stiff + "\nrun 120min")) == ""
+}

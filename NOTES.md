@@ -1,14 +1,7 @@
 # Notes
 
 ## Open questions
-- **How does steady speed weigh against low water use?** The spec names both. They count equally:
-  the setting with the lowest product of speed swing and water per turn wins.
-- **Must a recommended setting start by itself?** Taken as no, since no single cylinder does from
-  every position. The script begins with a flick of the flywheel, and the dead positions are listed.
-- **How long may an engine take to move?** Taken as 20 s. One whose passages are so narrow that it
-  would first move after that is listed as dead there, such as a 70 mm bore with a 0.2 mm port.
-- **Has an engine started if it stops again?** Taken as yes, once it has made two turns. One that's
-  loaded to its limit can stop a little later. The alternative is to watch it for some seconds more.
+None.
 
 ## Rules that must always hold
 1. No water appears or vanishes: what I filled is in the boiler, the cylinders or the exhaust.
@@ -32,9 +25,11 @@
 - With `flick=0rpm`, an engine that starts by itself from 0 degrees may first wait for steam or kick
   back, and its run-up begins when it sets off for good. A flick that dies away is a stall.
 - The run-up and the starting tries have the first stage's belts on. The run-up isn't scored.
-- A starting position is dead if the crank never gets a degree from it in 20 s. The engine has
-  started if it gets two turns forward in that time, even after a kick backward of under two turns.
-  Other cases are listed apart.
+- A starting position is dead if the crank never gets a degree from it in 20 s, even if it would
+  move later. The engine has started if it gets two turns forward in that time, even after a kick
+  backward of under two turns, and even if it then stops. Other cases are listed apart.
+- Steadiness and water count equally, so a setting's score is its swing times its water per turn.
+- A recommended setting needn't start by itself.
 - Of settings that tie, the first in the file wins. A slow one that would have won such a tie is
   still said to score better.
 - `compare` lists the dead positions of the recommended setting. `run` lists them for any.

@@ -41,7 +41,10 @@ ran are slow is one of those chosen. If a slow one is passed over that would hav
 *Needs W* is the burner that would just keep up with a setting's hungriest stage. With a larger one,
 the water that a setting saves goes out of the safety valve instead. If it says `over`, the boiler
 ran down and the engine was short of steam, so put a larger burner in the file to get the figure.
-Positions are measured from where a `crank=0deg` piston is at the head end.
+
+Positions are measured from where a `crank=0deg` piston is at the head end. One is dead if the crank
+hasn't moved from it in 20 s. Two turns count as a start, but an engine that's loaded to its limit
+can stop after them. A recommended setting needn't start by itself.
 
 A heavy flywheel can carry too weak an engine through a short script. So `run` and `compare` add a
 caution if the stages together are shorter than the time that the flywheel would take to stop

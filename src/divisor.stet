@@ -40,8 +40,9 @@ pub proof fn rounds_down(amount: Int, over: Int, under: Int, multiplier: Int, sc
     amount * under < scale
   claim amount * multiplier / scale == amount * over / under
 
-  // The product is too large by less than 1 / under, which can't reach the next whole number.
   quotient = amount * over / under
+
+  // The product is too large by less than 1 / under, which can't reach the next whole number.
   prove 0 <= amount * (multiplier * under - over * scale) < scale
   prove quotient * under * scale <= amount * over * scale
 }

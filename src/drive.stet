@@ -219,6 +219,7 @@ fn Drive.solve_each_belt(edit self, pushed: Momentum) {
   } else {
     (@momentum, @speed) = (0, 0)
     for index in 0..@count {
+      // Each machine so far has been slowed by its load and its belt.
       invariant every done in 0..index {
         @machines[done].momentum == slowed(
           apart.machines[done].momentum,

@@ -1,7 +1,8 @@
 # Notes
 
 ## Open questions
-None.
+- **Should a slow setting that only ties be said to "score better"?** It is today, if it comes first
+  in the file, since it would have won the tie. The alternative is "scores as well".
 
 ## Rules that must always hold
 1. No water appears or vanishes: what I filled is in the boiler, the cylinders or the exhaust.
@@ -30,8 +31,7 @@ None.
   backward of under two turns, and even if it then stops. Other cases are listed apart.
 - Steadiness and water count equally, so a setting's score is its swing times its water per turn.
 - A recommended setting needn't start by itself.
-- Of settings that tie, the first in the file wins. A slow one that would have won such a tie is
-  still said to score better.
+- Of settings that tie, the first in the file wins.
 - `compare` lists the dead positions of the recommended setting. `run` lists them for any.
 - In the water account, "cylinders" includes the steam chest and condensed water, and "exhaust"
   includes the safety valve. A stage's or a setting's water use leaves the safety valve out.

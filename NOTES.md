@@ -1,13 +1,12 @@
 # Notes
 
 ## Open questions
-- **Should a slow setting that only ties be said to "score better"?** It is today, if it comes first
-  in the file, since it would have won the tie. The alternative is "scores as well".
+None.
 
 ## Rules that must always hold
 1. No water appears or vanishes: what I filled is in the boiler, the cylinders or the exhaust.
 2. A valve setting is recommended only if it kept turning through the whole load script.
-3. If any setting ran the workshop, one is recommended. No other that ran it is steadier or
+3. If any setting ran the workshop, `compare` recommends one. No other that ran it is steadier or
    thriftier while no worse at either, except that a slow one is passed over for one that isn't.
 4. Every starting position where the engine failed to move is listed, and no other is called dead.
 5. A belt never pulls harder than its grip. It slips.
@@ -15,6 +14,9 @@
 7. A setting that leaves a machine jammed is never recommended, nor said to have run the workshop.
 8. I'm never told to use a slow setting when one that isn't slow ran the workshop. A setting is slow
    if any stage's mean speed is below the governor's band.
+9. I'm never told of a reserve unless the setting coped at that step and every one below it.
+10. The size that's named is the smallest of mine that will do. None is named only if none will.
+11. Each figure of `reserve` and `size` is what I'd get by editing the file by hand.
 
 ## Other rules
 - A run ends at the first step in which the crank doesn't go forward, the engine passes 10,000 rpm
@@ -31,7 +33,8 @@
   backward of under two turns, and even if it then stops. Other cases are listed apart.
 - Steadiness and water count equally, so a setting's score is its swing times its water per turn.
 - A recommended setting needn't start by itself.
-- Of settings that tie, the first in the file wins.
+- Of settings that tie, the first in the file wins. If a slow one would have won that way, it's said
+  to "score better".
 - `compare` lists the dead positions of the recommended setting. `run` lists them for any.
 - In the water account, "cylinders" includes the steam chest and condensed water, and "exhaust"
   includes the safety valve. A stage's or a setting's water use leaves the safety valve out.
@@ -46,6 +49,13 @@
 - `draw` runs the script only as far as its stage, and its exit code covers just that much. If the
   engine stopped sooner, it draws the last turn before that. If its stage is shorter than a turn,
   the turn that's drawn begins before the stage does.
+- Each step of a reserve raises the file's own torques, rounded down to 0.001 mNm. Grip and friction
+  stay. The 25000mNm limit of `reserve` and `size` covers a machine that no stage uses, too.
+- `needs W` and swing are judged as they're shown. So `needs W` of 65 is more than a 64.9W burner,
+  and a swing that's shown as 5.00% meets `--swing 5%`.
+- `size` needs a file that's valid as it stands, even in the part that's being sized.
+- Sizes are compared as the file reads them: to 0.001 mm, 0.001 g, 0.001 W or 0.00001 bar. Of equal
+  ones that will do, the first typed is named.
 - A machine's load only resists. A raised hammer never drives the engine backward.
 - A number's digits past the sixth decimal place are ignored.
 - The ranges of the file's numbers, and the limits of 8 cylinders and 16 machines, come from fitting

@@ -134,20 +134,10 @@ pub fn starting(survey: Survey) -> Text {
   text
 }
 
-// The burner for the hungriest stage, since a boiler can't save up the heat that's spare in others.
-// An engine that was short of steam would have used more, so its figure is only a lower limit.
 fn watts_needed(workshop: Workshop, trial: Trial) -> Text {
-  boiler = workshop.engine.boiler
-  var milliwatts = 0
-  for stage in trial.stages {
-    stretch = stage.stretch
-    milliwatts = max(milliwatts, boiler.milliwatts_to_boil(stretch.water_used, stretch.steps))
-  }
-
-  if trial.stages.any(stage => boiler.has_run_down(stage.boiler_pressure)) {
-    "over {milliwatts / 1000}"
-  } else {
-    "{milliwatts.ceil_div(1000)}"
+  match trial.burner_needed(workshop) {
+    :watts(watts) => "{watts}"
+    :over(watts) => "over {watts}"
   }
 }
 

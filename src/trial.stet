@@ -332,3 +332,23 @@ pub fn Trial.slow_stage(self, workshop: Workshop) -> Size? {
   bottom = workshop.engine.governor.bottom_of_band()
   @stages.find_where(stage => stage.stretch.mean_speed() < bottom)
 }
+
+// In whole watts. An engine that was short of steam would have used more, so its figure is only a
+// lower limit.
+pub type BurnerNeed = watts(Int) | over(Int)
+
+// The burner for the hungriest stage, since a boiler can't save up the heat that's spare in others.
+pub fn Trial.burner_needed(self, workshop: Workshop) -> BurnerNeed {
+  boiler = workshop.engine.boiler
+  var milliwatts = 0
+  for stage in @stages {
+    stretch = stage.stretch
+    milliwatts = max(milliwatts, boiler.milliwatts_to_boil(stretch.water_used, stretch.steps))
+  }
+
+  if @stages.any(stage => boiler.has_run_down(stage.boiler_pressure)) {
+    :over(milliwatts / 1000)
+  } else {
+    :watts(milliwatts.ceil_div(1000))
+  }
+}

@@ -77,7 +77,7 @@ pub spec fn Verdict.is_fair_to(self, trial: Trial, workshop: Workshop) -> Bool {
   }
 }
 
-fn judge(workshop: Workshop, trial: Trial) -> Verdict {
+pub fn judge(workshop: Workshop, trial: Trial) -> Verdict {
   claim result.is_fair_to(trial, workshop)
 
   if trial.fault(workshop) is some(fault) { :failed(fault) } else { :ran(score(workshop, trial)) }

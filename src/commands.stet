@@ -3,12 +3,13 @@ import parallel
 import ./comparison
 import ./indicator { LastLaps }
 import ./report
+import ./reserve { Cores }
 import ./starts
 import ./tachograph { Tachograph }
 import ./trial
 import ./workshop { Setting, Workshop }
 
-// `is_success` says whether the engine ran the workshop.
+// `is_success` says whether the engine was up to what the command asked of it.
 pub data Answer { text: Text, is_success: Bool }
 
 pub fn run(workshop: Workshop, setting: Setting) -> Answer {
@@ -39,6 +40,16 @@ pub fn compare(workshop: Workshop) -> Answer {
   }
 
   Answer { text: sections.join("\n"), is_success: compared.recommended is not none }
+}
+
+pub fn list_reserves(workshop: Workshop, cores: Cores) -> Answer {
+  ratings = reserve.rate_settings(workshop, cores)
+  is_success = ratings.any(rating => rating.reserve.percent() is not none)
+
+  var text = report.reserves(workshop, ratings)
+  caution = report.coasting_caution(workshop)
+  if is_success and not caution.is_empty() { text.add("\n{caution}") }
+  Answer { text, is_success }
 }
 
 // The position of the last of the stages that have the most machines.

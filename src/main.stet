@@ -1,9 +1,11 @@
 // The command line. This is the only module that reads or writes anything.
 import cli
+import cores
 import io
 import system
 import ./commands { Answer }
 import ./line { Mistake }
+import ./reserve
 import ./workshop { Setting, Workshop }
 
 // Finds out whether a model steam engine will run a toy workshop.
@@ -11,6 +13,7 @@ type Command =
   | run(file: cli.File, RunOptions)    // run the load script with one valve setting
   | compare(file: cli.File)            // run it with every valve setting, and recommend one
   | draw(file: cli.File, DrawOptions)  // draw the pressure through each stroke
+  | reserve(file: cli.File)            // find how much more load each valve setting could cope with
 
 data RunOptions {
   valve: Text?,  // the setting to use, if not the file's first
@@ -54,6 +57,11 @@ fn answer(command: Command) -> Answer {
     :draw(file, options) => {
       shop = load(file.path())
       commands.draw(shop, find_setting(shop, options.valve), find_stage(shop, options.stage))
+    }
+    :reserve(file) => {
+      shop = load(file.path())
+      reserve.check_torques(shop)
+      commands.list_reserves(shop, cores.count())
     }
   }
 }

@@ -307,3 +307,82 @@ test "the setting that was passed over is named before any caution" with scenari
       """)
   })
 }
+
+const hammer_and_saw = """
+  boiler water=150ml burner=150W pressure=2bar
+  cylinder bore=12mm stroke=16mm
+  flywheel mass=350g diameter=90mm friction=6mNm
+  governor speed=900rpm throttle=1.2mm
+  machine hammer action=hammer torque=60mNm drive=10mm pulley=40mm grip=5N mass=60g
+  machine saw action=saw torque=40mNm drive=14mm pulley=28mm grip=5N mass=80g
+  valve early cutoff=25% lead=4deg
+  valve half cutoff=50% lead=4deg
+  valve full cutoff=95% compression=0%
+  run 5s hammer
+  run 15s hammer saw
+  """
+
+const twin_lathe = """
+  boiler water=60ml burner=130W pressure=30psi
+  cylinder bore=0.375in stroke=0.5in port=2mm
+  cylinder bore=0.375in stroke=0.5in crank=90deg
+  flywheel mass=12oz diameter=3.5in friction=1ozin
+  governor speed=1000rpm band=15% throttle=0.04in
+  machine lathe action=steady torque=20mNm drive=0.5in pulley=1.5in grip=3N mass=6oz
+  valve short cutoff=10% lead=3deg
+  valve middle cutoff=65% lead=3deg
+  valve late cutoff=90% compression=0%
+  run 5s lathe
+  """
+
+fn expect_answer(text: Str, command: Str, exit_code: u8, lines: Str) {
+  with_shop(text, () => {
+    expect run_command(command) == CommandResult { exit_code, stdout: "{lines}\n" }
+  })
+}
+
+test "reserve lists each setting's reserve, and what gives way next" with scenarios {
+  set_time_limit(120s)
+  expect_answer(hammer_and_saw, "reserve shop", 0, """
+    valve  reserve  gives way
+    early      60%  hammer jammed
+    half       60%  hammer jammed
+    full        0%  short of steam
+    """)
+}
+
+test "a reserve runs from none to 100%, and any coasting caution follows" with scenarios {
+  set_time_limit(120s)
+  expect_answer(twin_lathe, "reserve shop", 0, """
+    valve   reserve  gives way
+    short      none  slow
+    middle     100%  -
+    late       none  short of steam
+
+    Caution: the flywheel could coast for 7 s, which is longer than the script.
+    """)
+}
+
+test "reserve exits with 1, and adds no caution, if no setting copes" with scenarios {
+  racer = bench
+    .replace("bore=12mm", "bore=60mm port=25mm")
+    .replace("2bar", "10bar")
+    .replace("500g diameter=110mm", "50g diameter=50mm")
+    .replace("600rpm throttle=1mm", "6000rpm throttle=20mm")
+  (text, gives_way) = each(
+    (bench.replace("flick=600rpm", "flick=0rpm"), "stalled"),
+    (racer, "ran away"),
+    (bench.replace("100ml", "1ml").replace("200W", "20000W"), "boiled dry"),
+    (bench.replace("40mNm", "25000mNm"), "saw jammed"),
+    (bench.replace("5N mass=80g", "5N mass=5kg"), "saw slipped"),
+  )
+  expect_answer(text, "reserve shop", 1, "valve  reserve  gives way\nhalf      none  {gives_way}")
+}
+
+test "a torque that couldn't be doubled is refused, even if no stage uses it" with scenarios {
+  with_shop(bench.replace("40mNm", "25000.001mNm").replace("0.5s saw", "0.5s"), () => {
+    expect run_command("reserve shop")
+      == refusal("the torque of saw is over 25000mNm, so it can't be doubled")
+    expect run_command("compare shop").exit_code == 0
+  })
+}

@@ -3,6 +3,7 @@ import unicode { Align, format_table }
 import ./comparison { Comparison, best }
 import ./engine
 import ./figures
+import ./reserve { Rating, Reserve, Weakness }
 import ./starts { Survey }
 import ./trial { Fault, StageResult, Trial }
 import ./units { Picograms, Steps, steps_per_second }
@@ -59,7 +60,7 @@ pub fn cautions(workshop: Workshop, trial: Trial) -> Text {
 }
 
 // It's empty if the script outlasts the flywheel's coasting.
-fn coasting_caution(workshop: Workshop) -> Text {
+pub fn coasting_caution(workshop: Workshop) -> Text {
   speed = max(workshop.start.flick, workshop.engine.governor.speed)
   time = match workshop.engine.flywheel.coasting_time(speed) {
     some(steps) if steps <= workshop.stages.sum(stage => stage.steps) => return ""
@@ -192,4 +193,33 @@ pub fn recommendation(workshop: Workshop, compared: Comparison) -> Text {
     Recommended: {workshop.settings[chosen].name}
     {passed_over}{cautions(workshop, compared.trials[chosen])}
     """
+}
+
+fn weakness_text(workshop: Workshop, weakness: Weakness) -> Text {
+  match weakness {
+    :failed(:stalled) => "stalled"
+    :failed(:ran_away) => "ran away"
+    :failed(:boiled_dry) => "boiled dry"
+    :failed(:jammed(_, machine)) => "{workshop.engine.machines[machine].name} jammed"
+    :failed(:slipped(_, machine)) => "{workshop.engine.machines[machine].name} slipped"
+    :short_of_steam => "short of steam"
+    :slow => "slow"
+  }
+}
+
+// What goes under "reserve" and "gives way".
+fn reserve_cells(workshop: Workshop, found: Reserve) -> List<Text> {
+  [
+    if found.percent() is some(percent) { "{percent}%" } else { "none" },
+    if found.gives_way is some(weakness) { weakness_text(workshop, weakness) } else { "-" },
+  ]
+}
+
+pub fn reserves(workshop: Workshop, ratings: [Rating]) -> Text {
+  var rows: List<List<Text>> = [["valve", "reserve", "gives way"]]
+  for index, setting in workshop.settings {
+    rows.push([setting.name] + reserve_cells(workshop, ratings[index].reserve))
+  }
+
+  format_table(rows, [:left, :right])
 }

@@ -2,6 +2,7 @@
 import parallel
 import ./comparison { Verdict }
 import ./engine
+import ./line { Mistake }
 import ./machine
 import ./trial { Fault, Trial }
 import ./valve { Timing }
@@ -29,6 +30,18 @@ fn weakness(workshop: Workshop, trial: Trial) -> Weakness? {
 pub const percent_a_step = 10
 pub const last_step = 10
 
+// Doubled, this is the most that a file could give.
+const most_millinewton_meters = 25_000
+
+pub fn check_torques(workshop: Workshop) {
+  for each in workshop.engine.machines {
+    if each.torque > 1000 * most_millinewton_meters {
+      limit = "{most_millinewton_meters}mNm"
+      fail Mistake { message: "the torque of {each.name} is over {limit}, so it can't be doubled" }
+    }
+  }
+}
+
 fn with_load_at(workshop: Workshop, step: Int) -> Workshop {
   machines = workshop.engine.machines.map(each => machine.Design {
     ..each,
@@ -45,6 +58,10 @@ fn weakness_at(workshop: Workshop, timing: Timing, step: Int) -> Weakness? {
 
 // `steps` is the last step that's coped with, or -1 if the file's own load isn't.
 pub data Reserve { steps: Int, gives_way: Weakness? }
+
+pub fn Reserve.percent(self) -> Int? {
+  if @steps < 0 { none } else { @steps * percent_a_step }
+}
 
 // How many trials to run side by side. It changes no answer.
 pub type Cores = Size where it > 0

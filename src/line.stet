@@ -26,6 +26,8 @@ pub fn Line.parse(text: Str) -> Line {
   line
 }
 
+pub fn Line.set(edit self, key: Str, value: Str) { @settings[key] = value }
+
 pub fn Line.word(edit self) -> Text? { @words.pop_front() }
 
 pub fn Line.text(edit self, key: Str) -> Text? { @settings.swap_remove(key) }

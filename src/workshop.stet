@@ -145,6 +145,18 @@ fn read_stage(edit line: Line, machines: [machine.Design]) -> Stage {
   Stage { steps: steps(time), working }
 }
 
+// What can be tried in other sizes, and where the file gives its size.
+pub table Part | keyword: Str | key: Str   | quantity: Quantity {
+  bore         | "cylinder"   | "bore"     | :bore
+  stroke       | "cylinder"   | "stroke"   | :stroke
+  pressure     | "boiler"     | "pressure" | :pressure
+  burner       | "boiler"     | "burner"   | :burner
+  flywheel     | "flywheel"   | "mass"     | :flywheel_mass
+}
+
+// A size, such as "7mm", to read in place of the file's own.
+pub data Resizing { part: Part, size: Text }
+
 // What the lines so far have said.
 type Draft {
   boiler: boiler.Design? = none,
@@ -162,9 +174,13 @@ fn set_once<T>(edit slot: T?, take value: T, keyword: Str) {
   slot = value
 }
 
-fn Draft.read(edit self, text: Str) {
+fn Draft.read(edit self, text: Str, resizing: Resizing?) {
   var line = Line.parse(text)
   keyword = line.word() else return line.check_all_read()
+  if resizing is some(change) and change.part.keyword == keyword {
+    line.set(change.part.key, change.size)
+  }
+
   match keyword {
     "boiler" => set_once(edit @boiler, read_boiler(edit line), keyword)
     "flywheel" => set_once(edit @flywheel, read_flywheel(edit line), keyword)
@@ -192,12 +208,14 @@ fn Draft.read(edit self, text: Str) {
 
 fn missing(keyword: Str) -> Mistake { Mistake { message: "there's no {keyword} line" } }
 
-pub fn parse(text: Str) -> Workshop {
+pub fn parse(text: Str, resizing: Resizing? = none) -> Workshop {
   var draft = Draft {}
 
   // Some editors begin a file with a byte-order mark.
   for index, line_text in text.trim_prefix("\u{feff}").lines() {
-    draft.read(line_text) catch e { fail Mistake { message: "line {index + 1}: {e.message}" } }
+    draft.read(line_text, resizing) catch e {
+      fail Mistake { message: "line {index + 1}: {e.message}" }
+    }
   }
 
   boiler = draft.boiler else fail missing("boiler")

@@ -81,3 +81,29 @@ test "a damaged file is read or refused, and never a crash" (position: u16, new_
   if new_byte is some(byte) { bytes[index] = byte } else { bytes.truncate(index) }
   _ = parse(bytes.utf8_lossy()) catch _ { return }
 }
+
+// One cylinder leaves its port and rod to follow its size, and the other gives them.
+const odd_twin = bench + "\ncylinder stroke=16mm bore=12mm port=3mm rod=50mm # bore=1mm"
+
+test "another size is read as if it had been typed into the file" {
+  (part, setting, size) = each(
+    (Part.bore, "bore=12mm", "0.375in"),
+    (Part.stroke, "stroke=16mm", "9mm"),
+    (Part.pressure, "pressure=2bar", "22psi"),
+    (Part.burner, "burner=200W", "70W"),
+    (Part.flywheel, "mass=500g", "12oz"),
+  )
+  edited = odd_twin.replace(setting, "{setting.cut('=').0}={size}")
+  expect parse(odd_twin, Resizing { part, size }) == parse(edited)
+  expect parse(edited) != parse(odd_twin)
+}
+
+test "a size is refused if the file couldn't have it" {
+  expect parse(odd_twin, Resizing { part: :stroke, size: "51mm" }) fails Mistake {
+    message: "line 10: the rod is shorter than the stroke",
+  }
+
+  expect parse(odd_twin, Resizing { part: :bore, size: "2.9mm" }) fails Mistake {
+    message: "line 10: the port is wider than the bore",
+  }
+}

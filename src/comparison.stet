@@ -13,6 +13,9 @@ pub data Score {
   is_slow: Bool,  // whether any stage's mean speed was below the governor's band
 }
 
+// In hundredths of a percent, to the nearest.
+pub fn Score.swing_as_shown(self) -> Int { (@swing + 50) / 100 }
+
 pub type Verdict = ran(Score) | failed(Fault)
 
 // Whether it has the figures of that trial's stages, taken together.

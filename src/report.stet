@@ -1,6 +1,6 @@
 // The results, in words and tables.
 import unicode { Align, format_table }
-import ./comparison { Comparison, best }
+import ./comparison { Comparison, Score, best }
 import ./engine
 import ./figures
 import ./reserve { Rating, Reserve, Weakness }
@@ -135,6 +135,8 @@ pub fn starting(survey: Survey) -> Text {
   text
 }
 
+fn swing_text(score: Score) -> Text { figures.percent(score.swing_as_shown(), 10_000, 2) }
+
 fn watts_needed(workshop: Workshop, trial: Trial) -> Text {
   match trial.burner_needed(workshop) {
     :watts(watts) => "{watts}"
@@ -155,7 +157,7 @@ pub fn settings(workshop: Workshop, compared: Comparison) -> List<Text> {
         setting.name,
         figures.percent(setting.timing.cutoff, units.whole, 0),
         figures.rpm(score.mean_speed),
-        figures.percent(score.swing, 1_000_000, 2),
+        swing_text(score),
         figures.grams(score.water_used, 3),
         figures.decimal(score.water_per_turn, 1_000_000_000, 3),
         watts_needed(workshop, compared.trials[index]),

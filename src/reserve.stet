@@ -4,7 +4,7 @@ import ./comparison { Verdict }
 import ./engine
 import ./line { Mistake }
 import ./machine
-import ./trial { Fault, Trial }
+import ./trial { BurnerNeed, Fault, Trial }
 import ./valve { Timing }
 import ./workshop { Workshop }
 
@@ -85,8 +85,8 @@ fn climb(workshop: Workshop, timing: Timing, cores: Cores) -> Reserve {
   Reserve { steps: coped, gives_way: none }
 }
 
-// A setting's trial and verdict at the file's own load, and its reserve.
-pub data Rating { trial: Trial, verdict: Verdict, reserve: Reserve }
+// How a setting does at the file's own load, and its reserve.
+pub data Rating { verdict: Verdict, burner_needed: BurnerNeed, reserve: Reserve }
 
 fn rate(workshop: Workshop, timing: Timing, cores: Cores) -> Rating {
   own = trial.run(workshop, timing)
@@ -95,7 +95,11 @@ fn rate(workshop: Workshop, timing: Timing, cores: Cores) -> Rating {
     gives_way => Reserve { steps: -1, gives_way }
   }
 
-  Rating { verdict: comparison.judge(workshop, own), trial: own, reserve }
+  Rating {
+    verdict: comparison.judge(workshop, own),
+    burner_needed: own.burner_needed(workshop),
+    reserve,
+  }
 }
 
 // A rating for each of the workshop's settings.

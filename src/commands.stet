@@ -4,10 +4,11 @@ import ./comparison
 import ./indicator { LastLaps }
 import ./report
 import ./reserve { Cores }
+import ./sizing { Candidate, Demands }
 import ./starts
 import ./tachograph { Tachograph }
 import ./trial
-import ./workshop { Setting, Workshop }
+import ./workshop { Part, Setting, Workshop }
 
 // `is_success` says whether the engine was up to what the command asked of it.
 pub data Answer { text: Text, is_success: Bool }
@@ -50,6 +51,23 @@ pub fn list_reserves(workshop: Workshop, cores: Cores) -> Answer {
   caution = report.coasting_caution(workshop)
   if is_success and not caution.is_empty() { text.add("\n{caution}") }
   Answer { text, is_success }
+}
+
+pub fn size(part: Part, candidates: [Candidate], demands: Demands, cores: Cores) -> Answer {
+  tried = sizing.try_sizes(candidates, demands, cores)
+  listing = report.sizes(part, candidates, tried.rows)
+  index = tried.smallest
+    else return Answer { text: "{listing}\nNone of these will do.\n", is_success: false }
+
+  smallest = candidates[index]
+  setting = smallest.workshop.settings[tried.rows[index].setting]
+  sections: List<Text> = [
+    listing,
+    "Smallest that will do: {part.name} {smallest.size}, with valve {setting.name}.\n"
+      + report.coasting_caution(smallest.workshop),
+    report.starting(starts.survey(smallest.workshop, setting.timing)),
+  ]
+  Answer { text: sections.join("\n"), is_success: true }
 }
 
 // The position of the last of the stages that have the most machines.

@@ -6,7 +6,8 @@ import system
 import ./commands { Answer }
 import ./line { Mistake }
 import ./reserve
-import ./workshop { Setting, Workshop }
+import ./sizing { Candidate, Demands }
+import ./workshop { Part, Setting, Workshop }
 
 // Finds out whether a model steam engine will run a toy workshop.
 type Command =
@@ -14,6 +15,8 @@ type Command =
   | compare(file: cli.File)            // run it with every valve setting, and recommend one
   | draw(file: cli.File, DrawOptions)  // draw the pressure through each stroke
   | reserve(file: cli.File)            // find how much more load each valve setting could cope with
+  // find the smallest bore, stroke, pressure, burner or flywheel that will do
+  | size(file: cli.File, part: Text, sizes: List<Text>, SizeOptions)
 
 data RunOptions {
   valve: Text?,  // the setting to use, if not the file's first
@@ -24,9 +27,15 @@ data DrawOptions {
   stage: Int?,   // the stage to draw, if not the one with the most machines
 }
 
+data SizeOptions {
+  reserve: Text = "30%",  // the least reserve that will do, from 0% to 100% in tens
+  swing: Text?,           // the most swing that will do, if there's a limit
+}
+
 Command is cli.Cli
 DrawOptions is cli.Cli { valve as "--valve NAME", stage as "--stage N" }
 RunOptions is cli.Cli { valve as "--valve NAME" }
+SizeOptions is cli.Cli { reserve as "--reserve PERCENT", swing as "--swing PERCENT" }
 
 fn load(path: Path) -> Workshop { workshop.parse(io.read_text(path)) }
 
@@ -47,6 +56,13 @@ fn find_stage(shop: Workshop, number: Int?) -> Size {
   wanted - 1
 }
 
+fn find_part(name: Str) -> Part {
+  Part.from_name(name) else {
+    names = Part.all.map(part => "{part.name}")
+    fail Mistake { message: "the part \"{name}\" should be one of: {names.join(", ")}" }
+  }
+}
+
 fn answer(command: Command) -> Answer {
   match command {
     :run(file, options) => {
@@ -62,6 +78,16 @@ fn answer(command: Command) -> Answer {
       shop = load(file.path())
       reserve.check_torques(shop)
       commands.list_reserves(shop, cores.count())
+    }
+    :size(file, name, sizes, options) => {
+      part = find_part(name)
+      if sizes.is_empty() { fail Mistake { message: "there are no sizes to try" } }
+      demands = Demands.read(options.reserve, options.swing)
+
+      text = io.read_text(file.path())
+      reserve.check_torques(workshop.parse(text))
+      candidates = sizes.map(size => Candidate.read(text, part, size))
+      commands.size(part, candidates, demands, cores.count())
     }
   }
 }

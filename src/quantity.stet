@@ -103,6 +103,13 @@ pub fn Quantity.expectation(self) -> Text {
   if suffixes.size == 1 { range } else { "{range}, in {suffixes.join(" or ")}" }
 }
 
+// From 0% to 100%, in millionths of a percent. It isn't rounded, so that it can serve as a limit.
+pub fn read_percentage(text: Str) -> Size? {
+  millionths = try read_millionths(try text.strip_suffix(Unit.percent.suffix))
+  if 0 <= millionths <= 100_000_000 { millionths } else { none }
+}
+
+expect read_percentage("4.9999%") == 4_999_900
 expect Quantity.bore.read("0.4375in") == 11_112
 expect Quantity.bore.read("0.3333333in") == 8467
 expect Quantity.shell.read("1.5kg") == 1_500_000

@@ -4,11 +4,12 @@ import ./comparison { Comparison, Score, best }
 import ./engine
 import ./figures
 import ./reserve { Rating, Reserve, Weakness }
+import ./sizing { Candidate, Row }
 import ./starts { Survey }
-import ./trial { Fault, StageResult, Trial }
+import ./trial { BurnerNeed, Fault, StageResult, Trial }
 import ./units { Picograms, Steps, steps_per_second }
 import ./water { Account }
-import ./workshop { Workshop }
+import ./workshop { Part, Workshop }
 
 // When a trial ended.
 fn moment(trial: Trial) -> Text {
@@ -137,8 +138,8 @@ pub fn starting(survey: Survey) -> Text {
 
 fn swing_text(score: Score) -> Text { figures.percent(score.swing_as_shown(), 10_000, 2) }
 
-fn watts_needed(workshop: Workshop, trial: Trial) -> Text {
-  match trial.burner_needed(workshop) {
+fn watts_text(needed: BurnerNeed) -> Text {
+  match needed {
     :watts(watts) => "{watts}"
     :over(watts) => "over {watts}"
   }
@@ -160,7 +161,7 @@ pub fn settings(workshop: Workshop, compared: Comparison) -> List<Text> {
         swing_text(score),
         figures.grams(score.water_used, 3),
         figures.decimal(score.water_per_turn, 1_000_000_000, 3),
-        watts_needed(workshop, compared.trials[index]),
+        watts_text(compared.trials[index].burner_needed(workshop)),
       ])
     }
   }
@@ -224,4 +225,26 @@ pub fn reserves(workshop: Workshop, ratings: [Rating]) -> Text {
   }
 
   format_table(rows, [:left, :right])
+}
+
+pub fn sizes(part: Part, candidates: [Candidate], chosen: [Row]) -> Text {
+  var rows: List<List<Text>> = [
+    [part.name, "will do", "valve", "swing", "needs W", "reserve", "gives way"],
+  ]
+  for index, candidate in candidates {
+    Row { will_do, setting, rating } = chosen[index]
+    var cells: List<Text> = [
+      candidate.size,
+      if will_do { "yes" } else { "no" },
+      candidate.workshop.settings[setting].name,
+    ]
+    cells.append(match rating.verdict {
+      :ran(score) => [swing_text(score), watts_text(rating.burner_needed)]
+      :failed(_) => ["-", "-"]
+    })
+
+    rows.push(cells + reserve_cells(candidate.workshop, rating.reserve))
+  }
+
+  format_table(rows, [:left, :left, :left, :right, :right, :right])
 }

@@ -1,13 +1,31 @@
 // Tries an engine with one part in several sizes, and finds the smallest that will do.
 import parallel
 import ./comparison { best }
+import ./line { Mistake }
+import ./quantity { read_percentage }
 import ./reserve { Cores, Rating }
-import ./workshop { Workshop }
+import ./workshop { Part, Resizing, Workshop }
 
 // What a setting has to meet, if it's to do.
 pub data Demands {
   reserve_steps: Size,
   most_swing: Size?,  // millionths of a percent
+}
+
+pub fn Demands.read(least_reserve: Str, most_swing: Text?) -> Demands {
+  step = reserve.percent_a_step * 1_000_000
+  wanted = read_percentage(least_reserve)
+  if wanted is not some(millionths) or millionths % step != 0 {
+    fail Mistake { message: "--reserve {least_reserve} should be from 0% to 100%, in tens" }
+  }
+
+  var demands = Demands { reserve_steps: millionths / step, most_swing: none }
+  if most_swing is some(text) {
+    demands.most_swing = read_percentage(text)
+      else fail Mistake { message: "--swing {text} should be from 0% to 100%" }
+  }
+
+  demands
 }
 
 fn Demands.are_met_by(self, rating: Rating) -> Bool {
@@ -40,6 +58,17 @@ fn choose_setting(ratings: [Rating], demands: Demands) -> Row {
 
 // A size as it was typed and as it's read, and the workshop that has it.
 pub data Candidate { size: Text, amount: Int, workshop: Workshop }
+
+// `file_text` has to be a valid workshop file, so that any mistake is the size's.
+pub fn Candidate.read(file_text: Str, part: Part, size: Str) -> Candidate {
+  amount = part.quantity.read(size)
+    else fail Mistake { message: "{part.name} {size} should be {part.quantity.expectation()}" }
+  resized = workshop.parse(file_text, Resizing { part, size }) catch e {
+    fail Mistake { message: "with {part.name} {size}, {e.message}" }
+  }
+
+  Candidate { size, amount, workshop: resized }
+}
 
 // There's a row for each candidate. `smallest` is the first of the smallest that will do.
 pub data Sizing { rows: List<Row>, smallest: Size? }

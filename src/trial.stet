@@ -337,8 +337,22 @@ pub fn Trial.slow_stage(self, workshop: Workshop) -> Size? {
 // lower limit.
 pub type BurnerNeed = watts(Int) | over(Int)
 
+// Whether the boiler ended every stage within a tenth of its pressure, and no stage needed more
+// than the burner's whole watts.
+pub spec fn Trial.had_steam_enough(self, workshop: Workshop) -> Bool {
+  boiler = workshop.engine.boiler
+  boiler.burner_milliwatts >= 0 and every stage in @stages {
+    100 * stage.boiler_pressure >= 90 * boiler.pressure
+      and boiler.milliwatts_to_boil(stage.stretch.water_used, stage.stretch.steps)
+        <= boiler.burner_milliwatts / 1000 * 1000
+  }
+}
+
 // The burner for the hungriest stage, since a boiler can't save up the heat that's spare in others.
 pub fn Trial.burner_needed(self, workshop: Workshop) -> BurnerNeed {
+  claim @had_steam_enough(workshop)
+    == (result is :watts(watts) and 1000 * watts <= workshop.engine.boiler.burner_milliwatts)
+
   boiler = workshop.engine.boiler
   var milliwatts = 0
   for stage in @stages {

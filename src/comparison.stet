@@ -99,7 +99,7 @@ fn Score.cost(self, aim: Aim) -> i128 {
   }
 }
 
-fn Score.is_as_good_as(self, other: Score, aim: Aim) -> Bool {
+pub fn Score.is_as_good_as(self, other: Score, aim: Aim) -> Bool {
   if aim is :both_at_speed and @is_slow != other.is_slow { return other.is_slow }
   @cost(aim) <= other.cost(aim)
 }

@@ -101,7 +101,7 @@ pub fn Reserve.percent(self) -> Int? {
   if @steps < 0 { none } else { @steps * percent_a_step }
 }
 
-spec fn copes_at(workshop: Workshop, timing: Timing, step: Int) -> Bool {
+pub spec fn copes_at(workshop: Workshop, timing: Timing, step: Int) -> Bool {
   loaded = with_load_at(workshop, step)
   coped(loaded, trial.run(loaded, timing))
 }

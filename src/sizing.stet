@@ -4,6 +4,7 @@ import ./comparison { best }
 import ./line { Mistake }
 import ./quantity { read_percentage }
 import ./reserve { Cores, Rating }
+import ./trial
 import ./workshop { Part, Resizing, Workshop }
 
 // What a setting has to meet, if it's to do.
@@ -28,7 +29,16 @@ pub fn Demands.read(least_reserve: Str, most_swing: Text?) -> Demands {
   demands
 }
 
+// A swing is shown to a hundredth of a percent, so up to half of that is lost in rounding.
+spec fn Demands.accept(self, rating: Rating) -> Bool {
+  rating.reserve.steps >= @reserve_steps
+    and rating.verdict is :ran(score)
+    and if @most_swing is some(most) { score.swing < most / 10_000 * 100 + 50 } else { true }
+}
+
 fn Demands.are_met_by(self, rating: Rating) -> Bool {
+  claim result == @accept(rating)
+
   :ran(score) = rating.verdict else return false
   if @most_swing is some(most) and 10_000 * score.swing_as_shown() > most { return false }
   rating.reserve.steps >= @reserve_steps
@@ -44,8 +54,37 @@ fn recommend_among(ratings: [Rating], is_eligible: fn(Rating) -> Bool) -> Size? 
   positions[try best(positions.map(index => ratings[index].verdict), :both_at_speed)]
 }
 
+// Whether `compare` could recommend this one from a file with just the two.
+spec fn holds_its_own(chosen: Rating, other: Rating) -> Bool {
+  :ran(rival) = other.verdict else return true
+  chosen.verdict is :ran(score) and score.is_as_good_as(rival, :both_at_speed)
+}
+
+// Whether it shows the best of the settings that will do, or else of those with the most reserve.
+spec fn Row.is_chosen_from(self, ratings: [Rating], demands: Demands) -> Bool {
+  @setting < ratings.size
+    and @rating == ratings[@setting]
+    and @will_do == demands.accept(@rating)
+    and every other in ratings {
+      if @will_do {
+        not demands.accept(other) or holds_its_own(@rating, other)
+      } else {
+        not demands.accept(other)
+          and other.reserve.steps <= @rating.reserve.steps
+          and (other.reserve.steps < @rating.reserve.steps or holds_its_own(@rating, other))
+      }
+    }
+}
+
 fn choose_setting(ratings: [Rating], demands: Demands) -> Row {
   require ratings.size > 0
+
+  // Only a setting that ran the workshop can have a reserve.
+  claim if every rating in ratings {
+    rating.reserve.steps == -1 or (rating.reserve.steps >= 0 and rating.verdict is :ran(_))
+  } {
+    result.is_chosen_from(ratings, demands)
+  }
 
   if recommend_among(ratings, rating => demands.are_met_by(rating)) is some(setting) {
     return Row { will_do: true, setting, rating: ratings[setting] }
@@ -73,13 +112,44 @@ pub fn Candidate.read(file_text: Str, part: Part, size: Str) -> Candidate {
 // There's a row for each candidate. `smallest` is the first of the smallest that will do.
 pub data Sizing { rows: List<Row>, smallest: Size? }
 
+// Whether it's the first of the smallest that will do, or none because none will.
+spec fn is_smallest(named: Size?, candidates: [Candidate], rows: [Row]) -> Bool {
+  candidates.size <= rows.size and match named {
+    none => every index in 0..candidates.size { not rows[index].will_do }
+    some(at) => at < candidates.size and rows[at].will_do and every index, other in candidates {
+      if rows[index].will_do {
+        candidates[at].amount < other.amount
+          or (candidates[at].amount == other.amount and at <= index)
+      }
+    }
+  }
+}
+
 pub fn try_sizes(candidates: [Candidate], demands: Demands, cores: Cores) -> Sizing {
+  claim result.rows.size == candidates.size
+  claim every index, candidate in candidates {
+    result.rows[index].is_chosen_from(reserve.rate_settings(candidate.workshop, cores), demands)
+  }
+
+  claim is_smallest(result.smallest, candidates, result.rows)
+
+  // The engine that I'm told to build copes with my load, and with each step that I asked for.
+  claim if result.smallest is some(index) {
+    spec built = candidates[index].workshop
+    spec timing = built.settings[result.rows[index].setting].timing
+    trial.run(built, timing).kept_turning(built)
+      and reserve.coped(built, trial.run(built, timing))
+      and every step in 1..=demands.reserve_steps { reserve.copes_at(built, timing, step) }
+  }
+
   rows = parallel.map(candidates, candidate => {
     choose_setting(reserve.rate_settings(candidate.workshop, cores), demands)
   })
 
   var smallest: Size? = none
   for index, candidate in candidates {
+    invariant is_smallest(smallest, candidates[..index], rows)
+
     if not rows[index].will_do { continue }
     if smallest is some(leader) and candidates[leader].amount <= candidate.amount { continue }
     smallest = index

@@ -131,6 +131,8 @@ fn climb(workshop: Workshop, timing: Timing, cores: Cores) -> Reserve {
   var steps = 0
   while steps < last_step {
     invariant 0 <= steps <= last_step
+
+    // No step is counted unless it, and every one below it, was coped with.
     invariant every step in 1..=steps { copes_at(workshop, timing, step) }
 
     first = steps + 1

@@ -33,3 +33,16 @@ for amount in $(sed -n 's/.* in the [a-z]*  *\([0-9]*\)\.\([0-9]\{12\}\) .*/\1\2
   total=$((total + amount))
 done
 test "$total" = 20000000000000000
+
+# The most torque that can be doubled, geared down so that a smaller bore copes with every step.
+sed '/^machine/s/50000mNm drive=200mm/25000mNm drive=4mm/
+  s/friction=50000mNm/friction=1000mNm/
+  s/6000rpm throttle=25mm/300rpm throttle=8mm/' shop > geared
+
+"$PROGRAM" size geared bore 100mm 25mm --reserve 100% > out
+grep -q '^100mm  *no .* none  short of steam$' out
+grep -q '^Smallest that will do: bore 25mm,' out
+
+sed 's/bore=100mm/bore=25mm/' geared > built
+"$PROGRAM" reserve built > out
+test "$(grep -c ' 100%  -$' out)" = 2

@@ -8,9 +8,12 @@ slipping belts through it, 20,000 times for each simulated second.
     tmp/steam compare examples/mill.txt              # try every valve setting, and recommend one
     tmp/steam run examples/twin.txt --valve late     # speeds, belt slip, water and dead positions
     tmp/steam draw examples/mill.txt --valve half --stage 3   # pressure through each stroke
+    tmp/steam reserve examples/mill.txt              # how much more load each setting copes with
+    tmp/steam size examples/mill.txt bore 7mm 8mm    # the smallest of these sizes that will do
 
 It exits with 0 if the engine ran the workshop, 1 if it didn't, 2 for a mistake in the command or
-the file, and 3 if its output was lost. The graphs need a terminal that shows Unicode.
+the file, and 3 if its output was lost. `reserve` exits with 0 only if some setting copes, and `size`
+only if some size will do. The graphs need a terminal that shows Unicode.
 
 An engine that keeps turning still hasn't run the workshop if a machine *jammed*, which is to stand
 still with its belt on at the end of a stage, or if one lost over a quarter of a stage's turns.
@@ -75,6 +78,53 @@ Cylinder 1, head end, in bar. The mean effective pressure is 0.05.
  back ← -------......................................................
 ```
 
+## How much is in reserve, and what size to build
+`compare` takes no account of reserve, so an engine that it recommends may have little to spare.
+
+```
+$ tmp/steam reserve examples/mill.txt
+valve  reserve  gives way
+short     none  stalled
+early      70%  hammer jammed
+half       70%  hammer jammed
+late       70%  hammer jammed
+full        0%  short of steam
+```
+
+A setting *copes* unless one of these applies, and the first that does is what *gives way*:
+1. It `stalled`, `ran away` or `boiled dry`, or a machine `jammed` or `slipped`.
+2. It's `short of steam`: its *needs W* says `over`, or is more than the burner.
+3. It's `slow`.
+
+Every machine's `torque` is raised by 0%, 10% and so on up to 100%, while grip and friction stay.
+The *reserve* is the step before the first at which the setting doesn't cope, or `none` if that's
+the file's own load. Both commands refuse a torque over 25000mNm, since it couldn't be doubled. If
+any setting copes, the coasting caution follows the table where it applies.
+
+`size FILE PART SIZE...` tries your sizes for `bore`, `stroke`, `pressure`, `burner` or `flywheel`,
+which is its mass. Each is read as if you'd typed it into the file, for every cylinder. So a default
+port or rod follows it, one that you gave stays, and a size that the file couldn't have is refused.
+
+```
+$ tmp/steam size examples/mill.txt bore 7mm 8mm 0.375in 12mm
+bore     will do  valve  swing  needs W  reserve  gives way
+7mm      no       full   8.43%      106      20%  stalled
+8mm      yes      late   7.25%       83      40%  stalled
+0.375in  yes      half   7.20%       77      60%  stalled
+12mm     yes      late   4.99%      117      70%  hammer jammed
+
+Smallest that will do: bore 8mm, with valve late.
+
+It starts by itself from 218 of 360 positions of the crank, in degrees.
+  It failed to move from 0-3, 109-185, 299-359.
+```
+
+A setting *will do* if its reserve is at least `--reserve`, which is 0% to 100% in tens and 30% by
+default, and its swing is no more than any `--swing`, such as `--swing 5%`. Larger isn't always
+better, so every size gets a row. That shows the setting that `compare` would recommend from those
+that will do, or else from those with the most reserve. If none ran the workshop, it shows the first.
+Swing, *needs W* and the starting positions are those at the file's own load.
+
 ## The workshop file
 Start from a copy of [examples/mill.txt](examples/mill.txt). Each line is a part and its settings,
 and `#` begins a comment. Every number has its unit: `mm` or `in`; `g`, `kg` or `oz`; `bar` or `psi`;
@@ -129,10 +179,19 @@ figures.
   A jam or a slip that it reports is from the earliest stage with either, and a jam comes first.
   Recording a machine's turns and its last speed is only tested, and so is naming the first of two
   machines with the same fault.
-- If any settings ran the workshop, one of those is recommended, and it's slow only if they all are.
-  None of those that it was chosen among scores steadier or thriftier without being worse at the
+- If any settings ran the workshop, `compare` recommends one of those, and it's slow only if they all
+  are. None of those that it was chosen among scores steadier or thriftier without being worse at the
   other. Each score follows from its stages' figures. That a stage's water use and its slowest and
   fastest instants are recorded rightly is only tested, and so is where the governor's band begins.
+- A setting's reserve is a step at which it coped, as it did at every step below. Unless that's 100%,
+  it doesn't cope at the next, and what's said to give way there is the first weakness that applies.
+  Each step raises the torques and changes nothing else. That holds on any number of cores. Working
+  out the watts that a stage's water takes, and recording its last pressure, are only tested.
+- A size will do exactly if one of its settings has the reserve and the swing that were asked for.
+  The one that's named is the first of the smallest that will do, and none is named only if none
+  will. With the valve that's named, it kept turning, and coped at each step that was asked for. No
+  setting that a row's was chosen among ranks ahead of it. That a tie between settings goes to the
+  first is only tested.
 - Each of the 360 starting positions is in the list of dead ones exactly if the crank, let go from
   rest there, never gets a degree away in 20 s. That holds although a try ends once the engine has
   settled. Telling an engine that started from one that only moved is only tested.
@@ -160,9 +219,11 @@ The lemmas behind these are in src/proofs/, and their saved searches are in proo
   test/integers_only.sh looks for them in the machine code of every module, if objdump is installed.
 - That the engine in the proofs above is the one in the file: its sizes, its valve timing, each
   belt's grip, and which belts are on.
+- That a size is read as if it were typed into the file, and that the figures which `reserve` and
+  `size` print are those that `compare` prints for a file that's edited by hand (src/by_hand.tests).
 - Finding the moment when an engine with no flick sets off.
-- Reading the file, and all that's printed and drawn, including the cautions, *needs W* and the exit
-  codes of `run` and `draw`.
+- Reading the file and the options, and all that's printed and drawn, including the cautions,
+  *needs W* and the exit codes of every command but `compare`.
 
 **Checked as it runs:** everywhere else, that no integer overflows and no vessel gives up more water
 than it holds. Either would stop the program. Tests try mixtures of the extreme sizes.
@@ -171,6 +232,9 @@ than it holds. Either would stop the program. Tests try mixtures of the extreme 
 A minute of the mill example takes under a tenth of a second for each setting, and `compare` uses
 every core. Each command needs about 2.5 MB. To time a whole filling of the boiler, run
 `PROGRAM=tmp/steam sh bench/load.sh`, which takes about 18 s on four cores.
+
+`reserve` runs the script up to eleven times for each setting, and `size` does that for each size.
+Both use every core. The mill's reserves take about half a second on four.
 
 A starting try that neither gets going nor settles takes all of its 20 s, so listing the dead
 positions of an odd engine can take some seconds.

@@ -1,10 +1,26 @@
 #!/bin/sh
-# Checks that the README's comparison is what the program prints, and tries the other example.
+# Checks that the README's answers are what the program prints, and tries the other example.
 set -eu
 project=$(dirname "$0")/..
 
-"$PROGRAM" compare "$project/examples/mill.txt" > out
-sed -n '/^\$ .* compare examples\/mill.txt/,/^```/p' "$project/README.md" | sed '1d;$d' | diff - out
+# Takes a command, and then whatever follows the mill's file.
+expect_as_in_readme() {
+  command=$1
+  shift
+  "$PROGRAM" "$command" "$project/examples/mill.txt" "$@" > out
+  sed -n "/^\\$ .* $command examples\/mill.txt/,/^\`\`\`/p" "$project/README.md" | sed '1d;$d' | diff - out
+}
+
+expect_as_in_readme compare
+
+# The steps of a reserve go in batches, whose size depends on the number of cores.
+for cores in 1 3 16; do
+  (
+    export STET_CORES=$cores
+    expect_as_in_readme reserve
+    expect_as_in_readme size bore 7mm 8mm 0.375in 12mm
+  )
+done
 
 "$PROGRAM" run "$project/examples/twin.txt" --valve late > out
 grep -qF "Caution: the burner didn't keep up" out

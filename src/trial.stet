@@ -302,7 +302,30 @@ pub fn Trial.fault(self, workshop: Workshop) -> Fault? {
     :finished => {}
   }
 
-  for index, stage in @stages {
+  @machine_fault(workshop, @stages.size)
+}
+
+// Whether it got to the end of that stage, and every machine had done its work until then.
+pub spec fn Trial.ran_through(self, workshop: Workshop, stage: Size) -> Bool {
+  stage < @stages.size
+    and @stages[stage].stretch.ending is :finished
+    and @worked_through(workshop, stage + 1)
+}
+
+pub fn Trial.is_faultless_through(self, workshop: Workshop, stage: Size) -> Bool {
+  claim result == @ran_through(workshop, stage)
+
+  stage < @stages.size
+    and @stages[stage].stretch.ending is :finished
+    and @machine_fault(workshop, stage + 1) is none
+}
+
+// The first jam or slip in that many stages.
+fn Trial.machine_fault(self, workshop: Workshop, count: Size) -> Fault? {
+  claim (result is none) == @worked_through(workshop, count)
+  claim if @ending is :finished and result is some(fault) { @had(workshop, fault) }
+
+  for index, stage in @stages[..count] {
     invariant @worked_through(workshop, index)
 
     working = workshop.stages[index].working

@@ -39,7 +39,7 @@ test "each way of failing is told apart" {
 }
 
 // The vise and the clamp are too stiff for their belts, and the stone is slow to gather speed.
-test "the fault is the engine's, or else the earliest, a jam before a slip, and the first named" {
+fn awkward_shop(script: Str) -> Text {
   shop = bench.replace(
     "run 0.3s\nrun 0.5s saw",
     """
@@ -50,6 +50,10 @@ test "the fault is the engine's, or else the earliest, a jam before a slip, and 
 
       """,
   )
+  shop + script
+}
+
+test "the fault is the engine's, or else the earliest, a jam before a slip, and the first named" {
   (script, fault) = each(
     ("run 0.3s vise\nrun 1s brake", Fault.stalled),
     ("run 0.3s stone\nrun 0.3s vise", Fault.slipped(stage: 0, machine: 3)),
@@ -57,7 +61,29 @@ test "the fault is the engine's, or else the earliest, a jam before a slip, and 
     ("run 0.3s stone vise", Fault.jammed(stage: 0, machine: 1)),
     ("run 0.3s\nrun 0.3s saw clamp vise", Fault.jammed(stage: 1, machine: 2)),
   )
-  expect fault_of(shop + script) == fault
+  expect fault_of(awkward_shop(script)) == fault
+}
+
+test "a trial is faultless through a stage exactly if a script that ended there would run" {
+  for_stage = ["", "saw", "vise", "stone", "brake"]
+  script = "run 0.3s {each(for_stage)}\nrun 0.3s {each(for_stage)}\nrun 0.3s {each(for_stage)}"
+  shop = workshop.parse(awkward_shop(script))
+  whole = run(shop, shop.settings[0].timing)
+  for stage in 0..3 {
+    so_far = Workshop { ..shop, stages: shop.stages[..stage + 1] }
+    expect whole.is_faultless_through(shop, stage)
+      == (run(so_far, shop.settings[0].timing).fault(so_far) is none)
+  }
+}
+
+test "an engine that stalls in a stage's very last step hasn't got through it" {
+  // This brake is light enough for its belt, so it turns for as long as the engine does.
+  shop = workshop.parse(awkward_shop("run 0.3s\nrun 1s brake").replace("9000mNm", "900mNm"))
+  stalling = run(shop, shop.settings[0].timing).stages[1].stretch.steps
+  for (steps, is_through) in [(stalling - 1, true), (stalling, false)] {
+    cut = Workshop { ..shop, stages: [shop.stages[0], Stage { ..shop.stages[1], steps }] }
+    expect run(cut, shop.settings[0].timing).is_faultless_through(cut, 1) == is_through
+  }
 }
 
 // Whether the plain engine, let go from rest, gets two turns within 2 s, and then keeps going

@@ -4,13 +4,13 @@ import ./trial { Fault, StageResult, Trial }
 import ./units { Picograms, Speed, turn }
 import ./workshop { Workshop }
 
-// How a setting that ran the workshop did over the whole script, leaving out the run-up.
+// How a setting did over the whole script, leaving out the run-up, or else in one chosen stage.
 pub data Score {
   swing: Size,           // from the slowest instant to the fastest, in millionths of the mean speed
   water_per_turn: Size,  // picograms. It's by the turn so that running slowly doesn't look thrifty.
   mean_speed: Speed,
   water_used: Picograms,
-  is_slow: Bool,  // whether any stage's mean speed was below the governor's band
+  is_slow: Bool,  // whether any stage, even one not chosen, averaged below the governor's band
 }
 
 // In hundredths of a percent, to the nearest.
@@ -18,21 +18,16 @@ pub fn Score.swing_as_shown(self) -> Int { (@swing + 50) / 100 }
 
 pub type Verdict = ran(Score) | failed(Fault)
 
-// Whether it has the figures of that trial's stages, taken together.
-spec fn Score.measures(self, trial: Trial, workshop: Workshop) -> Bool {
-  turned = trial.stages.sum(stage => stage.stretch.turned)
-  steps = trial.stages.sum(stage => stage.stretch.steps)
-  @water_used == trial.stages.sum(stage => stage.stretch.water_used)
+// Whether it has the figures of those stages, taken together.
+spec fn Score.measures(self, stages: [StageResult]) -> Bool {
+  turned = stages.sum(stage => stage.stretch.turned)
+  steps = stages.sum(stage => stage.stretch.steps)
+  @water_used == stages.sum(stage => stage.stretch.water_used)
     and steps != 0
     and @mean_speed == turned / steps
     and @mean_speed != 0
     and @water_per_turn == @water_used * turn / max(turned, turn)
-    and @swing == (fastest_of(trial.stages) - slowest_of(trial.stages)) * 1_000_000 / @mean_speed
-    and if trial.finished_every_stage(workshop) {
-      @is_slow == not trial.kept_up_with(workshop.engine.governor.bottom_of_band())
-    } else {
-      true
-    }
+    and @swing == (fastest_of(stages) - slowest_of(stages)) * 1_000_000 / @mean_speed
 }
 
 spec fn slowest_of(stages: [StageResult]) -> Int {
@@ -45,14 +40,14 @@ spec fn fastest_of(stages: [StageResult]) -> Int {
   max(fastest_of(stages[..stages.size - 1]), last.stretch.fastest)
 }
 
-fn score(workshop: Workshop, trial: Trial) -> Score {
-  claim result.measures(trial, workshop)
+fn score(stages: [StageResult], is_slow: Bool) -> Score {
+  claim result.measures(stages), result.is_slow == is_slow
 
   var steps = 0, water_used = 0, slowest = Int.max_value(), fastest = 0
   var turned: i128 = 0
-  for index, stage in trial.stages {
-    invariant slowest == slowest_of(trial.stages[..index])
-    invariant fastest == fastest_of(trial.stages[..index])
+  for index, stage in stages {
+    invariant slowest == slowest_of(stages[..index])
+    invariant fastest == fastest_of(stages[..index])
 
     steps += stage.stretch.steps
     turned += stage.stretch.turned
@@ -68,22 +63,42 @@ fn score(workshop: Workshop, trial: Trial) -> Score {
     water_per_turn: Int(i128(water_used) * turn / max(turned, turn)),
     mean_speed,
     water_used,
-    is_slow: trial.slow_stage(workshop) is not none,
+    is_slow,
   }
 }
 
 // Whether it says that the trial ran the workshop if it did, and otherwise what went wrong.
-pub spec fn Verdict.is_fair_to(self, trial: Trial, workshop: Workshop) -> Bool {
+pub spec fn Verdict.is_fair_to(self, trial: Trial, workshop: Workshop, stage: Size?) -> Bool {
   match self {
-    :ran(found) => trial.ran(workshop) and found.measures(trial, workshop)
+    :ran(found) => trial.ran(workshop)
+      and found.measures(trial.scored_stages(stage))
+      and if trial.finished_every_stage(workshop) {
+        found.is_slow == not trial.kept_up_with(workshop.engine.governor.bottom_of_band())
+      } else {
+        true
+      }
     :failed(fault) => not trial.ran(workshop) and trial.had(workshop, fault)
   }
 }
 
-pub fn judge(workshop: Workshop, trial: Trial) -> Verdict {
-  claim result.is_fair_to(trial, workshop)
+// Choosing a stage changes only the figures. The verdict is always on the whole script.
+pub fn judge(workshop: Workshop, trial: Trial, stage: Size? = none) -> Verdict {
+  claim result.is_fair_to(trial, workshop, stage)
 
-  if trial.fault(workshop) is some(fault) { :failed(fault) } else { :ran(score(workshop, trial)) }
+  if trial.fault(workshop) is some(fault) { return :failed(fault) }
+  :ran(score(trial.scored_stages(stage), is_slow: trial.slow_stage(workshop) is not none))
+}
+
+// The verdict as it stood at the end of the chosen stage, if the trial failed only after that.
+fn row_for(workshop: Workshop, trial: Trial, verdict: Verdict, stage: Size?) -> Verdict {
+  if verdict is :failed(_)
+      and stage is some(index)
+      and trial.is_faultless_through(workshop, index) {
+    is_slow = trial.slow_stage(workshop) is some(slow) and slow <= index
+    return :ran(score(trial.scored_stages(stage), is_slow))
+  }
+
+  verdict
 }
 
 // `both_at_speed` is like `both`, but puts the slow settings behind all the others.
@@ -139,9 +154,19 @@ spec fn Score.beats(self, other: Score) -> Bool {
 }
 
 // The lists have an item for each of the workshop's settings.
-pub data Comparison { trials: List<Trial>, verdicts: List<Verdict>, recommended: Size? }
+pub data Comparison {
+  stage: Size?,  // the one that the figures are for, if not the whole script
+  trials: List<Trial>,
+  verdicts: List<Verdict>,
+  rows: List<Verdict>,  // like `verdicts`, but with figures for those that failed after `stage`
+  recommended: Size?,
+}
 
-pub fn compare(workshop: Workshop) -> Comparison {
+// The whole script is run even if a stage is chosen, since a setting that fails later mustn't be
+// recommended.
+pub fn compare(workshop: Workshop, stage: Size? = none) -> Comparison {
+  require stage is not some(index) or index < workshop.stages.size
+
   // A setting is recommended only if it kept turning through the whole load script.
   claim if result.recommended is some(index) {
     index < workshop.settings.size
@@ -152,7 +177,7 @@ pub fn compare(workshop: Workshop) -> Comparison {
   claim result.trials.size == workshop.settings.size, result.verdicts.size == workshop.settings.size
   claim every index, setting in workshop.settings {
     result.trials[index] == trial.run(workshop, setting.timing)
-      and result.verdicts[index].is_fair_to(result.trials[index], workshop)
+      and result.verdicts[index].is_fair_to(result.trials[index], workshop, stage)
   }
 
   // Nothing jammed or slipped badly for the recommended one, and there's none only if all failed.
@@ -180,6 +205,7 @@ pub fn compare(workshop: Workshop) -> Comparison {
   }
 
   trials = parallel.map(workshop.settings, setting => trial.run(workshop, setting.timing))
-  verdicts = trials.map(each => judge(workshop, each))
-  Comparison { trials, recommended: best(verdicts, :both_at_speed), verdicts }
+  verdicts = trials.map(each => judge(workshop, each, stage))
+  rows = List.filled_by(trials.size, at => row_for(workshop, trials[at], verdicts[at], stage))
+  Comparison { stage, trials, recommended: best(verdicts, :both_at_speed), verdicts, rows }
 }

@@ -48,7 +48,7 @@ test "the score is what someone who watched every step of the script would work 
   result = trial.run_watched(shop, shop.settings[0].timing, edit diary)
 
   script = diary.speeds[4000..].sorted()
-  found = score(shop, result)
+  found = score(result.stages, is_slow: false)
   expect found.mean_speed == script.sum() / 16_000
   expect found.water_used
     == shop.engine.boiler.fill() - result.water.boiler - result.water.blown_off - diary.used[4000]
@@ -62,4 +62,32 @@ test "the score is what someone who watched every step of the script would work 
     F64(found.water_used),
     0.01,
   )
+}
+
+test "a stage's score is what someone who watched just that stage would work out" {
+  shop = workshop.parse(bench + "\nrun 0.4s")
+  var diary = Diary {}
+  _ = trial.run_watched(shop, shop.settings[0].timing, edit diary)
+
+  sawing = diary.speeds[10_000..20_000].sorted()
+  :ran(found) = compare(shop, stage: 1).rows[0] else panic("the bench runs")
+  expect found.mean_speed == sawing.sum() / 10_000
+  expect found.water_used == diary.used[20_000] - diary.used[10_000]
+  expect found.swing == (sawing[9999] - sawing[0]) * 1_000_000 / found.mean_speed
+  expect found.water_per_turn == i128(found.water_used) * turn / sawing.sum()
+}
+
+test "a setting that stalls after the chosen stage has a row, but isn't recommended" {
+  shop = workshop.parse(
+    bench
+        .replace("valve half", "valve short cutoff=8%\nvalve half")
+        .replace("40mNm", "120mNm")
+        .replace("5N", "20N")
+      + "\nrun 4s saw"
+  )
+  idle = compare(shop, stage: 0)
+  expect best(idle.rows, :both_at_speed) == 0
+  expect idle.verdicts[0] == :failed(:stalled)
+  expect idle.recommended == 1
+  expect compare(shop, stage: 2).rows[0] == :failed(:stalled)
 }

@@ -40,6 +40,14 @@ test "an engine that was short of steam is said to need more than it got" {
   expect starved.starts_with("over ")
 }
 
+test "only the chosen stage counts toward its burner" {
+  shop = workshop.parse(with_burner(idle_then_sawing(), 50))
+  result = trial.run(shop, shop.settings[0].timing)
+  expect result.burner_needed(shop, 0) is :watts(_)
+  expect result.burner_needed(shop, 1) is :over(_)
+  expect result.burner_needed(shop, 1) == result.burner_needed(shop)
+}
+
 // The bench with any small boiler, valve and saw, which idles and saws by turns.
 fn any_bench() -> Text {
   var text = bench

@@ -157,7 +157,7 @@ pub data Rating { verdict: Verdict, burner_needed: BurnerNeed, reserve: Reserve 
 
 pub spec fn Rating.is_true_of(self, workshop: Workshop, timing: Timing) -> Bool {
   own = trial.run(workshop, timing)
-  @verdict.is_fair_to(own, workshop)
+  @verdict.is_fair_to(own, workshop, none)
     and @burner_needed == own.burner_needed(workshop)
     and if coped(workshop, own) {
       @reserve.is_true_of(workshop, timing)

@@ -356,6 +356,11 @@ pub fn Trial.slow_stage(self, workshop: Workshop) -> Size? {
   @stages.find_where(stage => stage.stretch.mean_speed() < bottom)
 }
 
+// The results that figures are worked out from: those of the chosen stage, or else of them all.
+pub fn Trial.scored_stages(self, chosen: Size?) -> [StageResult] {
+  if chosen is some(index) { @stages[index..index + 1] } else { @stages[..] }
+}
+
 // In whole watts. An engine that was short of steam would have used more, so its figure is only a
 // lower limit.
 pub type BurnerNeed = watts(Int) | over(Int)
@@ -372,18 +377,34 @@ pub spec fn Trial.had_steam_enough(self, workshop: Workshop) -> Bool {
 }
 
 // The burner for the hungriest stage, since a boiler can't save up the heat that's spare in others.
-pub fn Trial.burner_needed(self, workshop: Workshop) -> BurnerNeed {
-  claim @had_steam_enough(workshop)
-    == (result is :watts(watts) and 1000 * watts <= workshop.engine.boiler.burner_milliwatts)
+// If a stage is chosen, it's the burner for that one.
+pub fn Trial.burner_needed(self, workshop: Workshop, chosen: Size? = none) -> BurnerNeed {
+  claim if chosen is none {
+    @had_steam_enough(workshop)
+      == (result is :watts(watts) and 1000 * watts <= workshop.engine.boiler.burner_milliwatts)
+  }
+
+  // No other stage has a say in the chosen one's figure, or in whether it's only a lower limit.
+  claim if chosen is some(index) {
+    spec own = @stages[index]
+    spec used =
+      max(workshop.engine.boiler.milliwatts_to_boil(own.stretch.water_used, own.stretch.steps), 0)
+    spec has_run_down = 100 * own.boiler_pressure < 90 * workshop.engine.boiler.pressure
+    match result {
+      :watts(watts) => not has_run_down and 1000 * (watts - 1) < used <= 1000 * watts
+      :over(watts) => has_run_down and 1000 * watts <= used < 1000 * (watts + 1)
+    }
+  }
 
   boiler = workshop.engine.boiler
+  stages = @scored_stages(chosen)
   var milliwatts = 0
-  for stage in @stages {
+  for stage in stages {
     stretch = stage.stretch
     milliwatts = max(milliwatts, boiler.milliwatts_to_boil(stretch.water_used, stretch.steps))
   }
 
-  if @stages.any(stage => boiler.has_run_down(stage.boiler_pressure)) {
+  if stages.any(stage => boiler.has_run_down(stage.boiler_pressure)) {
     :over(milliwatts / 1000)
   } else {
     :watts(milliwatts.ceil_div(1000))

@@ -30,10 +30,11 @@ pub fn run(workshop: Workshop, setting: Setting) -> Answer {
   Answer { text: sections.join("\n"), is_success: result.fault(workshop) is none }
 }
 
-pub fn compare(workshop: Workshop) -> Answer {
-  claim result.is_success == (comparison.compare(workshop).recommended is not none)
+// The figures are for the stage at that position, or else for the whole script.
+pub fn compare(workshop: Workshop, stage: Size?) -> Answer {
+  claim result.is_success == (comparison.compare(workshop, stage).recommended is not none)
 
-  compared = comparison.compare(workshop)
+  compared = comparison.compare(workshop, stage)
   var sections = report.settings(workshop, compared)
   sections.push(report.recommendation(workshop, compared))
   if compared.recommended is some(index) {

@@ -18,6 +18,8 @@ pub fn Score.swing_as_shown(self) -> Int { (@swing + 50) / 100 }
 
 pub type Verdict = ran(Score) | failed(Fault)
 
+pub fn Verdict.is_slow(self) -> Bool { self is :ran(found) and found.is_slow }
+
 // Whether it has the figures of those stages, taken together.
 spec fn Score.measures(self, stages: [StageResult]) -> Bool {
   turned = stages.sum(stage => stage.stretch.turned)

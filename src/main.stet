@@ -11,15 +11,19 @@ import ./workshop { Part, Setting, Workshop }
 
 // Finds out whether a model steam engine will run a toy workshop.
 type Command =
-  | run(file: cli.File, RunOptions)    // run the load script with one valve setting
-  | compare(file: cli.File)            // run it with every valve setting, and recommend one
+  | run(file: cli.File, RunOptions)  // run the load script with one valve setting
+  | compare(file: cli.File, CompareOptions)  // run it with every valve setting, and recommend one
   | draw(file: cli.File, DrawOptions)  // draw the pressure through each stroke
-  | reserve(file: cli.File)            // find how much more load each valve setting could cope with
+  | reserve(file: cli.File)  // find how much more load each valve setting could cope with
   // find the smallest bore, stroke, pressure, burner or flywheel that will do
   | size(file: cli.File, part: Text, sizes: List<Text>, SizeOptions)
 
 data RunOptions {
   valve: Text?,  // the setting to use, if not the file's first
+}
+
+data CompareOptions {
+  stage: Int?,  // the stage to score, if not the whole script
 }
 
 data DrawOptions {
@@ -33,6 +37,7 @@ data SizeOptions {
 }
 
 Command is cli.Cli
+CompareOptions is cli.Cli { stage as "--stage N" }
 DrawOptions is cli.Cli { valve as "--valve NAME", stage as "--stage N" }
 RunOptions is cli.Cli { valve as "--valve NAME" }
 SizeOptions is cli.Cli { reserve as "--reserve PERCENT", swing as "--swing PERCENT" }
@@ -47,8 +52,8 @@ fn find_setting(shop: Workshop, name: Text?) -> Setting {
   }
 }
 
-fn find_stage(shop: Workshop, number: Int?) -> Size {
-  wanted = number else return commands.busiest_stage(shop)
+fn find_stage(shop: Workshop, number: Int?) -> Size? {
+  wanted = try number
   if wanted < 1 or wanted > shop.stages.size {
     fail Mistake { message: "--stage should be from 1 to {shop.stages.size}" }
   }
@@ -69,10 +74,15 @@ fn answer(command: Command) -> Answer {
       shop = load(file.path())
       commands.run(shop, find_setting(shop, options.valve))
     }
-    :compare(file) => commands.compare(load(file.path()))
+    :compare(file, options) => {
+      shop = load(file.path())
+      commands.compare(shop, find_stage(shop, options.stage))
+    }
     :draw(file, options) => {
       shop = load(file.path())
-      commands.draw(shop, find_setting(shop, options.valve), find_stage(shop, options.stage))
+      setting = find_setting(shop, options.valve)
+      stage = find_stage(shop, options.stage) else commands.busiest_stage(shop)
+      commands.draw(shop, setting, stage)
     }
     :reserve(file) => {
       shop = load(file.path())

@@ -164,18 +164,19 @@ fn expect_ruled_out(text: Str, reason: Str) {
 }
 
 // The boiler runs down, and after 100 s the press is too slow to carry itself over its peak.
+const flagging_press = """
+  boiler water=30ml burner=48W pressure=2bar
+  cylinder bore=12mm stroke=16mm
+  flywheel mass=350g diameter=90mm friction=6mNm
+  governor speed=900rpm throttle=1.2mm
+  machine press action=press torque=90mNm drive=10mm pulley=50mm grip=1.5N mass=400g
+  valve late cutoff=70% lead=4deg
+  """
+
 test "a press that jams late rules a setting out, however the work is staged" with scenarios {
   set_time_limit(120s)
-  flagging = """
-    boiler water=30ml burner=48W pressure=2bar
-    cylinder bore=12mm stroke=16mm
-    flywheel mass=350g diameter=90mm friction=6mNm
-    governor speed=900rpm throttle=1.2mm
-    machine press action=press torque=90mNm drive=10mm pulley=50mm grip=1.5N mass=400g
-    valve late cutoff=70% lead=4deg
-    """
   (script, stage) = each(("run 120s press", 1), ("run 60s press\nrun 60s press", 2))
-  expect_ruled_out("{flagging}\n{script}", "press jammed in stage {stage}")
+  expect_ruled_out("{flagging_press}\n{script}", "press jammed in stage {stage}")
 }
 
 const slow_grinder = """
@@ -505,5 +506,194 @@ test "size refuses a bad part, size or option, and names it" with scenarios {
       expect run_command("size shop bore 7mm --swing {bad}")
         == refusal("--swing {bad} should be from 0% to 100%")
     }
+  })
+}
+
+const mill = """
+  boiler water=150ml burner=170W pressure=2bar
+  cylinder bore=12mm stroke=16mm
+  flywheel mass=350g diameter=90mm friction=6mNm
+  governor speed=900rpm throttle=1.2mm
+  machine hammer action=hammer torque=60mNm drive=10mm pulley=40mm grip=5N mass=60g
+  machine saw action=saw torque=40mNm drive=14mm pulley=28mm grip=5N mass=80g
+  machine grinder action=steady torque=4mNm drive=20mm pulley=16mm grip=1N mass=120g
+  machine press action=press torque=90mNm drive=10mm pulley=50mm grip=3N mass=900g
+  valve short cutoff=15% lead=4deg
+  valve early cutoff=35% lead=4deg
+  valve half cutoff=50% lead=4deg
+  valve late cutoff=70% lead=4deg
+  valve full cutoff=95% compression=0%
+  run 5s
+  run 10s hammer
+  run 10s hammer saw
+  run 30s hammer saw grinder press
+  run 5s grinder
+  """
+
+fn mill_without_short() -> Text { mill.replace("valve short cutoff=15% lead=4deg\n", "") }
+
+test "compare scores just the chosen stage" with scenarios {
+  set_time_limit(120s)
+  expect_answer(mill_without_short(), "compare shop --stage 3", 0, """
+    These figures are for stage 3.
+    valve  cutoff  rpm  swing  water g  mg a turn  needs W
+    early     35%  957  7.11%    0.340      2.130       74
+    half      50%  959  5.04%    0.396      2.474       86
+    late      70%  956  4.32%    0.481      3.021      105
+    full      95%  948  3.79%    0.687      4.350      149
+
+    Steadiest:   full
+    Least water: early
+    Recommended: half
+
+    It starts by itself from 176 of 360 positions of the crank, in degrees.
+      It failed to move from 0-1, 85-176, 178-182, 276-356, 359.
+      It moved, but didn't get going, from 177, 357-358.
+    """)
+}
+
+test "the first stage's figures leave out the run-up" with scenarios {
+  set_time_limit(120s)
+  expect_answer(mill_without_short(), "compare shop --stage 1", 0, """
+    These figures are for stage 1.
+    valve  cutoff  rpm  swing  water g  mg a turn  needs W
+    early     35%  968  4.53%    0.126      1.556       55
+    half      50%  966  3.58%    0.143      1.779       62
+    late      70%  962  0.57%    0.184      2.292       80
+    full      95%  955  0.27%    0.257      3.234      112
+
+    Steadiest:   full
+    Least water: early
+    Recommended: full
+
+    It starts by itself from 299 of 360 positions of the crank, in degrees.
+      It failed to move from 0-1, 152-182, 337-359.
+      It moved, but didn't get going, from 149-151, 335-336.
+    """)
+}
+
+test "a setting that fails in the chosen stage has no row" with scenarios {
+  set_time_limit(120s)
+  expect_answer(mill, "compare shop --stage 4", 0, """
+    These figures are for stage 4.
+    valve  cutoff  rpm  swing  water g  mg a turn  needs W
+    early     35%  954  7.82%    1.142      2.396       83
+    half      50%  955  5.62%    1.335      2.797       97
+    late      70%  953  4.82%    1.616      3.391      117
+    full      95%  944  4.97%    2.309      4.890      167
+
+    With valve short, the engine stalled 7.4 s into stage 4.
+
+    Steadiest:   late
+    Least water: early
+    Recommended: half
+
+    It starts by itself from 176 of 360 positions of the crank, in degrees.
+      It failed to move from 0-1, 85-176, 178-182, 276-356, 359.
+      It moved, but didn't get going, from 177, 357-358.
+    """)
+}
+
+const flagging_twin = """
+  boiler water=60ml burner=75W pressure=30psi
+  cylinder bore=0.375in stroke=0.5in
+  cylinder bore=0.375in stroke=0.5in crank=90deg
+  flywheel mass=12oz diameter=3.5in friction=1ozin
+  governor speed=1000rpm band=15% throttle=0.04in
+  machine hammer action=hammer torque=8ozin drive=0.5in pulley=2in grip=5N mass=2oz
+  machine lathe action=steady torque=3ozin drive=0.5in pulley=1.5in grip=3N mass=6oz
+  valve early cutoff=40% lead=3deg
+  valve middle cutoff=65% lead=3deg
+  valve late cutoff=90% compression=0%
+  run 10s
+  run 2min hammer lathe
+  run 20s lathe
+  """
+
+test "needs W says over if the boiler ran down in the chosen stage" with scenarios {
+  set_time_limit(120s)
+  expect_answer(flagging_twin, "compare shop --stage 2", 0, """
+    These figures are for stage 2.
+    valve   cutoff   rpm   swing  water g  mg a turn   needs W
+    early      40%  1038   5.03%    4.947      2.383   over 89
+    middle     65%  1014  16.76%    6.696      3.303  over 120
+    late       90%   750  96.57%    6.804      4.536  over 122
+
+    Steadiest:   early
+    Least water: early
+    Recommended: early
+    Caution: the burner didn't keep up, and the boiler ended at 1.54 bar.
+
+    It starts by itself from 298 of 360 positions of the crank, in degrees.
+      It failed to move from 0-3, 74-93, 164-185, 265-275, 355-359.
+    """)
+}
+
+test "a boiler that runs down later brings a caution, but no over" with scenarios {
+  set_time_limit(120s)
+  two = flagging_twin.replace("valve late cutoff=90% compression=0%\n", "")
+  expect_answer(two, "compare shop --stage 1", 0, """
+    These figures are for stage 1.
+    valve   cutoff   rpm  swing  water g  mg a turn  needs W
+    early      40%  1050  4.06%    0.304      1.736       66
+    middle     65%  1041  1.76%    0.453      2.610       98
+
+    Steadiest:   middle
+    Least water: early
+    Recommended: middle
+    Caution: the burner didn't keep up, and the boiler ended at 0.46 bar.
+
+    It starts by itself from all 360 positions of the crank.
+    """)
+}
+
+test "a slow setting is passed over for a stage too" with scenarios {
+  set_time_limit(120s)
+  staged = hard_lathe + "\nvalve late cutoff=70% lead=4deg\nrun 10s lathe"
+  expect_answer(staged, "compare shop --stage 2", 0, """
+    These figures are for stage 2.
+    valve  cutoff   rpm  swing  water g  mg a turn  needs W
+    short     20%   785  2.28%    0.285      2.182       62
+    late      70%  1208  8.24%    0.727      3.612      158
+
+    Steadiest:   short
+    Least water: short
+    Recommended: late
+    Valve short scores better, but it ran below the governor's band.
+
+    It starts by itself from 202 of 360 positions of the crank, in degrees.
+      It failed to move from 0-9, 109-194, 299-359.
+      It moved, but didn't get going, from 108.
+    """)
+}
+
+test "with no rows, there's no line about the stage" with scenarios {
+  set_time_limit(120s)
+  expect_answer("{flagging_press}\nrun 120s press", "compare shop --stage 1", 1, """
+    With valve late, the engine kept turning, but press jammed in stage 1.
+
+    No valve setting ran the whole workshop, so none is recommended.
+    """)
+}
+
+test "compare refuses a stage just as draw does" with scenarios {
+  with_shop(mill, () => {
+    for stage in [6, 0, -1, Int.min_value(), Int.max_value()] {
+      expect run_command("compare shop --stage {stage}") == refusal("--stage should be from 1 to 5")
+    }
+
+    for stage in ["two", "1.5", "99999999999999999999"] {
+      refused = run_command("compare shop --stage {stage}")
+      expect refused.exit_code == 2 and refused.stdout == ""
+      expect refused.stderr.lines()[0]
+        == run_command("draw shop --stage {stage}").stderr.lines()[0].replace("draw", "compare")
+    }
+  })
+}
+
+test "reserve and size don't take a stage" with scenarios {
+  with_shop(bench, () => {
+    refused = run_command("{each("reserve shop", "size shop bore 12mm")} --stage 1")
+    expect refused.exit_code == 2 and refused.stdout == "" and refused.stderr.contains("--stage")
   })
 }

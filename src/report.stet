@@ -145,14 +145,15 @@ fn watts_text(needed: BurnerNeed) -> Text {
   }
 }
 
-// A table of the settings that ran the workshop, and then a line for each that didn't.
+// A table of the settings that ran the workshop, at least as far as any chosen stage, and then a
+// line for each that didn't.
 pub fn settings(workshop: Workshop, compared: Comparison) -> List<Text> {
   var rows: List<List<Text>> = [
     ["valve", "cutoff", "rpm", "swing", "water g", "mg a turn", "needs W"],
   ]
   var failures = ""
   for index, setting in workshop.settings {
-    match compared.verdicts[index] {
+    match compared.rows[index] {
       :failed(_) => failures.add(verdict(workshop, setting.name, compared.trials[index]))
       :ran(score) => rows.push([
         setting.name,
@@ -161,40 +162,46 @@ pub fn settings(workshop: Workshop, compared: Comparison) -> List<Text> {
         swing_text(score),
         figures.grams(score.water_used, 3),
         figures.decimal(score.water_per_turn, 1_000_000_000, 3),
-        watts_text(compared.trials[index].burner_needed(workshop)),
+        watts_text(compared.trials[index].burner_needed(workshop, compared.stage)),
       ])
     }
   }
 
   var sections = List<Text>()
   if rows.size > 1 {
-    sections.push(format_table(rows, [:left, :right, :right, :right, :right, :right, :right]))
+    heading = compared.stage.map(index => "These figures are for stage {index + 1}.\n") else ""
+    sections.push(
+      heading + format_table(rows, [:left, :right, :right, :right, :right, :right, :right])
+    )
   }
 
   if not failures.is_empty() { sections.push(failures) }
   sections
 }
 
+// Why the best score isn't the chosen setting's, if it isn't.
+fn passed_over(workshop: Workshop, compared: Comparison, chosen: Size) -> Text {
+  top_scorer = best(compared.rows, :both) else panic("the chosen setting has a row")
+  if not compared.rows[top_scorer].is_slow() or compared.rows[chosen].is_slow() { return "" }
+
+  name = workshop.settings[top_scorer].name
+  "Valve {name} scores better, but it ran below the governor's band.\n"
+}
+
 pub fn recommendation(workshop: Workshop, compared: Comparison) -> Text {
-  (some(chosen), some(steadiest), some(thriftiest), some(top_scorer)) = (
-    compared.recommended,
-    best(compared.verdicts, :steady),
-    best(compared.verdicts, :thrifty),
-    best(compared.verdicts, :both),
-  ) else return "No valve setting ran the whole workshop, so none is recommended.\n"
-
-  passed_over = if top_scorer == chosen {
-    ""
-  } else {
-    name = workshop.settings[top_scorer].name
-    "Valve {name} scores better, but it ran below the governor's band.\n"
-  }
-
-  """
+  none_ran = "No valve setting ran the whole workshop, so none is recommended.\n"
+  (some(steadiest), some(thriftiest)) =
+    (best(compared.rows, :steady), best(compared.rows, :thrifty)) else return none_ran
+  leaders = """
     Steadiest:   {workshop.settings[steadiest].name}
     Least water: {workshop.settings[thriftiest].name}
+    """
+  chosen = compared.recommended else return "{leaders}\n{none_ran}"
+
+  """
+    {leaders}
     Recommended: {workshop.settings[chosen].name}
-    {passed_over}{cautions(workshop, compared.trials[chosen])}
+    {passed_over(workshop, compared, chosen)}{cautions(workshop, compared.trials[chosen])}
     """
 }
 

@@ -697,3 +697,64 @@ test "reserve and size don't take a stage" with scenarios {
     expect refused.exit_code == 2 and refused.stdout == "" and refused.stderr.contains("--stage")
   })
 }
+
+test "the best setting for a stage is passed over if it stalls later" with scenarios {
+  set_time_limit(120s)
+  expect_answer(mill, "compare shop --stage 2", 0, """
+    These figures are for stage 2.
+    valve  cutoff  rpm  swing  water g  mg a turn  needs W
+    short     15%  952  3.72%    0.224      1.412       49
+    early     35%  962  6.11%    0.294      1.831       64
+    half      50%  963  4.98%    0.345      2.151       75
+    late      70%  959  2.17%    0.421      2.631       91
+    full      95%  952  2.14%    0.600      3.783      130
+
+    Steadiest:   full
+    Least water: short
+    Recommended: late
+    Valve short is passed over, since it failed later in the script.
+    With valve short, the engine stalled 7.4 s into stage 4.
+
+    It starts by itself from 226 of 360 positions of the crank, in degrees.
+      It failed to move from 0-1, 109-176, 178-182, 299-356, 359.
+    """)
+}
+
+test "a setting that stalls later keeps its row, with no remark if it wouldn't have won"
+    with scenarios {
+  set_time_limit(120s)
+  with_shop(mill, () => {
+    stdout = run_command("compare shop --stage 3").stdout
+    expect stdout.contains("\nshort     15%  869  11.49%    0.240      1.657       52\n")
+    expect stdout.contains("  149\n\nSteadiest:   full\nLeast water: short\nRecommended: half\n\n")
+  })
+}
+
+test "nothing is recommended for a stage if every setting fails later" with scenarios {
+  with_shop(bench.replace("40mNm", "2000mNm"), () => {
+    compared = run_command("compare shop --stage 1")
+    expect compared.exit_code == 1
+    expect compared.stdout.starts_with("These figures are for stage 1.\nvalve ")
+    expect compared.stdout.ends_with("""
+
+      Steadiest:   half
+      Least water: half
+      Valve half is passed over, since it failed later in the script.
+      With valve half, the engine kept turning, but saw jammed in stage 2.
+      No valve setting ran the whole workshop, so none is recommended.
+
+      """)
+  })
+}
+
+test "a setting that's slow only in another stage is still passed over" with scenarios {
+  set_time_limit(120s)
+  two = hard_lathe.replace("run 30s", "valve late cutoff=70% lead=4deg\nrun 10s\nrun 30s")
+  with_shop(two, () => {
+    stdout = run_command("compare shop --stage 1").stdout
+    expect stdout.contains("\nshort     20%  1218  5.78% ")
+    expect stdout.contains(
+      "Recommended: late\nValve short scores better, but it ran below the governor's band.\n\n"
+    )
+  })
+}

@@ -179,13 +179,25 @@ pub fn settings(workshop: Workshop, compared: Comparison) -> List<Text> {
   sections
 }
 
-// Why the best score isn't the chosen setting's, if it isn't.
-fn passed_over(workshop: Workshop, compared: Comparison, chosen: Size) -> Text {
+// It's empty unless the best score is that of a slow setting, and the chosen one isn't slow.
+fn passed_over_as_slow(workshop: Workshop, compared: Comparison, chosen: Size) -> Text {
   top_scorer = best(compared.rows, :both) else panic("the chosen setting has a row")
   if not compared.rows[top_scorer].is_slow() or compared.rows[chosen].is_slow() { return "" }
 
   name = workshop.settings[top_scorer].name
   "Valve {name} scores better, but it ran below the governor's band.\n"
+}
+
+// What went wrong with each setting that looks a better choice in the chosen stage.
+fn passed_over_as_failing(workshop: Workshop, compared: Comparison) -> Text {
+  var text = ""
+  for index, setting in workshop.settings {
+    if not compared.lost_by_failing_later(index) { continue }
+    text.add("Valve {setting.name} is passed over, since it failed later in the script.\n")
+    text.add(verdict(workshop, setting.name, compared.trials[index]))
+  }
+
+  text
 }
 
 pub fn recommendation(workshop: Workshop, compared: Comparison) -> Text {
@@ -196,12 +208,14 @@ pub fn recommendation(workshop: Workshop, compared: Comparison) -> Text {
     Steadiest:   {workshop.settings[steadiest].name}
     Least water: {workshop.settings[thriftiest].name}
     """
-  chosen = compared.recommended else return "{leaders}\n{none_ran}"
+  failing = passed_over_as_failing(workshop, compared)
+  chosen = compared.recommended else return "{leaders}\n{failing}{none_ran}"
+  slow = passed_over_as_slow(workshop, compared, chosen)
 
   """
     {leaders}
     Recommended: {workshop.settings[chosen].name}
-    {passed_over(workshop, compared, chosen)}{cautions(workshop, compared.trials[chosen])}
+    {slow}{failing}{cautions(workshop, compared.trials[chosen])}
     """
 }
 

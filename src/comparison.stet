@@ -1,6 +1,6 @@
 // Runs the load script with every valve setting, and chooses among them.
 import parallel
-import ./trial { Fault, StageResult, Trial }
+import ./trial { Fault, StageResult, Stretch, Trial }
 import ./units { Picograms, Speed, turn }
 import ./workshop { Workshop }
 
@@ -91,8 +91,34 @@ pub fn judge(workshop: Workshop, trial: Trial, stage: Size? = none) -> Verdict {
   :ran(score(trial.scored_stages(stage), is_slow: trial.slow_stage(workshop) is not none))
 }
 
+// Whether every figure comes from that stretch alone.
+spec fn Score.is_of(self, own: Stretch) -> Bool {
+  own.steps != 0
+    and @mean_speed == own.turned / own.steps
+    and @mean_speed != 0
+    and @water_used == own.water_used
+    and @water_per_turn == own.water_used * turn / max(own.turned, turn)
+    and @swing == (max(own.fastest, 0) - own.slowest) * 1_000_000 / @mean_speed
+}
+
+// Whether it has that stage's figures if the trial got through the stage, and otherwise has none.
+spec fn Verdict.is_row_for(self, trial: Trial, workshop: Workshop, stage: Size) -> Bool {
+  match self {
+    :ran(found) => trial.ran_through(workshop, stage) and found.is_of(trial.stages[stage].stretch)
+    :failed(_) => not trial.ran_through(workshop, stage)
+  }
+}
+
 // The verdict as it stood at the end of the chosen stage, if the trial failed only after that.
 fn row_for(workshop: Workshop, trial: Trial, verdict: Verdict, stage: Size?) -> Verdict {
+  claim if stage is none or verdict is :ran(_) { result == verdict }
+  claim if stage is some(index)
+      and index < workshop.stages.size
+      and trial.is_truthful(workshop)
+      and verdict.is_fair_to(trial, workshop, stage) {
+    result.is_row_for(trial, workshop, index)
+  }
+
   if verdict is :failed(_)
       and stage is some(index)
       and trial.is_faultless_through(workshop, index) {
@@ -180,6 +206,17 @@ pub fn compare(workshop: Workshop, stage: Size? = none) -> Comparison {
   claim every index, setting in workshop.settings {
     result.trials[index] == trial.run(workshop, setting.timing)
       and result.verdicts[index].is_fair_to(result.trials[index], workshop, stage)
+  }
+
+  // With a stage, just the settings that got through it have figures, from that stage alone.
+  claim result.stage == stage, result.rows.size == workshop.settings.size
+  claim if stage is some(chosen) {
+    every index, row in result.rows { row.is_row_for(result.trials[index], workshop, chosen) }
+  }
+
+  // A setting that ran the workshop is ranked by the figures in its row.
+  claim every index, verdict in result.verdicts {
+    if stage is none or verdict is :ran(_) { result.rows[index] == verdict }
   }
 
   // Nothing jammed or slipped badly for the recommended one, and there's none only if all failed.

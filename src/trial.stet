@@ -170,13 +170,21 @@ pub spec fn Trial.kept_turning(self, workshop: Workshop) -> Bool {
 // Whether it has a result for each stage, and each took all of its steps forward.
 pub spec fn Trial.finished_every_stage(self, workshop: Workshop) -> Bool {
   @stages.size == workshop.stages.size and every index, stage in @stages {
-    stage.stretch.steps == workshop.stages[index].steps and stage.stretch.went_forward()
+    stage.stretch.ending is :finished
+      and stage.stretch.steps == workshop.stages[index].steps
+      and stage.stretch.went_forward()
   }
 }
 
 // Whether it's called finished only if it got through the script, and otherwise for a true reason.
+// Each of its stages is called finished only if it took all of its steps forward.
 pub spec fn Trial.is_truthful(self, workshop: Workshop) -> Bool {
   @ending == ending_at(@last_speed, @water.boiler)
+    and @stages.size <= workshop.stages.size
+    and (every index, stage in @stages {
+      stage.stretch.was_given(workshop.stages[index].steps)
+        and (stage.stretch.ending is not :finished or stage.stretch.went_forward())
+    })
     and if @ending is :finished {
       @kept_turning(workshop) and @finished_every_stage(workshop)
     } else {
@@ -399,7 +407,13 @@ pub fn Trial.burner_needed(self, workshop: Workshop, chosen: Size? = none) -> Bu
   boiler = workshop.engine.boiler
   stages = @scored_stages(chosen)
   var milliwatts = 0
-  for stage in stages {
+  for index, stage in stages {
+    invariant if chosen is some(at) {
+      spec own = @stages[at].stretch
+      milliwatts
+        == if index == 0 { 0 } else { max(boiler.milliwatts_to_boil(own.water_used, own.steps), 0) }
+    }
+
     stretch = stage.stretch
     milliwatts = max(milliwatts, boiler.milliwatts_to_boil(stretch.water_used, stretch.steps))
   }

@@ -334,6 +334,7 @@ fn Trial.machine_fault(self, workshop: Workshop, count: Size) -> Fault? {
   claim if @ending is :finished and result is some(fault) { @had(workshop, fault) }
 
   for index, stage in @stages[..count] {
+    // No earlier stage had a fault, so one that's found here is the earliest.
     invariant @worked_through(workshop, index)
 
     working = workshop.stages[index].working

@@ -23,6 +23,10 @@ set -eu
 "$PROGRAM" compare shop > out
 grep -q '^Recommended: ' out
 
+# Its one stage is the whole script.
+"$PROGRAM" compare shop --stage 1 > staged
+{ echo 'These figures are for stage 1.'; cat out; } | diff - staged
+
 "$PROGRAM" draw shop > out
 test "$(grep -c '^Cylinder' out)" = 16
 

@@ -6,6 +6,7 @@ slipping belts through it, 20,000 times for each simulated second.
 
     stet build -o tmp/steam
     tmp/steam compare examples/mill.txt              # try every valve setting, and recommend one
+    tmp/steam compare examples/mill.txt --stage 3    # the same, by the figures of just one stage
     tmp/steam run examples/twin.txt --valve late     # speeds, belt slip, water and dead positions
     tmp/steam draw examples/mill.txt --valve half --stage 3   # pressure through each stroke
     tmp/steam reserve examples/mill.txt              # how much more load each setting copes with
@@ -77,6 +78,35 @@ Cylinder 1, head end, in bar. The mean effective pressure is 0.05.
   out → ==============================---------------------------....
  back ← -------......................................................
 ```
+
+## Comparing on one stage
+If only one job needs a steady speed, give `compare` its stage. The stage begins with the engine as
+the run-up and the earlier stages left it. Each setting that ran the workshop to the end of that stage
+gets a row, whose figures come from that stage alone.
+
+```
+$ tmp/steam compare examples/mill.txt --stage 2
+These figures are for stage 2.
+valve  cutoff  rpm  swing  water g  mg a turn  needs W
+short     15%  952  3.72%    0.224      1.412       49
+early     35%  962  6.11%    0.294      1.831       64
+half      50%  963  4.98%    0.345      2.151       75
+late      70%  959  2.17%    0.421      2.631       91
+full      95%  952  2.14%    0.600      3.783      130
+
+Steadiest:   full
+Least water: short
+Recommended: late
+Valve short is passed over, since it failed later in the script.
+With valve short, the engine stalled 7.4 s into stage 4.
+
+It starts by itself from 226 of 360 positions of the crank, in degrees.
+  It failed to move from 0-1, 109-176, 178-182, 299-356, 359.
+```
+
+The whole script is still run, and takes as long. A setting that fails later keeps its row, and may
+be the steadiest or use the least water, but it's never recommended. *Slow* and the cautions still
+cover every stage. *Needs W* is for the chosen stage, so the rest of the script may need more.
 
 ## How much is in reserve, and what size to build
 `compare` takes no account of reserve, so an engine that it recommends may have little to spare.
@@ -183,6 +213,10 @@ figures.
   are. None of those that it was chosen among scores steadier or thriftier without being worse at the
   other. Each score follows from its stages' figures. That a stage's water use and its slowest and
   fastest instants are recorded rightly is only tested, and so is where the governor's band begins.
+- All of that holds with `--stage` too, where a score is that stage's. A setting then has figures
+  exactly if it finished that stage with no jam or bad slip so far. Its speed, swing and water follow
+  from that stage's record alone, and so does the burner for a stage. Putting those in the table, that
+  `run` shows the same rpm and water, and naming the settings that are passed over are only tested.
 - A setting's reserve is a step at which it coped, as it did at every step below. Unless that's 100%,
   it doesn't cope at the next, and what's said to give way there is the first weakness that applies.
   Each step raises the torques and changes nothing else. That holds on any number of cores. Working
@@ -221,6 +255,8 @@ The lemmas behind these are in src/proofs/, and their saved searches are in proo
   belt's grip, and which belts are on.
 - That a size is read as if it were typed into the file, and that the figures which `reserve` and
   `size` print are those that `compare` prints for a file that's edited by hand (src/by_hand.tests).
+- That what `compare --stage` prints is what's worked out from `run` for each setting
+  (src/one_stage.tests).
 - Finding the moment when an engine with no flick sets off.
 - Reading the file and the options, and all that's printed and drawn, including the cautions,
   *needs W* and the exit codes of every command but `compare`.

@@ -8,10 +8,11 @@ expect_as_in_readme() {
   command=$1
   shift
   "$PROGRAM" "$command" "$project/examples/mill.txt" "$@" > out
-  sed -n "/^\\$ .* $command examples\/mill.txt/,/^\`\`\`/p" "$project/README.md" | sed '1d;$d' | diff - out
+  sed -n "/^\\$ .* $command examples\/mill.txt${*:+ $*}\$/,/^\`\`\`/p" "$project/README.md" | sed '1d;$d' | diff - out
 }
 
 expect_as_in_readme compare
+expect_as_in_readme compare --stage 2
 
 # The steps of a reserve go in batches, whose size depends on the number of cores.
 for cores in 1 3 16; do

@@ -199,47 +199,37 @@ figures.
 
 **Proved,** whenever the program gives an answer:
 - The water in the boiler, the cylinders and the exhaust adds up to exactly what was filled, and
-  none of them holds less than nothing. A cruise (below) keeps its own water for a while. It neither
-  makes nor loses any, and hands back just what's in each vessel.
-- A setting is recommended only if its crank moved forward in every step of the run-up and the
-  script. In a cruise too, the crank turns by just the speeds that are counted.
-- A trial is said to have stalled, run away or boiled dry only if its last step did. `compare` judges
-  a setting to have run the workshop exactly if it finished every stage, and no working machine
-  stood still at the end of one or lost over a quarter of its turns in one. No other is recommended.
-  A jam or a slip that it reports is from the earliest stage with either, and a jam comes first.
-  Recording a machine's turns and its last speed is only tested, and so is naming the first of two
-  machines with the same fault.
-- If any settings ran the workshop, `compare` recommends one of those, and it's slow only if they all
-  are. None of those that it was chosen among scores steadier or thriftier without being worse at the
-  other. Each score follows from its stages' figures. That a stage's water use and its slowest and
-  fastest instants are recorded rightly is only tested, and so is where the governor's band begins.
-- All of that holds with `--stage` too, where a score is that stage's. A setting then has figures
-  exactly if it finished that stage with no jam or bad slip so far. Its speed, swing and water follow
-  from that stage's record alone, and so does the burner for a stage. Putting those in the table, that
-  `run` shows the same rpm and water, and naming the settings that are passed over are only tested.
-- A setting's reserve is a step at which it coped, as it did at every step below. Unless that's 100%,
-  it doesn't cope at the next, and what's said to give way there is the first weakness that applies.
-  Each step raises the torques and changes nothing else. That holds on any number of cores. Working
-  out the watts that a stage's water takes, and recording its last pressure, are only tested.
-- A size will do exactly if one of its settings has the reserve and the swing that were asked for.
+  none of them holds less than nothing.
+- A setting is recommended only if it ran the workshop, with its crank moving forward in every step
+  of the run-up and the script.
+- `compare` judges a setting to have run the workshop exactly if it finished every stage, with no
+  machine jammed or losing over a quarter of a stage's turns.
+- An engine is said to have stalled, run away or boiled dry only if it did. A jam or a slip that's
+  reported is from the earliest stage with either, and a jam comes first.
+- If any setting ran the workshop, `compare` recommends one, and it's slow only if all that ran are.
+  No other that ran is steadier or thriftier while no worse at either, except a slow one
+  that's passed over.
+- All of that holds with `--stage` too, where steadier and thriftier mean in that stage. A setting
+  has figures exactly if it finished that stage with no jam or bad slip so far, and they're worked
+  out from that stage's record alone.
+- A setting coped at its reserve, and at every step below. Unless that's 100%, it doesn't cope at
+  the next step, and what's said to give way there is the first thing in the list above that
+  applies. Each step raises the torques and changes nothing else, on any number of cores.
+- A size will do exactly if one of its settings has the reserve and the swing that you asked for.
   The one that's named is the first of the smallest that will do, and none is named only if none
-  will. With the valve that's named, it kept turning, and coped at each step that was asked for. No
-  setting that a row's was chosen among ranks ahead of it. That a tie between settings goes to the
-  first is only tested.
-- Each of the 360 starting positions is in the list of dead ones exactly if the crank, let go from
-  rest there, never gets a degree away in 20 s. That holds although a try ends once the engine has
-  settled. Telling an engine that started from one that only moved is only tested.
-- No belt pulls harder than its grip in any step, even where the belts that grip are stepped as one
-  weight, or in a cruise's batches. Outside a batch, a turning flywheel loses to each belt just what
-  the belt gives its machine. That a machine's load is the right one for its angle is only tested,
-  and so is that a batch leaves the flywheel as single steps would.
-- From the same water and crank angle, a cruise's step of the boiler, or of the cylinders, either
-  gives up or leaves the same water and torque as the general step. That whole cruises, with their
-  governor and belts, come out the same is only tested.
-- As a cruise moves steam in and out of a cylinder, no sum overflows, and no vessel gives up more
-  than it holds.
-- Nothing is allocated through a stage, even to record a graph, or through a starting try. Saving a
+  will. With the valve that's named, it kept turning, and coped at each step that you asked for.
+- A starting position is called dead exactly if the crank, let go from rest there, never gets a
+  degree away in 20 s. The tries have the first stage's belts on, even with `--stage`.
+- No belt ever pulls harder than its grip.
+- Stepping through a stage or a starting try allocates nothing, even to record a graph. Saving a
   stage's results does allocate.
+
+The program takes shortcuts for speed, such as the *cruise* that's described below, and those rules
+hold with them. This much more is proved of the shortcuts:
+- One step of a cruise's boiler or cylinders gives the same water and torque as an ordinary step, or
+  else hands the work back. As it moves steam in and out of a cylinder, no sum overflows, and no
+  vessel gives up more than it holds.
+- Outside a cruise, a turning flywheel loses to each belt just what the belt gives its machine.
 
 The lemmas behind these are in src/proofs/, and their saved searches are in proofs/found/.
 
@@ -247,19 +237,25 @@ The lemmas behind these are in src/proofs/, and their saved searches are in proo
 - The physics, against a published steam table, the textbook indicator diagram, dead positions worked
   out by hand, and a separate model in floats. That agrees to 1% at 2 bar, for one to three
   cylinders, single or double acting, through a script of every kind of machine.
-- That every shortcut gives exactly the answers of the plain engine in src/plain.tests, on generated
-  workshops for about four seconds each, and on both sides of a cruise's limits.
+- That the engine in the proofs is the one in the file: its sizes, its valve timing, the bottom of
+  its governor's band, each machine's load and grip, and which belts are on.
+- The record of each stage, which the proved judgments rest on: its water use, its slowest and
+  fastest instants, its last pressure, and each machine's turns and last speed.
+- Turning a stage's water use into the watts of *needs W*.
+- That settings are ranked by swing times water per turn, in `compare` and in a row of `size`, and
+  that a tie goes to the first.
+- Telling an engine that started from one that only moved, and finding the moment when one with no
+  flick sets off.
+- That whole runs with the shortcuts give exactly the answers of the plain engine in
+  src/plain.tests, on generated workshops for about four seconds each, and on both sides of a
+  cruise's limits.
+- That `reserve` and `size` print what `compare` does for a file that's edited by hand
+  (src/by_hand.tests), and that `compare --stage` agrees with `run` (src/one_stage.tests).
 - That the program works only in integers. Floats fill the tables while it's built, and
   test/integers_only.sh looks for them in the machine code of every module, if objdump is installed.
-- That the engine in the proofs above is the one in the file: its sizes, its valve timing, each
-  belt's grip, and which belts are on.
-- That a size is read as if it were typed into the file, and that the figures which `reserve` and
-  `size` print are those that `compare` prints for a file that's edited by hand (src/by_hand.tests).
-- That what `compare --stage` prints is what's worked out from `run` for each setting
-  (src/one_stage.tests).
-- Finding the moment when an engine with no flick sets off.
-- Reading the file and the options, and all that's printed and drawn, including the cautions,
-  *needs W* and the exit codes of every command but `compare`.
+- Reading the file, the sizes and the options, the exit codes, and all that's printed and drawn.
+  That includes the cautions, `Steadiest` and `Least water`, which settings are named as passed over,
+  which of two faulty machines is named, and that the dead positions shown are the named setting's.
 
 **Checked as it runs:** everywhere else, that no integer overflows and no vessel gives up more water
 than it holds. Either would stop the program. Tests try mixtures of the extreme sizes.

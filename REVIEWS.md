@@ -67,3 +67,69 @@ These look deliberate, but each could mislead a builder.
 6. **Dead positions are for the first stage's belts, whatever `--stage` says.** The mill's first
    stage has none on, and `late` starts from 226 positions. With all four on, it starts from 209.
    The output doesn't say which load it's for.
+
+## 2027-01-09, second review, at 177988a
+One cosmetic bug, in `draw`, and six more gaps. The first two gaps can change what a builder is told
+to build, with no warning. I found no panic. The code is as it was, so all of the above is still open.
+
+### What I tried
+- 800 random workshops through `draw`, about half of them with no flick. Reversing the machines,
+  adding an unused one and cutting each stage in two changed no diagram. 200 of them also went
+  through `run`, and 80 through `size`, for `stroke`, `pressure`, `burner` and `flywheel`.
+- Work done against steam used, for 79 engines that held a fairly steady speed. None beat Carnot's
+  limit, except two that were coasting.
+- Small changes to a script: a stage that's a moment longer, a machine that's used again after a
+  rest, a run-up that's too short, a boiler that recovers, and one that's nearly dry.
+- Odd sizes and options for `size`, one core against four, a link, and the output fed back in.
+- Slow starting tries. With 8 cylinders and 16 machines, `run` took 11 s on four cores.
+
+### Bug: `draw` sometimes leaves the lead off the valve's strip
+Run `draw examples/mill.txt --valve half --stage 3`, which is the README's own example.
+
+    head end:  back ← -------......................................................
+    rod end:   back ← =------......................................................
+
+- **Right answer:** both begin with `=`. `half` has `lead=4deg`, so each end is open to steam as its
+  piston comes home.
+- **What it did:** it shows the head end shut until dead center, as if it had no lead. Change stage 3
+  from `10s` to `10.01s`, and the `=` appears. One was missing for 13 of the 200 lengths from 10s to
+  10.199s.
+
+### For the owner to decide
+Each of these follows the rules as they're written. They're numbered on from the list above.
+
+7. **When a machine is used again after a rest, luck can decide the recommendation and the
+   reserve.** It restarts wherever it coasted to a stop. If its peak load is more than its belt can
+   pull, it jams from some positions and not from others, and the valve setting gets the blame. In
+   the mill, give the saw `grip=2.5N`, and add `run 30s saw` at the end. Then vary stage 4:
+
+       stage 4  saw jammed in stage 6 with  recommended
+       30s      early, late, full           half
+       32s      early                       late
+       35s      half, late, full            early
+
+   The mill's own press is such a machine. Just add `run 30s press` to the mill, and `size FILE bore
+   12mm` says that it will do, with 30% in reserve. With stage 4 at `30.1s`, it says `None of these
+   will do`, with 10%. With `grip=8N` on the press, the reserve is 70% both times. Should there be a
+   caution for a belt that can't start its machine from every position?
+8. **A run-up that's too short for the flywheel spoils the comparison, and may get no caution.** In
+   the mill, set the flywheel to `mass=2kg diameter=150mm`, and stage 4 to `3min`. The default 5 s
+   leaves the engine still gathering speed in stage 1, and that counts as swing. `compare` recommends
+   `full`, which uses the most water and has 0% in reserve, with no caution. `size FILE flywheel 1kg
+   2kg 3kg --swing 1.2%` says that none will do, and gives 2kg a swing of 11.94%. Add
+   `start run-up=1min`, and `half` is recommended, and 2kg will do, with 1.08%.
+9. **The burner's caution covers only the end of the script.** The README says that with `--stage`,
+   "the cautions still cover every stage". In examples/twin.txt, keep only valve `early`, and change
+   the last stage to `run 3min`. The boiler falls from 2.07 to 1.57 bar in stage 2, and then recovers.
+   `compare FILE --stage 1` shows a *needs W* of 66 for the 75W burner, with no `over` and no caution.
+10. **The caution about speed gives the first slow stage, and not the worst.** Give the mill only
+    `valve trim cutoff=18% lead=20deg`, and the stages `run 20s hammer saw grinder` and `run 30s
+    hammer saw grinder press`. `compare` cautions that it averaged 805 rpm in stage 1, which is 5 rpm
+    below the band. It doesn't say that it averaged 508 rpm in stage 2.
+11. **The same work passes or fails by how it's cut into lines.** The turns that a machine loses in
+    getting up to speed count as slip. In the mill, give the grinder `grip=0.51N`. `compare`
+    recommends `late`, with no word of the 21% slip that `run` shows. Write stage 4 as two lines of
+    `15s`, and no setting runs the workshop.
+12. **`draw`'s one turn can be far from typical.** A geared-down machine's load takes several turns
+    to come round. For the README's example, the head end's mean effective pressure is 0.05 bar.
+    With stage 3 at `10.1s`, it's 0.69 bar. Nothing says that the turns differ so much.

@@ -758,3 +758,28 @@ test "a setting that's slow only in another stage is still passed over" with sce
     )
   })
 }
+
+fn heavy_mill() -> Text {
+  mill.replace("350g diameter=90mm", "2kg diameter=150mm").replace("run 30s", "run 3min")
+}
+
+test "a heavy flywheel is scored once it has gathered speed" with scenarios {
+  set_time_limit(120s)
+  expect_comparison(heavy_mill(), """
+    valve  cutoff  rpm  swing  water g  mg a turn  needs W
+    early     35%  958  1.29%    7.724      2.304       83
+    half      50%  958  1.09%    8.993      2.683       96
+    late      70%  955  1.11%   10.881      3.257      116
+    full      95%  946  1.31%   15.649      4.728      166
+
+    With valve short, the engine stalled 98.0 s into stage 4.
+
+    Steadiest:   half
+    Least water: early
+    Recommended: half
+
+    It starts by itself from 176 of 360 positions of the crank, in degrees.
+      It failed to move from 0-1, 85-176, 178-182, 276-356, 359.
+      It moved, but didn't get going, from 177, 357-358.
+    """)
+}

@@ -1,3 +1,4 @@
+import sim
 import ./helpers { Diary, bench }
 import ./plain { PlainEngine }
 import ./quantity { Quantity }
@@ -124,6 +125,56 @@ test "any engine that runs from rest gets through its trial with no flick" (_run
   }
 
   panic("many generated engines run from rest")
+}
+
+// How long a run-up someone would give the plain engine, who noted its speed at every instant.
+fn seconds_to_gather_speed(shop: Workshop) -> Int {
+  var plain = PlainEngine.new(shop.engine, shop.settings[0].timing, 0, shop.start.flick)
+  plain.drive.set_belts(shop.stages[0].working)
+
+  var earlier = 0
+  for second in 1..120 {
+    var fastest = 0
+    for _ in 0..20_000 {
+      if plain.step() is not :forward or plain.boiler == 0 { return second }
+      fastest = max(fastest, plain.drive.speed)
+    }
+
+    if second % 5 == 0 and F64(fastest) <= 1.005 * F64(earlier) { return second }
+    earlier = max(earlier, fastest)
+  }
+
+  120
+}
+
+// The bench with any flywheel, flick and valve, and no run-up of its own. Some stall or boil dry.
+fn any_unsettled_bench() -> Text {
+  bench
+    .replace("100ml", sim.one_of(["1ml", "100ml", "100ml"]))
+    .replace("500g", "{200 + Sim.below(6000)}g")
+    .replace("50%", "{10 + Sim.below(80)}%")
+    .replace("flick=600rpm run-up=0.2s", "flick={100 + Sim.below(600)}rpm")
+    .replace("run 0.3s", sim.one_of(["run 0.3s", "run 0.3s saw"]))
+}
+
+test "with no run-up given, the script waits just as long as the engine gathers speed" (_run: u8) {
+  set_time_limit(120s)
+  text = any_unsettled_bench()
+  trace(text)
+  shop = workshop.parse(text)
+  given = workshop.parse(text.replace("start", "start run-up={seconds_to_gather_speed(shop)}s"))
+  expect run(shop, shop.settings[0].timing) == run(given, given.settings[0].timing)
+}
+
+test "a run-up that's given is kept exactly, and any other ends at 2 min" {
+  set_time_limit(120s)
+  (run_up, steps) = each(("run-up=0s", 0), ("run-up=5s", 100_000), ("", 2_400_000))
+  shop = workshop.parse(
+    bench
+      .replace("500g diameter=110mm", "20kg diameter=300mm")
+      .replace("flick=600rpm run-up=0.2s", "flick=30rpm {run_up}")
+  )
+  expect run(shop, shop.settings[0].timing).steps == steps + 16_000
 }
 
 type Extreme = usual | least | most

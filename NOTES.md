@@ -36,6 +36,8 @@
 - With `flick=0rpm`, an engine that starts by itself from 0 degrees may first wait for steam or kick
   back, and its run-up begins when it sets off for good. A flick that dies away is a stall.
 - The run-up and the starting tries have the first stage's belts on. The run-up isn't scored.
+- Each setting, size and step of a reserve finds the length of its own run-up, unless the file gives
+  one. It uses water all that time, and the engine can stall or boil dry in it.
 - A starting position is dead if the crank never gets a degree from it in 20 s, even if it would
   move later. The engine has started if it gets two turns forward in that time, even after a kick
   backward of under two turns, and even if it then stops. Other cases are listed apart.

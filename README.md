@@ -189,8 +189,13 @@ refused, with its range. Settings with no default are required.
 | | `release` | where the exhaust opens | 95%, or a later cutoff |
 | | `compression` | how much of the return is left when it shuts | 10% |
 | `start`, optional | `flick` | the speed that a finger gives the flywheel, at 0 degrees. With 0rpm, it has to start by itself from there | 300rpm |
-| | `run-up` | time to settle before the script | 5s |
+| | `run-up` | time to settle before the script | as long as it gathers speed |
 | `run TIME MACHINES...` | | a stage of the load script, with those machines' belts on | |
+
+With no `run-up`, each run of a setting has 5 s, and then 5 s more for as long as the engine is
+*gathering speed*, up to 2 min in all. It's gathering speed if its fastest instant in the last second
+is over 0.5% above its fastest before that. An engine that settles very slowly gains less than that,
+or takes longer, so it needs its own `run-up`. One that you give is kept exactly.
 
 ## How far to trust it
 The steam is saturated, valves snap open and shut, nothing leaks, and friction doesn't change with

@@ -14,7 +14,7 @@ import ./workshop { Part, Setting, Workshop }
 pub data Answer { text: Text, is_success: Bool }
 
 pub fn run(workshop: Workshop, setting: Setting) -> Answer {
-  var speeds = Tachograph.new(workshop.start.run_up, workshop.stages.sum(stage => stage.steps))
+  var speeds = Tachograph.new(workshop.stages.sum(stage => stage.steps))
   (result, survey) = parallel.both_complete(
     () => trial.run_watched(workshop, setting.timing, edit speeds),
     () => starts.survey(workshop, setting.timing),

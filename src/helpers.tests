@@ -30,4 +30,5 @@ pub Diary is Watcher {
   }
 
   fn after_leg(edit self, leg: Stretch) { @speeds.push(leg.turned) }
+  fn after_run_up(edit self) {}
 }

@@ -51,7 +51,7 @@ data Lap { start: Engine, began: Steps, turned: Angle = 0 }
 
 // Only the last turn is drawn, so a trial runs with no indicator, and its end is then run again
 // with one. This keeps the latest lap and the two before it, newest first.
-pub type LastLaps { laps: [Lap?; 3] = [none; 3], now: Steps = 0 }
+pub type LastLaps { laps: [Lap?; 3] = [none; 3], now: Steps = 0, run_up: Steps = 0 }
 
 pub fn LastLaps.new() -> LastLaps { LastLaps {} }
 
@@ -69,13 +69,15 @@ pub LastLaps is Watcher {
     latest.turned += leg.turned
     @now += leg.steps
   }
+
+  fn after_run_up(edit self) { @run_up = @now }
 }
 
 // `workshop` is the one whose trial was watched.
 pub fn LastLaps.replay(self, workshop: Workshop) -> Indicator {
   oldest = @laps[2] else @laps[1] else @laps[0] else panic("a trial has at least one leg")
   var indicator = Indicator.new(workshop.engine.cylinders.size, oldest.start.angle)
-  var engine = copy oldest.start, now = oldest.began, stage_end = workshop.start.run_up
+  var engine = copy oldest.start, now = oldest.began, stage_end = @run_up
   for stage in workshop.stages {
     stage_end += stage.steps
     if now < stage_end { engine.set_belts(stage.working) }

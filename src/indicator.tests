@@ -37,6 +37,7 @@ Recorder is Watcher {
   }
 
   fn after_leg(edit self, _leg: Stretch) {}
+  fn after_run_up(edit self) {}
 }
 
 test "replaying the last laps draws what recording every step does" {
@@ -49,6 +50,7 @@ test "replaying the last laps draws what recording every step does" {
       bench.replace("40mNm", "2000mNm").replace("5N", "100N"),
       bench.replace("=600rpm", "=100rpm").replace("0.5s", "2s"),
       bench.replace("flick=600rpm", "flick=0rpm"),
+      bench.replace("600rpm run-up=0.2s", "300rpm").replace("0.5s", "0.1s"),
     )
   )
   var last_laps = LastLaps.new(), recorder = Recorder { indicator: Indicator.new(1, 0) }

@@ -356,7 +356,7 @@ test "a reserve runs from none to 100%, and any coasting caution follows" with s
   set_time_limit(120s)
   expect_answer(twin_lathe, "reserve shop", 0, """
     valve   reserve  gives way
-    short      none  slow
+    short        0%  slow
     middle     100%  -
     late       none  short of steam
 
@@ -436,10 +436,10 @@ test "size exits with 1 if none will do" with scenarios {
 test "a reserve of none is less than 0%" with scenarios {
   set_time_limit(120s)
   expect_answer(twin_lathe, "size shop pressure 0.3bar 1bar 30psi --reserve 0%", 0, """
-    pressure  will do  valve    swing  needs W  reserve  gives way
-    0.3bar    no       late    18.20%       78     none  slow
-    1bar      yes      middle   0.14%      111     100%  -
-    30psi     yes      middle   2.64%      109     100%  -
+    pressure  will do  valve   swing  needs W  reserve  gives way
+    0.3bar    no       late    1.04%       96     none  slow
+    1bar      yes      middle  0.14%      111     100%  -
+    30psi     yes      short   1.47%       45       0%  slow
 
     Smallest that will do: pressure 1bar, with valve middle.
     Caution: the flywheel could coast for 7 s, which is longer than the script.

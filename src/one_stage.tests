@@ -34,7 +34,7 @@ fn any_shop() -> Text {
 data Reading { name: Text, verdict: Text, cells: List<Text>?, stretch: Stretch, is_slow: Bool }
 
 fn read_off(shop: Workshop, setting: Setting, stage: Size) -> Reading {
-  var speeds = Tachograph.new(shop.start.run_up, shop.stages.sum(each => each.steps))
+  var speeds = Tachograph.new(shop.stages.sum(each => each.steps))
   whole = trial.run_watched(shop, setting.timing, edit speeds)
   verdict = report.verdict(shop, setting.name, whole)
   reading = Reading {

@@ -114,7 +114,8 @@ fn any_press_shop() -> Text {
 // none if the engine didn't get to the end.
 fn watched_verdict(shop: Workshop) -> Text? {
   var plain = PlainEngine.new(shop.engine, shop.settings[0].timing, 0, shop.start.flick)
-  _ = try plain.run(shop.stages[0].working, shop.start.run_up)
+  run_up = shop.start.run_up else panic("these workshops give their own")
+  _ = try plain.run(shop.stages[0].working, run_up)
 
   var faults = List<Text>()
   for index, stage in shop.stages {

@@ -10,32 +10,38 @@ const slice_count = 2 * plot.columns
 
 data Range { slowest: Speed, fastest: Speed }
 
-// `now` is negative during the run-up.
-pub type Tachograph { slices: [Range?; slice_count], now: Steps, script_steps: Steps }
+pub type Tachograph {
+  slices: [Range?; slice_count],
+  is_running_up: Bool = true,
+  now: Steps = 0,  // since the script began
+  script_steps: Steps,
+}
 
-pub fn Tachograph.new(run_up: Steps, script_steps: Steps) -> Tachograph {
-  Tachograph { slices: [none; slice_count], now: -run_up, script_steps }
+pub fn Tachograph.new(script_steps: Steps) -> Tachograph {
+  Tachograph { slices: [none; slice_count], script_steps }
 }
 
 // Each leg lies within one slice.
 pub Tachograph is Watcher {
   fn before_leg(edit self, _engine: Engine) -> LegLength {
-    if @now < 0 { return -@now }
+    if @is_running_up { return Int.max_value() }
     ((@current_slice() + 1) * @script_steps).ceil_div(slice_count) - @now
   }
 
   fn after_leg(edit self, leg: Stretch) {
-    if @now >= 0 {
-      edit slice = @slices[@current_slice()]
-      seen = slice else Range { slowest: leg.slowest, fastest: leg.fastest }
-      slice = Range {
-        slowest: min(seen.slowest, leg.slowest),
-        fastest: max(seen.fastest, leg.fastest),
-      }
+    if @is_running_up { return }
+
+    edit slice = @slices[@current_slice()]
+    seen = slice else Range { slowest: leg.slowest, fastest: leg.fastest }
+    slice = Range {
+      slowest: min(seen.slowest, leg.slowest),
+      fastest: max(seen.fastest, leg.fastest),
     }
 
     @now += leg.steps
   }
+
+  fn after_run_up(edit self) { @is_running_up = false }
 }
 
 fn Tachograph.current_slice(self) -> Int { @now * slice_count / @script_steps }

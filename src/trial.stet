@@ -1,10 +1,10 @@
 // One run of the load script with one valve setting.
 import ./engine { Engine, max_speed }
 import ./starts
-import ./units { Angle, Pascals, Picograms, Speed, Steps, turn }
+import ./units { Angle, Pascals, Picograms, Speed, Steps, steps_per_second, turn }
 import ./valve { Timing }
 import ./water { Account }
-import ./workshop { Workshop }
+import ./workshop { Start, Workshop }
 
 pub type Ending = finished | stalled | ran_away | boiled_dry
 
@@ -119,6 +119,7 @@ pub trait Watcher {
   // Returns the most steps that the next leg may take.
   before_leg(edit self, engine: Engine) -> LegLength
   after_leg(edit self, leg: Stretch)
+  after_run_up(edit self)
 }
 
 data Nobody {}
@@ -126,6 +127,7 @@ data Nobody {}
 Nobody is Watcher {
   fn before_leg(edit self, _engine: Engine) -> LegLength { Int.max_value() }
   fn after_leg(edit self, _leg: Stretch) {}
+  fn after_run_up(edit self) {}
 }
 
 fn run_for<W: Watcher>(edit engine: Engine, steps: Steps, edit watcher: W) -> Stretch {
@@ -145,6 +147,45 @@ fn run_for<W: Watcher>(edit engine: Engine, steps: Steps, edit watcher: W) -> St
   stretch
 }
 
+// The stretch with that many more steps, unless it has ended the trial.
+fn run_on<W: Watcher>(
+  edit engine: Engine,
+  so_far: Stretch,
+  steps: Steps,
+  edit watcher: W,
+) -> Stretch {
+  if so_far.ending is not :finished { return so_far }
+  so_far.followed_by(run_for(edit engine, steps, edit watcher))
+}
+
+const longest_run_up: Steps = 120 * steps_per_second
+
+// Whether it's the run-up that the file gives, or else one of 5 s, 10 s and so on up to 2 min.
+spec fn is_whole_run_up(start: Start, steps: Int) -> Bool {
+  if start.run_up is some(given) { return steps == given }
+  0 < steps <= 120 * steps_per_second and steps % (5 * steps_per_second) == 0
+}
+
+// With no time given, it goes on by 5 s for as long as the last second's top speed is over 0.5%
+// above any before it.
+fn run_up<W: Watcher>(edit engine: Engine, start: Start, edit watcher: W) -> Stretch {
+  claim never allocates
+  claim engine.ledger.filled == old engine.ledger.filled
+  claim result.tells_of(old engine, engine)
+  claim if result.ending is :finished { is_whole_run_up(start, result.steps) }
+
+  if start.run_up is some(given) { return run_for(edit engine, given, edit watcher) }
+
+  var stretch = Stretch {}
+  while stretch.steps < longest_run_up and stretch.ending is :finished {
+    earlier = run_on(edit engine, stretch, 4 * steps_per_second, edit watcher)
+    stretch = run_on(edit engine, earlier, steps_per_second, edit watcher)
+    if 1000 * stretch.fastest <= 1005 * earlier.fastest { break }
+  }
+
+  stretch
+}
+
 // The lists have an item for each of the workshop's machines.
 pub data StageResult {
   stretch: Stretch,
@@ -156,6 +197,7 @@ pub data StageResult {
 pub type Trial {
   pub readonly ending: Ending,
   pub readonly steps: Steps,          // from setting off to the ending
+  pub readonly run_up: Steps,         // how many of those came before the script
   pub readonly forward_steps: Steps,  // how many of the last steps all turned the crank forward
   pub readonly last_speed: Speed,
   pub readonly stages: List<StageResult>,  // those that were begun
@@ -164,7 +206,8 @@ pub type Trial {
 
 // Whether the crank moved forward in every step of the run-up and the script.
 pub spec fn Trial.kept_turning(self, workshop: Workshop) -> Bool {
-  @forward_steps == workshop.start.run_up + workshop.stages.sum(stage => stage.steps)
+  is_whole_run_up(workshop.start, @run_up)
+    and @forward_steps == @run_up + workshop.stages.sum(stage => stage.steps)
 }
 
 // Whether it has a result for each stage, and each took all of its steps forward.
@@ -197,9 +240,10 @@ pub fn run_watched<W: Watcher>(workshop: Workshop, timing: Timing, edit watcher:
   claim result.is_truthful(workshop)
 
   var engine = starts.setting_off(workshop, timing)
-  run_up = run_for(edit engine, workshop.start.run_up, edit watcher)
+  opening = run_up(edit engine, workshop.start, edit watcher)
+  watcher.after_run_up()
 
-  var ending = run_up.ending, steps = run_up.steps, stages = List<StageResult>()
+  var ending = opening.ending, steps = opening.steps, stages = List<StageResult>()
   for index, stage in workshop.stages {
     invariant (index == 0 and ending is :finished)
       or ending == ending_at(engine.drive.speed, engine.ledger.held(:boiler))
@@ -221,6 +265,7 @@ pub fn run_watched<W: Watcher>(workshop: Workshop, timing: Timing, edit watcher:
   Trial {
     ending,
     steps,
+    run_up: opening.steps,
     forward_steps: engine.forward_steps,
     last_speed: engine.drive.speed,
     stages,

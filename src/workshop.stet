@@ -15,8 +15,9 @@ pub data Setting { name: Text, timing: Timing }
 // A stretch of the script, and the positions of the machines whose belts are on.
 pub data Stage { steps: Steps, working: List<Size> } where steps > 0
 
-// The flywheel is flicked to a speed, and the engine runs up under the first stage's load.
-pub data Start { flick: Speed, run_up: Steps } where run_up >= 0
+// The flywheel is flicked to a speed, and the engine runs up under the first stage's load. If no
+// time is given for that, it has as long as it takes to gather speed.
+pub data Start { flick: Speed, run_up: Steps? } where run_up is not some(given) or given >= 0
 
 pub data Workshop {
   engine: engine.Design,
@@ -121,12 +122,12 @@ fn read_setting(edit line: Line, earlier: [Setting]) -> Setting {
   Setting { name, timing }
 }
 
-const usual_start = Start { flick: rpm(300), run_up: 5 * steps_per_second }
+const usual_start = Start { flick: rpm(300), run_up: none }
 
 fn read_start(edit line: Line) -> Start {
   Start {
     flick: line.optional("flick", :flick).map(speed) else usual_start.flick,
-    run_up: line.optional("run-up", :run_up).map(steps) else usual_start.run_up,
+    run_up: line.optional("run-up", :run_up).map(steps),
   }
 }
 

@@ -276,6 +276,7 @@ test "a script that the flywheel could coast through comes with a caution" with 
     Least water: late
     Recommended: late
     Caution: the flywheel could coast for 55 s, which is longer than the script.
+    Caution: the engine was still losing speed in stage 1, so lengthen that stage.
 
     It starts by itself from 0 of 360 positions of the crank, in degrees.
       It failed to move from 0-359.
@@ -292,6 +293,7 @@ test "a flywheel with no friction could coast for ever" with scenarios {
     Least water: late
     Recommended: late
     Caution: the flywheel could coast for ever, which is longer than the script.
+    Caution: the engine was still losing speed in stage 1, so lengthen that stage.
 
     It starts by itself from 0 of 360 positions of the crank, in degrees.
       It failed to move from 0-40, 109-236, 299-359.
@@ -642,6 +644,7 @@ test "a boiler that runs down later brings a caution, but no over" with scenario
     Least water: early
     Recommended: middle
     Caution: the burner didn't keep up, and the boiler ended at 0.46 bar.
+    Caution: the engine was still losing speed in stage 2, so lengthen that stage.
 
     It starts by itself from all 360 positions of the crank.
     """)
@@ -781,5 +784,63 @@ test "a heavy flywheel is scored once it has gathered speed" with scenarios {
     It starts by itself from 176 of 360 positions of the crank, in degrees.
       It failed to move from 0-1, 85-176, 178-182, 276-356, 359.
       It moved, but didn't get going, from 177, 357-358.
+    """)
+}
+
+// Neither size of engine could keep this lathe turning.
+const brief_lathe = """
+  boiler water=150ml burner=170W pressure=2bar
+  cylinder bore=12mm stroke=16mm
+  flywheel mass=2kg diameter=150mm friction=6mNm
+  governor speed=900rpm throttle=1.2mm
+  machine lathe action=steady torque=300mNm drive=20mm pulley=20mm grip=50N mass=100g
+  valve late cutoff=70% lead=4deg
+  start flick=900rpm
+  run 3min
+  run 0.5s lathe
+  """
+
+test "a size whose flywheel carried a brief stage comes with a caution" with scenarios {
+  set_time_limit(120s)
+  expect_answer(brief_lathe, "size shop bore 12mm 7mm", 0, """
+    bore  will do  valve   swing  needs W  reserve  gives way
+    12mm  no       late   14.87%      186     none  short of steam
+    7mm   yes      late   17.33%       73      60%  lathe jammed
+
+    Smallest that will do: bore 7mm, with valve late.
+    Caution: the engine was still losing speed in stage 2, so lengthen that stage.
+
+    It starts by itself from 216 of 360 positions of the crank, in degrees.
+      It failed to move from 0-4, 109-186, 299-359.
+    """)
+}
+
+const heavy_wheel = """
+  boiler water=150ml burner=170W pressure=2bar
+  cylinder bore=12mm stroke=16mm
+  flywheel mass=350g diameter=90mm friction=6mNm
+  governor speed=900rpm throttle=1.2mm
+  machine wheel action=steady torque=1mNm drive=100mm pulley=100mm grip=1N mass=5kg
+  machine lathe action=steady torque=110mNm drive=20mm pulley=20mm grip=50N mass=100g
+  valve late cutoff=70% lead=4deg
+  start run-up=2min
+  run 1s wheel
+  run 10s wheel lathe
+  """
+
+test "a script that a heavy machine carried comes with a caution" with scenarios {
+  set_time_limit(120s)
+  expect_comparison(heavy_wheel, """
+    valve  cutoff  rpm   swing  water g  mg a turn  needs W
+    late      70%  841  28.24%    0.913      5.922      190
+
+    Steadiest:   late
+    Least water: late
+    Recommended: late
+    Caution: the engine was still losing speed in stage 2, so lengthen that stage.
+
+    It starts by itself from 224 of 360 positions of the crank, in degrees.
+      It failed to move from 0-1, 109-176, 178-182, 299-356, 359.
+      It moved, but didn't get going, from 108, 177.
     """)
 }

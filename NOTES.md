@@ -55,7 +55,7 @@
   includes the safety valve. A stage's or a setting's water use leaves the safety valve out.
 - A caution doesn't rule a setting out. There's one if a stage's mean speed is below the governor's
   band, and one if the boiler ends more than a tenth below its pressure.
-- The last caution is for stages that together, without the run-up, are shorter than the flywheel's
+- The coasting caution is for stages that together, without the run-up, are shorter than the flywheel's
   coasting time. That's compared before it's rounded to the nearest second, and with no friction
   it's "for ever".
 - `needs W` is rounded up, and leaves out the run-up. It says `over` if the boiler ended any stage

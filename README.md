@@ -53,8 +53,12 @@ can stop after them. A recommended setting needn't start by itself.
 A heavy flywheel can carry too weak an engine through a short script. So `run` and `compare` add a
 caution if the stages together are shorter than the time that the flywheel would take to stop
 against its `friction` alone, from the greater of the flick and the governor's `speed`. If you see
-it, lengthen the script. A flywheel can still carry an engine through one short stage of a longer
-script, and there's no caution for that.
+it, lengthen the script.
+
+A flywheel, or a heavy machine, can also carry the engine through one short stage. So the last caution
+names the earliest stage in which the engine was *still losing speed*: its slowest instant in the last
+quarter of the stage was over 1% below its slowest in the first three. If you see it, lengthen that
+stage. It rules nothing out, and a very gradual loss of speed gets no caution.
 
 `draw` shows the last turn of a stage, for each working end of each cylinder:
 
@@ -129,7 +133,8 @@ A setting *copes* unless one of these applies, and the first that does is what *
 Every machine's `torque` is raised by 0%, 10% and so on up to 100%, while grip and friction stay.
 The *reserve* is the step before the first at which the setting doesn't cope, or `none` if that's
 the file's own load. Both commands refuse a torque over 25000mNm, since it couldn't be doubled. If
-any setting copes, the coasting caution follows the table where it applies.
+any setting copes, the cautions about coasting and losing speed follow the table where they apply.
+The second is for the earliest such stage of any setting that copes, at the file's own load.
 
 `size FILE PART SIZE...` tries your sizes for `bore`, `stroke`, `pressure`, `burner` or `flywheel`,
 which is its mass. Each is read as if you'd typed it into the file, for every cylinder. So a default
@@ -153,7 +158,8 @@ A setting *will do* if its reserve is at least `--reserve`, which is 0% to 100% 
 default, and its swing is no more than any `--swing`, such as `--swing 5%`. Larger isn't always
 better, so every size gets a row. That shows the setting that `compare` would recommend from those
 that will do, or else from those with the most reserve. If none ran the workshop, it shows the first.
-Swing, *needs W* and the starting positions are those at the file's own load.
+Swing, *needs W* and the starting positions are those at the file's own load. So are the cautions about
+coasting and losing speed, which are for the size and valve that are named.
 
 ## The workshop file
 Start from a copy of [examples/mill.txt](examples/mill.txt). Each line is a part and its settings,

@@ -46,11 +46,13 @@ pub fn compare(workshop: Workshop, stage: Size?) -> Answer {
 
 pub fn list_reserves(workshop: Workshop, cores: Cores) -> Answer {
   ratings = reserve.rate_settings(workshop, cores)
-  is_success = ratings.any(rating => rating.reserve.percent() is not none)
+  coping = ratings.filter(rating => rating.reserve.percent() is not none)
+  is_success = not coping.is_empty()
 
   var text = report.reserves(workshop, ratings)
-  caution = report.coasting_caution(workshop)
-  if is_success and not caution.is_empty() { text.add("\n{caution}") }
+  losing_stage = coping.filter_map(rating => rating.losing_stage).min()
+  cautions = report.flywheel_cautions(workshop, losing_stage)
+  if is_success and not cautions.is_empty() { text.add("\n{cautions}") }
   Answer { text, is_success }
 }
 
@@ -61,11 +63,12 @@ pub fn size(part: Part, candidates: [Candidate], demands: Demands, cores: Cores)
     else return Answer { text: "{listing}\nNone of these will do.\n", is_success: false }
 
   smallest = candidates[index]
-  setting = smallest.workshop.settings[tried.rows[index].setting]
+  row = tried.rows[index]
+  setting = smallest.workshop.settings[row.setting]
   sections: List<Text> = [
     listing,
     "Smallest that will do: {part.name} {smallest.size}, with valve {setting.name}.\n"
-      + report.coasting_caution(smallest.workshop),
+      + report.flywheel_cautions(smallest.workshop, row.rating.losing_stage),
     report.starting(starts.survey(smallest.workshop, setting.timing)),
   ]
   Answer { text: sections.join("\n"), is_success: true }

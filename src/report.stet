@@ -57,11 +57,19 @@ pub fn cautions(workshop: Workshop, trial: Trial) -> Text {
     )
   }
 
-  text + coasting_caution(workshop)
+  text + flywheel_cautions(workshop, trial.losing_stage())
+}
+
+// A line for each sign that the flywheel, and not the engine, got the workshop through its script.
+pub fn flywheel_cautions(workshop: Workshop, losing_stage: Size?) -> Text {
+  coasting = coasting_caution(workshop)
+  index = losing_stage else return coasting
+  coasting
+    + "Caution: the engine was still losing speed in stage {index + 1}, so lengthen that stage.\n"
 }
 
 // It's empty if the script outlasts the flywheel's coasting.
-pub fn coasting_caution(workshop: Workshop) -> Text {
+fn coasting_caution(workshop: Workshop) -> Text {
   speed = max(workshop.start.flick, workshop.engine.governor.speed)
   time = match workshop.engine.flywheel.coasting_time(speed) {
     some(steps) if steps <= workshop.stages.sum(stage => stage.steps) => return ""

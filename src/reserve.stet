@@ -153,12 +153,18 @@ fn climb(workshop: Workshop, timing: Timing, cores: Cores) -> Reserve {
 }
 
 // How a setting does at the file's own load, and its reserve.
-pub data Rating { verdict: Verdict, burner_needed: BurnerNeed, reserve: Reserve }
+pub data Rating {
+  verdict: Verdict,
+  burner_needed: BurnerNeed,
+  losing_stage: Size?,
+  reserve: Reserve,
+}
 
 pub spec fn Rating.is_true_of(self, workshop: Workshop, timing: Timing) -> Bool {
   own = trial.run(workshop, timing)
   @verdict.is_fair_to(own, workshop, none)
     and @burner_needed == own.burner_needed(workshop)
+    and @losing_stage == own.losing_stage()
     and if coped(workshop, own) {
       @reserve.is_true_of(workshop, timing)
     } else {
@@ -180,6 +186,7 @@ fn rate(workshop: Workshop, timing: Timing, cores: Cores) -> Rating {
   Rating {
     verdict: comparison.judge(workshop, own),
     burner_needed: own.burner_needed(workshop),
+    losing_stage: own.losing_stage(),
     reserve,
   }
 }

@@ -6,6 +6,7 @@ fn ran(steps: Int, swing: Size, water_per_turn: Size, is_slow: Bool = false) -> 
   Rating {
     verdict: :ran(Score { swing, water_per_turn, mean_speed: 1, water_used: 1, is_slow }),
     burner_needed: :watts(1),
+    losing_stage: none,
     reserve: Reserve { steps, gives_way: if is_slow { :slow } else { :short_of_steam } },
   }
 }
@@ -13,6 +14,7 @@ fn ran(steps: Int, swing: Size, water_per_turn: Size, is_slow: Bool = false) -> 
 const stalled = Rating {
   verdict: :failed(:stalled),
   burner_needed: :watts(0),
+  losing_stage: none,
   reserve: Reserve { steps: -1, gives_way: :failed(:stalled) },
 }
 

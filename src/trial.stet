@@ -189,6 +189,7 @@ fn run_up<W: Watcher>(edit engine: Engine, start: Start, edit watcher: W) -> Str
 // The lists have an item for each of the workshop's machines.
 pub data StageResult {
   stretch: Stretch,
+  slowest_early: Speed,  // in the first three quarters of the stage
   boiler_pressure: Pascals,
   followed: List<Angle>,        // how much of the crank's turning reached it
   machine_speeds: List<Speed>,  // in the stage's last step
@@ -251,11 +252,14 @@ pub fn run_watched<W: Watcher>(workshop: Workshop, timing: Timing, edit watcher:
     if ending is not :finished { break }
 
     engine.set_belts(stage.working)
-    stretch = run_for(edit engine, stage.steps, edit watcher)
+    last_quarter = stage.steps / 4
+    early = run_for(edit engine, stage.steps - last_quarter, edit watcher)
+    stretch = run_on(edit engine, early, last_quarter, edit watcher)
     ending = stretch.ending
     steps += stretch.steps
     stages.push(StageResult {
       stretch,
+      slowest_early: early.slowest,
       boiler_pressure: engine.boiler.pressure(),
       followed: engine.drive.followed(),
       machine_speeds: engine.drive.machine_speeds(),
@@ -408,6 +412,12 @@ pub fn Trial.slow_stage(self, workshop: Workshop) -> Size? {
 
   bottom = workshop.engine.governor.bottom_of_band()
   @stages.find_where(stage => stage.stretch.mean_speed() < bottom)
+}
+
+// The position of the first stage whose last quarter had an instant over 1% slower than any in its
+// first three. The flywheel may have been carrying a load that the engine couldn't.
+pub fn Trial.losing_stage(self) -> Size? {
+  @stages.find_where(stage => 100 * stage.stretch.slowest < 99 * stage.slowest_early)
 }
 
 // The results that figures are worked out from: those of the chosen stage, or else of them all.

@@ -844,3 +844,37 @@ test "a script that a heavy machine carried comes with a caution" with scenarios
       It moved, but didn't get going, from 108, 177.
     """)
 }
+
+// The saw's belt can't start it from every point of its cycle.
+fn saw_again() -> Text {
+  mill.replace("grip=5N mass=80g", "grip=2.5N mass=80g") + "\nrun 30s saw"
+}
+
+test "a saw that's used again after a rest starts as it did the first time" with scenarios {
+  set_time_limit(120s)
+  expect_comparison(saw_again(), """
+    valve  cutoff  rpm  swing  water g  mg a turn  needs W
+    early     35%  960  9.18%    2.922      2.029       83
+    half      50%  960  6.86%    3.408      2.367       97
+    late      70%  957  5.70%    4.160      2.898      117
+    full      95%  949  5.18%    5.972      4.195      167
+
+    With valve short, the engine stalled 4.5 s into stage 4.
+
+    Steadiest:   full
+    Least water: early
+    Recommended: half
+
+    It starts by itself from 176 of 360 positions of the crank, in degrees.
+      It failed to move from 0-1, 85-176, 178-182, 276-356, 359.
+      It moved, but didn't get going, from 177, 357-358.
+    """)
+}
+
+test "it doesn't matter where that saw came to rest" with scenarios {
+  set_time_limit(120s)
+  with_shop(saw_again().replace("30s hammer", "35s hammer"), () => {
+    compared = run_command("compare shop")
+    expect compared.exit_code == 0 and not compared.stdout.contains("jammed")
+  })
+}

@@ -74,6 +74,50 @@ test "a hammer that's geared down by four takes a quarter of its mean torque" {
   expect is_near(lost, 0.004 * 0.6 / 4.0, 1.0)
 }
 
+// Its belt may or may not be able to start it, from any one point of its cycle.
+fn any_machine(action: machine.Action) -> machine.Design {
+  machine.Design { ..drill(5000 + Sim.below(40_000), 500 + Sim.below(4000)), action }
+}
+
+test "a stopped machine that's used again does just what a new one like it does" (
+  action: machine.Action,
+) {
+  design = any_machine(action)
+  var again = Drive.new(wheel, [design, design], rpm(900))
+  again.set_belts([0])
+  for _ in 0..Sim.below(4000) { again.step(20_000) }
+  again.set_belts([])
+  while again.machine_speeds()[0] != 0 { again.step(0) }
+
+  var fresh = copy again
+  again.set_belts([0])
+  fresh.set_belts([1])
+  for _ in 0..4000 {
+    again.step(20_000)
+    fresh.step(20_000)
+    expect again.speed == fresh.speed and again.machine_speeds()[0] == fresh.machine_speeds()[1]
+  }
+}
+
+test "belts go on and off as in the plain drive, while machines turn, coast, stand or jam" (
+  actions: [machine.Action; 2],
+) {
+  designs = actions.map(any_machine)
+  var drive = Drive.new(wheel, designs, rpm(900)), model = PlainDrive.new(wheel, designs, rpm(900))
+  for _ in 0..8 {
+    working = sim.one_of<List<Size>>([[], [0], [1], [0, 1]])
+    drive.set_belts(working)
+    model.set_belts(working)
+    for _ in 0..Sim.below(2000) {
+      drive.step(20_000)
+      model.step(20_000)
+    }
+
+    expect drive.speed == model.speed
+    expect drive.followed() == model.machines.map(each => each.followed)
+  }
+}
+
 // The plain way to find the speed: bisect for the highest one that the momentum can pay for.
 fn Drive.bisected_speed(self, direction: Int) -> Speed {
   var low = -turn, high = turn

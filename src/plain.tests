@@ -155,6 +155,11 @@ pub fn PlainDrive.new(flywheel: Flywheel, machines: [machine.Design], speed: Int
 
 pub fn PlainDrive.set_belts(edit self, working: [Size]) {
   for index, edit each in @machines {
+    // One that's standing still when its belt goes back on is swapped for a new one.
+    if working.has(index) and each.grip == 0 and each.speed() == 0 {
+      each = PlainMachine { design: each.design }
+    }
+
     grip = impulse(each.design.grip_millinewtons * (each.design.drive_pulley / 2)) / 1000
     each.grip = if working.has(index) { grip } else { 0 }
     each.followed = 0

@@ -25,6 +25,7 @@
 11. Each figure of `reserve` and `size` is what I'd get by editing the file by hand.
 12. With `--stage`, each figure in a row of `compare` is from that stage alone, and its rpm and water
     are those that `run` shows for the stage.
+13. A stopped machine that's used again behaves just as a new one like it would.
 
 ## Other rules
 - A run ends at the first step in which the crank doesn't go forward, the engine passes 10,000 rpm

@@ -19,6 +19,10 @@ only if some size will do. The graphs need a terminal that shows Unicode.
 An engine that keeps turning still hasn't run the workshop if a machine *jammed*, which is to stand
 still with its belt on at the end of a stage, or if one lost over a quarter of a stage's turns.
 
+A machine that's standing still when its belt goes back on starts from the beginning of its cycle, as
+if you'd turned it back by hand. A real one may jam if it's restarted elsewhere in its cycle. One
+that's still coasting, or whose belt stayed on, carries on from where it is.
+
 ```
 $ tmp/steam compare examples/mill.txt
 valve  cutoff  rpm  swing  water g  mg a turn  needs W

@@ -196,6 +196,12 @@ fn expect_agreement(shop: ModelShop) {
 
   var model = Model.new(shop), used = model.used
   for index, stage in shop.stages {
+    // A machine that has stopped is turned back before it's used again.
+    for at in stage.working {
+      is_put_back = index > 0 and not shop.stages[index - 1].working.has(at)
+      if is_put_back and model.shafts[at].speed == 0.0 { model.shafts[at] = Shaft {} }
+    }
+
     before = copy model
     var fastest = 0.0
     for _ in 0..(stage.seconds / dt).round().to_int_clamped(0, 1 << 30) {

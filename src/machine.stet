@@ -117,8 +117,14 @@ pub fn Machine.absent() -> Machine {
   }
 }
 
-// Puts the belt on or takes it off, and starts counting `followed` again.
+// Puts the belt on or takes it off, and starts counting `followed` again. A machine that's standing
+// still when its belt goes back on is first turned back by hand, to the beginning of its cycle.
 pub fn Machine.set_belt(edit self, is_on: Bool) {
+  if is_on and @grip == 0 and @momentum / @inertia == 0 {
+    @momentum = 0  // It may have had too little to show as a speed.
+    @turn_to(0)
+  }
+
   @grip = if is_on { @grip_when_on } else { 0 }
   @followed = 0
 }

@@ -723,14 +723,52 @@ test "the best setting for a stage is passed over if it stalls later" with scena
     """)
 }
 
-test "a setting that stalls later keeps its row, with no remark if it wouldn't have won"
+test "a setting that stalls later is explained, even if it wouldn't have won" with scenarios {
+  set_time_limit(120s)
+  expect_answer(mill, "compare shop --stage 3", 0, """
+    These figures are for stage 3.
+    valve  cutoff  rpm   swing  water g  mg a turn  needs W
+    short     15%  869  11.49%    0.240      1.657       52
+    early     35%  957   7.11%    0.340      2.130       74
+    half      50%  959   5.04%    0.396      2.474       86
+    late      70%  956   4.32%    0.481      3.021      105
+    full      95%  948   3.79%    0.687      4.350      149
+
+    Steadiest:   full
+    Least water: short
+    Recommended: half
+    Valve short is passed over, since it failed later in the script.
+    With valve short, the engine stalled 7.4 s into stage 4.
+
+    It starts by itself from 176 of 360 positions of the crank, in degrees.
+      It failed to move from 0-1, 85-176, 178-182, 276-356, 359.
+      It moved, but didn't get going, from 177, 357-358.
+    """)
+}
+
+test "a slow setting that would have won is named, though one that fails later scores better still"
     with scenarios {
   set_time_limit(120s)
-  with_shop(mill, () => {
-    stdout = run_command("compare shop --stage 3").stdout
-    expect stdout.contains("\nshort     15%  869  11.49%    0.240      1.657       52\n")
-    expect stdout.contains("  149\n\nSteadiest:   full\nLeast water: short\nRecommended: half\n\n")
-  })
+  expect_answer(mill + "\nvalve trim cutoff=18% lead=20deg", "compare shop --stage 2", 0, """
+    These figures are for stage 2.
+    valve  cutoff  rpm  swing  water g  mg a turn  needs W
+    short     15%  952  3.72%    0.224      1.412       49
+    early     35%  962  6.11%    0.294      1.831       64
+    half      50%  963  4.98%    0.345      2.151       75
+    late      70%  959  2.17%    0.421      2.631       91
+    full      95%  952  2.14%    0.600      3.783      130
+    trim      18%  958  3.42%    0.253      1.584       55
+
+    Steadiest:   full
+    Least water: short
+    Recommended: late
+    Valve trim scores better, but it ran below the governor's band.
+    Valve short is passed over, since it failed later in the script.
+    With valve short, the engine stalled 7.4 s into stage 4.
+
+    It starts by itself from 226 of 360 positions of the crank, in degrees.
+      It failed to move from 0-1, 109-176, 178-182, 299-356, 359.
+    """)
 }
 
 test "nothing is recommended for a stage if every setting fails later" with scenarios {

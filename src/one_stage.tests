@@ -68,6 +68,8 @@ fn Reading.water_a_turn(self) -> i128 {
   i128(@stretch.water_used) * turn / max(@stretch.turned, turn)
 }
 
+fn Reading.score(self) -> i128 { (@swing() + 1) * (@water_a_turn() + 1) }
+
 fn number(text: Str) -> F64 { text.trim_suffix("%").to_float() else panic("it's a number") }
 
 // Boiling water at 2 bar takes 2163 J a gram.
@@ -105,15 +107,30 @@ fn expect_as_by_hand(shop: Workshop, stage: Size) {
     expect advice.contains("\nLeast water: {thriftiest.name}\n")
   }
 
+  // No setting that failed is shown without what went wrong.
+  printed = lines.join("\n") + "\n" + advice
+  for reading in readings.filter(each => not each.ran()) {
+    expect printed.count(reading.verdict) == 1
+  }
+
+  failing = through.filter(each => not each.ran()).map(each => {
+    "Valve {each.name} is passed over, since it failed later in the script.\n{each.verdict}"
+  })
+
   ran = readings.filter(each => each.ran())
-  chosen = ran.min_by(each => (each.is_slow, (each.swing() + 1) * (each.water_a_turn() + 1))) else {
+  chosen = ran.min_by(each => (each.is_slow, each.score())) else {
     expect compared.recommended is none and not advice.contains("Recommended")
-    expect through.all(each => advice.contains(each.verdict))
+    expect advice.contains(failing.join(""))
     return
   }
 
-  expect advice.contains("\nRecommended: {chosen.name}\n")
-  expect advice.lines().filter(line => line.starts_with("Caution")) == chosen.verdict.lines()[1..]
+  var ending = "\nRecommended: {chosen.name}\n"
+  if ran.min_by(each => each.score()) is some(top) and top.name != chosen.name {
+    ending.add("Valve {top.name} scores better, but it ran below the governor's band.\n")
+  }
+
+  cautions = chosen.verdict.cut('\n').1 else panic("a verdict has a whole line")
+  expect advice.ends_with(ending + failing.join("") + cautions)
 }
 
 test "each stage's comparison is what's worked out from run" (_run: u8) {

@@ -1,16 +1,12 @@
 # Notes
 
 ## Open questions
-1. The ticket for `compare --stage` chooses `Recommended` from the rows, but a setting with a row may
-   stall or jam in a later stage. Rules 2 and 7 forbid recommending it, and the ticket doesn't lift
-   them. So the whole script is run, and that setting keeps its row but is passed over. Should a
-   setting that's only good for one stage ever be recommended?
-2. With `--stage`, "slow" still covers every stage, as rule 8 says. So the best setting for a stage is
-   passed over if it's slow in another. Should only the chosen stage count?
+None.
 
 ## Rules that must always hold
 1. No water appears or vanishes: what I filled is in the boiler, the cylinders or the exhaust.
-2. A valve setting is recommended only if it kept turning through the whole load script.
+2. A valve setting is recommended only if it kept turning through the whole load script, even with
+   `--stage`.
 3. If any setting ran the workshop, `compare` recommends one. No other that ran it is steadier or
    thriftier while no worse at either, except that a slow one is passed over for one that isn't.
    With `--stage`, "steadier" and "thriftier" mean in that stage.
@@ -19,13 +15,14 @@
 6. Stepping the engine uses only integers, and never allocates.
 7. A setting that leaves a machine jammed is never recommended, nor said to have run the workshop.
 8. I'm never told to use a slow setting when one that isn't slow ran the workshop. A setting is slow
-   if any stage's mean speed is below the governor's band.
+   if any stage's mean speed is below the governor's band, even with `--stage`.
 9. I'm never told of a reserve unless the setting coped at that step and every one below it.
 10. The size that's named is the smallest of mine that will do. None is named only if none will.
 11. Each figure of `reserve` and `size` is what I'd get by editing the file by hand.
 12. With `--stage`, each figure in a row of `compare` is from that stage alone, and its rpm and water
     are those that `run` shows for the stage.
 13. A stopped machine that's used again behaves just as a new one like it would.
+14. `compare` never shows a setting that failed without saying what went wrong.
 
 ## Other rules
 - A run ends at the first step in which the crank doesn't go forward, the engine passes 10,000 rpm
@@ -48,9 +45,8 @@
   to "score better".
 - With `--stage`, a setting has a row if it ran the workshop to the end of that stage. One without a
   row gets the line that it gets without `--stage`, which may be about a stall in a later stage.
-- A setting that has a row and fails later can be `Steadiest` or `Least water`. What went wrong with it
-  is told only if it would otherwise rank ahead of the recommended one, or none is recommended. In
-  that ranking, it's slow only if it was by the end of the chosen stage.
+- Only a setting that ran the whole workshop is said to "score better". That line comes first, then
+  those about each setting that has a row and fails later, in the file's order, and then the cautions.
 - `compare` lists the dead positions of the recommended setting. `run` lists them for any.
 - In the water account, "cylinders" includes the steam chest and condensed water, and "exhaust"
   includes the safety valve. A stage's or a setting's water use leaves the safety valve out.

@@ -113,8 +113,9 @@ It starts by itself from 226 of 360 positions of the crank, in degrees.
 ```
 
 The whole script is still run, and takes as long. A setting that fails later keeps its row, and may
-be the steadiest or use the least water, but it's never recommended. *Slow* and the cautions still
-cover every stage. *Needs W* is for the chosen stage, so the rest of the script may need more.
+be the steadiest or use the least water, but it's never recommended, and you're told what went wrong.
+*Slow* and the cautions still cover the whole script, though the burner's looks only at how it ends.
+*Needs W* is for the chosen stage, so the rest of the script may need more.
 
 ## How much is in reserve, and what size to build
 `compare` takes no account of reserve, so an engine that it recommends may have little to spare.

@@ -248,12 +248,3 @@ pub fn compare(workshop: Workshop, stage: Size? = none) -> Comparison {
   rows = List.filled_by(trials.size, at => row_for(workshop, trials[at], verdicts[at], stage))
   Comparison { stage, trials, recommended: best(verdicts, :both_at_speed), verdicts, rows }
 }
-
-// Whether the setting at that position has a row that would have been chosen ahead of the
-// recommended one, or of none, if it hadn't failed after the chosen stage.
-pub fn Comparison.lost_by_failing_later(self, index: Size) -> Bool {
-  if @rows[index] is not :ran(_) or @verdicts[index] is :ran(_) { return false }
-  chosen = @recommended else return true
-  pair = [min(index, chosen), max(index, chosen)]
-  best(pair.map(at => @rows[at]), :both_at_speed).map(winner => pair[winner]) == index
-}

@@ -91,13 +91,3 @@ test "a setting that stalls after the chosen stage has a row, but isn't recommen
   expect idle.recommended == 1
   expect compare(shop, stage: 2).rows[0] == :failed(:stalled)
 }
-
-test "a setting lost by failing later only if its row ranks ahead of the recommended one" {
-  stalled = Verdict.failed(:stalled)
-  rows = [ran(20, 20), ran(20, 20), ran(20, 20), ran(1, 1), ran(1, 1, true), ran(30, 30), stalled]
-  var verdicts = List.filled(rows.size, stalled)
-  verdicts[1] = rows[1]
-  compared = Comparison { stage: 0, trials: [], verdicts, rows: copy rows[..], recommended: 1 }
-  expect List.filled_by(rows.size, at => compared.lost_by_failing_later(at))
-    == [true, false, false, true, false, false, false]
-}

@@ -187,20 +187,23 @@ pub fn settings(workshop: Workshop, compared: Comparison) -> List<Text> {
   sections
 }
 
-// It's empty unless the best score is that of a slow setting, and the chosen one isn't slow.
+// It's empty unless a slow setting has the best score of those that ran the whole workshop, and the
+// chosen one isn't slow.
 fn passed_over_as_slow(workshop: Workshop, compared: Comparison, chosen: Size) -> Text {
-  top_scorer = best(compared.rows, :both) else panic("the chosen setting has a row")
-  if not compared.rows[top_scorer].is_slow() or compared.rows[chosen].is_slow() { return "" }
+  top_scorer = best(compared.verdicts, :both) else panic("the chosen setting ran")
+  if not compared.verdicts[top_scorer].is_slow() or compared.verdicts[chosen].is_slow() {
+    return ""
+  }
 
   name = workshop.settings[top_scorer].name
   "Valve {name} scores better, but it ran below the governor's band.\n"
 }
 
-// What went wrong with each setting that looks a better choice in the chosen stage.
+// What went wrong with each setting that has a row, but failed after the chosen stage.
 fn passed_over_as_failing(workshop: Workshop, compared: Comparison) -> Text {
   var text = ""
   for index, setting in workshop.settings {
-    if not compared.lost_by_failing_later(index) { continue }
+    if compared.rows[index] is :failed(_) or compared.verdicts[index] is :ran(_) { continue }
     text.add("Valve {setting.name} is passed over, since it failed later in the script.\n")
     text.add(verdict(workshop, setting.name, compared.trials[index]))
   }

@@ -916,3 +916,13 @@ test "it doesn't matter where that saw came to rest" with scenarios {
     expect compared.exit_code == 0 and not compared.stdout.contains("jammed")
   })
 }
+
+// This turn begins just as the head end's piston is coming home.
+test "draw shows the lead at both ends" with scenarios {
+  with_shop(mill, () => {
+    drawn = run_command("draw shop --valve half --stage 3").stdout
+    expect drawn.count(" back ← =------{".".repeat(54)}\n") == 2
+    expect drawn.contains("head end, in bar. The mean effective pressure is 0.05.\n")
+    expect drawn.contains("rod end, in bar. The mean effective pressure is 0.19.\n")
+  })
+}

@@ -25,6 +25,28 @@ test "the strips show cutoff at 50%, release at 95% and compression at 10%" {
   expect valve_strip(readings, -1) == "-".repeat(7) + ".".repeat(54)
 }
 
+// At 9000 rpm, one step takes the piston across more than a column.
+test "the strips are the same wherever the turn begins, and have no gaps" {
+  set_time_limit(120s)
+  text = bench.replace("50%", "{each(20, 65)}% lead={each(4, 30)}deg")
+  shop = workshop.parse(text)
+  var engine = Engine.new(shop.engine, shop.settings[0].timing, 0, units.rpm(each(2000, 9000)))
+  var indicator = Indicator.new(1, 0)
+  while not indicator.has_whole_turn() {
+    _ = engine.step()
+    indicator.record(engine)
+  }
+
+  for direction in [1, -1] {
+    readings = indicator.samples(0).map(sample => sample.rod_end)
+    strip = valve_strip(readings, direction)
+    expect strip.size == plot.columns and not strip.contains(" ")
+    for first in 1..readings.size {
+      expect valve_strip(readings[first..] + readings[..first], direction) == strip
+    }
+  }
+}
+
 // Records every step of a trial.
 data Recorder { indicator: Indicator }
 

@@ -61,6 +61,8 @@ None.
 - `draw` runs the script only as far as its stage, and its exit code covers just that much. If the
   engine stopped sooner, it draws the last turn before that. If its stage is shorter than a turn,
   the turn that's drawn begins before the stage does.
+- Each mark of a valve's strip is how the valve stood as the piston left that column. A `back` strip
+  begins with `=` if the setting has any lead, however small.
 - Each step of a reserve raises the file's own torques, rounded down to 0.001 mNm. Grip and friction
   stay. The 25000mNm limit of `reserve` and `size` covers a machine that no stage uses, too.
 - `needs W` and swing are judged as they're shown. So `needs W` of 65 is more than a 64.9W burner,

@@ -84,7 +84,7 @@ Cylinder 1, head end, in bar. The mean effective pressure is 0.05.
        └┬─────────────────────────────┬─────────────────────────────┬
         0                        half stroke                     full
   out → ==============================---------------------------....
- back ← -------......................................................
+ back ← =------......................................................
 ```
 
 ## Comparing on one stage

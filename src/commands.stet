@@ -114,11 +114,19 @@ pub fn draw(workshop: Workshop, setting: Setting, stage: Size) -> Answer {
   for index, cylinder in workshop.engine.cylinders {
     samples = recorder.samples(index)
     sections.push(
-      indicator.diagram("Cylinder {index + 1}, head end", samples.map(each => each.head_end))
+      indicator.diagram(
+        "Cylinder {index + 1}, head end",
+        samples.map(each => each.head_end),
+        setting.timing,
+      )
     )
     if cylinder.is_double_acting {
       sections.push(
-        indicator.diagram("Cylinder {index + 1}, rod end", samples.map(each => each.rod_end))
+        indicator.diagram(
+          "Cylinder {index + 1}, rod end",
+          samples.map(each => each.rod_end),
+          setting.timing,
+        )
       )
     }
   }

@@ -6,7 +6,7 @@ import ./figures
 import ./plot { Point }
 import ./trial { LegLength, Stretch, Watcher }
 import ./units { Angle, Pascals, Phase, Steps, turn, whole }
-import ./valve { Port }
+import ./valve { Port, Timing }
 import ./workshop { Workshop }
 
 const slot_count = 1024
@@ -118,22 +118,32 @@ table mark(port: Port) -> Str {
 
 pub const legend = "Under each diagram is the valve:  = steam   - shut   . exhaust\n"
 
-// What the valve did at each column of the graph, going out if `direction` is 1, or back if
-// it's -1.
-fn valve_strip(readings: [Reading], direction: Int) -> Text {
+// A turn's readings from one dead center to the other, going out if `direction` is 1, or back if
+// it's -1. The turn may have begun partway through that stroke.
+fn stroke_of(readings: [Reading], direction: Int) -> List<Reading> {
+  first = readings.find_min_by(each => direction * each.travel) else panic("a turn has readings")
+  in_order = readings[first..] + readings[..first]
+  last = in_order.find_max_by(each => direction * each.travel) else panic("a turn has readings")
+  in_order[..last + 1]
+}
+
+// What the valve did as the piston left each column of the graph, in that stroke.
+fn valve_strip(readings: [Reading], direction: Int, has_lead: Bool = false) -> Text {
+  stroke = stroke_of(readings, direction)
   var marks: List<Str> = List.filled(plot.columns, " ")
-  for index in 1..readings.size {
-    (from, to) = (readings[index - 1].travel, readings[index].travel)
-    if (to - from).sign() != direction { continue }
+  for index in 1..stroke.size {
+    (from, to) = (stroke[index - 1].travel, stroke[index].travel)
     for column in plot.column(min(from, to))..=plot.column(max(from, to)) {
-      marks[column] = mark(readings[index - 1].port)
+      marks[column] = mark(stroke[index - 1].port)
     }
   }
 
+  // A small lead can fall between two readings.
+  if has_lead { marks[0] = mark(:steam) }
   marks.join("").trim_end()
 }
 
-pub fn diagram(title: Str, readings: [Reading]) -> Text {
+pub fn diagram(title: Str, readings: [Reading], timing: Timing) -> Text {
   require readings.size > 0
 
   points = readings.map(reading => Point { x: reading.travel, y: reading.pressure })
@@ -141,5 +151,5 @@ pub fn diagram(title: Str, readings: [Reading]) -> Text {
   "{title}, in bar. The mean effective pressure is {mean}.\n"
     + plot.draw(points, 100_000, 2, ["0", "half stroke", "full"])
     + "  out → {valve_strip(readings, 1)}\n"
-    + " back ← {valve_strip(readings, -1)}\n"
+    + " back ← {valve_strip(readings, -1, has_lead: timing.lead > 0)}\n"
 }

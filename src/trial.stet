@@ -186,6 +186,18 @@ fn run_up<W: Watcher>(edit engine: Engine, start: Start, edit watcher: W) -> Str
   stretch
 }
 
+// Also returns the slowest instant in the first three quarters of the steps.
+fn run_stage<W: Watcher>(edit engine: Engine, steps: Steps, edit watcher: W) -> (Stretch, Speed) {
+  require steps >= 0
+  claim never allocates
+  claim engine.ledger.filled == old engine.ledger.filled
+  claim result.0.tells_of(old engine, engine), result.0.was_given(steps)
+
+  last_quarter = steps / 4
+  early = run_for(edit engine, steps - last_quarter, edit watcher)
+  (run_on(edit engine, early, last_quarter, edit watcher), early.slowest)
+}
+
 // The lists have an item for each of the workshop's machines.
 pub data StageResult {
   stretch: Stretch,
@@ -252,14 +264,12 @@ pub fn run_watched<W: Watcher>(workshop: Workshop, timing: Timing, edit watcher:
     if ending is not :finished { break }
 
     engine.set_belts(stage.working)
-    last_quarter = stage.steps / 4
-    early = run_for(edit engine, stage.steps - last_quarter, edit watcher)
-    stretch = run_on(edit engine, early, last_quarter, edit watcher)
+    (stretch, slowest_early) = run_stage(edit engine, stage.steps, edit watcher)
     ending = stretch.ending
     steps += stretch.steps
     stages.push(StageResult {
       stretch,
-      slowest_early: early.slowest,
+      slowest_early,
       boiler_pressure: engine.boiler.pressure(),
       followed: engine.drive.followed(),
       machine_speeds: engine.drive.machine_speeds(),

@@ -30,6 +30,11 @@ grep -q '^Recommended: ' out
 "$PROGRAM" draw shop > out
 test "$(grep -c '^Cylinder' out)" = 16
 
+# It finds its own run-up too.
+sed '/^start/d' shop > unsettled
+"$PROGRAM" compare unsettled > out
+grep -q '^Recommended: ' out
+
 # The printed amounts add up to 20 liters, to the picogram.
 "$PROGRAM" run shop > out
 total=0

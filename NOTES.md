@@ -46,15 +46,16 @@ None.
 - With `--stage`, a setting has a row if it ran the workshop to the end of that stage. One without a
   row gets the line that it gets without `--stage`, which may be about a stall in a later stage.
 - Only a setting that ran the whole workshop is said to "score better". That line comes first, then
-  those about each setting that has a row and fails later, in the file's order, and then the cautions.
+  those about each setting that has a row and fails later, in the file's order, and then the
+  cautions.
 - `compare` lists the dead positions of the recommended setting. `run` lists them for any.
 - In the water account, "cylinders" includes the steam chest and condensed water, and "exhaust"
   includes the safety valve. A stage's or a setting's water use leaves the safety valve out.
 - A caution doesn't rule a setting out. There's one if a stage's mean speed is below the governor's
   band, and one if the boiler ends more than a tenth below its pressure.
-- The coasting caution is for stages that together, without the run-up, are shorter than the flywheel's
-  coasting time. That's compared before it's rounded to the nearest second, and with no friction
-  it's "for ever".
+- The coasting caution is for stages that together, without the run-up, are shorter than the
+  flywheel's coasting time. That's compared before it's rounded to the nearest second, and with no
+  friction it's "for ever".
 - `needs W` is rounded up, and leaves out the run-up. It says `over` if the boiler ended any stage
   more than a tenth below its pressure. With `--stage`, only that stage counts.
 - In `run`'s table, `bar` is the boiler's pressure at the end of the stage.

@@ -19,8 +19,8 @@ only if some size will do. The graphs need a terminal that shows Unicode.
 An engine that keeps turning still hasn't run the workshop if a machine *jammed*, which is to stand
 still with its belt on at the end of a stage, or if one lost over a quarter of a stage's turns.
 
-A machine that's standing still when its belt goes back on starts from the beginning of its cycle, as
-if you'd turned it back by hand. A real one may jam if it's restarted elsewhere in its cycle. One
+A machine that's standing still when its belt goes back on starts from the beginning of its cycle,
+as if you'd turned it back by hand. A real one may jam if it's restarted elsewhere in its cycle. One
 that's still coasting, or whose belt stayed on, carries on from where it is.
 
 ```
@@ -59,10 +59,10 @@ caution if the stages together are shorter than the time that the flywheel would
 against its `friction` alone, from the greater of the flick and the governor's `speed`. If you see
 it, lengthen the script.
 
-A flywheel, or a heavy machine, can also carry the engine through one short stage. So the last caution
-names the earliest stage in which the engine was *still losing speed*: its slowest instant in the last
-quarter of the stage was over 1% below its slowest in the first three. If you see it, lengthen that
-stage. It rules nothing out, and a very gradual loss of speed gets no caution.
+A flywheel, or a heavy machine, can also carry the engine through one short stage. So the last
+caution names the earliest stage in which the engine was *still losing speed*: its slowest instant
+in the last quarter of the stage was over 1% below its slowest in the first three. If you see it,
+lengthen that stage. It rules nothing out, and a very gradual loss of speed gets no caution.
 
 `draw` shows the last turn of a stage, for each working end of each cylinder:
 
@@ -163,8 +163,8 @@ A setting *will do* if its reserve is at least `--reserve`, which is 0% to 100% 
 default, and its swing is no more than any `--swing`, such as `--swing 5%`. Larger isn't always
 better, so every size gets a row. That shows the setting that `compare` would recommend from those
 that will do, or else from those with the most reserve. If none ran the workshop, it shows the first.
-Swing, *needs W* and the starting positions are those at the file's own load. So are the cautions about
-coasting and losing speed, which are for the size and valve that are named.
+Swing, *needs W* and the starting positions are those at the file's own load. So are the cautions
+about coasting and losing speed, which are for the size and valve that are named.
 
 ## The workshop file
 Start from a copy of [examples/mill.txt](examples/mill.txt). Each line is a part and its settings,
@@ -204,9 +204,9 @@ refused, with its range. Settings with no default are required.
 | `run TIME MACHINES...` | | a stage of the load script, with those machines' belts on | |
 
 With no `run-up`, each run of a setting has 5 s, and then 5 s more for as long as the engine is
-*gathering speed*, up to 2 min in all. It's gathering speed if its fastest instant in the last second
-is over 0.5% above its fastest before that. An engine that settles very slowly gains less than that,
-or takes longer, so it needs its own `run-up`. One that you give is kept exactly.
+*gathering speed*, up to 2 min in all. It's gathering speed if its fastest instant in the last
+second is over 0.5% above its fastest before that. An engine that settles very slowly gains less
+than that, or takes longer, so it needs its own `run-up`. One that you give is kept exactly.
 
 ## How far to trust it
 The steam is saturated, valves snap open and shut, nothing leaks, and friction doesn't change with
@@ -217,7 +217,8 @@ figures.
 - The water in the boiler, the cylinders and the exhaust adds up to exactly what was filled, and
   none of them holds less than nothing.
 - A setting is recommended only if it ran the workshop, with its crank moving forward in every step
-  of the run-up and the script.
+  of the run-up and the script. That run-up is exactly the file's, if it gives one, and otherwise a
+  multiple of 5 s, up to 2 min.
 - `compare` judges a setting to have run the workshop exactly if it finished every stage, with no
   machine jammed or losing over a quarter of a stage's turns.
 - An engine is said to have stalled, run away or boiled dry only if it did. A jam or a slip that's
@@ -257,6 +258,9 @@ The lemmas behind these are in src/proofs/, and their saved searches are in proo
   its governor's band, each machine's load and grip, and which belts are on.
 - The record of each stage, which the proved judgments rest on: its water use, its slowest and
   fastest instants, its last pressure, and each machine's turns and last speed.
+- That a run-up ends just when the engine stops gathering speed, and which stage each command says
+  was still losing speed. Both are checked against the plain engine's speed at every instant.
+- That a stopped machine that's used again does what a new one would, and any other carries on.
 - Turning a stage's water use into the watts of *needs W*.
 - That settings are ranked by swing times water per turn, in `compare` and in a row of `size`, and
   that a tie goes to the first.
@@ -271,7 +275,8 @@ The lemmas behind these are in src/proofs/, and their saved searches are in proo
   test/integers_only.sh looks for them in the machine code of every module, if objdump is installed.
 - Reading the file, the sizes and the options, the exit codes, and all that's printed and drawn.
   That includes the cautions, `Steadiest` and `Least water`, which settings are named as passed over,
-  which of two faulty machines is named, and that the dead positions shown are the named setting's.
+  that each failure is told, which of two faulty machines is named, and that the dead positions
+  shown are the named setting's.
 
 **Checked as it runs:** everywhere else, that no integer overflows and no vessel gives up more water
 than it holds. Either would stop the program. Tests try mixtures of the extreme sizes.

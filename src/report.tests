@@ -171,7 +171,7 @@ fn coasting_seconds(shop: Workshop) -> F64 {
   inertia * (rpm * tau / 60.0) / (F64(wheel.friction) / 1e6)
 }
 
-test "the last caution gives the coasting time, exactly if the script is shorter" (_run: u8) {
+test "a caution gives the coasting time, exactly if the script is shorter" (_run: u8) {
   set_time_limit(120s)
   for text in [any_coaster(), any_workshop()] {
     trace(text)
@@ -189,10 +189,15 @@ test "the last caution gives the coasting time, exactly if the script is shorter
       }
 
       expect script < most
+
+      // Only the caution about losing speed comes after it.
+      (line, after) = rest.cut('\n')
+      expect after is some(others)
+        and others.lines().all(other => other.contains("still losing speed"))
       if shop.engine.flywheel.friction == 0 {
-        expect rest == "ever, which is longer than the script.\n"
+        expect line == "ever, which is longer than the script."
       } else {
-        shown = rest.strip_suffix(" s, which is longer than the script.\n")?.to_int()
+        shown = line.strip_suffix(" s, which is longer than the script.")?.to_int()
         expect shown is some(seconds) and least.round() <= F64(seconds) <= most.round()
       }
     }

@@ -19,6 +19,20 @@ pub const bench = """
   run 0.5s saw
   """
 
+// It has far too much cylinder for its flywheel, and is gone before the governor can act.
+pub const racer = bench
+  .replace("bore=12mm", "bore=60mm port=25mm")
+  .replace("2bar", "10bar")
+  .replace("500g diameter=110mm", "50g diameter=50mm")
+  .replace("600rpm throttle=1mm", "6000rpm throttle=20mm")
+
+pub const mill: Str = embed "../examples/mill.txt"
+pub const twin: Str = embed "../examples/twin.txt"
+
+pub fn without_valve(text: Str, name: Str) -> Text {
+  text.lines().filter(line => not line.starts_with("valve {name} ")).join("\n")
+}
+
 // Watches a trial a step at a time. `used` is the water that the engine had taken before each step.
 pub data Diary { speeds: List<Int> = [], used: List<Int> = [] }
 

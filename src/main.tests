@@ -1,6 +1,6 @@
 // These tests run the real main on a simulated machine.
 import server/scenarios { CommandResult, run_command }
-import ./helpers { bench }
+import ./helpers { bench, mill, racer, twin, without_valve }
 
 // Runs a test's commands on a machine where the file `shop` has this text.
 fn with_shop(text: Str, scene: fn()) {
@@ -120,8 +120,8 @@ test "an engine that only just gets through comes with a caution" with scenarios
 }
 
 test "an engine that starts by itself needs no flick" with scenarios {
-  twin = bench.replace("50%", "80%") + "\ncylinder bore=12mm stroke=16mm crank=90deg"
-  with_shop(twin.replace("flick=600rpm", "flick=0rpm"), () => {
+  quartered = bench.replace("50%", "80%") + "\ncylinder bore=12mm stroke=16mm crank=90deg"
+  with_shop(quartered.replace("flick=600rpm", "flick=0rpm"), () => {
     ran = run_command("run shop")
     expect ran.stdout.ends_with("It starts by itself from all 360 positions of the crank.\n")
     expect ran.stdout.starts_with("With valve half, the engine ran the whole workshop.\n")
@@ -143,13 +143,7 @@ test "draw counts a whole turn from where an engine set off, after a kick backwa
   })
 }
 
-fn expect_comparison(text: Str, lines: Str) {
-  with_shop(text, () => {
-    expect run_command("compare shop") == CommandResult { exit_code: 0, stdout: "{lines}\n" }
-  })
-}
-
-// Checks that all three commands fail, and give this reason.
+// Checks that `compare`, `run` and `draw` each fail, and give this reason.
 fn expect_ruled_out(text: Str, reason: Str) {
   verdict = "With valve late, the engine kept turning, but {reason}.\n"
   with_shop(text, () => {
@@ -191,7 +185,7 @@ const slow_grinder = """
   """
 
 test "a machine hasn't jammed if it stands with its belt off, or gathers speed" with scenarios {
-  expect_comparison(slow_grinder, """
+  expect_answer(slow_grinder, "compare shop", 0, """
     valve  cutoff  rpm  swing  water g  mg a turn  needs W
     late      70%  960  1.95%    1.384      2.470       87
 
@@ -223,7 +217,7 @@ const hard_lathe = """
   """
 
 test "a slow setting is passed over for one that reaches the band, and is named" with scenarios {
-  expect_comparison(hard_lathe + "\nvalve late cutoff=70% lead=4deg", """
+  expect_answer(hard_lathe + "\nvalve late cutoff=70% lead=4deg", "compare shop", 0, """
     valve  cutoff   rpm  swing  water g  mg a turn  needs W
     short     20%   776  6.37%    0.846      2.179       61
     late      70%  1208  8.26%    2.191      3.626      158
@@ -240,7 +234,7 @@ test "a slow setting is passed over for one that reaches the band, and is named"
 }
 
 test "a slow setting is recommended, with a caution, if no other ran" with scenarios {
-  expect_comparison(hard_lathe, """
+  expect_answer(hard_lathe, "compare shop", 0, """
     valve  cutoff  rpm  swing  water g  mg a turn  needs W
     short     20%  776  6.37%    0.846      2.179       61
 
@@ -268,7 +262,7 @@ const coaster = """
   """
 
 test "a script that the flywheel could coast through comes with a caution" with scenarios {
-  expect_comparison(coaster, """
+  expect_answer(coaster, "compare shop", 0, """
     valve  cutoff  rpm   swing  water g  mg a turn  needs W
     late      70%  281  19.88%    0.009      0.406        5
 
@@ -285,7 +279,7 @@ test "a script that the flywheel could coast through comes with a caution" with 
 
 test "a flywheel with no friction could coast for ever" with scenarios {
   set_time_limit(120s)
-  expect_comparison(coaster.replace("friction=6mNm", "friction=0mNm"), """
+  expect_answer(coaster.replace("friction=6mNm", "friction=0mNm"), "compare shop", 0, """
     valve  cutoff  rpm  swing  water g  mg a turn  needs W
     late      70%  318  6.89%    0.010      0.385        5
 
@@ -367,11 +361,6 @@ test "a reserve runs from none to 100%, and any coasting caution follows" with s
 }
 
 test "reserve exits with 1, and adds no caution, if no setting copes" with scenarios {
-  racer = bench
-    .replace("bore=12mm", "bore=60mm port=25mm")
-    .replace("2bar", "10bar")
-    .replace("500g diameter=110mm", "50g diameter=50mm")
-    .replace("600rpm throttle=1mm", "6000rpm throttle=20mm")
   (text, gives_way) = each(
     (bench.replace("flick=600rpm", "flick=0rpm"), "stalled"),
     (racer, "ran away"),
@@ -511,32 +500,9 @@ test "size refuses a bad part, size or option, and names it" with scenarios {
   })
 }
 
-const mill = """
-  boiler water=150ml burner=170W pressure=2bar
-  cylinder bore=12mm stroke=16mm
-  flywheel mass=350g diameter=90mm friction=6mNm
-  governor speed=900rpm throttle=1.2mm
-  machine hammer action=hammer torque=60mNm drive=10mm pulley=40mm grip=5N mass=60g
-  machine saw action=saw torque=40mNm drive=14mm pulley=28mm grip=5N mass=80g
-  machine grinder action=steady torque=4mNm drive=20mm pulley=16mm grip=1N mass=120g
-  machine press action=press torque=90mNm drive=10mm pulley=50mm grip=3N mass=900g
-  valve short cutoff=15% lead=4deg
-  valve early cutoff=35% lead=4deg
-  valve half cutoff=50% lead=4deg
-  valve late cutoff=70% lead=4deg
-  valve full cutoff=95% compression=0%
-  run 5s
-  run 10s hammer
-  run 10s hammer saw
-  run 30s hammer saw grinder press
-  run 5s grinder
-  """
-
-fn mill_without_short() -> Text { mill.replace("valve short cutoff=15% lead=4deg\n", "") }
-
 test "compare scores just the chosen stage" with scenarios {
   set_time_limit(120s)
-  expect_answer(mill_without_short(), "compare shop --stage 3", 0, """
+  expect_answer(without_valve(mill, "short"), "compare shop --stage 3", 0, """
     These figures are for stage 3.
     valve  cutoff  rpm  swing  water g  mg a turn  needs W
     early     35%  957  7.11%    0.340      2.130       74
@@ -556,7 +522,7 @@ test "compare scores just the chosen stage" with scenarios {
 
 test "the first stage's figures leave out the run-up" with scenarios {
   set_time_limit(120s)
-  expect_answer(mill_without_short(), "compare shop --stage 1", 0, """
+  expect_answer(without_valve(mill, "short"), "compare shop --stage 1", 0, """
     These figures are for stage 1.
     valve  cutoff  rpm  swing  water g  mg a turn  needs W
     early     35%  968  4.53%    0.126      1.556       55
@@ -596,25 +562,9 @@ test "a setting that fails in the chosen stage has no row" with scenarios {
     """)
 }
 
-const flagging_twin = """
-  boiler water=60ml burner=75W pressure=30psi
-  cylinder bore=0.375in stroke=0.5in
-  cylinder bore=0.375in stroke=0.5in crank=90deg
-  flywheel mass=12oz diameter=3.5in friction=1ozin
-  governor speed=1000rpm band=15% throttle=0.04in
-  machine hammer action=hammer torque=8ozin drive=0.5in pulley=2in grip=5N mass=2oz
-  machine lathe action=steady torque=3ozin drive=0.5in pulley=1.5in grip=3N mass=6oz
-  valve early cutoff=40% lead=3deg
-  valve middle cutoff=65% lead=3deg
-  valve late cutoff=90% compression=0%
-  run 10s
-  run 2min hammer lathe
-  run 20s lathe
-  """
-
 test "needs W says over if the boiler ran down in the chosen stage" with scenarios {
   set_time_limit(120s)
-  expect_answer(flagging_twin, "compare shop --stage 2", 0, """
+  expect_answer(twin, "compare shop --stage 2", 0, """
     These figures are for stage 2.
     valve   cutoff   rpm   swing  water g  mg a turn   needs W
     early      40%  1038   5.03%    4.947      2.383   over 89
@@ -633,8 +583,7 @@ test "needs W says over if the boiler ran down in the chosen stage" with scenari
 
 test "a boiler that runs down later brings a caution, but no over" with scenarios {
   set_time_limit(120s)
-  two = flagging_twin.replace("valve late cutoff=90% compression=0%\n", "")
-  expect_answer(two, "compare shop --stage 1", 0, """
+  expect_answer(without_valve(twin, "late"), "compare shop --stage 1", 0, """
     These figures are for stage 1.
     valve   cutoff   rpm  swing  water g  mg a turn  needs W
     early      40%  1050  4.06%    0.304      1.736       66
@@ -806,7 +755,7 @@ fn heavy_mill() -> Text {
 
 test "a heavy flywheel is scored once it has gathered speed" with scenarios {
   set_time_limit(120s)
-  expect_comparison(heavy_mill(), """
+  expect_answer(heavy_mill(), "compare shop", 0, """
     valve  cutoff  rpm  swing  water g  mg a turn  needs W
     early     35%  958  1.29%    7.724      2.304       83
     half      50%  958  1.09%    8.993      2.683       96
@@ -868,7 +817,7 @@ const heavy_wheel = """
 
 test "a script that a heavy machine carried comes with a caution" with scenarios {
   set_time_limit(120s)
-  expect_comparison(heavy_wheel, """
+  expect_answer(heavy_wheel, "compare shop", 0, """
     valve  cutoff  rpm   swing  water g  mg a turn  needs W
     late      70%  841  28.24%    0.913      5.922      190
 
@@ -890,7 +839,7 @@ fn saw_again() -> Text {
 
 test "a saw that's used again after a rest starts as it did the first time" with scenarios {
   set_time_limit(120s)
-  expect_comparison(saw_again(), """
+  expect_answer(saw_again(), "compare shop", 0, """
     valve  cutoff  rpm  swing  water g  mg a turn  needs W
     early     35%  960  9.18%    2.922      2.029       83
     half      50%  960  6.86%    3.408      2.367       97

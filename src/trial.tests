@@ -1,5 +1,5 @@
 import sim
-import ./helpers { Diary, bench }
+import ./helpers { Diary, bench, racer }
 import ./plain { PlainEngine }
 import ./quantity { Quantity }
 import ./random_workshop { any_workshop }
@@ -29,13 +29,6 @@ test "each way of failing is told apart" {
   expect fault_of(bench.replace("80g", "5kg")) == :slipped(stage: 1, machine: 0)
   expect fault_of(bench.replace("100ml burner=200W", "1ml burner=2500W")) == :boiled_dry
   expect fault_of(bench.replace("flick=600rpm", "flick=0rpm")) == :stalled
-
-  // This has far too much cylinder for its flywheel, and is gone before the governor can act.
-  racer = bench
-    .replace("bore=12mm", "bore=60mm port=25mm")
-    .replace("2bar", "10bar")
-    .replace("500g diameter=110mm", "50g diameter=50mm")
-    .replace("600rpm throttle=1mm", "6000rpm throttle=20mm")
   expect fault_of(racer) == :ran_away
 }
 

@@ -3,36 +3,17 @@ import server/scenarios { CommandResult, run_command }
 import ./helpers { bench, mill, racer, twin, without_valve }
 
 // Runs a test's commands on a machine where the file `shop` has this text.
-fn with_shop(text: Str, scene: fn()) {
+pub fn with_shop(text: Str, scene: fn()) {
   scenarios.run(main, autostart: false, files: [("shop", text)], scene)
 }
 
-fn refusal(message: Str) -> CommandResult {
+pub fn refusal(message: Str) -> CommandResult {
   CommandResult { exit_code: 2, stderr: "steam: {message}\n" }
 }
 
-test "run accounts for the water, and lists the dead positions" with scenarios {
-  with_shop(bench, () => {
-    ran = run_command("run shop")
-    expect ran.exit_code == 0
-    expect ran.stdout.starts_with("With valve half, the engine ran the whole workshop.\n")
-    expect ran.stdout.contains("Speed through the script, in rpm\n")
-    expect ran.stdout.contains("It failed to move from 0-1, 85-182, 276-359.\n")
-
-    exact = ran.stdout.words()
-      .filter(word => word.size > 13)
-      .filter_map(word => word.replace(".", "").to_int())
-    expect exact.size == 4
-    expect exact[..3].sum() == 100_000_000_000_000 and exact[3] == 100_000_000_000_000
-  })
-}
-
-test "a jammed saw is a failure, though the engine keeps turning" with scenarios {
-  with_shop(bench.replace("40mNm", "2000mNm"), () => {
-    ran = run_command("run shop --valve half")
-    expect ran.exit_code == 1
-    expect ran.stdout.contains("kept turning, but saw jammed in stage 2.\n")
-    expect ran.stdout.contains("saw (slip 100%)\n")
+pub fn expect_answer(text: Str, command: Str, exit_code: u8, lines: Str) {
+  with_shop(text, () => {
+    expect run_command(command) == CommandResult { exit_code, stdout: "{lines}\n" }
   })
 }
 
@@ -70,37 +51,6 @@ test "compare recommends nothing if nothing ran" with scenarios {
   })
 }
 
-test "draw has a diagram for each working end" with scenarios {
-  with_shop(bench + "\ncylinder bore=8mm stroke=8mm acting=single crank=90deg", () => {
-    drawn = run_command("draw shop")
-    expect drawn.exit_code == 0
-    expect drawn.stdout.starts_with("This is the last turn of stage 2, with valve half.\n")
-
-    titles = drawn.stdout.lines().filter(text => text.starts_with("Cylinder"))
-    expect titles.map(title => title.cut_text(", in bar").0)
-      == ["Cylinder 1, head end", "Cylinder 1, rod end", "Cylinder 2, head end"]
-    expect run_command("draw shop --stage 1").stdout.starts_with("This is the last turn of stage 1")
-  })
-}
-
-test "draw says so if the engine never turned" with scenarios {
-  with_shop(bench.replace("flick=600rpm", "flick=0rpm"), () => {
-    drawn = run_command("draw shop")
-    expect drawn.exit_code == 1
-    expect drawn.stdout.ends_with(
-      "run-up.\nIt didn't make a whole turn, so there's nothing to draw.\n"
-    )
-  })
-}
-
-test "draw exits with 0 for a stage that ran, even if it was over within a turn" with scenarios {
-  with_shop(bench.replace("600rpm run-up=0.2s\nrun 0.3s", "300rpm run-up=0s\nrun 0.1s"), () => {
-    stdout = "It didn't make a whole turn, so there's nothing to draw.\n"
-    expect run_command("run shop").exit_code == 0
-    expect run_command("draw shop --stage 1") == CommandResult { exit_code: 0, stdout }
-  })
-}
-
 test "an engine that only just gets through comes with a caution" with scenarios {
   command = each("run shop", "compare shop")
   with_shop(bench + "\nrun 11s", () => {
@@ -116,30 +66,6 @@ test "an engine that only just gets through comes with a caution" with scenarios
       " rpm in stage 1, below the governor's band.\nCaution: the burner didn't keep up"
     )
     expect ran.stdout.contains(" bar.\nCaution: the flywheel could coast for 55 s,")
-  })
-}
-
-test "an engine that starts by itself needs no flick" with scenarios {
-  quartered = bench.replace("50%", "80%") + "\ncylinder bore=12mm stroke=16mm crank=90deg"
-  with_shop(quartered.replace("flick=600rpm", "flick=0rpm"), () => {
-    ran = run_command("run shop")
-    expect ran.stdout.ends_with("It starts by itself from all 360 positions of the crank.\n")
-    expect ran.stdout.starts_with("With valve half, the engine ran the whole workshop.\n")
-    expect run_command("compare shop").stdout.contains("Recommended: half\n")
-  })
-}
-
-// Its lead sends it backward from here, so it sets off from the far end of a turn.
-test "draw counts a whole turn from where an engine set off, after a kick backward" with scenarios {
-  kicked = bench
-    .replace("16mm", "16mm crank=3deg")
-    .replace("50%", "70% lead=4deg")
-    .replace("flick=600rpm run-up=0.2s", "flick=0rpm run-up=0s")
-    .replace("run 0.3s\nrun 0.5s saw", "run 0.3s\nrun 2s")
-  with_shop(kicked, () => {
-    expect run_command("draw shop --stage 1").stdout
-      == "It didn't make a whole turn, so there's nothing to draw.\n"
-    expect run_command("draw shop").stdout.starts_with("This is the last turn of stage 2")
   })
 }
 
@@ -331,12 +257,6 @@ const twin_lathe = """
   valve late cutoff=90% compression=0%
   run 5s lathe
   """
-
-fn expect_answer(text: Str, command: Str, exit_code: u8, lines: Str) {
-  with_shop(text, () => {
-    expect run_command(command) == CommandResult { exit_code, stdout: "{lines}\n" }
-  })
-}
 
 test "reserve lists each setting's reserve, and what gives way next" with scenarios {
   set_time_limit(120s)
@@ -863,15 +783,5 @@ test "it doesn't matter where that saw came to rest" with scenarios {
   with_shop(saw_again().replace("30s hammer", "35s hammer"), () => {
     compared = run_command("compare shop")
     expect compared.exit_code == 0 and not compared.stdout.contains("jammed")
-  })
-}
-
-// This turn begins just as the head end's piston is coming home.
-test "draw shows the lead at both ends" with scenarios {
-  with_shop(mill, () => {
-    drawn = run_command("draw shop --valve half --stage 3").stdout
-    expect drawn.count(" back ← =------{".".repeat(54)}\n") == 2
-    expect drawn.contains("head end, in bar. The mean effective pressure is 0.05.\n")
-    expect drawn.contains("rod end, in bar. The mean effective pressure is 0.19.\n")
   })
 }

@@ -1,5 +1,9 @@
 // These tests run the real main on a simulated machine.
 import server/scenarios { CommandResult, run_command }
+import ./end_to_end/workshops {
+  brief_lathe, coaster, flagging_press, hammer_and_saw, hard_lathe, heavy_mill, heavy_wheel,
+  saw_again, slow_grinder, twin_lathe,
+}
 import ./helpers { bench, mill, racer, twin, without_valve }
 
 // Runs a test's commands on a machine where the file `shop` has this text.
@@ -83,32 +87,11 @@ fn expect_ruled_out(text: Str, reason: Str) {
   })
 }
 
-// The boiler runs down, and after 100 s the press is too slow to carry itself over its peak.
-const flagging_press = """
-  boiler water=30ml burner=48W pressure=2bar
-  cylinder bore=12mm stroke=16mm
-  flywheel mass=350g diameter=90mm friction=6mNm
-  governor speed=900rpm throttle=1.2mm
-  machine press action=press torque=90mNm drive=10mm pulley=50mm grip=1.5N mass=400g
-  valve late cutoff=70% lead=4deg
-  """
-
 test "a press that jams late rules a setting out, however the work is staged" with scenarios {
   set_time_limit(120s)
   (script, stage) = each(("run 120s press", 1), ("run 60s press\nrun 60s press", 2))
   expect_ruled_out("{flagging_press}\n{script}", "press jammed in stage {stage}")
 }
-
-const slow_grinder = """
-  boiler water=30ml burner=170W pressure=2bar
-  cylinder bore=12mm stroke=16mm
-  flywheel mass=350g diameter=90mm friction=6mNm
-  governor speed=900rpm throttle=1.2mm
-  machine grinder action=steady torque=4mNm drive=20mm pulley=16mm grip=0.6N mass=500g
-  valve late cutoff=70% lead=4deg
-  run 5s
-  run 30s grinder
-  """
 
 test "a machine hasn't jammed if it stands with its belt off, or gathers speed" with scenarios {
   expect_answer(slow_grinder, "compare shop", 0, """
@@ -130,17 +113,6 @@ test "a machine that's turning, but lost over a quarter of its turns, has slippe
     "the belt to grinder slipped badly in stage 2",
   )
 }
-
-const hard_lathe = """
-  boiler water=150ml burner=170W pressure=2bar
-  cylinder bore=12mm stroke=16mm
-  flywheel mass=350g diameter=90mm friction=6mNm
-  governor speed=1200rpm band=5% throttle=1.2mm
-  machine lathe action=steady torque=30mNm drive=20mm pulley=20mm grip=8N mass=100g
-  valve short cutoff=20% lead=4deg
-  start flick=600rpm run-up=15s
-  run 30s lathe
-  """
 
 test "a slow setting is passed over for one that reaches the band, and is named" with scenarios {
   expect_answer(hard_lathe + "\nvalve late cutoff=70% lead=4deg", "compare shop", 0, """
@@ -174,18 +146,6 @@ test "a slow setting is recommended, with a caution, if no other ran" with scena
       It moved, but didn't get going, from 27-48, 218-238.
     """)
 }
-
-// Its cylinder is far too small for its work.
-const coaster = """
-  boiler water=150ml burner=170W pressure=2bar
-  cylinder bore=4mm stroke=8mm
-  flywheel mass=2kg diameter=150mm friction=6mNm
-  governor speed=300rpm throttle=1.2mm
-  machine hammer action=hammer torque=60mNm drive=10mm pulley=40mm grip=5N mass=60g
-  valve late cutoff=70% lead=4deg
-  start flick=400rpm
-  run 5s hammer
-  """
 
 test "a script that the flywheel could coast through comes with a caution" with scenarios {
   expect_answer(coaster, "compare shop", 0, """
@@ -230,33 +190,6 @@ test "the setting that was passed over is named before any caution" with scenari
       """)
   })
 }
-
-const hammer_and_saw = """
-  boiler water=150ml burner=150W pressure=2bar
-  cylinder bore=12mm stroke=16mm
-  flywheel mass=350g diameter=90mm friction=6mNm
-  governor speed=900rpm throttle=1.2mm
-  machine hammer action=hammer torque=60mNm drive=10mm pulley=40mm grip=5N mass=60g
-  machine saw action=saw torque=40mNm drive=14mm pulley=28mm grip=5N mass=80g
-  valve early cutoff=25% lead=4deg
-  valve half cutoff=50% lead=4deg
-  valve full cutoff=95% compression=0%
-  run 5s hammer
-  run 15s hammer saw
-  """
-
-const twin_lathe = """
-  boiler water=60ml burner=130W pressure=30psi
-  cylinder bore=0.375in stroke=0.5in port=2mm
-  cylinder bore=0.375in stroke=0.5in crank=90deg
-  flywheel mass=12oz diameter=3.5in friction=1ozin
-  governor speed=1000rpm band=15% throttle=0.04in
-  machine lathe action=steady torque=20mNm drive=0.5in pulley=1.5in grip=3N mass=6oz
-  valve short cutoff=10% lead=3deg
-  valve middle cutoff=65% lead=3deg
-  valve late cutoff=90% compression=0%
-  run 5s lathe
-  """
 
 test "reserve lists each setting's reserve, and what gives way next" with scenarios {
   set_time_limit(120s)
@@ -669,10 +602,6 @@ test "a setting that's slow only in another stage is still passed over" with sce
   })
 }
 
-fn heavy_mill() -> Text {
-  mill.replace("350g diameter=90mm", "2kg diameter=150mm").replace("run 30s", "run 3min")
-}
-
 test "a heavy flywheel is scored once it has gathered speed" with scenarios {
   set_time_limit(120s)
   expect_answer(heavy_mill(), "compare shop", 0, """
@@ -694,19 +623,6 @@ test "a heavy flywheel is scored once it has gathered speed" with scenarios {
     """)
 }
 
-// Neither size of engine could keep this lathe turning.
-const brief_lathe = """
-  boiler water=150ml burner=170W pressure=2bar
-  cylinder bore=12mm stroke=16mm
-  flywheel mass=2kg diameter=150mm friction=6mNm
-  governor speed=900rpm throttle=1.2mm
-  machine lathe action=steady torque=300mNm drive=20mm pulley=20mm grip=50N mass=100g
-  valve late cutoff=70% lead=4deg
-  start flick=900rpm
-  run 3min
-  run 0.5s lathe
-  """
-
 test "a size whose flywheel carried a brief stage comes with a caution" with scenarios {
   set_time_limit(120s)
   expect_answer(brief_lathe, "size shop bore 12mm 7mm", 0, """
@@ -721,19 +637,6 @@ test "a size whose flywheel carried a brief stage comes with a caution" with sce
       It failed to move from 0-4, 109-186, 299-359.
     """)
 }
-
-const heavy_wheel = """
-  boiler water=150ml burner=170W pressure=2bar
-  cylinder bore=12mm stroke=16mm
-  flywheel mass=350g diameter=90mm friction=6mNm
-  governor speed=900rpm throttle=1.2mm
-  machine wheel action=steady torque=1mNm drive=100mm pulley=100mm grip=1N mass=5kg
-  machine lathe action=steady torque=110mNm drive=20mm pulley=20mm grip=50N mass=100g
-  valve late cutoff=70% lead=4deg
-  start run-up=2min
-  run 1s wheel
-  run 10s wheel lathe
-  """
 
 test "a script that a heavy machine carried comes with a caution" with scenarios {
   set_time_limit(120s)
@@ -750,11 +653,6 @@ test "a script that a heavy machine carried comes with a caution" with scenarios
       It failed to move from 0-1, 109-176, 178-182, 299-356, 359.
       It moved, but didn't get going, from 108, 177.
     """)
-}
-
-// The saw's belt can't start it from every point of its cycle.
-fn saw_again() -> Text {
-  mill.replace("grip=5N mass=80g", "grip=2.5N mass=80g") + "\nrun 30s saw"
 }
 
 test "a saw that's used again after a rest starts as it did the first time" with scenarios {

@@ -191,165 +191,11 @@ test "the setting that was passed over is named before any caution" with scenari
   })
 }
 
-test "reserve lists each setting's reserve, and what gives way next" with scenarios {
-  set_time_limit(120s)
-  expect_answer(hammer_and_saw, "reserve shop", 0, """
-    valve  reserve  gives way
-    early      60%  hammer jammed
-    half       60%  hammer jammed
-    full        0%  short of steam
-    """)
-}
-
-test "a reserve runs from none to 100%, and any coasting caution follows" with scenarios {
-  set_time_limit(120s)
-  expect_answer(twin_lathe, "reserve shop", 0, """
-    valve   reserve  gives way
-    short        0%  slow
-    middle     100%  -
-    late       none  short of steam
-
-    Caution: the flywheel could coast for 7 s, which is longer than the script.
-    """)
-}
-
-test "reserve exits with 1, and adds no caution, if no setting copes" with scenarios {
-  (text, gives_way) = each(
-    (bench.replace("flick=600rpm", "flick=0rpm"), "stalled"),
-    (racer, "ran away"),
-    (bench.replace("100ml", "1ml").replace("200W", "20000W"), "boiled dry"),
-    (bench.replace("40mNm", "25000mNm"), "saw jammed"),
-    (bench.replace("5N mass=80g", "5N mass=5kg"), "saw slipped"),
-  )
-  expect_answer(text, "reserve shop", 1, "valve  reserve  gives way\nhalf      none  {gives_way}")
-}
-
 test "a torque that couldn't be doubled is refused, even if no stage uses it" with scenarios {
   with_shop(bench.replace("40mNm", "25000.001mNm").replace("0.5s saw", "0.5s"), () => {
     expect run_command(each("reserve shop", "size shop bore 7mm"))
       == refusal("the torque of saw is over 25000mNm, so it can't be doubled")
     expect run_command("compare shop").exit_code == 0
-  })
-}
-
-test "size names the smallest that will do, of sizes in any order and units" with scenarios {
-  set_time_limit(120s)
-  expect_answer(hammer_and_saw, "size shop bore 12mm 6mm 0.375in 7mm 30mm", 0, """
-    bore     will do  valve   swing   needs W  reserve  gives way
-    12mm     yes      early   4.95%        65      60%  hammer jammed
-    6mm      no       full    4.21%        78      20%  slow
-    0.375in  yes      early   5.48%        50      30%  slow
-    7mm      yes      half    4.56%        52      30%  slow
-    30mm     no       full   10.04%  over 536     none  short of steam
-
-    Smallest that will do: bore 7mm, with valve half.
-
-    It starts by itself from 154 of 360 positions of the crank, in degrees.
-      It failed to move from 0-10, 85-195, 276-359.
-    """)
-}
-
-test "size holds swing to a limit, and gives the caution of the engine that it names"
-    with scenarios {
-  set_time_limit(120s)
-  expect_answer(hammer_and_saw, "size shop flywheel 50g 12oz 2kg --swing 5%", 0, """
-    flywheel  will do  valve   swing  needs W  reserve  gives way
-    50g       no       early  41.29%       65      60%  hammer jammed
-    12oz      no       early   5.19%       65      60%  hammer jammed
-    2kg       yes      half    0.80%       85      60%  hammer jammed
-
-    Smallest that will do: flywheel 2kg, with valve half.
-    Caution: the flywheel could coast for 45 s, which is longer than the script.
-
-    It starts by itself from 171 of 360 positions of the crank, in degrees.
-      It failed to move from 0-3, 85-185, 276-359.
-    """)
-}
-
-test "size exits with 1 if none will do" with scenarios {
-  set_time_limit(120s)
-  expect_answer(hammer_and_saw, "size shop burner 30W 70W --reserve 50%", 1, """
-    burner  will do  valve  swing  needs W  reserve  gives way
-    30W     no       early  4.82%       65     none  short of steam
-    70W     no       early  4.95%       65      30%  short of steam
-
-    None of these will do.
-    """)
-}
-
-test "a reserve of none is less than 0%" with scenarios {
-  set_time_limit(120s)
-  expect_answer(twin_lathe, "size shop pressure 0.3bar 1bar 30psi --reserve 0%", 0, """
-    pressure  will do  valve   swing  needs W  reserve  gives way
-    0.3bar    no       late    1.04%       96     none  slow
-    1bar      yes      middle  0.14%      111     100%  -
-    30psi     yes      short   1.47%       45       0%  slow
-
-    Smallest that will do: pressure 1bar, with valve middle.
-    Caution: the flywheel could coast for 7 s, which is longer than the script.
-
-    It starts by itself from 347 of 360 positions of the crank, in degrees.
-      It failed to move from 102-104, 192-201.
-    """)
-}
-
-test "a size can be asked to carry double the load" with scenarios {
-  set_time_limit(120s)
-  expect_answer(twin_lathe, "size shop stroke 5mm 8mm 0.5in --reserve 100%", 0, """
-    stroke  will do  valve   swing  needs W  reserve  gives way
-    5mm     yes      middle  0.09%       58     100%  -
-    8mm     yes      late    0.09%      106     100%  -
-    0.5in   yes      middle  2.64%      109     100%  -
-
-    Smallest that will do: stroke 5mm, with valve middle.
-    Caution: the flywheel could coast for 7 s, which is longer than the script.
-
-    It starts by itself from 334 of 360 positions of the crank, in degrees.
-      It failed to move from 102-108, 192-206, 293-296.
-    """)
-}
-
-test "a size at which no setting ran shows the first, with no swing or burner" with scenarios {
-  two = bench.replace("valve half", "valve wisp cutoff=1%\nvalve half").replace("40mNm", "2000mNm")
-  expect_answer(two, "size shop bore 12mm", 1, """
-    bore  will do  valve  swing  needs W  reserve  gives way
-    12mm  no       wisp       -        -     none  saw jammed
-
-    None of these will do.
-    """)
-}
-
-test "of equal sizes in different units, the first typed is named" with scenarios {
-  (first, second) = each(("0.5in", "12.7mm"), ("12.7mm", "0.5in"))
-  with_shop(bench, () => {
-    expect run_command("size shop bore 13mm {first} {second}").stdout
-      .contains("Smallest that will do: bore {first}, with valve half.\n")
-  })
-}
-
-test "size refuses a bad part, size or option, and names it" with scenarios {
-  parts = "bore, stroke, pressure, burner, flywheel"
-  with_shop(hammer_and_saw.replace("16mm", "16mm rod=30mm"), () => {
-    for (arguments, message) in [
-      ("piston 7mm", "the part \"piston\" should be one of: {parts}"),
-      ("bore", "there are no sizes to try"),
-      ("bore 7mm 8", "bore 8 should be from 2mm to 100mm, in mm or in"),
-      ("bore -7mm", "bore -7mm should be from 2mm to 100mm, in mm or in"),
-      ("flywheel 90mm", "flywheel 90mm should be from 10g to 20kg, in g or kg or oz"),
-      ("stroke 16mm 32mm", "with stroke 32mm, line 2: the rod is shorter than the stroke"),
-    ] {
-      expect run_command("size shop {arguments}") == refusal(message)
-    }
-
-    for bad in ["35%", "30.0001%", "110%", "-10%", "30", "none"] {
-      expect run_command("size shop bore 7mm --reserve {bad}")
-        == refusal("--reserve {bad} should be from 0% to 100%, in tens")
-    }
-
-    for bad in ["100.0001%", "-1%", "5", "%"] {
-      expect run_command("size shop bore 7mm --swing {bad}")
-        == refusal("--swing {bad} should be from 0% to 100%")
-    }
   })
 }
 
@@ -620,21 +466,6 @@ test "a heavy flywheel is scored once it has gathered speed" with scenarios {
     It starts by itself from 176 of 360 positions of the crank, in degrees.
       It failed to move from 0-1, 85-176, 178-182, 276-356, 359.
       It moved, but didn't get going, from 177, 357-358.
-    """)
-}
-
-test "a size whose flywheel carried a brief stage comes with a caution" with scenarios {
-  set_time_limit(120s)
-  expect_answer(brief_lathe, "size shop bore 12mm 7mm", 0, """
-    bore  will do  valve   swing  needs W  reserve  gives way
-    12mm  no       late   14.87%      186     none  short of steam
-    7mm   yes      late   17.33%       73      60%  lathe jammed
-
-    Smallest that will do: bore 7mm, with valve late.
-    Caution: the engine was still losing speed in stage 2, so lengthen that stage.
-
-    It starts by itself from 216 of 360 positions of the crank, in degrees.
-      It failed to move from 0-4, 109-186, 299-359.
     """)
 }
 

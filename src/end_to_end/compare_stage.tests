@@ -2,7 +2,7 @@
 import server/scenarios { run_command }
 import ../helpers { bench, mill, twin, without_valve }
 import ../main { expect_answer, refusal, with_shop }
-import ./workshops { flagging_press, hard_lathe }
+import ./workshops { flagging_press, hard_lathe, stiff_saw }
 
 test "compare scores just the chosen stage" with scenarios {
   set_time_limit(120s)
@@ -135,6 +135,24 @@ test "nothing is recommended for a stage if every setting fails later" with scen
 
       """)
   })
+}
+
+test "each setting that fails later is explained, in the file's order" with scenarios {
+  set_time_limit(120s)
+  expect_answer(stiff_saw, "compare shop --stage 1", 1, """
+    These figures are for stage 1.
+    valve  cutoff  rpm  swing  water g  mg a turn  needs W
+    short     15%  968  1.06%    0.094      1.160       41
+    late      70%  962  0.57%    0.184      2.292       80
+
+    Steadiest:   late
+    Least water: short
+    Valve short is passed over, since it failed later in the script.
+    With valve short, the engine stalled 1.0 s into stage 2.
+    Valve late is passed over, since it failed later in the script.
+    With valve late, the engine kept turning, but saw jammed in stage 2.
+    No valve setting ran the whole workshop, so none is recommended.
+    """)
 }
 
 test "a slow setting is passed over for a stage too" with scenarios {

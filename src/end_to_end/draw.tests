@@ -1,7 +1,8 @@
 // The `draw` command.
 import server/scenarios { CommandResult, run_command }
 import ../helpers { bench, mill }
-import ../main { with_shop }
+import ../main { expect_answer, with_shop }
+import ./workshops { overloaded_single }
 
 test "draw has a diagram for each working end" with scenarios {
   with_shop(bench + "\ncylinder bore=8mm stroke=8mm acting=single crank=90deg", () => {
@@ -56,4 +57,29 @@ test "draw counts a whole turn from where an engine set off, after a kick backwa
       == "It didn't make a whole turn, so there's nothing to draw.\n"
     expect run_command("draw shop").stdout.starts_with("This is the last turn of stage 2")
   })
+}
+
+test "draw shows the last turn of an engine that stalled" with scenarios {
+  expect_answer(overloaded_single, "draw shop", 1, """
+    With valve half, the engine stalled 1.1 s into stage 2.
+    This is its last turn.
+    Under each diagram is the valve:  = steam   - shut   . exhaust
+
+    Cylinder 1, head end, in bar. The mean effective pressure is 1.48.
+      2.00 ┤⡖⠒⠒⠒⠒⠒⠒⠒⠒⠒⠒⠒⠒⠒⠒⠒⠒⠒⠒⠒⠒⠒⠒⠒⠢⠤⠤⠤⠤⠤⠤⣄
+           │⡇                              ⠈⠙⠢⣄⡀
+      1.50 ┤⡇                                  ⠉⠓⠦⣄⡀
+           │⡇                                      ⠉⠑⠲⠤⣄⡀
+      1.00 ┤⢳⡀                                          ⠉⠙⠒⠦⠤⣀⣀
+           │ ⢳⡀                                               ⠈⠉⠙⠒⠢⠤⢤⣀
+      0.50 ┤  ⠳⡄                                                     ⢸
+           │   ⠙⢦⡀                                                   ⠘⡄
+      0.00 ┤     ⠉⠒⠒⠒⠒⠒⠒⠒⠒⠒⠒⠒⠒⠒⠒⠒⠒⠒⠒⠒⠒⠒⠒⠒⠒⠒⠒⠒⠒⠒⠒⠒⠒⠒⠒⠒⠒⠒⠒⠒⠒⠒⠒⠒⠒⠒⠒⠒⠒⠒⠒⠒⠒⠓⠒⠒
+           │
+     -0.50 ┤
+           └┬─────────────────────────────┬─────────────────────────────┬
+            0                        half stroke                     full
+      out → ==============================---------------------------....
+     back ← -------......................................................
+    """)
 }

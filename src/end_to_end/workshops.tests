@@ -106,3 +106,84 @@ pub fn heavy_mill() -> Text {
 pub fn saw_again() -> Text {
   mill.replace("grip=5N mass=80g", "grip=2.5N mass=80g") + "\nrun 30s saw"
 }
+
+// Its cranks are at right angles, and it gets no flick.
+pub const self_starter = """
+  boiler water=60ml burner=130W pressure=30psi
+  cylinder bore=0.375in stroke=0.5in
+  cylinder bore=0.375in stroke=0.5in crank=90deg
+  flywheel mass=12oz diameter=3.5in friction=1ozin
+  governor speed=1000rpm band=15% throttle=0.04in
+  machine lathe action=steady torque=3ozin drive=0.5in pulley=1.5in grip=3N mass=6oz
+  machine grinder action=steady torque=4mNm drive=20mm pulley=16mm grip=1N mass=120g
+  valve middle cutoff=65% lead=3deg
+  valve late cutoff=90% compression=0%
+  start flick=0rpm
+  run 4s lathe
+  run 6s lathe grinder
+  """
+
+// Its water runs out in the second stage.
+pub const thimble_boiler = """
+  boiler water=2ml burner=170W pressure=2bar
+  cylinder bore=12mm stroke=16mm
+  flywheel mass=350g diameter=90mm friction=6mNm
+  governor speed=900rpm throttle=1.2mm
+  machine hammer action=hammer torque=60mNm drive=10mm pulley=40mm grip=5N mass=60g
+  valve late cutoff=70% lead=4deg
+  run 10s
+  run 30s hammer
+  run 10s
+  """
+
+// Its one working end can't keep the lathe turning.
+pub const overloaded_single = """
+  boiler water=150ml burner=170W pressure=2bar
+  cylinder bore=14mm stroke=16mm acting=single
+  flywheel mass=350g diameter=90mm friction=6mNm
+  governor speed=900rpm throttle=1.2mm
+  machine lathe action=steady torque=90mNm drive=20mm pulley=20mm grip=20N mass=100g
+  valve half cutoff=50%
+  run 3s
+  run 20s lathe
+  """
+
+// Both settings get through the first stage. One then stalls, and with the other the saw jams.
+pub const stiff_saw = """
+  boiler water=150ml burner=170W pressure=2bar
+  cylinder bore=12mm stroke=16mm
+  flywheel mass=350g diameter=90mm friction=6mNm
+  governor speed=900rpm throttle=1.2mm
+  machine lathe action=steady torque=60mNm drive=20mm pulley=20mm grip=20N mass=100g
+  machine saw action=saw torque=400mNm drive=14mm pulley=28mm grip=1N mass=80g
+  valve short cutoff=15% lead=4deg
+  valve late cutoff=70% lead=4deg
+  run 5s
+  run 15s lathe saw
+  """
+
+// Its flywheel could carry it through the whole script.
+pub const coasting_lathe = """
+  boiler water=150ml burner=170W pressure=2bar
+  cylinder bore=10mm stroke=16mm
+  flywheel mass=1kg diameter=120mm friction=6mNm
+  governor speed=900rpm throttle=1.2mm
+  machine lathe action=steady torque=60mNm drive=20mm pulley=20mm grip=20N mass=100g
+  valve short cutoff=15% lead=4deg
+  valve late cutoff=70% lead=4deg
+  valve full cutoff=95% compression=0%
+  start flick=900rpm run-up=10s
+  run 5s
+  run 1s lathe
+  """
+
+// It runs away with no machines at all.
+pub const idle_racer = """
+  boiler water=100ml burner=200W pressure=10bar
+  cylinder bore=60mm stroke=16mm port=25mm
+  flywheel mass=50g diameter=50mm friction=6mNm
+  governor speed=6000rpm throttle=20mm
+  valve half cutoff=50%
+  start flick=600rpm
+  run 5s
+  """

@@ -3,33 +3,30 @@
 import sim
 import ./commands
 import ./comparison
+import ./helpers { read_number }
 import ./report
 import ./sizing { Candidate, Demands }
+import ./small_shop { SmallShop, any_valves }
 import ./workshop { Part }
 
 // A workshop file with blanks for its two torques, and without its valve lines.
 data Sketch { text: Text, saw_torque: Int, drill_torque: Int, burner: F64 }
 
-// Small and light, so that each weakness can show within a short script.
+// It can show each weakness, at its own load or a raised one.
 fn any_sketch() -> Sketch {
   burner = F64(3000 + Sim.below(15_000)) / 100.0
-  text = """
-    boiler water={1 + Sim.below(3)}ml burner={burner}W pressure=2bar
-    cylinder bore=10mm stroke=16mm{sim.one_of(["", " port=2mm", " rod=30mm"])}
-    flywheel mass=100g diameter=70mm friction=3mNm
-    governor speed={600 + Sim.below(600)}rpm band=40% throttle=1mm
-    machine saw action=saw torque=SAW drive=14mm pulley=28mm grip={3 + Sim.below(9)}N mass=20g
-    machine drill action=steady torque=DRILL drive=10mm pulley=20mm grip=3N mass=20g
-    start flick=800rpm run-up=0.1s
-    run 0.2s drill
-    run 0.4s saw drill
-    """
-  Sketch { text, saw_torque: Sim.below(140_000), drill_torque: Sim.below(24_000), burner }
-}
+  text = SmallShop {
+    water: "{1 + Sim.below(3)}ml",
+    burner: "{burner}W",
+    cylinder_extras: sim.one_of(["", "port=2mm", "rod=30mm"]),
+    governed_speed: "{600 + Sim.below(600)}rpm",
+    saw_torque: "SAW",
+    saw_grip: "{3 + Sim.below(9)}N",
+    drill_torque: "DRILL",
+    stages: ["0.2s drill", "0.4s saw drill"],
+  }.file()
 
-// Each setting's name and cutoff. Two of them may be alike.
-fn any_valves() -> List<Text> {
-  ["a", "b", "c"].map(name => "{name} cutoff={sim.one_of([15, 30, 50, 70, 90])}%")
+  Sketch { text, saw_torque: Sim.below(140_000), drill_torque: Sim.below(24_000), burner }
 }
 
 fn Sketch.file(self, valves: [Text], more_percent: Int) -> Text {
@@ -46,23 +43,21 @@ fn printed_comparison(file: Str) -> Text {
   report.settings(shop, compared).join("") + report.recommendation(shop, compared)
 }
 
-fn number(text: Str) -> F64 { text.trim_suffix("%").to_float() else panic("it's a number") }
-
 // What's read off `compare` for a file with one setting. `gives_way` is "-" if it coped.
-data Reading { gives_way: Text, swing: Text = "-", needs: Text = "-" }
+data CompareOutput { gives_way: Text, swing: Text = "-", needs: Text = "-" }
 
-fn Sketch.read_off(self, valve: Text, more_percent: Int) -> Reading {
+fn Sketch.read_off(self, valve: Text, more_percent: Int) -> CompareOutput {
   printed = printed_comparison(@file([valve], more_percent))
   for fault in ["stalled", "ran away", "boiled dry", "saw jammed", "drill jammed"] {
-    if printed.contains(fault) { return Reading { gives_way: fault } }
+    if printed.contains(fault) { return CompareOutput { gives_way: fault } }
   }
 
   for fault in ["saw slipped", "drill slipped"] {
-    if printed.contains(fault) { return Reading { gives_way: fault } }
+    if printed.contains(fault) { return CompareOutput { gives_way: fault } }
   }
 
   cells = printed.lines()[1].words().list()
-  gives_way = if cells[6] == "over" or number(cells[6]) > @burner {
+  gives_way = if cells[6] == "over" or read_number(cells[6]) > @burner {
     "short of steam"
   } else if printed.contains("below the governor's band") {
     "slow"
@@ -70,11 +65,11 @@ fn Sketch.read_off(self, valve: Text, more_percent: Int) -> Reading {
     "-"
   }
 
-  Reading { gives_way, swing: cells[3], needs: cells[6..].join(" ") }
+  CompareOutput { gives_way, swing: cells[3], needs: cells[6..].join(" ") }
 }
 
 // `reserve` is a percentage, or -10 for none.
-data Finding { valve: Text, own: Reading, reserve: Int, gives_way: Text }
+data Finding { valve: Text, own: CompareOutput, reserve: Int, gives_way: Text }
 
 fn Sketch.find_reserve(self, valve: Text) -> Finding {
   own = @read_off(valve, 0)
@@ -100,7 +95,7 @@ fn unpadded_lines(text: Str) -> List<Text> {
 
 test "each reserve is what's found by editing the file" (_run: u8) {
   set_time_limit(120s)
-  (sketch, valves) = (any_sketch(), any_valves())
+  (sketch, valves) = (any_sketch(), any_valves(["a", "b", "c"]))
   trace(sketch.file(valves, 0))
   findings = valves.map(valve => sketch.find_reserve(valve))
 
@@ -128,7 +123,7 @@ fn Sketch.sizes_for(self, part: Part) -> (Text, [Str; 3]) {
 
 test "each size's row, and the size that's named, are what's found by editing the file" (_run: u8) {
   set_time_limit(120s)
-  (sketch, valves, part) = (any_sketch(), any_valves(), sim.one_of(Part.all))
+  (sketch, valves, part) = (any_sketch(), any_valves(["a", "b", "c"]), sim.one_of(Part.all))
   (least_reserve, most_swing) = (10 * Sim.below(6), sim.one_of([15, 30, 100]))
   (setting, rising) = sketch.sizes_for(part)
   sizes = List.filled_by(3, _ => sim.one_of(rising))
@@ -139,12 +134,12 @@ test "each size's row, and the size that's named, are what's found by editing th
     resized = Sketch {
       ..sketch,
       text: sketch.text.replace(setting, "{setting.cut('=').0}={size}"),
-      burner: if part is :burner { number(size.trim_suffix("W")) } else { sketch.burner },
+      burner: if part is :burner { read_number(size.trim_suffix("W")) } else { sketch.burner },
     }
 
     findings = valves.map(valve => resized.find_reserve(valve))
     var eligible = findings.filter(finding => {
-      finding.reserve >= least_reserve and number(finding.own.swing) <= F64(most_swing)
+      finding.reserve >= least_reserve and read_number(finding.own.swing) <= F64(most_swing)
     })
 
     will_do = not eligible.is_empty()

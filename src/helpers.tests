@@ -6,6 +6,11 @@ pub fn is_near(actual: F64, expected: F64, percent: F64) -> Bool {
   (actual - expected).abs() <= expected.abs() * percent / 100.0
 }
 
+// A figure as it's printed, which may be a percentage.
+pub fn read_number(text: Str) -> F64 {
+  text.trim_suffix("%").to_float() else panic("it's a number")
+}
+
 // A small workshop whose script is quick to run. Tests change it with `replace`.
 pub const bench = """
   boiler water=100ml burner=200W pressure=2bar

@@ -6,28 +6,21 @@ import ./comparison
 import ./plain { PlainEngine }
 import ./report
 import ./sizing { Candidate, Demands }
+import ./small_shop { SmallShop, any_stages, any_valves }
 import ./workshop { Setting, Workshop }
 
 // Its settings differ in which stages they can hold their speed through, and in whether they cope.
 fn any_shop() -> Text {
-  var text = """
-    boiler water=20ml burner={60 + Sim.below(150)}W pressure=2bar
-    cylinder bore=10mm stroke=16mm
-    flywheel mass={100 + Sim.below(300)}g diameter=70mm friction=3mNm
-    governor speed=800rpm band=40% throttle=1mm
-    machine saw action=saw torque={Sim.below(160)}mNm drive=14mm pulley=28mm grip=9N mass=20g
-    machine drill action=steady torque={Sim.below(50)}mNm drive=10mm pulley=20mm grip=5N mass=20g
-    start flick={750 + Sim.below(150)}rpm run-up=0.1s
-    """
-  for name in ["a", "b", "c"] {
-    text.add("\nvalve {name} cutoff={sim.one_of([15, 30, 50, 70, 90])}%")
-  }
-
-  for _ in 0..3 {
-    text.add("\nrun {100 + Sim.below(900)}e-3s {sim.one_of(["", "drill", "saw", "saw drill"])}")
-  }
-
-  text
+  SmallShop {
+    burner: "{60 + Sim.below(150)}W",
+    flywheel_mass: "{100 + Sim.below(300)}g",
+    saw_torque: "{Sim.below(160)}mNm",
+    drill_torque: "{Sim.below(50)}mNm",
+    drill_grip: "5N",
+    flick: "{750 + Sim.below(150)}rpm",
+    valves: any_valves(["a", "b", "c"]),
+    stages: any_stages(() => "{100 + Sim.below(900)}e-3s"),
+  }.file()
 }
 
 // The number of the first stage whose last quarter had an instant over 1% slower than any before.

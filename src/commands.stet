@@ -2,6 +2,7 @@
 import parallel
 import ./comparison
 import ./indicator { LastLaps }
+import ./judging { find_fault }
 import ./report
 import ./reserve { Cores }
 import ./sizing { Candidate, Demands }
@@ -27,7 +28,7 @@ pub fn run(workshop: Workshop, setting: Setting) -> Answer {
 
   sections.push(report.water_account(result.water, workshop.engine.boiler.fill()))
   sections.push(report.starting(survey))
-  Answer { text: sections.join("\n"), is_success: result.fault(workshop) is none }
+  Answer { text: sections.join("\n"), is_success: find_fault(workshop, result) is none }
 }
 
 // The figures are for the stage at that position, or else for the whole script.
@@ -92,7 +93,7 @@ pub fn draw(workshop: Workshop, setting: Setting, stage: Size) -> Answer {
   var last_laps = LastLaps.new()
   result = trial.run_watched(shortened, setting.timing, edit last_laps)
   recorder = last_laps.replay(shortened)
-  is_success = result.fault(shortened) is none
+  is_success = find_fault(shortened, result) is none
 
   var heading = if is_success { "" } else { report.verdict(shortened, setting.name, result) }
   if not recorder.has_whole_turn() {

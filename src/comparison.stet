@@ -1,6 +1,9 @@
 // Runs the load script with every valve setting, and chooses among them.
 import parallel
-import ./trial { Fault, StageResult, Stretch, Trial }
+import ./judging {
+  Fault, find_fault, is_faultless_through, kept_up, ran_through, ran_workshop, slow_stage,
+}
+import ./trial { StageResult, Stretch, Trial }
 import ./units { Picograms, Speed, turn }
 import ./workshop { Workshop }
 
@@ -72,14 +75,14 @@ fn score(stages: [StageResult], is_slow: Bool) -> Score {
 // Whether it says that the trial ran the workshop if it did, and otherwise what went wrong.
 pub spec fn Verdict.is_fair_to(self, trial: Trial, workshop: Workshop, stage: Size?) -> Bool {
   match self {
-    :ran(found) => trial.ran(workshop)
+    :ran(found) => ran_workshop(workshop, trial)
       and found.measures(trial.scored_stages(stage))
       and if trial.finished_every_stage(workshop) {
-        found.is_slow == not trial.kept_up_with(workshop.engine.governor.bottom_of_band())
+        found.is_slow == not kept_up(workshop, trial)
       } else {
         true
       }
-    :failed(fault) => not trial.ran(workshop) and trial.had(workshop, fault)
+    :failed(fault) => not ran_workshop(workshop, trial) and fault.is_first_in(workshop, trial)
   }
 }
 
@@ -87,8 +90,8 @@ pub spec fn Verdict.is_fair_to(self, trial: Trial, workshop: Workshop, stage: Si
 pub fn judge(workshop: Workshop, trial: Trial, stage: Size? = none) -> Verdict {
   claim result.is_fair_to(trial, workshop, stage)
 
-  if trial.fault(workshop) is some(fault) { return :failed(fault) }
-  :ran(score(trial.scored_stages(stage), is_slow: trial.slow_stage(workshop) is not none))
+  if find_fault(workshop, trial) is some(fault) { return :failed(fault) }
+  :ran(score(trial.scored_stages(stage), is_slow: slow_stage(workshop, trial) is not none))
 }
 
 // Whether every figure comes from that stretch alone.
@@ -104,8 +107,8 @@ spec fn Score.is_of(self, own: Stretch) -> Bool {
 // Whether it has that stage's figures if the trial got through the stage, and otherwise has none.
 spec fn Verdict.is_row_for(self, trial: Trial, workshop: Workshop, stage: Size) -> Bool {
   match self {
-    :ran(found) => trial.ran_through(workshop, stage) and found.is_of(trial.stages[stage].stretch)
-    :failed(_) => not trial.ran_through(workshop, stage)
+    :ran(found) => ran_through(workshop, trial, stage) and found.is_of(trial.stages[stage].stretch)
+    :failed(_) => not ran_through(workshop, trial, stage)
   }
 }
 
@@ -121,8 +124,8 @@ fn row_for(workshop: Workshop, trial: Trial, verdict: Verdict, stage: Size?) -> 
 
   if verdict is :failed(_)
       and stage is some(index)
-      and trial.is_faultless_through(workshop, index) {
-    is_slow = trial.slow_stage(workshop) is some(slow) and slow <= index
+      and is_faultless_through(workshop, trial, index) {
+    is_slow = slow_stage(workshop, trial) is some(slow) and slow <= index
     return :ran(score(trial.scored_stages(stage), is_slow))
   }
 
@@ -221,15 +224,14 @@ pub fn compare(workshop: Workshop, stage: Size? = none) -> Comparison {
 
   // Nothing jammed or slipped badly for the recommended one, and there's none only if all failed.
   claim match result.recommended {
-    some(index) => index < result.trials.size and result.trials[index].ran(workshop)
-    none => every each in result.trials { not each.ran(workshop) }
+    some(index) => index < result.trials.size and ran_workshop(workshop, result.trials[index])
+    none => every each in result.trials { not ran_workshop(workshop, each) }
   }
 
   // A slow setting is never recommended if one that isn't slow ran the workshop.
-  spec bottom = workshop.engine.governor.bottom_of_band()
   claim every each in result.trials {
-    if each.ran(workshop) and each.kept_up_with(bottom) {
-      result.recommended is some(index) and result.trials[index].kept_up_with(bottom)
+    if ran_workshop(workshop, each) and kept_up(workshop, each) {
+      result.recommended is some(index) and kept_up(workshop, result.trials[index])
     }
   }
 

@@ -3,6 +3,7 @@
 import sim
 import ./comparison
 import ./helpers { read_number }
+import ./judging { find_fault }
 import ./report
 import ./small_shop { SmallShop, any_stages, any_valves }
 import ./tachograph { Tachograph }
@@ -39,7 +40,7 @@ fn read_off(shop: Workshop, setting: Setting, stage: Size) -> RunOutput {
   }
 
   so_far = Workshop { ..shop, stages: shop.stages[..stage + 1] }
-  if trial.run(so_far, setting.timing).fault(so_far) is not none { return output }
+  if find_fault(so_far, trial.run(so_far, setting.timing)) is not none { return output }
 
   line = report.stages(shop, whole).lines()[stage + 1]
   RunOutput {

@@ -3,10 +3,11 @@ import unicode { Align, format_table }
 import ./comparison { Comparison, Score, best }
 import ./engine
 import ./figures
+import ./judging { Fault, find_fault, slow_stage }
 import ./reserve { Rating, Reserve, Weakness }
 import ./sizing { Candidate, Row }
 import ./starts { Survey }
-import ./trial { BurnerNeed, Fault, StageResult, Trial }
+import ./trial { BurnerNeed, StageResult, Trial }
 import ./units { Picograms, Steps, steps_per_second }
 import ./water { Account }
 import ./workshop { Part, Workshop }
@@ -33,7 +34,7 @@ fn fault_text(workshop: Workshop, trial: Trial, fault: Fault) -> Text {
 }
 
 pub fn verdict(workshop: Workshop, name: Str, trial: Trial) -> Text {
-  fault = trial.fault(workshop)
+  fault = find_fault(workshop, trial)
     else return "With valve {name}, the engine ran the whole workshop.\n"
       + cautions(workshop, trial)
   "With valve {name}, the engine {fault_text(workshop, trial, fault)}.\n"
@@ -44,7 +45,7 @@ pub fn cautions(workshop: Workshop, trial: Trial) -> Text {
   require trial.ending is :finished
 
   var text = ""
-  if trial.slow_stage(workshop) is some(index) {
+  if slow_stage(workshop, trial) is some(index) {
     speed = trial.stages[index].stretch.mean_speed()
     text.add("Caution: it averaged {figures.rpm(speed)} rpm in stage {index + 1}, ")
     text.add("below the governor's band.\n")

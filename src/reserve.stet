@@ -2,9 +2,10 @@
 import parallel
 import ./comparison { Verdict }
 import ./engine
+import ./judging { Fault, find_fault, kept_up, ran_workshop, slow_stage }
 import ./line { Mistake }
 import ./machine
-import ./trial { BurnerNeed, Fault, Trial }
+import ./trial { BurnerNeed, Trial }
 import ./valve { Timing }
 import ./workshop { Workshop }
 
@@ -13,17 +14,17 @@ pub type Weakness = failed(Fault) | short_of_steam | slow
 
 // Whether it ran the workshop, with steam enough, and within or above the governor's band.
 pub spec fn coped(workshop: Workshop, trial: Trial) -> Bool {
-  trial.ran(workshop)
-    and trial.had_steam_enough(workshop)
-    and trial.kept_up_with(workshop.engine.governor.bottom_of_band())
+  ran_workshop(workshop, trial) and trial.had_steam_enough(workshop) and kept_up(workshop, trial)
 }
 
 // Whether it's true of the trial, and no weakness that comes before it is.
 spec fn Weakness.is_first_in(self, workshop: Workshop, trial: Trial) -> Bool {
   match self {
-    :failed(fault) => not trial.ran(workshop) and trial.had(workshop, fault)
-    :short_of_steam => trial.ran(workshop) and not trial.had_steam_enough(workshop)
-    :slow => trial.ran(workshop) and trial.had_steam_enough(workshop) and not coped(workshop, trial)
+    :failed(fault) => not ran_workshop(workshop, trial) and fault.is_first_in(workshop, trial)
+    :short_of_steam => ran_workshop(workshop, trial) and not trial.had_steam_enough(workshop)
+    :slow => ran_workshop(workshop, trial)
+      and trial.had_steam_enough(workshop)
+      and not coped(workshop, trial)
   }
 }
 
@@ -41,9 +42,9 @@ fn weakness(workshop: Workshop, trial: Trial) -> Weakness? {
       and if result is some(found) { found.is_first_in(workshop, trial) } else { true }
   }
 
-  if trial.fault(workshop) is some(fault) { return :failed(fault) }
+  if find_fault(workshop, trial) is some(fault) { return :failed(fault) }
   if is_short_of_steam(workshop, trial) { return :short_of_steam }
-  if trial.slow_stage(workshop) is not none { return :slow }
+  if slow_stage(workshop, trial) is not none { return :slow }
   none
 }
 

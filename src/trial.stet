@@ -295,135 +295,6 @@ pub fn run(workshop: Workshop, timing: Timing) -> Trial {
   run_watched(workshop, timing, edit nobody)
 }
 
-// Why a setting didn't run the workshop. An engine can turn happily while a belt slides round its
-// machine, so a jam and a slip are faults too. They have the positions of a stage and a machine.
-pub type Fault =
-  | stalled
-  | ran_away
-  | boiled_dry
-  | jammed(stage: Size, machine: Size)
-  | slipped(stage: Size, machine: Size)
-
-fn StageResult.lost_over_a_quarter(self, machine: Size) -> Bool {
-  4 * @followed[machine] < 3 * @stretch.turned
-}
-
-// Whether at least three quarters of the crank's turning reached that machine in that stage.
-spec fn Trial.drove(self, stage: Int, machine: Int) -> Bool {
-  0 <= stage < @stages.size
-    and 0 <= machine < @stages[stage].followed.size
-    and 100 * (@stages[stage].stretch.turned - @stages[stage].followed[machine])
-      <= 25 * @stages[stage].stretch.turned
-}
-
-// Whether that machine was moving at the end of that stage.
-spec fn Trial.left_turning(self, stage: Int, machine: Int) -> Bool {
-  0 <= stage < @stages.size
-    and 0 <= machine < @stages[stage].machine_speeds.size
-    and @stages[stage].machine_speeds[machine] != 0
-}
-
-// Whether no working machine jammed, or lost over a quarter of its turns, in that many stages.
-spec fn Trial.worked_through(self, workshop: Workshop, count: Int) -> Bool {
-  count <= workshop.stages.size and every stage in 0..count {
-    every machine in workshop.stages[stage].working {
-      @left_turning(stage, machine) and @drove(stage, machine)
-    }
-  }
-}
-
-// Whether it got to the end, and every machine did its work.
-pub spec fn Trial.ran(self, workshop: Workshop) -> Bool {
-  @ending is :finished and @worked_through(workshop, @stages.size)
-}
-
-// Whether that really went wrong, and is the kind of fault to report: the engine's own, or else one
-// from the earliest stage that has any, with a jam before a slip.
-pub spec fn Trial.had(self, workshop: Workshop, fault: Fault) -> Bool {
-  match fault {
-    :stalled => @ending is :stalled
-    :ran_away => @ending is :ran_away
-    :boiled_dry => @ending is :boiled_dry
-    :jammed(stage, machine) => @ending is :finished
-      and stage < workshop.stages.size
-      and @worked_through(workshop, stage)
-      and workshop.stages[stage].working.has(machine)
-      and not @left_turning(stage, machine)
-    :slipped(stage, machine) => @ending is :finished
-      and stage < workshop.stages.size
-      and @worked_through(workshop, stage)
-      and workshop.stages[stage].working.has(machine)
-      and not @drove(stage, machine)
-      and every other in workshop.stages[stage].working { @left_turning(stage, other) }
-  }
-}
-
-pub fn Trial.fault(self, workshop: Workshop) -> Fault? {
-  claim (result is none) == @ran(workshop)
-  claim if result is some(fault) { @had(workshop, fault) }
-
-  match @ending {
-    :stalled => return :stalled
-    :ran_away => return :ran_away
-    :boiled_dry => return :boiled_dry
-    :finished => {}
-  }
-
-  @machine_fault(workshop, @stages.size)
-}
-
-// Whether it got to the end of that stage, and every machine had done its work until then.
-pub spec fn Trial.ran_through(self, workshop: Workshop, stage: Size) -> Bool {
-  stage < @stages.size
-    and @stages[stage].stretch.ending is :finished
-    and @worked_through(workshop, stage + 1)
-}
-
-pub fn Trial.is_faultless_through(self, workshop: Workshop, stage: Size) -> Bool {
-  claim result == @ran_through(workshop, stage)
-
-  stage < @stages.size
-    and @stages[stage].stretch.ending is :finished
-    and @machine_fault(workshop, stage + 1) is none
-}
-
-// The first jam or slip in that many stages.
-fn Trial.machine_fault(self, workshop: Workshop, count: Size) -> Fault? {
-  claim (result is none) == @worked_through(workshop, count)
-  claim if @ending is :finished and result is some(fault) { @had(workshop, fault) }
-
-  for index, stage in @stages[..count] {
-    // No earlier stage had a fault, so one that's found here is the earliest.
-    invariant @worked_through(workshop, index)
-
-    working = workshop.stages[index].working
-    for machine in working {
-      if stage.machine_speeds[machine] == 0 { return :jammed(stage: index, machine: machine) }
-    }
-
-    for machine in working {
-      if stage.lost_over_a_quarter(machine) { return :slipped(stage: index, machine: machine) }
-    }
-  }
-
-  none
-}
-
-// Whether the crank turned at least as far in each stage as it would have at this speed.
-pub spec fn Trial.kept_up_with(self, speed: Speed) -> Bool {
-  every stage in @stages { stage.stretch.turned >= speed * stage.stretch.steps }
-}
-
-// The position of the first stage whose mean speed is below the governor's band.
-pub fn Trial.slow_stage(self, workshop: Workshop) -> Size? {
-  claim if @finished_every_stage(workshop) {
-    (result is none) == @kept_up_with(workshop.engine.governor.bottom_of_band())
-  }
-
-  bottom = workshop.engine.governor.bottom_of_band()
-  @stages.find_where(stage => stage.stretch.mean_speed() < bottom)
-}
-
 // The position of the first stage whose last quarter had an instant over 1% slower than any in its
 // first three. The flywheel may have been carrying a load that the engine couldn't.
 pub fn Trial.losing_stage(self) -> Size? {

@@ -1,5 +1,6 @@
 // The results, in words and tables.
 import unicode { Align, format_table }
+import ./burner { BurnerNeed, burner_needed }
 import ./comparison { Comparison, Score, best }
 import ./engine
 import ./figures
@@ -7,7 +8,7 @@ import ./judging { Fault, find_fault, slow_stage }
 import ./reserve { Rating, Reserve, Weakness }
 import ./sizing { Candidate, Row }
 import ./starts { Survey }
-import ./trial { BurnerNeed, StageResult, Trial }
+import ./trial { Trial }
 import ./units { Picograms, Steps, steps_per_second }
 import ./water { Account }
 import ./workshop { Part, Workshop }
@@ -171,7 +172,7 @@ pub fn settings(workshop: Workshop, compared: Comparison) -> List<Text> {
         swing_text(score),
         figures.grams(score.water_used, 3),
         figures.decimal(score.water_per_turn, 1_000_000_000, 3),
-        watts_text(compared.trials[index].burner_needed(workshop, compared.stage)),
+        watts_text(burner_needed(workshop, compared.trials[index], compared.stage)),
       ])
     }
   }

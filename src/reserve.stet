@@ -1,11 +1,12 @@
 // How much more load a valve setting could cope with, and what gives way next.
 import parallel
+import ./burner { BurnerNeed, burner_needed, had_steam_enough, is_short_of_steam }
 import ./comparison { Verdict }
 import ./engine
 import ./judging { Fault, find_fault, kept_up, ran_workshop, slow_stage }
 import ./line { Mistake }
 import ./machine
-import ./trial { BurnerNeed, Trial }
+import ./trial { Trial }
 import ./valve { Timing }
 import ./workshop { Workshop }
 
@@ -14,24 +15,17 @@ pub type Weakness = failed(Fault) | short_of_steam | slow
 
 // Whether it ran the workshop, with steam enough, and within or above the governor's band.
 pub spec fn coped(workshop: Workshop, trial: Trial) -> Bool {
-  ran_workshop(workshop, trial) and trial.had_steam_enough(workshop) and kept_up(workshop, trial)
+  ran_workshop(workshop, trial) and had_steam_enough(workshop, trial) and kept_up(workshop, trial)
 }
 
 // Whether it's true of the trial, and no weakness that comes before it is.
 spec fn Weakness.is_first_in(self, workshop: Workshop, trial: Trial) -> Bool {
   match self {
     :failed(fault) => not ran_workshop(workshop, trial) and fault.is_first_in(workshop, trial)
-    :short_of_steam => ran_workshop(workshop, trial) and not trial.had_steam_enough(workshop)
+    :short_of_steam => ran_workshop(workshop, trial) and not had_steam_enough(workshop, trial)
     :slow => ran_workshop(workshop, trial)
-      and trial.had_steam_enough(workshop)
+      and had_steam_enough(workshop, trial)
       and not coped(workshop, trial)
-  }
-}
-
-fn is_short_of_steam(workshop: Workshop, trial: Trial) -> Bool {
-  match trial.burner_needed(workshop) {
-    :watts(watts) => 1000 * watts > workshop.engine.boiler.burner_milliwatts
-    :over(_) => true
   }
 }
 
@@ -164,7 +158,7 @@ pub data Rating {
 pub spec fn Rating.is_true_of(self, workshop: Workshop, timing: Timing) -> Bool {
   own = trial.run(workshop, timing)
   @verdict.is_fair_to(own, workshop, none)
-    and @burner_needed == own.burner_needed(workshop)
+    and @burner_needed == burner_needed(workshop, own)
     and @losing_stage == own.losing_stage()
     and if coped(workshop, own) {
       @reserve.is_true_of(workshop, timing)
@@ -186,7 +180,7 @@ fn rate(workshop: Workshop, timing: Timing, cores: Cores) -> Rating {
 
   Rating {
     verdict: comparison.judge(workshop, own),
-    burner_needed: own.burner_needed(workshop),
+    burner_needed: burner_needed(workshop, own),
     losing_stage: own.losing_stage(),
     reserve,
   }

@@ -19,7 +19,7 @@ test "a fault gives way before a want of steam, and that before a want of speed"
 test "a burner is enough if it's at least the whole watts that are shown" {
   shop = workshop.parse(bench)
   :watts(needed) =
-    trial.run(shop, shop.settings[0].timing).burner_needed(shop) else panic("200 W is plenty")
+    burner_needed(shop, trial.run(shop, shop.settings[0].timing)) else panic("200 W is plenty")
   expect weakness_of(bench.replace("200W", "{needed}W")) is none
   expect weakness_of(bench.replace("200W", "{needed - 1}.999W")) == :short_of_steam
 }

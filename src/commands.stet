@@ -15,7 +15,7 @@ import ./workshop { Part, Setting, Workshop }
 pub data Answer { text: Text, is_success: Bool }
 
 pub fn run(workshop: Workshop, setting: Setting) -> Answer {
-  var speeds = Tachograph.new(workshop.stages.sum(stage => stage.steps))
+  var speeds = Tachograph.new(workshop.script_steps())
   (result, survey) = parallel.both_complete(
     () => trial.run_watched(workshop, setting.timing, edit speeds),
     () => starts.survey(workshop, setting.timing),
@@ -47,14 +47,10 @@ pub fn compare(workshop: Workshop, stage: Size?) -> Answer {
 
 pub fn list_reserves(workshop: Workshop, cores: Cores) -> Answer {
   ratings = reserve.rate_settings(workshop, cores)
-  coping = ratings.filter(rating => rating.reserve.percent() is not none)
-  is_success = not coping.is_empty()
-
-  var text = report.reserves(workshop, ratings)
-  losing_stage = coping.filter_map(rating => rating.losing_stage).min()
-  cautions = report.flywheel_cautions(workshop, losing_stage)
-  if is_success and not cautions.is_empty() { text.add("\n{cautions}") }
-  Answer { text, is_success }
+  Answer {
+    text: report.reserves(workshop, ratings),
+    is_success: ratings.any(rating => rating.copes()),
+  }
 }
 
 pub fn size(part: Part, candidates: [Candidate], demands: Demands, cores: Cores) -> Answer {
@@ -68,8 +64,7 @@ pub fn size(part: Part, candidates: [Candidate], demands: Demands, cores: Cores)
   setting = smallest.workshop.settings[row.setting]
   sections: List<Text> = [
     listing,
-    "Smallest that will do: {part.name} {smallest.size}, with valve {setting.name}.\n"
-      + report.flywheel_cautions(smallest.workshop, row.rating.losing_stage),
+    report.smallest_size(part, smallest, row),
     report.starting(starts.survey(smallest.workshop, setting.timing)),
   ]
   Answer { text: sections.join("\n"), is_success: true }

@@ -1,15 +1,16 @@
 // The results, in words and tables.
 import unicode { Align, format_table }
 import ./burner { BurnerNeed, burner_needed }
+import ./cautions { Caution }
 import ./comparison { Comparison, Score, best }
 import ./engine
 import ./figures
-import ./judging { Fault, find_fault, slow_stage }
+import ./judging { Fault, find_fault }
 import ./reserve { Rating, Reserve, Weakness }
 import ./sizing { Candidate, Row }
 import ./starts { Survey }
 import ./trial { Trial }
-import ./units { Picograms, Steps, steps_per_second }
+import ./units { Picograms, steps_per_second }
 import ./water { Account }
 import ./workshop { Part, Workshop }
 
@@ -37,49 +38,30 @@ fn fault_text(workshop: Workshop, trial: Trial, fault: Fault) -> Text {
 pub fn verdict(workshop: Workshop, name: Str, trial: Trial) -> Text {
   fault = find_fault(workshop, trial)
     else return "With valve {name}, the engine ran the whole workshop.\n"
-      + cautions(workshop, trial)
+      + caution_lines(cautions.for_trial(workshop, trial))
   "With valve {name}, the engine {fault_text(workshop, trial, fault)}.\n"
 }
 
-// A line for each sign that an engine which got through the script may not be up to its work.
-pub fn cautions(workshop: Workshop, trial: Trial) -> Text {
-  require trial.ending is :finished
-
-  var text = ""
-  if slow_stage(workshop, trial) is some(index) {
-    speed = trial.stages[index].stretch.mean_speed()
-    text.add("Caution: it averaged {figures.rpm(speed)} rpm in stage {index + 1}, ")
-    text.add("below the governor's band.\n")
+fn caution_text(caution: Caution) -> Text {
+  match caution {
+    :slow(stage, speed) => {
+      "it averaged {figures.rpm(speed)} rpm in stage {stage + 1}, below the governor's band"
+    }
+    :run_down(pressure) => {
+      "the burner didn't keep up, and the boiler ended at {figures.bar(pressure)} bar"
+    }
+    :coasting(time) => {
+      how_long = time.map(steps => "{figures.decimal(steps, steps_per_second, 0)} s") else "ever"
+      "the flywheel could coast for {how_long}, which is longer than the script"
+    }
+    :losing_speed(stage) => {
+      "the engine was still losing speed in stage {stage + 1}, so lengthen that stage"
+    }
   }
-
-  pressure = trial.stages[trial.stages.size - 1].boiler_pressure
-  if workshop.engine.boiler.has_run_down(pressure) {
-    text.add(
-      "Caution: the burner didn't keep up, and the boiler ended at {figures.bar(pressure)} bar.\n"
-    )
-  }
-
-  text + flywheel_cautions(workshop, trial.losing_stage())
 }
 
-// A line for each sign that the flywheel, and not the engine, got the workshop through its script.
-pub fn flywheel_cautions(workshop: Workshop, losing_stage: Size?) -> Text {
-  coasting = coasting_caution(workshop)
-  index = losing_stage else return coasting
-  coasting
-    + "Caution: the engine was still losing speed in stage {index + 1}, so lengthen that stage.\n"
-}
-
-// It's empty if the script outlasts the flywheel's coasting.
-fn coasting_caution(workshop: Workshop) -> Text {
-  speed = max(workshop.start.flick, workshop.engine.governor.speed)
-  time = match workshop.engine.flywheel.coasting_time(speed) {
-    some(steps) if steps <= workshop.stages.sum(stage => stage.steps) => return ""
-    some(steps) => "{figures.decimal(steps, steps_per_second, 0)} s"
-    none => "ever"
-  }
-
-  "Caution: the flywheel could coast for {time}, which is longer than the script.\n"
+pub fn caution_lines(found: [Caution]) -> Text {
+  found.map(caution => "Caution: {caution_text(caution)}.\n").join("")
 }
 
 // A machine's name, with the share of its turns that the belt lost if that rounds to 1% or more.
@@ -228,7 +210,7 @@ pub fn recommendation(workshop: Workshop, compared: Comparison) -> Text {
   """
     {leaders}
     Recommended: {workshop.settings[chosen].name}
-    {slow}{failing}{cautions(workshop, compared.trials[chosen])}
+    {slow}{failing}{caution_lines(cautions.for_trial(workshop, compared.trials[chosen]))}
     """
 }
 
@@ -258,7 +240,9 @@ pub fn reserves(workshop: Workshop, ratings: [Rating]) -> Text {
     rows.push([setting.name] + reserve_cells(workshop, ratings[index].reserve))
   }
 
-  format_table(rows, [:left, :right])
+  listing = format_table(rows, [:left, :right])
+  found = cautions.for_ratings(workshop, ratings)
+  if found.is_empty() { listing } else { "{listing}\n{caution_lines(found)}" }
 }
 
 pub fn sizes(part: Part, candidates: [Candidate], chosen: [Row]) -> Text {
@@ -281,4 +265,10 @@ pub fn sizes(part: Part, candidates: [Candidate], chosen: [Row]) -> Text {
   }
 
   format_table(rows, [:left, :left, :left, :right, :right, :right])
+}
+
+pub fn smallest_size(part: Part, smallest: Candidate, row: Row) -> Text {
+  valve = smallest.workshop.settings[row.setting].name
+  "Smallest that will do: {part.name} {smallest.size}, with valve {valve}.\n"
+    + caution_lines(cautions.for_ratings(smallest.workshop, [row.rating]))
 }

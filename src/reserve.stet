@@ -1,6 +1,7 @@
 // How much more load a valve setting could cope with, and what gives way next.
 import parallel
 import ./burner { BurnerNeed, burner_needed, had_steam_enough, is_short_of_steam }
+import ./cautions { losing_stage }
 import ./comparison { Verdict }
 import ./engine
 import ./judging { Fault, find_fault, kept_up, ran_workshop, slow_stage }
@@ -155,11 +156,14 @@ pub data Rating {
   reserve: Reserve,
 }
 
+// Whether the setting copes with the file's own load.
+pub fn Rating.copes(self) -> Bool { @reserve.percent() is not none }
+
 pub spec fn Rating.is_true_of(self, workshop: Workshop, timing: Timing) -> Bool {
   own = trial.run(workshop, timing)
   @verdict.is_fair_to(own, workshop, none)
     and @burner_needed == burner_needed(workshop, own)
-    and @losing_stage == own.losing_stage()
+    and @losing_stage == losing_stage(own)
     and if coped(workshop, own) {
       @reserve.is_true_of(workshop, timing)
     } else {
@@ -181,7 +185,7 @@ fn rate(workshop: Workshop, timing: Timing, cores: Cores) -> Rating {
   Rating {
     verdict: comparison.judge(workshop, own),
     burner_needed: burner_needed(workshop, own),
-    losing_stage: own.losing_stage(),
+    losing_stage: losing_stage(own),
     reserve,
   }
 }

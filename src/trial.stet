@@ -295,12 +295,6 @@ pub fn run(workshop: Workshop, timing: Timing) -> Trial {
   run_watched(workshop, timing, edit nobody)
 }
 
-// The position of the first stage whose last quarter had an instant over 1% slower than any in its
-// first three. The flywheel may have been carrying a load that the engine couldn't.
-pub fn Trial.losing_stage(self) -> Size? {
-  @stages.find_where(stage => 100 * stage.stretch.slowest < 99 * stage.slowest_early)
-}
-
 // The results that figures are worked out from: those of the chosen stage, or else of them all.
 pub fn Trial.scored_stages(self, chosen: Size?) -> [StageResult] {
   if chosen is some(index) { @stages[index..index + 1] } else { @stages[..] }

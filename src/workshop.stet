@@ -26,6 +26,9 @@ pub data Workshop {
   stages: List<Stage>,
 } where settings.size > 0 and stages.size > 0
 
+// How long the script takes, without the run-up.
+pub fn Workshop.script_steps(self) -> Steps { @stages.sum(stage => stage.steps) }
+
 // Each of these converts from the thousandths that a Quantity is read in.
 fn fraction(thousandths: Int) -> Fraction { percent(thousandths) / 1000 }
 fn angle(thousandths: Int) -> Angle { degrees(thousandths) / 1000 }

@@ -84,6 +84,7 @@ spec fn Drive.has_stopped(self, before: Drive, pushed: Int) -> Bool {
 }
 
 // Whether it has taken one step, in which no belt pulled harder than its grip. See `belt_pull`.
+// It repeats `impulse`'s 27_343 on purpose, so that a slip in that function fails a proof.
 pub spec fn Drive.has_stepped(self, before: Drive, torque: Torque) -> Bool {
   pushed = before.momentum + torque * 27_343
   @has_turned(before, pushed, 1) or @has_turned(before, pushed, -1) or @has_stopped(before, pushed)

@@ -13,7 +13,8 @@ pub type PositiveInertia = Inertia where it > 0
 pub type Momentum = Int  // an Inertia times a Speed
 
 // The momentum that a torque gives in one step. The factor is 1000 * turn / (2 pi * steps a second
-// squared).
+// squared). The claims in drive.stet and rotor.stet, and the plain engine, each have their own
+// copy.
 pub inline fn impulse(torque: Torque) -> Momentum { torque * 27_343 }
 
 const sectors = 16

@@ -49,6 +49,8 @@ pub spec fn Rotor.is_like(self, other: Rotor) -> Bool {
 // Returns the new speed. It's none, and nothing changes, if the step needs the whole drive.
 pub inline fn Rotor.step(edit self, torque: Torque, last_speed: Forward) -> Forward? {
   claim @is_like(old self)
+
+  // This repeats `impulse`'s 27_343 on purpose, so that a slip in that function fails a proof.
   claim if result is some(speed) {
     @allows(last_speed, speed) and @momentum == old @momentum - @drag + torque * 27_343
   } else {

@@ -8,6 +8,8 @@ import ./workshop { Workshop }
 // An engine has faltered if it moved, but didn't get going forward.
 pub type Outcome = started | dead | faltered
 
+// The claims below state the degree and the 20 s again on purpose, so that a slip in these fails a
+// proof.
 const least_movement: Angle = degrees(1)
 const under_way: Angle = 2 * turn
 const longest_try = 20 * steps_per_second

@@ -1,4 +1,5 @@
-// One run of the load script with one valve setting.
+// One run of the load script with one valve setting, and the record of it. What that record means
+// is for judging.stet, burner.stet and cautions.stet to say.
 import ./engine { Engine, max_speed }
 import ./starts
 import ./units { Angle, Pascals, Picograms, Speed, Steps, steps_per_second, turn }
@@ -158,16 +159,26 @@ fn run_on<W: Watcher>(
   so_far.followed_by(run_for(edit engine, steps, edit watcher))
 }
 
+// With no time given, a run-up goes on by rounds for as long as the engine is gathering speed.
+const run_up_round: Steps = 5 * steps_per_second
 const longest_run_up: Steps = 120 * steps_per_second
 
-// Whether it's the run-up that the file gives, or else one of 5 s, 10 s and so on up to 2 min.
+// It's gathering speed if its fastest instant in the end of a round is more than this many
+// thousandths above its fastest before that.
+const end_of_round: Steps = steps_per_second
+const settled_gain_thousandths = 5
+
+fn is_gathering_speed(fastest_before: Speed, fastest: Speed) -> Bool {
+  1000 * fastest > (1000 + settled_gain_thousandths) * fastest_before
+}
+
+// Whether it's the run-up that the file gives, or else one of 5 s, 10 s and so on up to 2 min. It
+// states those times again on purpose, so that a slip in the constants above fails a proof.
 spec fn is_whole_run_up(start: Start, steps: Int) -> Bool {
   if start.run_up is some(given) { return steps == given }
   0 < steps <= 120 * steps_per_second and steps % (5 * steps_per_second) == 0
 }
 
-// With no time given, it goes on by 5 s for as long as the last second's top speed is over 0.5%
-// above any before it.
 fn run_up<W: Watcher>(edit engine: Engine, start: Start, edit watcher: W) -> Stretch {
   claim never allocates
   claim engine.ledger.filled == old engine.ledger.filled
@@ -178,15 +189,16 @@ fn run_up<W: Watcher>(edit engine: Engine, start: Start, edit watcher: W) -> Str
 
   var stretch = Stretch {}
   while stretch.steps < longest_run_up and stretch.ending is :finished {
-    earlier = run_on(edit engine, stretch, 4 * steps_per_second, edit watcher)
-    stretch = run_on(edit engine, earlier, steps_per_second, edit watcher)
-    if 1000 * stretch.fastest <= 1005 * earlier.fastest { break }
+    earlier = run_on(edit engine, stretch, run_up_round - end_of_round, edit watcher)
+    stretch = run_on(edit engine, earlier, end_of_round, edit watcher)
+    if not is_gathering_speed(earlier.fastest, stretch.fastest) { break }
   }
 
   stretch
 }
 
-// Also returns the slowest instant in the first three quarters of the steps.
+// Also returns the slowest instant in the first three quarters of the steps, which shows whether
+// the engine was still losing speed in the last.
 fn run_stage<W: Watcher>(edit engine: Engine, steps: Steps, edit watcher: W) -> (Stretch, Speed) {
   require steps >= 0
   claim never allocates

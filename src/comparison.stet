@@ -3,7 +3,7 @@ import parallel
 import ./judging {
   Fault, find_fault, is_faultless_through, kept_up, ran_through, ran_workshop, slow_stage,
 }
-import ./trial { StageResult, Stretch, Trial }
+import ./trial { StageResult, Trial }
 import ./units { Picograms, Speed, turn }
 import ./workshop { Workshop }
 
@@ -13,15 +13,10 @@ pub data Score {
   water_per_turn: Size,  // picograms. It's by the turn so that running slowly doesn't look thrifty.
   mean_speed: Speed,
   water_used: Picograms,
-  is_slow: Bool,  // whether any stage, even one not chosen, averaged below the governor's band
 }
 
 // In hundredths of a percent, to the nearest.
 pub fn Score.swing_as_shown(self) -> Int { (@swing + 50) / 100 }
-
-pub type Verdict = ran(Score) | failed(Fault)
-
-pub fn Verdict.is_slow(self) -> Bool { self is :ran(found) and found.is_slow }
 
 // Whether it has the figures of those stages, taken together.
 spec fn Score.measures(self, stages: [StageResult]) -> Bool {
@@ -45,8 +40,8 @@ spec fn fastest_of(stages: [StageResult]) -> Int {
   max(fastest_of(stages[..stages.size - 1]), last.stretch.fastest)
 }
 
-fn score(stages: [StageResult], is_slow: Bool) -> Score {
-  claim result.measures(stages), result.is_slow == is_slow
+fn score(stages: [StageResult]) -> Score {
+  claim result.measures(stages)
 
   var steps = 0, water_used = 0, slowest = Int.max_value(), fastest = 0
   var turned: i128 = 0
@@ -68,113 +63,125 @@ fn score(stages: [StageResult], is_slow: Bool) -> Score {
     water_per_turn: Int(i128(water_used) * turn / max(turned, turn)),
     mean_speed,
     water_used,
-    is_slow,
+  }
+}
+
+// Choosing a stage changes only the figures. A setting has run the workshop, and is slow or not, by
+// the whole script.
+pub type Verdict =
+  | ran(score: Score, is_slow: Bool)
+  | failed_later(score: Score, fault: Fault)  // It got through the chosen stage first.
+  | failed(Fault)
+
+pub fn Verdict.is_slow(self) -> Bool { self is :ran(_, true) }
+
+// The figures for its row of the table, if it has one.
+pub fn Verdict.score(self) -> Score? {
+  match self {
+    :ran(found, _) | :failed_later(found, _) => found
+    :failed(_) => none
   }
 }
 
 // Whether it says that the trial ran the workshop if it did, and otherwise what went wrong.
 pub spec fn Verdict.is_fair_to(self, trial: Trial, workshop: Workshop, stage: Size?) -> Bool {
   match self {
-    :ran(found) => ran_workshop(workshop, trial)
+    :ran(found, is_slow) => ran_workshop(workshop, trial)
       and found.measures(trial.scored_stages(stage))
       and if trial.finished_every_stage(workshop) {
-        found.is_slow == not kept_up(workshop, trial)
+        is_slow == not kept_up(workshop, trial)
       } else {
         true
       }
+    :failed_later(_, fault) =>
+      stage is not none and not ran_workshop(workshop, trial) and fault.is_first_in(workshop, trial)
     :failed(fault) => not ran_workshop(workshop, trial) and fault.is_first_in(workshop, trial)
   }
 }
 
-// Choosing a stage changes only the figures. The verdict is always on the whole script.
-pub fn judge(workshop: Workshop, trial: Trial, stage: Size? = none) -> Verdict {
-  claim result.is_fair_to(trial, workshop, stage)
-
-  if find_fault(workshop, trial) is some(fault) { return :failed(fault) }
-  :ran(score(trial.scored_stages(stage), is_slow: slow_stage(workshop, trial) is not none))
-}
-
-// Whether every figure comes from that stretch alone.
-spec fn Score.is_of(self, own: Stretch) -> Bool {
-  own.steps != 0
-    and @mean_speed == own.turned / own.steps
-    and @mean_speed != 0
-    and @water_used == own.water_used
-    and @water_per_turn == own.water_used * turn / max(own.turned, turn)
-    and @swing == (max(own.fastest, 0) - own.slowest) * 1_000_000 / @mean_speed
-}
-
-// Whether it has that stage's figures if the trial got through the stage, and otherwise has none.
-spec fn Verdict.is_row_for(self, trial: Trial, workshop: Workshop, stage: Size) -> Bool {
+// Whether it has the figures of that stage alone if the trial got through it, and otherwise has
+// none.
+spec fn Verdict.scores_stage(self, trial: Trial, workshop: Workshop, stage: Size) -> Bool {
   match self {
-    :ran(found) => ran_through(workshop, trial, stage) and found.is_of(trial.stages[stage].stretch)
+    :ran(found, _) | :failed_later(found, _) =>
+      ran_through(workshop, trial, stage) and found.measures(trial.stages[stage..stage + 1])
     :failed(_) => not ran_through(workshop, trial, stage)
   }
 }
 
-// The verdict as it stood at the end of the chosen stage, if the trial failed only after that.
-fn row_for(workshop: Workshop, trial: Trial, verdict: Verdict, stage: Size?) -> Verdict {
-  claim if stage is none or verdict is :ran(_) { result == verdict }
-  claim if stage is some(index)
-      and index < workshop.stages.size
-      and trial.is_truthful(workshop)
-      and verdict.is_fair_to(trial, workshop, stage) {
-    result.is_row_for(trial, workshop, index)
+pub fn judge(workshop: Workshop, trial: Trial, stage: Size? = none) -> Verdict {
+  claim result.is_fair_to(trial, workshop, stage)
+  claim if stage is some(index) and index < workshop.stages.size and trial.is_truthful(workshop) {
+    result.scores_stage(trial, workshop, index)
   }
 
-  if verdict is :failed(_)
-      and stage is some(index)
-      and is_faultless_through(workshop, trial, index) {
-    is_slow = slow_stage(workshop, trial) is some(slow) and slow <= index
-    return :ran(score(trial.scored_stages(stage), is_slow))
+  fault = find_fault(workshop, trial) else {
+    is_slow = slow_stage(workshop, trial) is not none
+    return :ran(score: score(trial.scored_stages(stage)), is_slow: is_slow)
   }
 
-  verdict
+  if stage is some(index) and is_faultless_through(workshop, trial, index) {
+    :failed_later(score: score(trial.scored_stages(stage)), fault: fault)
+  } else {
+    :failed(fault)
+  }
 }
 
 // `both_at_speed` is like `both`, but puts the slow settings behind all the others.
 pub type Aim = steady | thrifty | both | both_at_speed
 
-// Lower is better. In the product, 1% less swing is worth the same as 1% less water. Each figure is
-// rounded up there, so that one of 0 doesn't hide the other.
-fn Score.cost(self, aim: Aim) -> i128 {
+// Lower is better, and it's none if the setting can't meet the aim. In the product, 1% less swing
+// is worth the same as 1% less water. Each figure is rounded up there, so that one of 0 doesn't
+// hide the other.
+fn Verdict.cost(self, aim: Aim) -> i128? {
+  found = try @score()
   match aim {
-    :steady => @swing
-    :thrifty => @water_per_turn
-    :both | :both_at_speed => i128(@swing + 1) * (@water_per_turn + 1)
+    :steady => i128(found.swing)
+    :thrifty => i128(found.water_per_turn)
+    :both | :both_at_speed => {
+      if self is :ran(_, _) { i128(found.swing + 1) * (found.water_per_turn + 1) } else { none }
+    }
   }
 }
 
-pub fn Score.is_as_good_as(self, other: Score, aim: Aim) -> Bool {
-  if aim is :both_at_speed and @is_slow != other.is_slow { return other.is_slow }
-  @cost(aim) <= other.cost(aim)
+// One that can't meet the aim is behind any that can.
+pub fn Verdict.is_as_good_as(self, other: Verdict, aim: Aim) -> Bool {
+  rival = other.cost(aim) else return true
+  own = @cost(aim) else return false
+  if aim is :both_at_speed and @is_slow() != other.is_slow() { return other.is_slow() }
+  own <= rival
+}
+
+// A setting that fails later may be the steadiest or the thriftiest, but it's never best at both.
+spec fn Verdict.can_meet(self, aim: Aim) -> Bool {
+  self is :ran(_, _) or (self is :failed_later(_, _) and aim is :steady | :thrifty)
 }
 
 spec fn is_best(verdicts: [Verdict], index: Size, aim: Aim) -> Bool {
-  index < verdicts.size and verdicts[index] is :ran(chosen) and every verdict in verdicts {
-    if verdict is :ran(other) { chosen.is_as_good_as(other, aim) }
+  index < verdicts.size and verdicts[index].can_meet(aim) and every other in verdicts {
+    if other.can_meet(aim) { verdicts[index].is_as_good_as(other, aim) }
   }
 }
 
 // The position of the setting that best meets the aim, or the first of those that tie.
 pub fn best(verdicts: [Verdict], aim: Aim) -> Size? {
-  claim (result is none) == every verdict in verdicts { verdict is :failed(_) }
+  claim (result is none) == every verdict in verdicts { not verdict.can_meet(aim) }
   claim if result is some(index) { is_best(verdicts, index, aim) }
 
-  var found: (Size, Score)? = none
+  var leader: Size? = none
   for index, verdict in verdicts {
-    invariant if found is some((at, leader)) {
-      is_best(verdicts[..index], at, aim) and verdicts[at] == :ran(leader)
+    invariant if leader is some(at) {
+      is_best(verdicts[..index], at, aim)
     } else {
-      every earlier in verdicts[..index] { earlier is :failed(_) }
+      every earlier in verdicts[..index] { not earlier.can_meet(aim) }
     }
 
-    :ran(candidate) = verdict else continue
-    if found is some((_, leader)) and leader.is_as_good_as(candidate, aim) { continue }
-    found = (index, candidate)
+    if verdict.cost(aim) is none { continue }
+    if leader is some(at) and verdicts[at].is_as_good_as(verdict, aim) { continue }
+    leader = index
   }
 
-  found.map(((index, _)) => index)
+  leader
 }
 
 // Whether it's steadier or thriftier than the other, and no worse at either.
@@ -189,7 +196,6 @@ pub data Comparison {
   stage: Size?,  // the one that the figures are for, if not the whole script
   trials: List<Trial>,
   verdicts: List<Verdict>,
-  rows: List<Verdict>,  // like `verdicts`, but with figures for those that failed after `stage`
   recommended: Size?,
 }
 
@@ -212,14 +218,11 @@ pub fn compare(workshop: Workshop, stage: Size? = none) -> Comparison {
   }
 
   // With a stage, just the settings that got through it have figures, from that stage alone.
-  claim result.stage == stage, result.rows.size == workshop.settings.size
+  claim result.stage == stage
   claim if stage is some(chosen) {
-    every index, row in result.rows { row.is_row_for(result.trials[index], workshop, chosen) }
-  }
-
-  // A setting that ran the workshop is ranked by the figures in its row.
-  claim every index, verdict in result.verdicts {
-    if stage is none or verdict is :ran(_) { result.rows[index] == verdict }
+    every index, verdict in result.verdicts {
+      verdict.scores_stage(result.trials[index], workshop, chosen)
+    }
   }
 
   // Nothing jammed or slipped badly for the recommended one, and there's none only if all failed.
@@ -238,15 +241,14 @@ pub fn compare(workshop: Workshop, stage: Size? = none) -> Comparison {
   // If any setting ran the workshop, one is recommended. No other beats it, except a slow one
   // that's passed over for one that isn't.
   claim every verdict in result.verdicts {
-    if verdict is :ran(other) {
+    if verdict is :ran(other, is_other_slow) {
       result.recommended is some(index)
-        and result.verdicts[index] is :ran(chosen)
-        and (not other.beats(chosen) or (other.is_slow and not chosen.is_slow))
+        and result.verdicts[index] is :ran(chosen, is_chosen_slow)
+        and (not other.beats(chosen) or (is_other_slow and not is_chosen_slow))
     }
   }
 
   trials = parallel.map(workshop.settings, setting => trial.run(workshop, setting.timing))
   verdicts = trials.map(each => judge(workshop, each, stage))
-  rows = List.filled_by(trials.size, at => row_for(workshop, trials[at], verdicts[at], stage))
-  Comparison { stage, trials, recommended: best(verdicts, :both_at_speed), verdicts, rows }
+  Comparison { stage, trials, recommended: best(verdicts, :both_at_speed), verdicts }
 }

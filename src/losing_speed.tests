@@ -61,7 +61,7 @@ test "run and compare name the first stage that lost speed, if the setting ran" 
   var stages = List<Int?>()
   for index, setting in shop.settings {
     stages.push(
-      if compared.verdicts[index] is :ran(_) { watched_stage(shop, setting) } else { none }
+      if compared.verdicts[index] is :ran(_, _) { watched_stage(shop, setting) } else { none }
     )
     expect_caution(report.verdict(shop, setting.name, compared.trials[index]), stages[index])
   }

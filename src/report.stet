@@ -35,11 +35,14 @@ fn fault_text(workshop: Workshop, trial: Trial, fault: Fault) -> Text {
   }
 }
 
-pub fn verdict(workshop: Workshop, name: Str, trial: Trial) -> Text {
-  fault = find_fault(workshop, trial)
-    else return "With valve {name}, the engine ran the whole workshop.\n"
-      + caution_lines(cautions.for_trial(workshop, trial))
+fn failure(workshop: Workshop, name: Str, trial: Trial, fault: Fault) -> Text {
   "With valve {name}, the engine {fault_text(workshop, trial, fault)}.\n"
+}
+
+pub fn verdict(workshop: Workshop, name: Str, trial: Trial) -> Text {
+  if find_fault(workshop, trial) is some(fault) { return failure(workshop, name, trial, fault) }
+  "With valve {name}, the engine ran the whole workshop.\n"
+    + caution_lines(cautions.for_trial(workshop, trial))
 }
 
 fn caution_text(caution: Caution) -> Text {
@@ -145,16 +148,17 @@ pub fn settings(workshop: Workshop, compared: Comparison) -> List<Text> {
   ]
   var failures = ""
   for index, setting in workshop.settings {
-    match compared.rows[index] {
-      :failed(_) => failures.add(verdict(workshop, setting.name, compared.trials[index]))
-      :ran(score) => rows.push([
+    trial = compared.trials[index]
+    match compared.verdicts[index] {
+      :failed(fault) => failures.add(failure(workshop, setting.name, trial, fault))
+      :ran(score, _) | :failed_later(score, _) => rows.push([
         setting.name,
         figures.percent(setting.timing.cutoff, units.whole, 0),
         figures.rpm(score.mean_speed),
         swing_text(score),
         figures.grams(score.water_used, 3),
         figures.decimal(score.water_per_turn, 1_000_000_000, 3),
-        watts_text(burner_needed(workshop, compared.trials[index], compared.stage)),
+        watts_text(burner_needed(workshop, trial, compared.stage)),
       ])
     }
   }
@@ -187,9 +191,9 @@ fn passed_over_as_slow(workshop: Workshop, compared: Comparison, chosen: Size) -
 fn passed_over_as_failing(workshop: Workshop, compared: Comparison) -> Text {
   var text = ""
   for index, setting in workshop.settings {
-    if compared.rows[index] is :failed(_) or compared.verdicts[index] is :ran(_) { continue }
+    :failed_later(_, fault) = compared.verdicts[index] else continue
     text.add("Valve {setting.name} is passed over, since it failed later in the script.\n")
-    text.add(verdict(workshop, setting.name, compared.trials[index]))
+    text.add(failure(workshop, setting.name, compared.trials[index], fault))
   }
 
   text
@@ -198,7 +202,7 @@ fn passed_over_as_failing(workshop: Workshop, compared: Comparison) -> Text {
 pub fn recommendation(workshop: Workshop, compared: Comparison) -> Text {
   none_ran = "No valve setting ran the whole workshop, so none is recommended.\n"
   (some(steadiest), some(thriftiest)) =
-    (best(compared.rows, :steady), best(compared.rows, :thrifty)) else return none_ran
+    (best(compared.verdicts, :steady), best(compared.verdicts, :thrifty)) else return none_ran
   leaders = """
     Steadiest:   {workshop.settings[steadiest].name}
     Least water: {workshop.settings[thriftiest].name}
@@ -256,9 +260,9 @@ pub fn sizes(part: Part, candidates: [Candidate], chosen: [Row]) -> Text {
       if will_do { "yes" } else { "no" },
       candidate.workshop.settings[setting].name,
     ]
-    cells.append(match rating.verdict {
-      :ran(score) => [swing_text(score), watts_text(rating.burner_needed)]
-      :failed(_) => ["-", "-"]
+    cells.append(match rating.verdict.score() {
+      some(score) => [swing_text(score), watts_text(rating.burner_needed)]
+      none => ["-", "-"]
     })
 
     rows.push(cells + reserve_cells(candidate.workshop, rating.reserve))

@@ -32,14 +32,14 @@ pub fn Demands.read(least_reserve: Str, most_swing: Text?) -> Demands {
 // A swing is shown to a hundredth of a percent, so up to half of that is lost in rounding.
 spec fn Demands.accept(self, rating: Rating) -> Bool {
   rating.reserve.steps >= @reserve_steps
-    and rating.verdict is :ran(score)
+    and rating.verdict is :ran(score, _)
     and if @most_swing is some(most) { score.swing < most / 10_000 * 100 + 50 } else { true }
 }
 
 fn Demands.are_met_by(self, rating: Rating) -> Bool {
   claim result == @accept(rating)
 
-  :ran(score) = rating.verdict else return false
+  :ran(score, _) = rating.verdict else return false
   if @most_swing is some(most) and 10_000 * score.swing_as_shown() > most { return false }
   rating.reserve.steps >= @reserve_steps
 }
@@ -56,8 +56,8 @@ fn recommend_among(ratings: [Rating], is_eligible: fn(Rating) -> Bool) -> Size? 
 
 // Whether `compare` could recommend this one from a file with just the two.
 spec fn holds_its_own(chosen: Rating, other: Rating) -> Bool {
-  :ran(rival) = other.verdict else return true
-  chosen.verdict is :ran(score) and score.is_as_good_as(rival, :both_at_speed)
+  if other.verdict is not :ran(_, _) { return true }
+  chosen.verdict is :ran(_, _) and chosen.verdict.is_as_good_as(other.verdict, :both_at_speed)
 }
 
 // Whether it shows the best of the settings that will do, or else of those with the most reserve.
@@ -81,7 +81,7 @@ fn choose_setting(ratings: [Rating], demands: Demands) -> Row {
 
   // Only a setting that ran the workshop can have a reserve.
   claim if every rating in ratings {
-    rating.reserve.steps == -1 or (rating.reserve.steps >= 0 and rating.verdict is :ran(_))
+    rating.reserve.steps == -1 or (rating.reserve.steps >= 0 and rating.verdict is :ran(_, _))
   } {
     result.is_chosen_from(ratings, demands)
   }

@@ -4,7 +4,10 @@ import ./reserve { Reserve }
 
 fn ran(steps: Int, swing: Size, water_per_turn: Size, is_slow: Bool = false) -> Rating {
   Rating {
-    verdict: :ran(Score { swing, water_per_turn, mean_speed: 1, water_used: 1, is_slow }),
+    verdict: :ran(
+      score: Score { swing, water_per_turn, mean_speed: 1, water_used: 1 },
+      is_slow: is_slow,
+    ),
     burner_needed: :watts(1),
     losing_stage: none,
     reserve: Reserve { steps, gives_way: if is_slow { :slow } else { :short_of_steam } },

@@ -43,9 +43,11 @@ fn weakness(workshop: Workshop, trial: Trial) -> Weakness? {
   none
 }
 
-// The load is raised in steps of a tenth of the file's, until it's doubled.
-pub const percent_a_step = 10
-pub const last_step = 10
+// How much is added to the file's own load. It's raised a tenth at a time, until it's doubled. The
+// claims below state the 10 again on purpose, so that a slip in these constants fails a proof.
+pub type Tenths = Size
+pub const percent_a_tenth = 10
+const most_tenths = 10
 
 // Doubled, this is the most that a file could give.
 const most_millinewton_meters = 25_000
@@ -59,13 +61,13 @@ pub fn check_torques(workshop: Workshop) {
   }
 }
 
-fn with_load_at(workshop: Workshop, step: Int) -> Workshop {
-  // Each torque is raised by a tenth for each step, rounded down, and nothing else changes.
+fn with_load_at(workshop: Workshop, tenths: Int) -> Workshop {
+  // Each torque is raised by that many tenths, rounded down, and nothing else changes.
   claim result.engine.machines.size == workshop.engine.machines.size
   claim every index, each in workshop.engine.machines {
     spec raised = result.engine.machines[index]
     raised == machine.Design { ..each, torque: raised.torque }
-      and raised.torque == each.torque * (10 + step) / 10
+      and raised.torque == each.torque * (10 + tenths) / 10
   }
 
   claim result == Workshop {
@@ -75,43 +77,42 @@ fn with_load_at(workshop: Workshop, step: Int) -> Workshop {
 
   machines = workshop.engine.machines.map(each => machine.Design {
     ..each,
-    torque: each.torque * (100 + step * percent_a_step) / 100,
+    torque: each.torque * (100 + tenths * percent_a_tenth) / 100,
   })
 
   Workshop { ..workshop, engine: engine.Design { ..workshop.engine, machines } }
 }
 
-fn weakness_at(workshop: Workshop, timing: Timing, step: Int) -> Weakness? {
-  spec raised = with_load_at(workshop, step)
+fn weakness_at(workshop: Workshop, timing: Timing, tenths: Int) -> Weakness? {
+  spec raised = with_load_at(workshop, tenths)
   claim (result is none) == coped(raised, trial.run(raised, timing))
   claim if result is some(found) { found.is_first_in(raised, trial.run(raised, timing)) }
 
-  loaded = with_load_at(workshop, step)
+  loaded = with_load_at(workshop, tenths)
   weakness(loaded, trial.run(loaded, timing))
 }
 
-// `steps` is the last step that's coped with, or -1 if the file's own load isn't.
-pub data Reserve { steps: Int, gives_way: Weakness? }
+// `tenths` is the most that's coped with, or none if the file's own load isn't.
+pub data Reserve { tenths: Tenths?, gives_way: Weakness? }
 
-pub fn Reserve.percent(self) -> Int? {
-  if @steps < 0 { none } else { @steps * percent_a_step }
-}
+pub fn Reserve.percent(self) -> Int? { @tenths.map(tenths => tenths * percent_a_tenth) }
 
-pub spec fn copes_at(workshop: Workshop, timing: Timing, step: Int) -> Bool {
-  loaded = with_load_at(workshop, step)
+pub spec fn copes_at(workshop: Workshop, timing: Timing, tenths: Int) -> Bool {
+  loaded = with_load_at(workshop, tenths)
   coped(loaded, trial.run(loaded, timing))
 }
 
 // Whether the setting copes at every raised load up to this one, and gives way as is said at the
 // next, unless this is the last.
 spec fn Reserve.is_true_of(self, workshop: Workshop, timing: Timing) -> Bool {
-  0 <= @steps <= 10
-    and (every step in 1..=@steps { copes_at(workshop, timing, step) })
+  @tenths is some(most)
+    and most <= 10
+    and (every tenths in 1..=most { copes_at(workshop, timing, tenths) })
     and match @gives_way {
-      none => @steps == 10
+      none => most == 10
       some(found) => {
-        next = with_load_at(workshop, @steps + 1)
-        @steps < 10 and found.is_first_in(next, trial.run(next, timing))
+        next = with_load_at(workshop, most + 1)
+        most < 10 and found.is_first_in(next, trial.run(next, timing))
       }
     }
 }
@@ -119,33 +120,33 @@ spec fn Reserve.is_true_of(self, workshop: Workshop, timing: Timing) -> Bool {
 // How many trials to run side by side. It changes no answer.
 pub type Cores = Size where it > 0
 
-// The reserve of a setting that copes with the file's own load. The steps go in batches, so that
+// The reserve of a setting that copes with the file's own load. The loads go in batches, so that
 // even one setting has work for every core, and few are tried past the one that gives way.
 fn climb(workshop: Workshop, timing: Timing, cores: Cores) -> Reserve {
   claim result.is_true_of(workshop, timing)
 
-  var steps = 0
-  while steps < last_step {
-    invariant 0 <= steps <= last_step
+  var reached = 0
+  while reached < most_tenths {
+    invariant 0 <= reached <= most_tenths
 
-    // No step is counted unless it, and every one below it, was coped with.
-    invariant every step in 1..=steps { copes_at(workshop, timing, step) }
+    // No load is counted unless it, and every one below it, was coped with.
+    invariant every tenths in 1..=reached { copes_at(workshop, timing, tenths) }
 
-    first = steps + 1
-    batch = parallel.filled_by(min(cores, last_step - steps), index => {
+    first = reached + 1
+    batch = parallel.filled_by(min(cores, most_tenths - reached), index => {
       weakness_at(workshop, timing, first + index)
     })
 
     for index, gives_way in batch {
-      invariant steps == first - 1 + index
-      invariant every step in 1..=steps { copes_at(workshop, timing, step) }
+      invariant reached == first - 1 + index
+      invariant every tenths in 1..=reached { copes_at(workshop, timing, tenths) }
 
-      if gives_way is not none { return Reserve { steps, gives_way } }
-      steps += 1
+      if gives_way is not none { return Reserve { tenths: reached, gives_way } }
+      reached += 1
     }
   }
 
-  Reserve { steps, gives_way: none }
+  Reserve { tenths: reached, gives_way: none }
 }
 
 // How a setting does at the file's own load, and its reserve.
@@ -157,7 +158,7 @@ pub data Rating {
 }
 
 // Whether the setting copes with the file's own load.
-pub fn Rating.copes(self) -> Bool { @reserve.percent() is not none }
+pub fn Rating.copes(self) -> Bool { @reserve.tenths is not none }
 
 pub spec fn Rating.is_true_of(self, workshop: Workshop, timing: Timing) -> Bool {
   own = trial.run(workshop, timing)
@@ -167,7 +168,7 @@ pub spec fn Rating.is_true_of(self, workshop: Workshop, timing: Timing) -> Bool 
     and if coped(workshop, own) {
       @reserve.is_true_of(workshop, timing)
     } else {
-      @reserve.steps == -1
+      @reserve.tenths is none
         and @reserve.gives_way is some(found)
         and found.is_first_in(workshop, own)
     }
@@ -179,7 +180,7 @@ fn rate(workshop: Workshop, timing: Timing, cores: Cores) -> Rating {
   own = trial.run(workshop, timing)
   reserve = match weakness(workshop, own) {
     none => climb(workshop, timing, cores)
-    gives_way => Reserve { steps: -1, gives_way }
+    gives_way => Reserve { tenths: none, gives_way }
   }
 
   Rating {

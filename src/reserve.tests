@@ -24,9 +24,9 @@ test "a burner is enough if it's at least the whole watts that are shown" {
   expect weakness_of(bench.replace("200W", "{needed - 1}.999W")) == :short_of_steam
 }
 
-test "each step raises the file's own torque, rounded down, and nothing else" {
-  (step, torque) = each((0, "40.019"), (1, "44.020"), (7, "68.032"), (10, "80.038"))
-  expect with_load_at(workshop.parse(bench.replace("40mNm", "40.019mNm")), step)
+test "each tenth raises the file's own torque, rounded down, and nothing else" {
+  (tenths, torque) = each((0, "40.019"), (1, "44.020"), (7, "68.032"), (10, "80.038"))
+  expect with_load_at(workshop.parse(bench.replace("40mNm", "40.019mNm")), tenths)
     == workshop.parse(bench.replace("40mNm", "{torque}mNm"))
 }
 
@@ -36,12 +36,13 @@ fn reserve_with_torque(millinewton_meters: Int, cores: Cores) -> Reserve {
 }
 
 // The bench's saw works at 80 mNm, and jams at 82.5.
-test "the reserve is the step before the first that gives way, on any number of cores" {
+test "the reserve is the load before the first that gives way, on any number of cores" {
   cores = each(1, 3, 16)
-  expect reserve_with_torque(40, cores) == Reserve { steps: 10, gives_way: none }
+  expect reserve_with_torque(40, cores) == Reserve { tenths: 10, gives_way: none }
 
-  for (torque, steps) in [(42, 9), (50, 6), (70, 1), (80, 0), (83, -1)] {
+  cases: List<(Int, Tenths?)> = [(42, 9), (50, 6), (70, 1), (80, 0), (83, none)]
+  for (torque, tenths) in cases {
     expect reserve_with_torque(torque, cores)
-      == Reserve { steps, gives_way: :failed(:jammed(stage: 1, machine: 0)) }
+      == Reserve { tenths, gives_way: :failed(:jammed(stage: 1, machine: 0)) }
   }
 }

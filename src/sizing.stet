@@ -3,24 +3,24 @@ import parallel
 import ./comparison { best }
 import ./line { Mistake }
 import ./quantity { read_percentage }
-import ./reserve { Cores, Rating }
+import ./reserve { Cores, Rating, Tenths }
 import ./trial
 import ./workshop { Part, Resizing, Workshop }
 
 // What a setting has to meet, if it's to do.
 pub data Demands {
-  reserve_steps: Size,
+  least_reserve: Tenths,
   most_swing: Size?,  // millionths of a percent
 }
 
 pub fn Demands.read(least_reserve: Str, most_swing: Text?) -> Demands {
-  step = reserve.percent_a_step * 1_000_000
+  tenth = reserve.percent_a_tenth * 1_000_000
   wanted = read_percentage(least_reserve)
-  if wanted is not some(millionths) or millionths % step != 0 {
+  if wanted is not some(millionths) or millionths % tenth != 0 {
     fail Mistake { message: "--reserve {least_reserve} should be from 0% to 100%, in tens" }
   }
 
-  var demands = Demands { reserve_steps: millionths / step, most_swing: none }
+  var demands = Demands { least_reserve: millionths / tenth, most_swing: none }
   if most_swing is some(text) {
     demands.most_swing = read_percentage(text)
       else fail Mistake { message: "--swing {text} should be from 0% to 100%" }
@@ -31,7 +31,8 @@ pub fn Demands.read(least_reserve: Str, most_swing: Text?) -> Demands {
 
 // A swing is shown to a hundredth of a percent, so up to half of that is lost in rounding.
 spec fn Demands.accept(self, rating: Rating) -> Bool {
-  rating.reserve.steps >= @reserve_steps
+  rating.reserve.tenths is some(tenths)
+    and tenths >= @least_reserve
     and rating.verdict is :ran(score, _)
     and if @most_swing is some(most) { score.swing < most / 10_000 * 100 + 50 } else { true }
 }
@@ -41,7 +42,7 @@ fn Demands.are_met_by(self, rating: Rating) -> Bool {
 
   :ran(score, _) = rating.verdict else return false
   if @most_swing is some(most) and 10_000 * score.swing_as_shown() > most { return false }
-  rating.reserve.steps >= @reserve_steps
+  rating.reserve.tenths is some(tenths) and tenths >= @least_reserve
 }
 
 // The setting that's shown for a size, by its position in the file.
@@ -60,6 +61,12 @@ spec fn holds_its_own(chosen: Rating, other: Rating) -> Bool {
   chosen.verdict is :ran(_, _) and chosen.verdict.is_as_good_as(other.verdict, :both_at_speed)
 }
 
+// Any reserve, even 0%, is more than none.
+spec fn has_more_reserve(chosen: Rating, other: Rating) -> Bool {
+  own = chosen.reserve.tenths else return false
+  other.reserve.tenths is not some(rival) or own > rival
+}
+
 // Whether it shows the best of the settings that will do, or else of those with the most reserve.
 spec fn Row.is_chosen_from(self, ratings: [Rating], demands: Demands) -> Bool {
   @setting < ratings.size
@@ -70,8 +77,8 @@ spec fn Row.is_chosen_from(self, ratings: [Rating], demands: Demands) -> Bool {
         not demands.accept(other) or holds_its_own(@rating, other)
       } else {
         not demands.accept(other)
-          and other.reserve.steps <= @rating.reserve.steps
-          and (other.reserve.steps < @rating.reserve.steps or holds_its_own(@rating, other))
+          and (has_more_reserve(@rating, other)
+            or (@rating.reserve.tenths == other.reserve.tenths and holds_its_own(@rating, other)))
       }
     }
 }
@@ -81,7 +88,7 @@ fn choose_setting(ratings: [Rating], demands: Demands) -> Row {
 
   // Only a setting that ran the workshop can have a reserve.
   claim if every rating in ratings {
-    rating.reserve.steps == -1 or (rating.reserve.steps >= 0 and rating.verdict is :ran(_, _))
+    rating.reserve.tenths is none or rating.verdict is :ran(_, _)
   } {
     result.is_chosen_from(ratings, demands)
   }
@@ -90,8 +97,9 @@ fn choose_setting(ratings: [Rating], demands: Demands) -> Row {
     return Row { will_do: true, setting, rating: ratings[setting] }
   }
 
-  most = ratings.map(rating => rating.reserve.steps).max() else panic("there's a setting")
-  setting = recommend_among(ratings, rating => rating.reserve.steps == most) else 0
+  // If no setting has a reserve, this is none, and they all tie.
+  most = ratings.filter_map(rating => rating.reserve.tenths).max()
+  setting = recommend_among(ratings, rating => rating.reserve.tenths == most) else 0
   Row { will_do: false, setting, rating: ratings[setting] }
 }
 
@@ -133,13 +141,14 @@ pub fn try_sizes(candidates: [Candidate], demands: Demands, cores: Cores) -> Siz
 
   claim is_smallest(result.smallest, candidates, result.rows)
 
-  // The engine that I'm told to build copes with my load, and with each step that I asked for.
+  // The engine that I'm told to build copes with my load, and with each raised load that I asked
+  // for.
   claim if result.smallest is some(index) {
     spec built = candidates[index].workshop
     spec timing = built.settings[result.rows[index].setting].timing
     trial.run(built, timing).kept_turning(built)
       and reserve.coped(built, trial.run(built, timing))
-      and every step in 1..=demands.reserve_steps { reserve.copes_at(built, timing, step) }
+      and every tenths in 1..=demands.least_reserve { reserve.copes_at(built, timing, tenths) }
   }
 
   rows = parallel.map(candidates, candidate => {

@@ -2,7 +2,7 @@ import ./comparison { Score }
 import ./helpers { bench }
 import ./reserve { Reserve }
 
-fn ran(steps: Int, swing: Size, water_per_turn: Size, is_slow: Bool = false) -> Rating {
+fn ran(tenths: Tenths?, swing: Size, water_per_turn: Size, is_slow: Bool = false) -> Rating {
   Rating {
     verdict: :ran(
       score: Score { swing, water_per_turn, mean_speed: 1, water_used: 1 },
@@ -10,7 +10,7 @@ fn ran(steps: Int, swing: Size, water_per_turn: Size, is_slow: Bool = false) -> 
     ),
     burner_needed: :watts(1),
     losing_stage: none,
-    reserve: Reserve { steps, gives_way: if is_slow { :slow } else { :short_of_steam } },
+    reserve: Reserve { tenths, gives_way: if is_slow { :slow } else { :short_of_steam } },
   }
 }
 
@@ -18,12 +18,12 @@ const stalled = Rating {
   verdict: :failed(:stalled),
   burner_needed: :watts(0),
   losing_stage: none,
-  reserve: Reserve { steps: -1, gives_way: :failed(:stalled) },
+  reserve: Reserve { tenths: none, gives_way: :failed(:stalled) },
 }
 
 // Whether the size will do, and which setting is shown.
-fn chosen(ratings: [Rating], reserve_steps: Size, most_swing: Size? = none) -> (Bool, Size) {
-  row = choose_setting(ratings, Demands { reserve_steps, most_swing })
+fn chosen(ratings: [Rating], least_reserve: Tenths, most_swing: Size? = none) -> (Bool, Size) {
+  row = choose_setting(ratings, Demands { least_reserve, most_swing })
   (row.will_do, row.setting)
 }
 
@@ -44,8 +44,8 @@ test "the best score is shown of those that will do, or else of those with the m
 }
 
 test "with no reserve, one that isn't slow is shown, then one that ran, and then the first" {
-  slow = ran(-1, 1, 1, is_slow: true)
-  expect chosen([stalled, slow, ran(-1, 900, 9)], 0) == (false, 2)
+  slow = ran(none, 1, 1, is_slow: true)
+  expect chosen([stalled, slow, ran(none, 900, 9)], 0) == (false, 2)
   expect chosen([stalled, slow], 0) == (false, 1)
   expect chosen([stalled, stalled], 0) == (false, 0)
 }
@@ -65,7 +65,7 @@ fn smallest_of(sizes: [(Int, Bool)]) -> Size? {
     workshop: workshop.parse(if will_do { bench } else { bench.replace("200W", "1W") }),
   })
 
-  try_sizes(candidates, Demands { reserve_steps: 0, most_swing: none }, 1).smallest
+  try_sizes(candidates, Demands { least_reserve: 0, most_swing: none }, 1).smallest
 }
 
 test "the smallest size that will do is found in any order, and a tie goes to the first" {

@@ -14,7 +14,7 @@ expect_as_in_readme() {
 expect_as_in_readme compare
 expect_as_in_readme compare --stage 2
 
-# The steps of a reserve go in batches, whose size depends on the number of cores.
+# The loads of a reserve go in batches, whose size depends on the number of cores.
 for cores in 1 3 16; do
   (
     export STET_CORES=$cores

@@ -43,7 +43,7 @@ for amount in $(sed -n 's/.* in the [a-z]*  *\([0-9]*\)\.\([0-9]\{12\}\) .*/\1\2
 done
 test "$total" = 20000000000000000
 
-# The most torque that can be doubled, geared down so that a smaller bore copes with every step.
+# The most torque that can be doubled, geared down so that a smaller bore copes with every load.
 sed '/^machine/s/50000mNm drive=200mm/25000mNm drive=4mm/
   s/friction=50000mNm/friction=1000mNm/
   s/6000rpm throttle=25mm/300rpm throttle=8mm/' shop > geared

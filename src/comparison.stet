@@ -15,8 +15,11 @@ pub data Score {
   water_used: Picograms,
 }
 
-// In hundredths of a percent, to the nearest.
-pub fn Score.swing_as_shown(self) -> Int { (@swing + 50) / 100 }
+// A swing as it's shown, and held to a limit: 5.00% is 500.
+pub type PercentHundredths = Size
+
+// It's rounded to the nearest.
+pub fn Score.swing_as_shown(self) -> PercentHundredths { (@swing + 50) / 100 }
 
 // Whether it has the figures of those stages, taken together.
 spec fn Score.measures(self, stages: [StageResult]) -> Bool {

@@ -1,6 +1,6 @@
 // Tries an engine with one part in several sizes, and finds the smallest that will do.
 import parallel
-import ./comparison { best }
+import ./comparison { PercentHundredths, Score, best }
 import ./line { Mistake }
 import ./quantity { read_percentage }
 import ./reserve { Cores, Rating, Tenths }
@@ -8,40 +8,58 @@ import ./trial
 import ./workshop { Part, Resizing, Workshop }
 
 // What a setting has to meet, if it's to do.
-pub data Demands {
-  least_reserve: Tenths,
-  most_swing: Size?,  // millionths of a percent
+pub data Demands { least_reserve: Tenths, most_swing: PercentHundredths? }
+
+// `read_percentage` gives millionths of a percent.
+const one_percent = 1_000_000
+
+fn read_reserve(text: Str) -> Tenths {
+  tenth = reserve.percent_a_tenth * one_percent
+  if read_percentage(text) is not some(typed) or typed % tenth != 0 {
+    fail Mistake { message: "--reserve {text} should be from 0% to 100%, in tens" }
+  }
+
+  typed / tenth
+}
+
+fn read_swing(text: Str) -> PercentHundredths {
+  // Finer digits are dropped, since a swing that's shown as 5.00% is over a limit of 4.999%.
+  claim if succeeds {
+    read_percentage(text) is some(typed)
+      and result * one_percent <= 100 * typed < (result + 1) * one_percent
+  }
+
+  typed = read_percentage(text)
+    else fail Mistake { message: "--swing {text} should be from 0% to 100%" }
+  100 * typed / one_percent
 }
 
 pub fn Demands.read(least_reserve: Str, most_swing: Text?) -> Demands {
-  tenth = reserve.percent_a_tenth * 1_000_000
-  wanted = read_percentage(least_reserve)
-  if wanted is not some(millionths) or millionths % tenth != 0 {
-    fail Mistake { message: "--reserve {least_reserve} should be from 0% to 100%, in tens" }
+  Demands {
+    least_reserve: read_reserve(least_reserve),
+    most_swing: if most_swing is some(text) { read_swing(text) } else { none },
   }
-
-  var demands = Demands { least_reserve: millionths / tenth, most_swing: none }
-  if most_swing is some(text) {
-    demands.most_swing = read_percentage(text)
-      else fail Mistake { message: "--swing {text} should be from 0% to 100%" }
-  }
-
-  demands
 }
 
-// A swing is shown to a hundredth of a percent, so up to half of that is lost in rounding.
+// Whether the swing rounds to no more than that. It states the rounding again on purpose, so that a
+// slip in `swing_as_shown` fails a proof.
+spec fn is_shown_within(score: Score, most: PercentHundredths) -> Bool {
+  millionths_a_hundredth = 100
+  score.swing < most * millionths_a_hundredth + millionths_a_hundredth / 2
+}
+
 spec fn Demands.accept(self, rating: Rating) -> Bool {
   rating.reserve.tenths is some(tenths)
     and tenths >= @least_reserve
     and rating.verdict is :ran(score, _)
-    and if @most_swing is some(most) { score.swing < most / 10_000 * 100 + 50 } else { true }
+    and (@most_swing is not some(most) or is_shown_within(score, most))
 }
 
 fn Demands.are_met_by(self, rating: Rating) -> Bool {
   claim result == @accept(rating)
 
   :ran(score, _) = rating.verdict else return false
-  if @most_swing is some(most) and 10_000 * score.swing_as_shown() > most { return false }
+  if @most_swing is some(most) and score.swing_as_shown() > most { return false }
   rating.reserve.tenths is some(tenths) and tenths >= @least_reserve
 }
 

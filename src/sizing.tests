@@ -1,4 +1,3 @@
-import ./comparison { Score }
 import ./helpers { bench }
 import ./reserve { Reserve }
 
@@ -22,8 +21,8 @@ const stalled = Rating {
 }
 
 // Whether the size will do, and which setting is shown.
-fn chosen(ratings: [Rating], least_reserve: Tenths, most_swing: Size? = none) -> (Bool, Size) {
-  row = choose_setting(ratings, Demands { least_reserve, most_swing })
+fn chosen(ratings: [Rating], least_reserve: Tenths, most_swing: Text? = none) -> (Bool, Size) {
+  row = choose_setting(ratings, Demands.read("{10 * least_reserve}%", most_swing))
   (row.will_do, row.setting)
 }
 
@@ -40,7 +39,7 @@ test "the best score is shown of those that will do, or else of those with the m
   expect chosen(ratings, 3) == (true, 3)
   expect chosen(ratings, 7) == (true, 4)
   expect chosen(ratings, 8) == (false, 4)
-  expect chosen(ratings, 3, most_swing: 10_000) == (false, 4)
+  expect chosen(ratings, 3, most_swing: "0.01%") == (false, 4)
 }
 
 test "with no reserve, one that isn't slow is shown, then one that ran, and then the first" {
@@ -51,9 +50,9 @@ test "with no reserve, one that isn't slow is shown, then one that ran, and then
 }
 
 test "swing is held to its limit as it's shown" {
-  expect chosen([ran(3, 50_049, 1)], 3, most_swing: 5_000_000).0
-  expect not chosen([ran(3, 50_050, 1)], 3, most_swing: 5_000_000).0
-  expect not chosen([ran(3, 49_950, 1)], 3, most_swing: 4_999_999).0
+  expect chosen([ran(3, 50_049, 1)], 3, most_swing: "5%").0
+  expect not chosen([ran(3, 50_050, 1)], 3, most_swing: "5%").0
+  expect not chosen([ran(3, 49_950, 1)], 3, most_swing: "4.999999%").0
 }
 
 // The position of the smallest of these sizes, each of which is given a workshop that will do or

@@ -1,6 +1,7 @@
 // What each command works out and says. None of them uses a port.
 import parallel
 import ./comparison
+import ./diagram
 import ./indicator { LastLaps }
 import ./judging { find_fault }
 import ./report
@@ -106,26 +107,6 @@ pub fn draw(workshop: Workshop, setting: Setting, stage: Size) -> Answer {
     }
   )
 
-  var sections: List<Text> = [heading + indicator.legend]
-  for index, cylinder in workshop.engine.cylinders {
-    samples = recorder.samples(index)
-    sections.push(
-      indicator.diagram(
-        "Cylinder {index + 1}, head end",
-        samples.map(each => each.head_end),
-        setting.timing,
-      )
-    )
-    if cylinder.is_double_acting {
-      sections.push(
-        indicator.diagram(
-          "Cylinder {index + 1}, rod end",
-          samples.map(each => each.rod_end),
-          setting.timing,
-        )
-      )
-    }
-  }
-
-  Answer { text: sections.join("\n"), is_success }
+  diagrams = diagram.draw_all(workshop.engine, setting.timing, recorder)
+  Answer { text: ([heading + diagram.legend] + diagrams).join("\n"), is_success }
 }

@@ -1,16 +1,14 @@
-// Indicator diagrams: the pressure in each end of each cylinder against its piston's position,
-// through the engine's latest turn.
+// Records the pressure in each end of each cylinder, and its piston's position, through the
+// engine's latest turn.
 import ./cylinder { Reading }
 import ./engine { Engine }
-import ./figures
-import ./plot { Point }
 import ./trial { LegLength, Stretch, Watcher }
-import ./units { Angle, Pascals, Phase, Steps, turn, whole }
-import ./valve { Port, Timing }
+import ./units { Angle, Phase, Steps, turn }
 import ./workshop { Workshop }
 
 const slot_count = 1024
 
+pub type End = head | rod
 pub data Sample { head_end: Reading, rod_end: Reading }
 
 // A card for each cylinder, with a slot for each small arc of the crank, which every turn
@@ -20,7 +18,7 @@ pub type Indicator { cards: List<List<Sample?>>, latest: Size, slots_passed: Int
 fn slot_of(angle: Phase) -> Size { angle / (turn / slot_count) }
 
 // `angle` is where the crank is to begin with.
-fn Indicator.new(cylinder_count: Size, angle: Phase) -> Indicator {
+pub fn Indicator.new(cylinder_count: Size, angle: Phase) -> Indicator {
   blank: Sample? = none
   Indicator {
     cards: List.filled(cylinder_count, List.filled(slot_count, blank)),
@@ -28,7 +26,7 @@ fn Indicator.new(cylinder_count: Size, angle: Phase) -> Indicator {
   }
 }
 
-fn Indicator.record(edit self, engine: Engine) {
+pub fn Indicator.record(edit self, engine: Engine) {
   claim never allocates
 
   if engine.drive.speed <= 0 { return }
@@ -99,57 +97,10 @@ pub fn Indicator.samples(self, cylinder: Size) -> List<Sample> {
   (card[@latest + 1..] + card[..@latest + 1]).filter_map(sample => sample)
 }
 
-// The area inside the loop, over the length of the stroke.
-fn mean_effective_pressure(readings: [Reading]) -> Pascals {
-  var area = 0
-  for index, reading in readings {
-    next = readings[(index + 1) % readings.size]
-    area += (reading.pressure + next.pressure) * (next.travel - reading.travel)
-  }
-
-  area / (2 * whole)
-}
-
-table mark(port: Port) -> Str {
-  :steam   => "="
-  :shut    => "-"
-  :exhaust => "."
-}
-
-pub const legend = "Under each diagram is the valve:  = steam   - shut   . exhaust\n"
-
-// A turn's readings from one dead center to the other, going out if `direction` is 1, or back if
-// it's -1. The turn may have begun partway through that stroke.
-fn stroke_of(readings: [Reading], direction: Int) -> List<Reading> {
-  first = readings.find_min_by(each => direction * each.travel) else panic("a turn has readings")
-  in_order = readings[first..] + readings[..first]
-  last = in_order.find_max_by(each => direction * each.travel) else panic("a turn has readings")
-  in_order[..last + 1]
-}
-
-// What the valve did as the piston left each column of the graph, in that stroke.
-fn valve_strip(readings: [Reading], direction: Int, has_lead: Bool = false) -> Text {
-  stroke = stroke_of(readings, direction)
-  var marks: List<Str> = List.filled(plot.columns, " ")
-  for index in 1..stroke.size {
-    (from, to) = (stroke[index - 1].travel, stroke[index].travel)
-    for column in plot.column(min(from, to))..=plot.column(max(from, to)) {
-      marks[column] = mark(stroke[index - 1].port)
-    }
-  }
-
-  // A small lead can fall between two readings.
-  if has_lead { marks[0] = mark(:steam) }
-  marks.join("").trim_end()
-}
-
-pub fn diagram(title: Str, readings: [Reading], timing: Timing) -> Text {
-  require readings.size > 0
-
-  points = readings.map(reading => Point { x: reading.travel, y: reading.pressure })
-  mean = figures.bar(mean_effective_pressure(readings))
-  "{title}, in bar. The mean effective pressure is {mean}.\n"
-    + plot.draw(points, 100_000, 2, ["0", "half stroke", "full"])
-    + "  out → {valve_strip(readings, 1)}\n"
-    + " back ← {valve_strip(readings, -1, has_lead: timing.lead > 0)}\n"
+// The readings from one end of one cylinder, oldest first.
+pub fn Indicator.readings(self, cylinder: Size, end: End) -> List<Reading> {
+  @samples(cylinder).map(sample => match end {
+    :head => sample.head_end
+    :rod => sample.rod_end
+  })
 }

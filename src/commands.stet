@@ -2,8 +2,8 @@
 import parallel
 import ./comparison
 import ./diagram
-import ./indicator { LastLaps }
 import ./judging { find_fault }
+import ./replay { LastLaps }
 import ./report
 import ./reserve { Cores }
 import ./sizing { Candidate, Demands }

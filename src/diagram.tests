@@ -1,7 +1,7 @@
 import math { pi, tau }
 import ./engine { Engine }
 import ./helpers { bench, is_near }
-import ./indicator { LastLaps }
+import ./replay { LastLaps }
 import ./trial
 import ./workshop
 

@@ -275,6 +275,7 @@ pub fn run_watched<W: Watcher>(workshop: Workshop, timing: Timing, edit watcher:
 
     if ending is not :finished { break }
 
+    // `LastLaps.replay` has to do to the engine whatever is done between stages here.
     engine.set_belts(stage.working)
     (stretch, slowest_early) = run_stage(edit engine, stage.steps, edit watcher)
     ending = stretch.ending

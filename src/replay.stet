@@ -9,22 +9,24 @@ import ./workshop { Workshop }
 // A stretch of a trial that can be run again. It ends with the leg that takes it past a turn.
 data Lap { start: Engine, began: Steps, turned: Angle = 0 }
 
-// The latest lap and the two before it, newest first.
-pub type LastLaps { laps: [Lap?; 3] = [none; 3], now: Steps = 0, run_up: Steps = 0 }
+// The latest lap may have only just begun, so the one before is kept too. That one is at least a
+// whole turn, which writes every slot of an indicator, so nothing older could show in a diagram.
+pub type LastLaps { latest: Lap? = none, previous: Lap? = none, now: Steps = 0, run_up: Steps = 0 }
 
 pub fn LastLaps.new() -> LastLaps { LastLaps {} }
 
 pub LastLaps is Watcher {
   fn before_leg(edit self, engine: Engine) -> LegLength {
-    if (@laps[0]?.turned else turn) >= turn {
-      @laps = [Lap { start: engine, began: @now }, @laps[0], @laps[1]]
+    if @latest is not some(lap) or lap.turned >= turn {
+      @previous = @latest
+      @latest = Lap { start: engine, began: @now }
     }
 
     Int.max_value()
   }
 
   fn after_leg(edit self, leg: Stretch) {
-    edit latest = @laps[0] else panic("before_leg begins a lap")
+    edit latest = @latest else panic("before_leg begins a lap")
     latest.turned += leg.turned
     @now += leg.steps
   }
@@ -37,7 +39,7 @@ pub LastLaps is Watcher {
 // happened. It also sets them partway through a stage or the run-up, where they're already on, and
 // that changes no motion.
 pub fn LastLaps.replay(self, workshop: Workshop) -> Indicator {
-  oldest = @laps[2] else @laps[1] else @laps[0] else panic("a trial has at least one leg")
+  oldest = @previous else @latest else panic("a trial has at least one leg")
   var indicator = Indicator.new(workshop.engine.cylinders.size, oldest.start.angle)
   var engine = copy oldest.start, now = oldest.began, stage_end = @run_up
   for stage in workshop.stages {

@@ -1,4 +1,7 @@
+import sim
 import ./helpers { bench }
+import ./small_shop { SmallShop, any_stages, any_valves }
+import ./starts
 import ./trial
 import ./workshop
 
@@ -17,8 +20,18 @@ Recorder is Watcher {
   fn after_run_up(edit self) {}
 }
 
+fn expect_as_recorded(text: Str) {
+  shop = workshop.parse(text)
+  began_at = starts.setting_off(shop, shop.settings[0].timing).angle
+  var last_laps = LastLaps.new(), recorder = Recorder { indicator: Indicator.new(1, began_at) }
+  _ = trial.run_watched(shop, shop.settings[0].timing, edit last_laps)
+  _ = trial.run_watched(shop, shop.settings[0].timing, edit recorder)
+  expect last_laps.replay(shop).samples(0) == recorder.indicator.samples(0)
+  expect last_laps.replay(shop).has_whole_turn() == recorder.indicator.has_whole_turn()
+}
+
 test "replaying the last laps draws what recording every step does" {
-  shop = workshop.parse(
+  expect_as_recorded(
     each(
       bench,
       bench + "\nrun 0.1s",
@@ -30,9 +43,23 @@ test "replaying the last laps draws what recording every step does" {
       bench.replace("600rpm run-up=0.2s", "300rpm").replace("0.5s", "0.1s"),
     )
   )
-  var last_laps = LastLaps.new(), recorder = Recorder { indicator: Indicator.new(1, 0) }
-  _ = trial.run_watched(shop, shop.settings[0].timing, edit last_laps)
-  _ = trial.run_watched(shop, shop.settings[0].timing, edit recorder)
-  expect last_laps.replay(shop).samples(0) == recorder.indicator.samples(0)
-  expect last_laps.replay(shop).has_whole_turn() == recorder.indicator.has_whole_turn()
+}
+
+// The slowest of these take several stages over a turn, and some stall.
+test "the replay changes the belts as the trial did, wherever the last turn falls" (_run: u8) {
+  set_time_limit(120s)
+  speed = "{sim.one_of([100, 200, 400, 800])}rpm"
+  text = SmallShop {
+    burner: "150W",
+    flywheel_mass: "{100 + Sim.below(900)}g",
+    governed_speed: speed,
+    saw_torque: "{Sim.below(200)}mNm",
+    drill_torque: "{Sim.below(34)}mNm",
+    flick: speed,
+    valves: any_valves(["a"]),
+    stages: any_stages(() => "{100 + Sim.below(500)}e-3s"),
+  }.file()
+
+  trace(text)
+  expect_as_recorded(text)
 }

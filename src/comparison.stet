@@ -194,6 +194,21 @@ spec fn Score.beats(self, other: Score) -> Bool {
     and (@swing < other.swing or @water_per_turn < other.water_per_turn)
 }
 
+// Whether that setting ran the workshop and no other that did beats it, except a slow one that's
+// passed over for one that isn't.
+spec fn is_unbeaten(verdicts: [Verdict], index: Size) -> Bool {
+  index < verdicts.size and verdicts[index] is :ran(chosen, is_slow) and every verdict in verdicts {
+    if verdict is :ran(other, is_other_slow) {
+      not other.beats(chosen) or (is_other_slow and not is_slow)
+    }
+  }
+}
+
+proof fn best_is_unbeaten(verdicts: [Verdict], index: Size) {
+  require is_best(verdicts, index, :both_at_speed)
+  claim is_unbeaten(verdicts, index)
+}
+
 // The lists have an item for each of the workshop's settings.
 pub data Comparison {
   stage: Size?,  // the one that the figures are for, if not the whole script
@@ -241,17 +256,15 @@ pub fn compare(workshop: Workshop, stage: Size? = none) -> Comparison {
     }
   }
 
-  // If any setting ran the workshop, one is recommended. No other beats it, except a slow one
-  // that's passed over for one that isn't.
-  claim every verdict in result.verdicts {
-    if verdict is :ran(other, is_other_slow) {
-      result.recommended is some(index)
-        and result.verdicts[index] is :ran(chosen, is_chosen_slow)
-        and (not other.beats(chosen) or (is_other_slow and not is_chosen_slow))
-    }
+  // If any setting ran the workshop, one is recommended, and no other beats it.
+  claim match result.recommended {
+    some(index) => is_unbeaten(result.verdicts, index)
+    none => every verdict in result.verdicts { verdict is not :ran(_, _) }
   }
 
   trials = parallel.map(workshop.settings, setting => trial.run(workshop, setting.timing))
   verdicts = trials.map(each => judge(workshop, each, stage))
-  Comparison { stage, trials, recommended: best(verdicts, :both_at_speed), verdicts }
+  recommended = best(verdicts, :both_at_speed)
+  proof if recommended is some(index) { best_is_unbeaten(verdicts, index) }
+  Comparison { stage, trials, verdicts, recommended }
 }

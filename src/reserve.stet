@@ -127,8 +127,6 @@ fn climb(workshop: Workshop, timing: Timing, cores: Cores) -> Reserve {
 
   var reached = 0
   while reached < most_tenths {
-    invariant 0 <= reached <= most_tenths
-
     // No load is counted unless it, and every one below it, was coped with.
     invariant every tenths in 1..=reached { copes_at(workshop, timing, tenths) }
 

@@ -1,5 +1,6 @@
 #!/bin/sh
-# Checks that the README's answers are what the program prints, and tries the other example.
+# Checks that the README's file is the example, and that its answers are what the program prints. It
+# tries the other example too.
 set -eu
 project=$(dirname "$0")/..
 
@@ -11,8 +12,11 @@ expect_as_in_readme() {
   sed -n "/^\\$ .* $command examples\/mill.txt${*:+ $*}\$/,/^\`\`\`/p" "$project/README.md" | sed '1d;$d' | diff - out
 }
 
+sed -n '/^# A small mill engine/,/^```/p' "$project/README.md" | sed '$d' | diff - "$project/examples/mill.txt"
+
 expect_as_in_readme compare
 expect_as_in_readme compare --stage 2
+expect_as_in_readme draw --valve half --stage 3
 
 # The loads of a reserve go in batches, whose size depends on the number of cores.
 for cores in 1 3 16; do
